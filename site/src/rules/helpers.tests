@@ -1,5 +1,7 @@
 // Short ways to write dolls in tests. "r8 b5 y1" is the red 8, the blue 5 and the gold 1.
 import ./dolls { Color, Doll, DollSize, Hand }
+import ./packing { Packed, Packing }
+import ./places { Mat }
 
 pub fn doll(word: Str) -> Doll {
   color: Color = match word[0] {
@@ -16,3 +18,13 @@ pub fn doll(word: Str) -> Doll {
 pub fn dolls_of(words: Str) -> List<Doll> { words.words().list().map(word => doll(word)) }
 
 pub fn hand(words: Str) -> Hand { Hand.of(dolls_of(words)) else panic("{words} isn't a hand") }
+
+// Packs three nests, as in `packed("r8 r5 r2", "b8 g7 y4 y1", "g6 b3 g2")`.
+pub fn packed(sun: Str, moon: Str, star: Str) -> Packed {
+  var packing = Packing(hand("{sun} {moon} {star}"))
+  for (mat, words) in [(Mat.sun, sun), (Mat.moon, moon), (Mat.star, star)] {
+    for packed_doll in dolls_of(words) { expect packing.place(packed_doll, mat) }
+  }
+
+  packing.seal() else panic("a nest is empty")
+}

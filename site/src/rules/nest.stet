@@ -26,7 +26,7 @@ pub fn Nest.has_room_for(self, doll: Doll) -> Bool { @dolls.all(other => other.s
 
 // Puts the doll in at the one depth where she fits.
 pub fn Nest.add(edit self, doll: Doll) {
-  require @has_room_for(doll)
+  proved require @has_room_for(doll)
   claim every other: Doll {
     @dolls.has(other) == (other == doll or (old @dolls).has(other))
   }
