@@ -1,7 +1,8 @@
 // Short ways to write dolls in tests. "r8 b5 y1" is the red 8, the blue 5 and the gold 1.
 import ./dolls { Color, Doll, DollSize, Hand }
 import ./packing { Packed, Packing }
-import ./places { Mat }
+import ./places { Both, Mat }
+import ./round { Round }
 
 pub fn doll(word: Str) -> Doll {
   color: Color = match word[0] {
@@ -27,4 +28,11 @@ pub fn packed(sun: Str, moon: Str, star: Str) -> Packed {
   }
 
   packing.seal() else panic("a nest is empty")
+}
+
+// You move first. Your nests' strengths are 23, 25 and 11, and the rival's are 16, 39 and 11.
+pub fn sample_round() -> Round {
+  you = packed("r8 r5 r2", "b8 g7 y4 b3", "b4 g3 y2")
+  rival = packed("y8", "g8 g6 g5 g4 g2 b1", "r7 b2 y1")
+  Round(Both { you, rival }, Both { you: 40, rival: 40 }, :you)
 }

@@ -1,0 +1,90 @@
+// One round, from the antes to the end of the showdown.
+import json { Json }
+import ./betting { Beads, Betting, Move, can_pay_antes, starting_beads }
+import ./dolls { largest_size }
+import ./nest { strength }
+import ./packing { Packed }
+import ./places { Both, Mat, PerMat, Seat, per_mat }
+import ./sight { Glimpse, Sight }
+
+type Layers = Int where 0 <= it <= largest_size
+
+pub type Round {
+  pub readonly packs: Both<Packed>,
+  pub readonly betting: Betting,
+  opened: Both<PerMat<Layers>>,  // How many dolls have been opened in each of a player's nests.
+}
+
+pub Round is Json
+
+pub fn Round.new(take packs: Both<Packed>, purses: Both<Beads>, first: Seat) -> Round {
+  require can_pay_antes(purses) and purses.you + purses.rival == 2 * starting_beads
+
+  closed: PerMat<Layers> = PerMat { sun: 0, moon: 0, star: 0 }
+  Round { packs, betting: Betting(purses, first), opened: Both { you: closed, rival: closed } }
+}
+
+// What's on show of the owner's nest: the outer doll, and one more for each that's been opened.
+pub fn Round.glimpse(self, owner: Seat, mat: Mat) -> Glimpse {
+  nest = @packs.at(owner).dolls_on(mat)
+  opened = @opened.at(owner).at(mat)
+  shown = nest.first_items(opened + 1)
+
+  // A doll of the smallest size is solid wood, so nobody has to pay to learn that she's empty.
+  Glimpse { dolls: shown.list(), is_complete: opened >= nest.size or shown.last()?.size == 1 }
+}
+
+pub fn Round.sight(self, seat: Seat) -> Sight {
+  Sight {
+    seat,
+    betting: @betting,
+    own: @packs.at(seat),
+    own_on_show: per_mat(mat => @glimpse(seat, mat)),
+    theirs: per_mat(mat => @glimpse(seat.other(), mat)),
+  }
+}
+
+// Returns false if the move isn't allowed.
+pub fn Round.play(edit self, seat: Seat, move: Move) -> Bool {
+  claim result == old @sight(seat).allows(move)
+  claim result or identical(self, old self)
+  claim identical(@packs, old @packs)
+
+  if not @sight(seat).allows(move) { return false }
+  if move is :open(mat) { @open_layer(seat.other(), mat) }
+  @betting.play(seat, move)
+}
+
+fn Round.open_layer(edit self, owner: Seat, mat: Mat) {
+  if not @glimpse(owner, mat).is_complete { @opened.at(owner).at(mat) += 1 }
+}
+
+// Whether both nests on this mat are open all the way.
+pub fn Round.is_open(self, mat: Mat) -> Bool {
+  @glimpse(:you, mat).is_complete and @glimpse(:rival, mat).is_complete
+}
+
+pub fn Round.strengths(self, mat: Mat) -> Both<Int> {
+  Both { you: strength(@packs.you.dolls_on(mat)), rival: strength(@packs.rival.dolls_on(mat)) }
+}
+
+// The mat that the showdown has reached. It opens folded mats too, to show who was bluffing.
+pub fn Round.showdown_mat(self) -> Mat? {
+  if @betting.phase is not :showdown { return none }
+  Mat.all.first_where(mat => not @is_open(mat) or @betting.is_live(mat))
+}
+
+pub fn Round.is_finished(self) -> Bool { @betting.phase is :showdown and @showdown_mat() is none }
+
+// Takes the showdown one step on, by opening a layer of both nests or else paying out their pot.
+pub fn Round.reveal(edit self) {
+  claim identical(@packs, old @packs)
+
+  mat = @showdown_mat() else return
+  if @is_open(mat) {
+    @betting.settle(mat, @strengths(mat))
+  } else {
+    @open_layer(:you, mat)
+    @open_layer(:rival, mat)
+  }
+}
