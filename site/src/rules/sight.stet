@@ -1,8 +1,8 @@
 // What one player can see of a round.
 import ./betting { Betting, Move }
-import ./dolls { Doll }
+import ./dolls { Doll, full_set, hand_size }
 import ./packing { Packed }
-import ./places { PerMat, Seat }
+import ./places { Mat, PerMat, Seat }
 
 // The part of a nest that's on show, from the outside in. It's complete once the last of those
 // dolls is known to be empty.
@@ -10,7 +10,7 @@ pub data Glimpse { dolls: List<Doll>, is_complete: Bool }
 
 // Whatever is still hidden in the nest has to be smaller than this.
 pub fn Glimpse.size_limit(self) -> Int {
-  if @is_complete { 1 } else { @dolls.last()?.size else 1 }
+  if @is_complete { 1 } else { @dolls.min_by(doll => doll.size)?.size else 1 }
 }
 
 // The rival chooses moves from one of these and nothing else, so it can't peek.
@@ -25,4 +25,19 @@ pub data Sight {
 pub fn Sight.allows(self, move: Move) -> Bool {
   if move is :open(mat) and @theirs.at(mat).is_complete { return false }
   @betting.allows(@seat, move)
+}
+
+// Whether this doll is on show in one of the other player's nests.
+pub fn Sight.has_seen(self, doll: Doll) -> Bool {
+  Mat.all.any(mat => @theirs.at(mat).dolls.has(doll))
+}
+
+// The dolls that are either hiding in the other player's nests or still in the box, largest first.
+pub fn Sight.unseen(self) -> List<Doll> {
+  full_set.filter(doll => not @own.hand.dolls.has(doll) and not @has_seen(doll))
+}
+
+// How many of the other player's dolls aren't on show yet.
+pub fn Sight.hidden_count(self) -> Int {
+  hand_size - Mat.all.sum(mat => @theirs.at(mat).dolls.size)
 }
