@@ -5,6 +5,8 @@ import ../rules/nest { strength }
 import ../rules/packing { Packing }
 import ../rules/places { Mat }
 
+pub const typical_strength = 23
+
 // Tries this many packings, and keeps the one that's likely to win the most mats.
 pub fn pack(hand: Hand, tries: Int, edit rng: Rng) -> Packing {
   var best = pack_at_random(hand, edit rng)
@@ -42,6 +44,5 @@ fn chance_to_take_mat(dolls: [Doll]) -> F64 {
 
 // Roughly how often a nest of this strength beats one that nothing is known about.
 pub fn chance_against_anyone(nest_strength: Int) -> F64 {
-  typical_strength = 23.0
-  1.0 / (1.0 + ((typical_strength - F64(nest_strength)) / 3.5).exp())
+  1.0 / (1.0 + (F64(typical_strength - nest_strength) / 3.5).exp())
 }
