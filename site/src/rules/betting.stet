@@ -82,6 +82,17 @@ pub fn Betting.to_call(self) -> Int {
   staked.at(challenge.to.other()) - staked.at(challenge.to)
 }
 
+// How many beads this player is up or down by for the layers that have been opened.
+pub fn Betting.opening_gain(self, seat: Seat) -> Int {
+  openings = @history.filter(played => played.move is :open(_))
+  openings.sum(played => if played.seat == seat { -opening_price } else { opening_price })
+}
+
+// How many beads this player is up or down by, apart from any that are still on the mats.
+pub fn Betting.net_gain(self, seat: Seat) -> Int {
+  Mat.all.sum(mat => @pots.at(mat).gain(seat)) + @opening_gain(seat)
+}
+
 pub fn Betting.is_live(self, mat: Mat) -> Bool { @pots.at(mat).ending is none }
 
 pub fn Betting.allows(self, seat: Seat, move: Move) -> Bool {

@@ -1,0 +1,124 @@
+// A whole duel against one rival. Everything that happens in it goes through `Duel.apply`.
+import json { Json }
+import random { Rng }
+import ./rival/characters { Rival }
+import ./rival/packer { pack }
+import ./rival/tactics { choose_move }
+import ./rules/betting { Beads, Move, can_pay_antes, starting_beads }
+import ./rules/dolls { Doll, deal }
+import ./rules/packing { Packed, Packing }
+import ./rules/places { Both, Mat, Seat }
+import ./rules/round { Round }
+
+pub const rounds_in_a_duel = 4
+
+// "Pack for me" is decent, but someone who thinks about it can do better.
+const helpers_care = 30
+
+// The rival's nests are sealed at the deal, before you've packed anything.
+pub type Stage = packing(yours: Packing, theirs: Packed) | playing(Round) | over
+
+pub type Step =
+  | place(Doll, Mat)
+  | take_out(Doll)
+  | unpack
+  | pack_for_me
+  | seal
+  | play(Move)
+  | rival_moves
+  | reveal
+  | reveal_all
+  | go_on
+
+pub type Duel {
+  pub readonly rival: Rival,
+  pub readonly stage: Stage,
+  pub readonly past: List<Round>,
+}
+
+pub Duel is Json
+
+pub fn Duel.new(rival: Rival, edit rng: Rng) -> Duel {
+  Duel { rival, stage: deal_round(rival, edit rng), past: [] }
+}
+
+fn deal_round(rival: Rival, edit rng: Rng) -> Stage {
+  (yours, theirs) = deal(edit rng)
+  packed = pack(theirs, rival.care, edit rng).seal() else panic("the packer left a doll out")
+  :packing(Packing(yours), packed)
+}
+
+pub fn Duel.round_number(self) -> Int {
+  if @stage is :over { @past.size } else { @past.size + 1 }
+}
+
+pub fn Duel.purses(self) -> Both<Beads> {
+  if @stage is :playing(round) { return round.betting.purses }
+  @past.last()?.betting.purses else Both { you: starting_beads, rival: starting_beads }
+}
+
+// Whether the duel ends with the round that's just been played.
+pub fn Duel.is_decided(self) -> Bool {
+  @round_number() >= rounds_in_a_duel or not can_pay_antes(@purses())
+}
+
+// Whoever has more beads, or none if they're level.
+pub fn Duel.leader(self) -> Seat? {
+  purses = @purses()
+  if purses.you == purses.rival { none } else if purses.you > purses.rival { :you } else { :rival }
+}
+
+// A step that doesn't belong to this moment of the duel does nothing.
+pub fn Duel.apply(edit self, step: Step, edit rng: Rng) {
+  // Once the betting has started, no step repacks a nest, or gets out of the round before its end.
+  claim if old @stage is :playing(before) and not (step is :go_on and before.is_finished()) {
+    @stage is :playing(after) and identical(after.packs, before.packs)
+  }
+
+  match step {
+    :seal => @start_betting()
+    :go_on => @go_on(edit rng)
+    else => match edit @stage {
+      :packing(yours, _) => rearrange(edit yours, step, edit rng)
+      :playing(round) => advance(edit round, step, @rival, edit rng)
+      :over => {}
+    }
+  }
+}
+
+fn rearrange(edit packing: Packing, step: Step, edit rng: Rng) {
+  match step {
+    :place(doll, mat) => _ = packing.place(doll, mat)
+    :take_out(doll) => packing.take_out(doll)
+    :unpack => packing = Packing(packing.hand)
+    :pack_for_me => packing = pack(packing.hand, helpers_care, edit rng)
+    else => {}
+  }
+}
+
+fn Duel.start_betting(edit self) {
+  :packing(yours, theirs) = @stage else return
+  sealed = yours.seal() else return
+  first: Seat = if @past.size % 2 == 0 { :you } else { :rival }
+  @stage = :playing(Round(Both { you: sealed, rival: theirs }, @purses(), first))
+}
+
+fn advance(edit round: Round, step: Step, rival: Rival, edit rng: Rng) {
+  match step {
+    :play(move) => _ = round.play(:you, move)
+    :rival_moves if round.betting.to_move() == Seat.rival => {
+      _ = round.play(:rival, choose_move(round.sight(:rival), rival, edit rng))
+    }
+    :reveal => round.reveal()
+    :reveal_all => while round.showdown_mat() is not none { round.reveal() }
+    else => {}
+  }
+}
+
+fn Duel.go_on(edit self, edit rng: Rng) {
+  :playing(round) = @stage else return
+  if not round.is_finished() { return }
+  next: Stage = if @is_decided() { :over } else { deal_round(@rival, edit rng) }
+  @past.push(round)
+  @stage = next
+}
