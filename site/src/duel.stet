@@ -100,7 +100,7 @@ fn Duel.start_betting(edit self) {
   :packing(yours, theirs) = @stage else return
   sealed = yours.seal() else return
   first: Seat = if @past.size % 2 == 0 { :you } else { :rival }
-  @stage = :playing(Round(Both { you: sealed, rival: theirs }, @purses(), first))
+  @stage = :playing(Round(Both { you: sealed, rival: copy theirs }, @purses(), first))
 }
 
 fn advance(edit round: Round, step: Step, rival: Rival, edit rng: Rng) {

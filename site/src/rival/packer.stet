@@ -21,7 +21,7 @@ pub fn pack(hand: Hand, tries: Int, edit rng: Rng) -> Packing {
 // A hand never has four dolls of one size, so each doll has a nest with room for her.
 fn pack_at_random(hand: Hand, edit rng: Rng) -> Packing {
   loop {
-    var packing = Packing(hand)
+    var packing = Packing(copy hand)
     for doll in hand.dolls {
       roomy = Mat.all.filter(mat => packing.nests.at(mat).has_room_for(doll))
       _ = packing.place(doll, roomy[rng.below(roomy.size)])

@@ -1,0 +1,40 @@
+// The first screen, where you choose a rival.
+import ../art/doll { DollPicture }
+import ../art/portrait { Portrait }
+import ../rival/characters { Rival }
+import ../rules/dolls { Color, Doll, largest_size }
+
+table reputation(rival: Rival) -> (Str, Str) {
+  :masha  => ("Gentle", "Packs in a hurry, peeks at everything, and believes what you stake.")
+  :grisha => ("Reckless", "Once sold the same horse twice. His grandmothers are often empty.")
+  :zoya   => ("Ruthless", "Has counted every doll in the box, and hasn't blinked since Easter.")
+}
+
+pub view Welcome(on.choose: Rival) {
+  <main class="welcome">
+    <div class="family" aria-hidden="true">
+      for size in reverse 1..=largest_size {
+        <span style.--order={largest_size - size}>
+          <DollPicture doll={Doll { size, color: Color.all[(largest_size - size) % 4] }}/>
+        </span>
+      }
+    </div>
+    <h1>"Dolls " <em>"within"</em> " Dolls"</h1>
+    <p class="pitch">
+      "Pack ten dolls into three secret nests. Then stake your beads, or pay to peek: "
+      "does that imposing grandmother hold a whole family, or nothing at all?"
+    </p>
+    <h2>"Choose your rival"</h2>
+    <div class="rivals">
+      for rival in Rival.all {
+        (temper, habits) = reputation(rival)
+        <button class="plain rival" aria-label="Play {rival.label}" on.click={on.choose(rival)}>
+          <Portrait rival={rival}/>
+          <strong>{rival.label}</strong>
+          <span class="temper">{temper}</span>
+          <span class="habits">{habits}</span>
+        </button>
+      }
+    </div>
+  </main>
+}
