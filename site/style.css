@@ -9,22 +9,35 @@
   --linen-ink: #3a2013;
   --linen-faint: #70553d;
   --thread: #b3262d;
-  --background: #1b0d10;
-  --card: #2b171a;
-  --popover: #2b171a;
-  --border: #55342f;
-  --foreground: #f6ead0;
-  --muted-foreground: #c6ae98;
   --font-heading: "Iowan Old Style", "Palatino Linotype", Palatino, Georgia, "Liberation Serif", serif;
   --radius: 0.7rem;
   --font-size: 15px;
 }
 
 .page {
+  --background: #1b0d10;
+  --card: #2b171a;
+  --popover: #2b171a;
+  --border: #55342f;
+  --foreground: #f6ead0;
+  --muted-foreground: #c6ae98;
+  --secondary: #47272a;
+  --accent: #47272a;
   display: grid;
   min-height: 100dvh;
   background: radial-gradient(ellipse 80% 70% at 50% 40%, #43181c, var(--background));
 }
+
+.mats { display: grid; grid-template-columns: repeat(3, minmax(0, 1fr)); gap: 1rem }
+
+/* A row of dolls from one nest. They overlap if there isn't room for them all. */
+.lineup { display: flex; gap: 3px; align-items: end; justify-content: center; min-height: calc(var(--doll-unit) * 21 + 1.3rem) }
+.lineup > * { flex: 0 1 auto; justify-content: start; min-width: 0; height: auto }
+.lineup > :last-child { flex: none }
+
+/* The bar at the foot of the table, which says what to do next. */
+.prompt { display: flex; flex-wrap: wrap; align-items: center; gap: 0.5rem; min-height: 3.4rem; padding-bottom: 0.8rem }
+.prompt > p { flex: 1; margin: 0; font-size: 1.05rem }
 
 .paint-red { --paint: #d8343a; --paint-dark: #a51c27; --paint-trim: #ffd873; --paint-ink: #a51c27 }
 .paint-blue { --paint: #3471cc; --paint-dark: #1f4a96; --paint-trim: #e6f2ff; --paint-ink: #1f4a96 }

@@ -1,9 +1,15 @@
 import ./art/doll { Varnish }
+import ./screens/duel_screen { DuelScreen }
 import ./screens/welcome { Welcome }
+import ./session
 
 view Page() {
   <div class="page dark">
     <Varnish/>
-    <Welcome on.choose={}/>
+    if session.duel is some(duel) {
+      <DuelScreen duel={duel}/>
+    } else {
+      <Welcome on.choose={session.start(value)}/>
+    }
   </div>
 }

@@ -37,6 +37,7 @@ pub type Duel {
 }
 
 pub Duel is Json
+pub Stage is Json
 
 pub fn Duel.new(rival: Rival, edit rng: Rng) -> Duel {
   Duel { rival, stage: deal_round(rival, edit rng), past: [] }

@@ -118,3 +118,22 @@ pub view Unknown(size: Int) {
     <text x="50" y="118">"?"</text>
   </svg>
 }
+
+// A nest as if it were made of glass, with each doll inside the last.
+pub view Cutaway(dolls: [Doll]) {
+  outer = dolls.first() else return
+
+  <svg class="doll" style.--size={outer.size} viewBox="0 0 100 150" aria-hidden="true">
+    <ellipse class="shadow" cx="52" cy="147" rx="42" ry="6"/>
+    for doll in dolls key doll {
+      scale = (F64(doll.size) + 0.5) / (F64(outer.size) + 0.5)
+      <g
+        class="paint-{doll.color.name}"
+        transform="translate(50 132) scale({scale}) translate(-50 -132)"
+      >
+        <path class="shell" d={outline}/>
+        <Face size={doll.size}/>
+      </g>
+    }
+  </svg>
+}

@@ -64,3 +64,10 @@ pub fn score(dolls: [Doll]) -> Score {
 }
 
 pub fn strength(dolls: [Doll]) -> Int { score(dolls).total() }
+
+// What the nest's strength would be with this doll in it.
+pub fn Nest.strength_with(self, doll: Doll) -> Int {
+  var trial = copy self
+  if trial.has_room_for(doll) { trial.add(doll) }
+  strength(trial.dolls)
+}

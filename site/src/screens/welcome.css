@@ -20,7 +20,7 @@
 
 h1 { margin: 0; color: var(--gold); font-size: clamp(2.1rem, 7vw, 4rem); line-height: 1.1 }
 h1 em { color: var(--linen); font-weight: 400 }
-h2 { margin: 0.75rem 0 0; color: var(--gold); font-size: 1.25rem }
+h2 { margin: 0.75rem 0 0; color: var(--gold); font: italic 1.35rem var(--font-heading) }
 .pitch { max-width: 40rem; margin: 0; font-size: 1.1rem }
 
 .rivals { display: grid; grid-template-columns: repeat(3, minmax(0, 16rem)); gap: 1rem }

@@ -5,7 +5,7 @@ import ../rival/characters { Rival }
 import ../rules/dolls { Color, Doll, largest_size }
 
 table reputation(rival: Rival) -> (Str, Str) {
-  :masha  => ("Gentle", "Packs in a hurry, peeks at everything, and believes what you stake.")
+  :masha  => ("Gentle", "Packs in a hurry, loves to peek, and believes every stake.")
   :grisha => ("Reckless", "Once sold the same horse twice. His grandmothers are often empty.")
   :zoya   => ("Ruthless", "Has counted every doll in the box, and hasn't blinked since Easter.")
 }

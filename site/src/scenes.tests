@@ -1,0 +1,37 @@
+// Opens the page at a chosen moment of a duel, by saving that moment first.
+import json
+import test_tabs { BrowserTab, css, open_blank_tab }
+import ./duel { Stage }
+import ./rival/characters { Rival }
+import ./rules/helpers { sample_round }
+import ./rules/packing { Packing }
+import ./rules/round { Round }
+
+pub const storage_key = "dolls-within-dolls"
+
+pub fn open_at(stage: Stage, past: [Round] = [], rival: Rival = :zoya) -> BrowserTab {
+  tab = open_blank_tab()
+  duel = json.fill(`{"duel": {"rival": ?, "stage": ?, "past": ?}}`, rival, stage, past.list())
+  tab.store(:local, storage_key, duel)
+  tab.visit("/")
+  tab
+}
+
+// You hold the dolls of `sample_round`, and haven't packed any.
+pub fn open_packing() -> BrowserTab {
+  packs = sample_round().packs
+  open_at(:packing(Packing(packs.you.hand), packs.rival))
+}
+
+// The names of the dolls that are drawn inside whatever the selector matches.
+pub fn dolls_in(tab: BrowserTab, selector: Str) -> Text {
+  count = tab.count(css("{selector} svg[role=img]"))
+  var names = List<Text>()
+  for at in 1..=count {
+    names.push(tab.name_of(css("{selector} > :nth-child({at}) svg[role=img]")))
+  }
+
+  names.join(", ")
+}
+
+pub fn prompt(tab: BrowserTab) -> Text { tab.texts(css(".prompt [role=status]")).join("") }

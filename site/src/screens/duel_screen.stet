@@ -1,0 +1,13 @@
+// The table, at whatever stage the duel has reached.
+import ../duel { Duel, rounds_in_a_duel }
+import ./packing_screen { PackingScreen }
+
+pub view DuelScreen(duel: Duel) {
+  <main class="duel">
+    <h1>"Round {duel.round_number()} of {rounds_in_a_duel}"</h1>
+    match duel.stage {
+      :packing(yours, _) => <PackingScreen packing={yours}/>
+      :playing(_) | :over => <p>"The nests are sealed."</p>
+    }
+  </main>
+}

@@ -1,0 +1,60 @@
+.packing { display: grid; grid-template-rows: 1fr auto auto; gap: 0.8rem }
+.workbench { display: grid; grid-template-rows: auto 1fr auto auto; gap: 0.2rem }
+
+.preview {
+  --doll-unit: clamp(4px, min(0.95vh, 0.65vw), 9px);
+  display: flex;
+  align-items: center;
+  justify-content: space-evenly;
+  min-height: calc(var(--doll-unit) * 21 + 1.3rem);
+}
+
+figure { display: grid; justify-items: center; align-content: end; height: calc(var(--doll-unit) * 21 + 1.3rem); margin: 0 }
+figcaption, .strength span, .arithmetic, .vacant { color: var(--linen-faint); font-size: 0.8rem }
+.vacant { max-width: 12rem; margin: 0; font: italic 1.05rem var(--font-heading); text-align: center }
+.strength { display: grid; margin: 0; text-align: center }
+.strength b { font-size: 2.4rem; line-height: 1 }
+.arithmetic { min-height: 1.2rem; margin: 0; text-align: center }
+.lineup { --doll-unit: clamp(3.6px, 0.66vh, 5.5px) }
+
+.pick { padding: 0; border-radius: 1rem; background: none; cursor: grab; transition: translate 150ms, filter 150ms }
+.pick:hover { translate: 0 -4px }
+.pick[aria-pressed="true"] { z-index: 1; translate: 0 -12px; filter: drop-shadow(0 0 8px #ffcf5c) }
+.lineup .pick { animation: drop-in 350ms cubic-bezier(0.3, 1.5, 0.5, 1) }
+
+.landing {
+  position: absolute;
+  inset: 0;
+  display: grid;
+  place-items: start end;
+  justify-content: end;
+  padding: 1.2rem 0.8rem;
+  border-radius: 0.5rem;
+  outline: 2px dashed var(--gold);
+  outline-offset: 3px;
+  background: none;
+}
+
+.landing span { padding: 0.2rem 0.7rem; border-radius: 1rem; background: var(--linen-ink); color: #fff; font-weight: 600 }
+.landing:enabled:is(:hover, :focus-visible) { outline-style: solid; background: #ffc94d33 }
+.landing:disabled { outline: none; background: #1b0d1070; opacity: 1 }
+
+.hand {
+  --doll-unit: clamp(4px, min(0.75vh, 0.75vw), 7px);
+  position: relative;
+  display: flex;
+  flex-wrap: wrap;
+  align-items: end;
+  justify-content: center;
+  gap: 0.4rem;
+  min-height: calc(var(--doll-unit) * 21 + 1.4rem);
+  padding: 0.6rem;
+  border: 1px solid var(--border);
+  border-radius: 1rem;
+  background: #0003;
+}
+
+.hand p { align-self: center; margin: 0 }
+.take-back { position: absolute; top: 0.5rem; right: 0.5rem }
+
+@keyframes drop-in { from { opacity: 0; transform: translateY(-2rem) } }

@@ -1,0 +1,84 @@
+import test_tabs { BrowserTab, css }
+import ../scenes { dolls_in, open_packing, prompt }
+
+with test_tabs
+
+fn put(tab: BrowserTab, names: [Str], mat: Str) {
+  for name in names {
+    tab.click("Pick up the {name}")
+    tab.click("Put her on the {mat} mat")
+  }
+}
+
+test "dolls nest by size, and the mat shows how its strength adds up" {
+  tab = open_packing()
+  put(tab, ["red 2", "blue 8", "red 5"], "Moon")
+  expect dolls_in(tab, "#mat-moon .lineup") == "blue 8, red 5, red 2"
+  expect tab.name_of(css("#mat-moon .preview svg[role=img]")) == "blue 8"
+  expect tab.texts(css("#mat-moon .arithmetic")) == ["sizes 15 + colors 3 + innermost 2"]
+  expect tab.texts(css("#mat-moon .strength b")) == ["20"]
+  expect tab.texts(css("#mat-moon .pick:last-child .tag")) == ["+3", "×2"]
+  expect tab.count(css("#mat-moon .tag")) == 2
+  expect dolls_in(tab, "#hand") == "red 8, green 7, blue 4, gold 4, blue 3, green 3, gold 2"
+  expect prompt(tab).ends_with("7 left to pack.")
+}
+
+test "each mat says what the held doll would do there, or why she can't go" {
+  tab = open_packing()
+  put(tab, ["blue 8"], "Sun")
+  put(tab, ["gold 4"], "Moon")
+  tab.click("Pick up the blue 4")
+  expect tab.texts(css(".landing"))
+    == ["Put here: 16 → 19", "No room for a second 4", "Put here: 0 → 8"]
+  expect tab.is_disabled("Put her on the Moon mat")
+}
+
+test "a doll can be moved, taken back or let go" {
+  tab = open_packing()
+  put(tab, ["green 7"], "Sun")
+  put(tab, ["green 7"], "Star")
+  expect dolls_in(tab, "#mat-sun .lineup") == "" and dolls_in(tab, "#mat-star .lineup") == "green 7"
+  tab.click("Pick up the green 7")
+  expect tab.count(css(".landing")) == 2
+  tab.press("escape")
+  expect tab.count(css(".landing")) == 0
+  tab.click("Pick up the green 7")
+  tab.click("Back to your hand")
+  expect tab.count(css("#hand .pick")) == 10
+}
+
+test "the nests can't be sealed with a doll left over, or a mat left empty" {
+  tab = open_packing()
+  put(tab, ["red 8", "green 7", "red 5", "blue 4", "blue 3", "red 2"], "Sun")
+  put(tab, ["blue 8", "gold 4", "green 3"], "Moon")
+  expect tab.is_disabled("Seal the nests")
+  put(tab, ["gold 2"], "Moon")
+  expect tab.is_disabled("Seal the nests") and prompt(tab) == "The Star mat needs a doll too."
+  put(tab, ["blue 8"], "Star")
+  tab.click("Seal the nests")
+  expect tab.count(css(".pick")) == 0
+}
+
+test "the page can pack for you, and unpack, even while a doll is held" {
+  tab = open_packing()
+  tab.click("Pick up the red 8")
+  tab.click("Pack for me")
+  expect tab.count(css(".lineup .pick")) == 10 and tab.count(css(".landing")) == 0
+  expect tab.is_enabled("Seal the nests")
+  tab.click("Unpack")
+  expect tab.count(css("#hand .pick")) == 10
+}
+
+test "half-packed nests are still there after a reload" {
+  tab = open_packing()
+  put(tab, ["red 8", "red 2"], "Star")
+  tab.reload()
+  expect dolls_in(tab, "#mat-star .lineup") == "red 8, red 2"
+}
+
+test "the game goes on when the browser won't save it" {
+  tab = open_packing()
+  tab.set_storage_full(true)
+  put(tab, ["red 8", "red 2"], "Star")
+  expect dolls_in(tab, "#mat-star .lineup") == "red 8, red 2"
+}

@@ -1,0 +1,31 @@
+// The page's state. It's all kept in the browser's storage, so a reload can't take back a move.
+import json { Json }
+import random
+import storage
+import ./duel { Duel, Step }
+import ./rival/characters { Rival }
+
+pub data Saved { duel: Duel? = none }
+pub Saved is Json
+
+live saved = storage.slot("dolls-within-dolls", Saved {})
+
+pub live duel = @saved.value.duel
+
+pub fn start(rival: Rival) {
+  var rng = random.new(new_seed())
+  dealt = Duel(rival, edit rng)
+  @saved.change(it => it.duel = copy dealt)
+}
+
+pub fn take_step(step: Step) {
+  seed = new_seed()
+  @saved.change(it => it.apply(step, seed))
+}
+
+fn Saved.apply(edit self, step: Step, seed: u64) {
+  var rng = random.new(seed)
+  if edit @duel is some(current) { current.apply(step, edit rng) }
+}
+
+fn new_seed() -> u64 { Random.bytes(8).load_le64(0) }
