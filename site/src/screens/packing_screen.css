@@ -1,25 +1,12 @@
-.packing { display: grid; grid-template-rows: 1fr auto auto; gap: 0.8rem }
+.packing { display: grid; grid-template-rows: 1fr auto auto; gap: 0.8rem; outline: none }
 .workbench { display: grid; grid-template-rows: auto 1fr auto auto; gap: 0.2rem }
-
-.preview {
-  --doll-unit: clamp(4px, min(0.95vh, 0.65vw), 9px);
-  display: flex;
-  align-items: center;
-  justify-content: space-evenly;
-  min-height: calc(var(--doll-unit) * 21 + 1.3rem);
-}
-
-figure { display: grid; justify-items: center; align-content: end; height: calc(var(--doll-unit) * 21 + 1.3rem); margin: 0 }
-figcaption, .strength span, .arithmetic, .vacant { color: var(--linen-faint); font-size: 0.8rem }
-.vacant { max-width: 12rem; margin: 0; font: italic 1.05rem var(--font-heading); text-align: center }
-.strength { display: grid; margin: 0; text-align: center }
-.strength b { font-size: 2.4rem; line-height: 1 }
-.arithmetic { min-height: 1.2rem; margin: 0; text-align: center }
 .lineup { --doll-unit: clamp(3.6px, 0.66vh, 5.5px) }
 
-.pick { padding: 0; border-radius: 1rem; background: none; cursor: grab; transition: translate 150ms, filter 150ms }
+.pick { padding: 0; border-radius: 1rem; background: none; cursor: grab; touch-action: none; transition: translate 150ms }
 .pick:hover { translate: 0 -4px }
 .pick[aria-pressed="true"] { z-index: 1; translate: 0 -12px; filter: drop-shadow(0 0 8px #ffcf5c) }
+.packing:has(.carried) .pick[aria-pressed="true"] { opacity: 0.3; translate: none; filter: none }
+.carried { --doll-unit: 6px; position: fixed; z-index: 5; translate: -50% -60%; rotate: 6deg; pointer-events: none }
 .lineup .pick { animation: drop-in 350ms cubic-bezier(0.3, 1.5, 0.5, 1) }
 
 .landing {

@@ -1,11 +1,12 @@
-import test_tabs { BrowserTab, css }
+import test_tabs { BrowserTab, css, wait }
 import ../scenes { dolls_in, open_packing, prompt }
 
 with test_tabs
 
+// This picks up by the keyboard, since pressing a doll with the pointer needs a real browser.
 fn put(tab: BrowserTab, names: [Str], mat: Str) {
   for name in names {
-    tab.click("Pick up the {name}")
+    tab.press_in("Pick up the {name}", "enter")
     tab.click("Put her on the {mat} mat")
   }
 }
@@ -81,4 +82,59 @@ test "the game goes on when the browser won't save it" {
   tab.set_storage_full(true)
   put(tab, ["red 8", "red 2"], "Star")
   expect dolls_in(tab, "#mat-star .lineup") == "red 8, red 2"
+}
+
+fn lift(tab: BrowserTab, name: Str) {
+  tab.point_at("Pick up the {name}", 15.0, 30.0)
+  tab.pointer_down()
+  tab.point_at(css("#hand"), 5.0, 5.0)
+}
+
+fn let_go_over(tab: BrowserTab, selector: Str) {
+  tab.point_at(css(selector), 20.0, 10.0)
+  tab.pointer_up()
+  wait(1s)
+}
+
+test "a doll can be dragged to a mat, on to another, and back to your hand" {
+  tab = open_packing()
+  for mat in ["sun", "star"] {
+    lift(tab, "red 5")
+    let_go_over(tab, "#mat-{mat}")
+    expect dolls_in(tab, "#mat-{mat} .lineup") == "red 5" and tab.count(css("#hand .pick")) == 9
+  }
+
+  lift(tab, "red 5")
+  let_go_over(tab, "#hand")
+  expect tab.count(css("#hand .pick")) == 10 and tab.count(css(".landing")) == 0
+}
+
+test "a drag that's refused, dropped elsewhere or interrupted changes nothing" {
+  tab = open_packing()
+  put(tab, ["red 8"], "Sun")
+  before = tab.screen()
+  for selector in ["#mat-sun", ".prompt"] {
+    lift(tab, "blue 8")
+    expect tab.count(css(".carried")) == 1
+    let_go_over(tab, selector)
+    expect tab.screen() == before
+  }
+
+  lift(tab, "blue 8")
+  tab.press("escape")
+  let_go_over(tab, "#mat-moon")
+  expect tab.screen() == before
+}
+
+test "the number keys place the held doll, or else the largest that's left" {
+  tab = open_packing()
+  for key in ["1", "1", "2", "1"] { tab.press(key) }
+  expect dolls_in(tab, "#mat-sun .lineup") == "red 8, green 7"
+  expect dolls_in(tab, "#mat-moon .lineup") == "blue 8"
+  tab.press_in("Pick up the gold 2", "enter")
+  tab.press("3")
+  expect dolls_in(tab, "#mat-star .lineup") == "gold 2"
+  tab.press_in("Pick up the gold 2", "enter")
+  tab.press("0")
+  expect dolls_in(tab, "#mat-star .lineup") == ""
 }
