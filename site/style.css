@@ -9,6 +9,7 @@
   --linen-ink: #3a2013;
   --linen-faint: #70553d;
   --thread: #b3262d;
+  --win: #1f7347;
   --font-heading: "Iowan Old Style", "Palatino Linotype", Palatino, Georgia, "Liberation Serif", serif;
   --radius: 0.7rem;
   --font-size: 15px;

@@ -1,3 +1,4 @@
+import widgets/tooltips { Tooltips }
 import ./art/doll { Varnish }
 import ./screens/duel_screen { DuelScreen }
 import ./screens/welcome { Welcome }
@@ -6,6 +7,7 @@ import ./session
 view Page() {
   <div class="page dark">
     <Varnish/>
+    <Tooltips/>
     if session.duel is some(duel) {
       <DuelScreen duel={duel}/>
     } else {

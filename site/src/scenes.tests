@@ -3,6 +3,7 @@ import json
 import test_tabs { BrowserTab, css, open_blank_tab }
 import ./duel { Stage }
 import ./rival/characters { Rival }
+import ./rules/betting { Move }
 import ./rules/helpers { sample_round }
 import ./rules/packing { Packing }
 import ./rules/round { Round }
@@ -35,3 +36,15 @@ pub fn dolls_in(tab: BrowserTab, selector: Str) -> Text {
 }
 
 pub fn prompt(tab: BrowserTab) -> Text { tab.texts(css(".prompt [role=status]")).join("") }
+
+// `sample_round` after these moves, each made by whoever's turn it is.
+pub fn round_after(moves: [Move]) -> Round {
+  var round = sample_round()
+  for move in moves {
+    expect round.play(round.betting.to_move() else panic("it's over"), move)
+  }
+
+  round
+}
+
+pub fn open_after(moves: [Move]) -> BrowserTab { open_at(:playing(round_after(moves))) }

@@ -23,6 +23,15 @@ pub fn take_step(step: Step) {
   @saved.change(it => it.apply(step, seed))
 }
 
+// Takes a step that can't be taken back. The next button often appears under the pointer, so the
+// second half of a double click is ignored.
+pub action commit_to(step: Step) {
+  skip if running
+
+  take_step(step)
+  await sleep(400ms)
+}
+
 fn Saved.apply(edit self, step: Step, seed: u64) {
   var rng = random.new(seed)
   if edit @duel is some(current) { current.apply(step, edit rng) }

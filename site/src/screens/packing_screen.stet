@@ -11,7 +11,7 @@ import ../rules/dolls { Doll }
 import ../rules/nest { strength }
 import ../rules/packing { Packing }
 import ../rules/places { Mat }
-import ../session { take_step }
+import ../session
 import ./nest_preview { Arithmetic, NestPreview }
 
 // With no mat, a doll goes back to your hand.
@@ -38,7 +38,7 @@ pub view PackingScreen(packing: Packing) {
 
   fn change(step: Step) {
     @held = none
-    take_step(step)
+    session.take_step(step)
   }
 
   fn grab(doll: Doll, event: PointerEvent) { @drag.begin(doll, event.handle, on_handle: true) }
@@ -100,7 +100,7 @@ pub view PackingScreen(packing: Packing) {
       <button class="ghost" on.click={change(:pack_for_me)}>
         <Icon name={icons.wand_sparkles}/> "Pack for me"
       </button>
-      <button class="primary" disabled={packing.seal() is none} on.click={change(:seal)}>
+      <button class="primary" disabled={packing.seal() is none} on.click={session.commit_to(:seal)}>
         "Seal the nests"
       </button>
     </footer>

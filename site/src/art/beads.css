@@ -1,0 +1,6 @@
+.amber { fill: #f08a1c; stroke: #7a3405; stroke-width: 0.8 }
+.glint { fill: #ffe9ad }
+.pile { width: 100%; height: 100%; overflow: visible }
+.pile .bead { animation: toss 450ms ease-out }
+
+@keyframes toss { from { opacity: 0; transform: translateY(-30px) scale(1.8) } }

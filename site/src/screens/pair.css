@@ -1,0 +1,74 @@
+.pair {
+  --doll-unit: clamp(3.6px, min(0.68vh, 0.46vw), 7px);
+  display: grid;
+  grid-template:
+    "name owner" auto
+    "theirs theirs" 1fr
+    "gauge gauge" auto
+    "stakes stakes" auto
+    "yours yours" 1fr
+    "strength strength" auto
+    "moves moves" 2.6rem / auto minmax(0, 1fr);
+  align-items: center;
+  transition: box-shadow 300ms, filter 300ms;
+}
+
+.pair.spotlit { box-shadow: 0 0 0 3px var(--gold), 0 0 32px 4px #ffbf4780 }
+.pair.folded:not(.spotlit) { filter: brightness(0.8) }
+
+p { margin: 0 }
+.owner { grid-area: owner; color: var(--linen-faint); font-size: 0.8rem; text-align: end }
+.theirs { grid-area: theirs; padding-top: 0.7rem }
+.yours { grid-area: yours }
+.own-strength { grid-area: strength; color: var(--linen-faint); font-size: 0.85rem; text-align: center }
+.own-strength b, .pot b { color: var(--linen-ink); font-size: 1.25rem }
+
+.place { transition: opacity 400ms }
+.secret { opacity: 0.5 }
+.mystery { margin-bottom: calc(1.15rem + 2px) }
+.hollow { align-self: center; padding-left: 0.6rem; color: var(--thread); font: italic 1.05rem var(--font-heading) }
+.emerging { animation: emerge 600ms cubic-bezier(0.3, 1.2, 0.5, 1) }
+
+.stakes { grid-area: stakes; display: flex; align-items: center; justify-content: center; gap: 0.3rem; height: clamp(2.6rem, 7vh, 4rem) }
+.heap { height: 100%; aspect-ratio: 2 }
+.pot { color: var(--linen-faint); font-size: 0.85rem; white-space: nowrap }
+
+.verdict {
+  padding: 0.25rem 0.9rem;
+  border-radius: 0.3rem;
+  background: var(--linen-faint);
+  color: #fff;
+  font-weight: 700;
+  rotate: -2deg;
+  animation: stamp 350ms ease-in;
+}
+
+.verdict.won { background: var(--win) }
+.verdict.lost { background: var(--thread) }
+
+.moves { grid-area: moves; display: flex; align-items: center; gap: 0.3rem; margin-top: 0.3rem }
+.moves button { min-height: 2.3rem; padding: 0 0.6rem; border: 0; border-radius: 2rem; font-weight: 700 }
+.moves button:focus-visible { outline: 2px solid var(--linen-ink); outline-offset: 2px }
+.moves button:enabled:hover { filter: brightness(1.12); translate: 0 -1px }
+.moves button:disabled { opacity: 0.35 }
+.moves .open { gap: 0.25rem; margin-right: auto; background: var(--linen-ink); color: #fff }
+.moves .open small { color: #ffcf7d }
+.moves .fold { flex: 1; background: #dcc9a3; color: var(--linen-ink) }
+.moves .call { flex: 1; background: var(--thread); color: #fff }
+.caption { color: var(--linen-faint); font-size: 0.8rem }
+
+.moves .stake {
+  width: 2.3rem;
+  padding: 0;
+  background: radial-gradient(circle at 35% 28%, #ffe9ad, #f5a032 45%, #d97410);
+  box-shadow: 0 2px 3px #5a280566;
+  color: #3d1a02;
+  font-size: 1.05rem;
+}
+
+@keyframes emerge {
+  from { opacity: 0; transform: translate(-90%, -5%) scale(0.6) }
+  45% { opacity: 1; transform: translate(-45%, -30%) rotate(10deg) }
+}
+
+@keyframes stamp { from { opacity: 0; scale: 2.2 } }

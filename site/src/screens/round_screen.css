@@ -1,0 +1,11 @@
+.round { display: grid; grid-template: 1fr auto / minmax(0, 1fr) 14.5rem; gap: 0.8rem 1rem; outline: none }
+.prompt { grid-column: 1 / -1 }
+.prompt button { min-width: 7rem }
+
+aside { display: flex; flex-direction: column; gap: 1rem }
+h2 { margin: 0 0 0.3rem; color: var(--gold); font: italic 700 1.1rem var(--font-heading) }
+
+.story { display: flex; flex: 1; flex-direction: column }
+.story ol { flex: 1 1 0; min-height: 5rem; margin: 0; padding: 0; overflow-y: auto; font-size: 0.85rem; list-style: none }
+.story li { margin: 0; padding: 0.2rem 0; border-top: 1px solid #ffffff12; color: var(--muted-foreground) }
+.story li:last-child { color: var(--foreground) }

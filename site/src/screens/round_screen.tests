@@ -1,0 +1,91 @@
+import test_tabs { BrowserTab, css, wait }
+import ../scenes { dolls_in, open_after, prompt }
+
+with test_tabs
+
+fn pots(tab: BrowserTab) -> List<Text> { tab.texts(css(".pot b")) }
+
+fn latest(tab: BrowserTab) -> Text { tab.texts(css(".story li:last-child")).join("") }
+
+test "you see all of your own nests, and only the rival's outer dolls" {
+  tab = open_after([])
+  expect Mat.all.map(mat => dolls_in(tab, "#mat-{mat.name} .theirs"))
+    == ["gold 8", "green 8", "red 7"]
+  expect dolls_in(tab, "#mat-moon .yours") == "blue 8, green 7, gold 4, blue 3"
+  expect tab.texts(css(".own-strength b")) == ["23", "25", "11"]
+  expect tab.count(css(".secret")) == 7 and tab.count(css(".theirs .tag")) == 0
+  expect pots(tab) == ["4", "4", "4"]
+  expect prompt(tab) == "Your turn (4 left): stake on a mat, open a doll, or pass."
+}
+
+test "opening a nest shows its next doll" {
+  tab = open_after([])
+  tab.click("Open Moon")
+  expect dolls_in(tab, "#mat-moon .theirs") == "green 8, green 6"
+  expect tab.texts(css("#mat-moon .theirs .tag")) == ["+3"]
+  expect tab.count(css("#mat-moon .theirs svg.open")) == 1
+  expect prompt(tab) == "You open Moon and find the green 6. Baba Zoya is thinking…"
+  expect tab.is_disabled("Pass") and tab.is_disabled("Stake 1 on Sun")
+}
+
+test "an empty grandmother is shown up, and can't be opened again" {
+  tab = open_after([:open(:sun), :pass])
+  expect tab.texts(css(".hollow")) == ["nothing at all!"]
+  expect tab.is_disabled("Open Sun") and tab.is_enabled("Open Star")
+}
+
+test "the story tells each move, and what each opening found" {
+  tab = open_after([:open(:sun), :open(:sun), :stake(:sun, 3), :open(:sun), :fold, :pass])
+  expect tab.texts(css(".story li"))[1..] == [
+    "You open Sun and find nothing at all.",
+    "Baba Zoya opens Sun and finds the red 5.",
+    "You stake 3 on Sun.",
+    "Baba Zoya opens Sun and finds the red 2.",
+    "Baba Zoya folds.",
+    "Baba Zoya passes.",
+  ]
+  expect tab.count(css("#mat-sun .secret")) == 0
+  expect tab.texts(css(".verdict")) == ["Baba Zoya folded: +2"]
+  expect tab.count(css("#mat-sun button")) == 0
+}
+
+test "the rival calls a stake against a great nest, and then takes a turn" {
+  tab = open_after([])
+  tab.click("Stake 5 on Moon")
+  expect pots(tab) == ["4", "9", "4"]
+  wait(1500ms)
+  expect latest(tab) == "Baba Zoya calls." and pots(tab) == ["4", "14", "4"]
+  wait(1500ms)
+  expect tab.count(css(".story li")) == 4 and not prompt(tab).contains("thinking")
+}
+
+test "you can open a nest once before you answer a stake on it" {
+  tab = open_after([:pass, :stake(:moon, 5)])
+  expect prompt(tab).ends_with("Call 5 on Moon, or fold and lose the 2 you have there.")
+  expect tab.is_disabled("Open Sun") and tab.is_disabled("Pass")
+  tab.click("Open Moon")
+  wait(5s)
+  expect tab.is_disabled("Open Moon")
+  tab.click("Fold")
+  expect tab.texts(css(".verdict")) == ["You folded: −2"]
+}
+
+test "a second click that lands on a new button isn't a move" {
+  tab = open_after([:pass, :stake(:moon, 3)])
+  tab.click("Call 3")
+  tab.click("Stake 5 on Moon")
+  expect latest(tab) == "You call." and pots(tab) == ["4", "10", "4"]
+}
+
+test "the Pass button warns when it would end the betting" {
+  tab = open_after([:open(:sun), :pass])
+  expect tab.is_enabled("Pass, and show down")
+}
+
+test "a reload doesn't take back a move, or stall the rival" {
+  tab = open_after([])
+  tab.click("Stake 1 on Moon")
+  tab.reload()
+  wait(1500ms)
+  expect latest(tab) == "Baba Zoya calls."
+}
