@@ -1,3 +1,4 @@
+import widgets/dialog
 import widgets/tooltips { Tooltips }
 import ./art/doll { Varnish }
 import ./screens/duel_screen { DuelScreen }
@@ -8,6 +9,7 @@ view Page() {
   <div class="page dark">
     <Varnish/>
     <Tooltips/>
+    <dialog.ConfirmDialog/>
     if session.duel is some(duel) {
       <DuelScreen duel={duel}/>
     } else {

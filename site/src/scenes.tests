@@ -48,3 +48,6 @@ pub fn round_after(moves: [Move]) -> Round {
 }
 
 pub fn open_after(moves: [Move]) -> BrowserTab { open_at(:playing(round_after(moves))) }
+
+// The rival's beads, and then yours.
+pub fn purses(tab: BrowserTab) -> List<Text> { tab.texts(css(".purse b")) }

@@ -18,6 +18,8 @@ pub fn start(rival: Rival) {
   @saved.change(it => it.duel = copy dealt)
 }
 
+pub fn leave() { @saved.change(it => it.duel = none) }
+
 pub fn take_step(step: Step) {
   seed = new_seed()
   @saved.change(it => it.apply(step, seed))

@@ -17,3 +17,19 @@ pub view Pile(count: Int) {
     }
   </svg>
 }
+
+// All the beads in the game on one wire: the rival's to the left, yours to the right, and those on
+// the mats in between.
+pub view Abacus(left: Int, right: Int, total: Int) {
+  live width = F64(total) * 10.0 + 120.0
+
+  <svg class="abacus" viewBox="0 -7 {@width} 14" aria-hidden="true">
+    <path class="wire" d="M0 0H{@width}"/>
+    for at in 0..total {
+      owner = if at < left { 0 } else if at < total - right { 1 } else { 2 }
+      <g class.staked={owner == 1}>
+        <Bead x={F64(at * 10 + 5 + owner * 60)} y={0.0} radius={4.8}/>
+      </g>
+    }
+  </svg>
+}

@@ -8,3 +8,15 @@
   margin-inline: auto;
   padding: 0.7rem 1.2rem 0;
 }
+
+header {
+  --portrait-size: 4.4rem;
+  display: grid;
+  grid-template: "face talk round tools" 1fr "face score score score" auto / auto minmax(0, 1fr) auto auto;
+  align-items: center;
+  gap: 0.2rem 0.8rem;
+}
+
+header > :global(svg) { grid-area: face }
+h1 { grid-area: round; margin: 0; color: var(--gold); font: italic 700 1.15rem var(--font-heading); letter-spacing: 0 }
+.tools { grid-area: tools; display: flex }

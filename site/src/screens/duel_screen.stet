@@ -1,15 +1,48 @@
 // The table, at whatever stage the duel has reached.
+import icons { Icon }
+import widgets/dialog
+import ../art/portrait { Portrait }
 import ../duel { Duel, rounds_in_a_duel }
+import ../session
 import ./packing_screen { PackingScreen }
 import ./round_screen { RoundScreen }
+import ./scoreboard { Scoreboard }
 
 pub view DuelScreen(duel: Duel) {
   <main class="duel">
-    <h1>"Round {duel.round_number()} of {rounds_in_a_duel}"</h1>
+    <header>
+      <Portrait rival={duel.rival}/>
+      <h1>"Round {duel.round_number()} of {rounds_in_a_duel}"</h1>
+      <div class="tools">
+        <button
+          class="ghost icon"
+          aria-label="Leave the duel"
+          data-tip="Leave the duel"
+          on.click={ask_to_leave()}
+        >
+          <Icon name={icons.log_out}/>
+        </button>
+      </div>
+      <Scoreboard duel={duel}/>
+    </header>
     match duel.stage {
       :packing(yours, _) => <PackingScreen packing={yours}/>
       :playing(round) => <RoundScreen round={round} rival={duel.rival}/>
-      :over => <p>"The nests are sealed."</p>
+      :over => <p>"The duel is over."</p>
     }
   </main>
+}
+
+action ask_to_leave() {
+  skip if running
+
+  if await dialog.confirm(
+    "Leave this duel?",
+    detail: "You can't come back to it.",
+    accept: "Leave",
+    decline: "Stay",
+    is_destructive: true,
+  ) {
+    session.leave()
+  }
 }

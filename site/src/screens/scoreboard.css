@@ -1,0 +1,4 @@
+.scoreboard { grid-area: score; display: grid; grid-template-columns: auto minmax(0, 1fr) auto; align-items: center; gap: 0.7rem }
+.purse { display: flex; align-items: baseline; gap: 0.4rem; margin: 0; font: 700 1.1rem var(--font-heading); white-space: nowrap }
+.purse:last-child { flex-direction: row-reverse }
+.purse b { min-width: 2ch; color: var(--gold); font: 700 1.5rem/1 var(--font-sans); text-align: center }

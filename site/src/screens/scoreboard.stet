@@ -1,0 +1,14 @@
+// The two purses, with an abacus between them.
+import ../art/beads { Abacus }
+import ../duel { Duel }
+import ../rules/betting { starting_beads }
+
+pub view Scoreboard(duel: Duel) {
+  live purses = duel.purses()
+
+  <div class="scoreboard">
+    <p class="purse">{duel.rival.label} <b>{@purses.rival}</b></p>
+    <Abacus left={@purses.rival} right={@purses.you} total={2 * starting_beads}/>
+    <p class="purse">"You" <b>{@purses.you}</b></p>
+  </div>
+}
