@@ -8,21 +8,22 @@ import ../rules/sight { Sight }
 import ./packer { chance_against_anyone }
 
 // How likely the other player's nest is to have each strength. Only the ratios matter.
-pub type Hunch { weights: Map<Int, F64> }
+pub type Hunch { pub readonly weights: Map<Int, F64>, pub readonly guess_count: Int }
 
 // Weighs each of `guesses`, so no contents are considered that wouldn't fit what's been revealed.
 pub fn Hunch.new(sight: Sight, mat: Mat, trust: F64) -> Hunch {
   shown = sight.theirs.at(mat).dolls
   boldness = beads_put_behind(sight.betting, sight.seat.other(), mat)
   var weights = Map<Int, F64>()
-  for guess in guesses(sight, mat) {
+  possible = guesses(sight, mat)
+  for guess in possible {
     nest = copy shown + guess.inside
     nest_strength = strength(nest)
     weight = F64(guess.ways) * tidiness(nest) * plausibility(nest_strength, boldness, trust)
     weights.get_or_insert(nest_strength, 0.0) += weight
   }
 
-  Hunch { weights }
+  Hunch { weights, guess_count: possible.size }
 }
 
 // The chance that a nest of this strength would win, where a tie counts as half.

@@ -10,6 +10,7 @@ import ../rules/nest { strength }
 import ../rules/places { Mat }
 import ../rules/sight { Glimpse, Sight }
 import ../session
+import ./gauge { Gauge }
 
 pub view Pair(sight: Sight, mat: Mat, rival_name: Str) {
   live pot = sight.betting.pots.at(mat)
@@ -23,6 +24,7 @@ pub view Pair(sight: Sight, mat: Mat, rival_name: Str) {
   >
     <p class="owner">"{rival_name}'s nest"</p>
     <div class="lineup theirs"><TheirNest glimpse={sight.theirs.at(mat)}/></div>
+    <Gauge sight={sight} mat={mat}/>
     <Stakes pot={@pot} rival_name={rival_name}/>
     <div class="lineup yours">
       <YourNest dolls={sight.own.dolls_on(mat)} on_show={sight.own_on_show.at(mat)}/>

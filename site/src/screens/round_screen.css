@@ -3,7 +3,7 @@
 .prompt button { min-width: 7rem }
 
 aside { display: flex; flex-direction: column; gap: 1rem }
-h2 { margin: 0 0 0.3rem; color: var(--gold); font: italic 700 1.1rem var(--font-heading) }
+aside :global(h2) { margin: 0 0 0.3rem; color: var(--gold); font: italic 700 1.1rem var(--font-heading) }
 
 .story { display: flex; flex: 1; flex-direction: column }
 .story ol { flex: 1 1 0; min-height: 5rem; margin: 0; padding: 0; overflow-y: auto; font-size: 0.85rem; list-style: none }

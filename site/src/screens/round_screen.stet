@@ -6,6 +6,7 @@ import ../rules/places { Mat, Seat }
 import ../rules/round { Round }
 import ../session
 import ./pair { Pair }
+import ./tally { Tally }
 
 const thinking_time = 1300ms
 
@@ -28,6 +29,7 @@ pub view RoundScreen(round: Round, rival: Rival) {
       }
     </div>
     <aside>
+      <Tally sight={@sight}/>
       <section class="story">
         <h2>"This round"</h2>
         <ol follow={@sentences.size}>

@@ -1,0 +1,11 @@
+.gauge { grid-area: gauge; display: grid; grid-template-columns: auto auto; align-items: baseline; justify-content: stretch }
+p { margin: 0; color: var(--linen-faint); font-size: 0.85rem; white-space: nowrap }
+b { color: var(--linen-ink); font-size: 1.25rem }
+.fillings { font-size: 0.75rem; text-align: end }
+svg { grid-column: 1 / -1; width: 100%; overflow: visible }
+
+.axis { stroke: #b79f7c }
+.bar { fill: var(--linen-faint); transform-origin: 0 30px; transition: scale 600ms }
+.beaten { fill: var(--win) }
+.stronger { fill: var(--thread) }
+.marker { fill: var(--linen-ink); font-size: 11px }

@@ -1,0 +1,60 @@
+// A chart of the strengths that the rival's nest could still have, beside the strength of yours.
+import ../rival/hunch { Hunch }
+import ../rules/nest { strength }
+import ../rules/places { Mat }
+import ../rules/sight { Sight }
+
+// All eight sizes in one color would make 58.
+const strengths_on_axis = 60
+const bar_width = 5
+const chart_height = 30.0
+
+pub view Gauge(sight: Sight, mat: Mat) {
+  // With no trust, the chart takes no notice of the stakes. Reading those is your job.
+  live hunch = Hunch(sight, mat, 0.0)
+  live own = strength(sight.own.dolls_on(mat))
+  live possible = @hunch.weights.keys().sorted()
+  live heaviest = @hunch.weights.values().max_by(weight => weight) else 1.0
+
+  <div
+    class="gauge"
+    data-tip="Each bar is a strength that this nest could have. Tall bars are likelier, and you beat the green ones."
+  >
+    <p class="range">
+      weakest = @possible.first() else 0
+      strongest = @possible.last() else 0
+      if weakest == strongest {
+        "Strength " <b>{weakest}</b>
+      } else {
+        "Could be " <b>"{weakest}–{strongest}"</b>
+      }
+    </p>
+    if not sight.theirs.at(mat).is_complete {
+      <p class="fillings">
+        {@hunch.guess_count.with_noun("possible filling", "possible fillings")}
+      </p>
+    }
+    <svg viewBox="0 0 {strengths_on_axis * bar_width} 44" aria-hidden="true">
+      <path class="axis" d="M0 {chart_height + 0.5}H{strengths_on_axis * bar_width}"/>
+      for value in 0..strengths_on_axis {
+        weight = @hunch.weights.get(value)
+        <rect
+          class="bar"
+          class.possible={weight is not none}
+          class.beaten={value < @own}
+          class.stronger={value > @own}
+          x={value * bar_width}
+          width={bar_width - 1}
+          height={chart_height}
+          style.scale="1 {if weight is some(share) { 0.07 + 0.93 * share / @heaviest } else { 0.0 }}"
+        />
+      }
+      <g class="marker" transform="translate({@own * bar_width + 2} {chart_height + 2.0})">
+        <path d="M0 0l5 8h-10Z"/>
+        <text x={if @own > 45 { -48 } else { 8 }} y="10">
+          "yours {@own}"
+        </text>
+      </g>
+    </svg>
+  </div>
+}
