@@ -1,4 +1,5 @@
 // Puts a round into words, using only what you can see of it.
+import ./rules/betting { Betting, opening_price }
 import ./rules/sight { Glimpse, Sight }
 
 // One sentence for each move so far.
@@ -33,15 +34,23 @@ pub fn situation(sight: Sight, rival_name: Str) -> Text {
   match betting.phase {
     :turn(:you) => {
       turns = betting.turns_left.you
-      "Your turn ({turns} left): stake on a mat, open a doll, or pass."
+      "Your turn ({turns} left): stake on a mat, pay {opening_price} to open a doll, or pass."
     }
     :answer(challenge) if challenge.to == :you => {
       forfeit = betting.pots.at(challenge.mat).staked.you
       "Call {betting.to_call()} on {challenge.mat.label}, or fold and lose the {forfeit} you have there."
     }
     :turn(_) | :answer(_) => "{rival_name} is thinking…"
-    :showdown => "Showdown!"
+    :showdown => "Showdown! Every doll is opened."
   }
+}
+
+// How a finished round went for you.
+pub fn outcome(betting: Betting) -> Text {
+  gain = betting.net_gain(:you)
+  beads = gain.abs().with_noun("bead", "beads")
+  if gain == 0 { return "You broke even this round." }
+  if gain > 0 { "You're up {beads} this round." } else { "You're down {beads} this round." }
 }
 
 // Whether passing now would end the betting.

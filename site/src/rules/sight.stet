@@ -1,6 +1,7 @@
 // What one player can see of a round.
 import ./betting { Betting, Move }
 import ./dolls { Doll, full_set, hand_size }
+import ./nest { strength }
 import ./packing { Packed }
 import ./places { Mat, PerMat, Seat }
 
@@ -40,4 +41,13 @@ pub fn Sight.unseen(self) -> List<Doll> {
 // How many of the other player's dolls aren't on show yet.
 pub fn Sight.hidden_count(self) -> Int {
   hand_size - Mat.all.sum(mat => @theirs.at(mat).dolls.size)
+}
+
+// Whoever made a stronger nest fold on this mat, once that can be seen.
+pub fn Sight.bluffer(self, mat: Mat) -> Seat? {
+  some(:folded(folder)) = @betting.pots.at(mat).ending else return none
+  if not @theirs.at(mat).is_complete or not @own_on_show.at(mat).is_complete { return none }
+  lead = strength(@own.dolls_on(mat)) - strength(@theirs.at(mat).dolls)
+  folder_was_ahead = if folder == @seat { lead > 0 } else { lead < 0 }
+  if folder_was_ahead { folder.other() } else { none }
 }

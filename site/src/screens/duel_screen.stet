@@ -27,7 +27,7 @@ pub view DuelScreen(duel: Duel) {
     </header>
     match duel.stage {
       :packing(yours, _) => <PackingScreen packing={yours}/>
-      :playing(round) => <RoundScreen round={round} rival={duel.rival}/>
+      :playing(round) => <RoundScreen round={round} rival={duel.rival} is_last={duel.is_decided()}/>
       :over => <p>"The duel is over."</p>
     }
   </main>

@@ -30,7 +30,7 @@ p { margin: 0 }
 .emerging { animation: emerge 600ms cubic-bezier(0.3, 1.2, 0.5, 1) }
 
 .stakes { grid-area: stakes; display: flex; align-items: center; justify-content: center; gap: 0.3rem; height: clamp(2.6rem, 7vh, 4rem) }
-.heap { height: 100%; aspect-ratio: 2 }
+.heap { height: 100%; aspect-ratio: 2.5 }
 .pot { color: var(--linen-faint); font-size: 0.85rem; white-space: nowrap }
 
 .verdict {
@@ -55,6 +55,7 @@ p { margin: 0 }
 .moves .open small { color: #ffcf7d }
 .moves .fold { flex: 1; background: #dcc9a3; color: var(--linen-ink) }
 .moves .call { flex: 1; background: var(--thread); color: #fff }
+.bluff { flex: 1; color: var(--thread); font: italic 700 1.2rem var(--font-heading); text-align: center; animation: stamp 350ms ease-in }
 .caption { color: var(--linen-faint); font-size: 0.8rem }
 
 .moves .stake {

@@ -12,14 +12,14 @@ import ../rules/sight { Glimpse, Sight }
 import ../session
 import ./gauge { Gauge }
 
-pub view Pair(sight: Sight, mat: Mat, rival_name: Str) {
+pub view Pair(sight: Sight, mat: Mat, rival_name: Str, is_spotlit: Bool) {
   live pot = sight.betting.pots.at(mat)
   live is_challenged = sight.betting.phase is :answer(challenge) and challenge.mat == mat
 
   <Cloth
     mat={mat}
     class="pair"
-    class.spotlit={@is_challenged}
+    class.spotlit={is_spotlit}
     class.folded={@pot.ending is some(:folded(_))}
   >
     <p class="owner">"{rival_name}'s nest"</p>
@@ -35,6 +35,8 @@ pub view Pair(sight: Sight, mat: Mat, rival_name: Str) {
         <Answers sight={sight} mat={mat}/>
       } else if @pot.ending is none and sight.betting.phase is not :showdown {
         <Offers sight={sight} mat={mat}/>
+      } else if sight.bluffer(mat) is some(seat) {
+        <p class="bluff">if seat == :you { "Your bluff worked!" } else { "You were bluffed!" }</p>
       }
     </div>
   </Cloth>
@@ -123,7 +125,6 @@ view OpenButton(sight: Sight, mat: Mat) {
     move={:open(mat)}
     class="open"
     aria-label="Open {mat.label}"
-    data-tip="Pay your rival {opening_price} bead to open one layer"
   >
     <Icon name={icons.eye}/> "Open" <small>"−{opening_price}"</small>
   </MoveButton>

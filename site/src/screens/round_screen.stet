@@ -1,5 +1,5 @@
-// The table while a round is being played. It draws only your `Sight` of the round.
-import ../narration { is_last_word, situation, story }
+// The table while a round is being played. The mats are given only your `Sight` of it.
+import ../narration { is_last_word, outcome, situation, story }
 import ../rival/characters { Rival }
 import ../rules/betting { ante }
 import ../rules/places { Mat, Seat }
@@ -9,8 +9,10 @@ import ./pair { Pair }
 import ./tally { Tally }
 
 const thinking_time = 1300ms
+const layer_time = 850ms
+const time_between_mats = 700ms
 
-pub view RoundScreen(round: Round, rival: Rival) {
+pub view RoundScreen(round: Round, rival: Rival, is_last: Bool) {
   live sight = round.sight(:you)
   live sentences = story(@sight, rival.label)
 
@@ -22,10 +24,26 @@ pub view RoundScreen(round: Round, rival: Rival) {
     session.take_step(:rival_moves)
   }
 
+  task hold_showdown {
+    run while round.showdown_mat() is not none
+    restart on round.showdown_mat()
+
+    await sleep(time_between_mats)
+    loop {
+      await sleep(layer_time)
+      session.take_step(:reveal)
+    }
+  }
+
   <div class="round" tabindex="-1" autofocus>
     <div class="mats">
       for mat in Mat.all {
-        <Pair sight={@sight} mat={mat} rival_name={rival.label}/>
+        <Pair
+          sight={@sight}
+          mat={mat}
+          rival_name={rival.label}
+          is_spotlit={spotlight(round) == mat}
+        />
       }
     </div>
     <aside>
@@ -43,11 +61,27 @@ pub view RoundScreen(round: Round, rival: Rival) {
         if @sight.betting.phase is not :showdown and @sentences.last() is some(latest) {
           <span class="muted">"{latest} "</span>
         }
-        {situation(@sight, rival.label)}
+        if round.is_finished() {
+          {outcome(round.betting)}
+        } else {
+          {situation(@sight, rival.label)}
+        }
       </p>
-      <button disabled={not @sight.allows(:pass)} on.click={session.commit_to(:play(:pass))}>
-        if is_last_word(@sight) { "Pass, and show down" } else { "Pass" }
-      </button>
+      if round.is_finished() {
+        <button class="primary" autofocus on.click={session.commit_to(:go_on)}>
+          if is_last { "See the result" } else { "Next round" }
+        </button>
+      } else if @sight.betting.phase is :showdown {
+        <button on.click={session.commit_to(:reveal_all)}>"Skip ahead"</button>
+      } else {
+        <button disabled={not @sight.allows(:pass)} on.click={session.commit_to(:play(:pass))}>
+          if is_last_word(@sight) { "Pass, and show down" } else { "Pass" }
+        </button>
+      }
     </footer>
   </div>
+}
+
+fn spotlight(round: Round) -> Mat? {
+  if round.betting.phase is :answer(challenge) { challenge.mat } else { round.showdown_mat() }
 }

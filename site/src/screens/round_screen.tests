@@ -1,5 +1,5 @@
-import test_tabs { BrowserTab, css, wait }
-import ../scenes { dolls_in, open_after, prompt }
+import test_tabs { BrowserTab, becomes_true, css, wait }
+import ../scenes { dolls_in, open_after, prompt, purses }
 
 with test_tabs
 
@@ -15,7 +15,7 @@ test "you see all of your own nests, and only the rival's outer dolls" {
   expect tab.texts(css(".own-strength b")) == ["23", "25", "11"]
   expect tab.count(css(".secret")) == 7 and tab.count(css(".theirs .tag")) == 0
   expect pots(tab) == ["4", "4", "4"]
-  expect prompt(tab) == "Your turn (4 left): stake on a mat, open a doll, or pass."
+  expect prompt(tab) == "Your turn (4 left): stake on a mat, pay 1 to open a doll, or pass."
 }
 
 test "opening a nest shows its next doll" {
@@ -88,4 +88,37 @@ test "a reload doesn't take back a move, or stall the rival" {
   tab.reload()
   wait(1500ms)
   expect latest(tab) == "Baba Zoya calls."
+}
+
+test "the showdown opens one mat at a time, and pays each pot when it gets there" {
+  tab = open_after([:stake(:sun, 3), :call, :stake(:moon, 1), :call, :pass, :pass])
+  wait(2s)
+  expect dolls_in(tab, "#mat-sun .theirs") == "gold 8" and tab.count(css(".hollow")) == 1
+  expect tab.count(css(".verdict")) == 0 and purses(tab) == ["30", "30"]
+  expect becomes_true(5s, () => tab.texts(css(".verdict")) == ["You win: +5"])
+  expect dolls_in(tab, "#mat-moon .theirs") == "green 8" and purses(tab) == ["30", "40"]
+  wait(20s)
+  expect dolls_in(tab, "#mat-moon .theirs") == "green 8, green 6, green 5, green 4, green 2, blue 1"
+  expect tab.texts(css(".range b")) == ["16", "39", "11"]
+  expect tab.texts(css(".verdict")) == ["You win: +5", "You lose: −3", "A tie: stakes returned"]
+  expect prompt(tab) == "You're up 2 beads this round." and purses(tab) == ["38", "42"]
+  tab.click("Next round")
+  expect tab.is_visible("Round 2 of 4") and purses(tab) == ["38", "42"]
+}
+
+test "skipping the showdown pays the same, and counts what opening cost" {
+  tab = open_after([:open(:star), :pass, :pass])
+  tab.click("Skip ahead")
+  tab.click("Next round")
+  expect prompt(tab) == "You're down 1 bead this round." and purses(tab) == ["41", "39"]
+}
+
+test "the showdown shows up a bluff, and only a bluff" {
+  tab = open_after([:stake(:moon, 5), :fold, :stake(:sun, 5), :fold, :stake(:star, 1), :fold])
+  expect tab.count(css(".bluff")) == 0
+  tab.click("Skip ahead")
+  expect tab.texts(css(".bluff")) == ["You were bluffed!", "Your bluff worked!"]
+  honest = open_after([:stake(:sun, 5), :fold, :stake(:moon, 5), :fold, :pass, :pass])
+  honest.click("Skip ahead")
+  expect honest.count(css(".verdict")) == 3 and honest.count(css(".bluff")) == 0
 }
