@@ -13,7 +13,7 @@ view Page() {
     if session.duel is some(duel) {
       <DuelScreen duel={duel}/>
     } else {
-      <Welcome on.choose={session.start(value)}/>
+      <Welcome/>
     }
   </div>
 }

@@ -63,6 +63,8 @@ pub fn Duel.is_decided(self) -> Bool {
   @round_number() >= rounds_in_a_duel or not can_pay_antes(@purses())
 }
 
+pub fn Duel.ended_early(self) -> Bool { @stage is :over and @past.size < rounds_in_a_duel }
+
 // Whoever has more beads, or none if they're level.
 pub fn Duel.leader(self) -> Seat? {
   purses = @purses()

@@ -3,9 +3,10 @@ import json
 import test_tabs { BrowserTab, css, open_blank_tab }
 import ./duel { Stage }
 import ./rival/characters { Rival }
-import ./rules/betting { Move }
+import ./rules/betting { Beads, Move }
 import ./rules/helpers { sample_round }
 import ./rules/packing { Packing }
+import ./rules/places { Both }
 import ./rules/round { Round }
 
 pub const storage_key = "dolls-within-dolls"
@@ -51,3 +52,11 @@ pub fn open_after(moves: [Move]) -> BrowserTab { open_at(:playing(round_after(mo
 
 // The rival's beads, and then yours.
 pub fn purses(tab: BrowserTab) -> List<Text> { tab.texts(css(".purse b")) }
+
+// The dolls of `sample_round`, played to the end from a purse of this size. You move first.
+pub fn finished_round(you: Beads, moves: [Move]) -> Round {
+  var round = Round(sample_round().packs, Both { you, rival: 80 - you }, :you)
+  for move in moves { expect round.play(round.betting.to_move() else panic("it's over"), move) }
+  while round.showdown_mat() is not none { round.reveal() }
+  round
+}

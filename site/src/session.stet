@@ -5,12 +5,16 @@ import storage
 import ./duel { Duel, Step }
 import ./rival/characters { Rival }
 
-pub data Saved { duel: Duel? = none }
+// How many finished duels you've won and lost against one rival.
+pub data Record { won: Int = 0, lost: Int = 0 }
+
+pub data Saved { duel: Duel? = none, records: Map<Rival, Record> = Map() }
 pub Saved is Json
 
 live saved = storage.slot("dolls-within-dolls", Saved {})
 
 pub live duel = @saved.value.duel
+pub live records = @saved.value.records
 
 pub fn start(rival: Rival) {
   var rng = random.new(new_seed())
@@ -36,7 +40,13 @@ pub action commit_to(step: Step) {
 
 fn Saved.apply(edit self, step: Step, seed: u64) {
   var rng = random.new(seed)
-  if edit @duel is some(current) { current.apply(step, edit rng) }
+  edit current = @duel else return
+  if current.stage is :over { return }
+  current.apply(step, edit rng)
+  if current.stage is :over and current.leader() is some(winner) {
+    edit record = @records.get_or_insert(current.rival, Record {})
+    if winner == :you { record.won += 1 } else { record.lost += 1 }
+  }
 }
 
 fn new_seed() -> u64 { Random.bytes(8).load_le64(0) }

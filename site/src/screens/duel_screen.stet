@@ -5,6 +5,7 @@ import ../art/portrait { Portrait }
 import ../duel { Duel, rounds_in_a_duel }
 import ../session
 import ./packing_screen { PackingScreen }
+import ./result_screen { ResultScreen }
 import ./round_screen { RoundScreen }
 import ./scoreboard { Scoreboard }
 
@@ -18,7 +19,7 @@ pub view DuelScreen(duel: Duel) {
           class="ghost icon"
           aria-label="Leave the duel"
           data-tip="Leave the duel"
-          on.click={ask_to_leave()}
+          on.click={if duel.stage is :over { session.leave() } else { ask_to_leave() }}
         >
           <Icon name={icons.log_out}/>
         </button>
@@ -28,7 +29,7 @@ pub view DuelScreen(duel: Duel) {
     match duel.stage {
       :packing(yours, _) => <PackingScreen packing={yours}/>
       :playing(round) => <RoundScreen round={round} rival={duel.rival} is_last={duel.is_decided()}/>
-      :over => <p>"The duel is over."</p>
+      :over => <ResultScreen duel={duel}/>
     }
   </main>
 }

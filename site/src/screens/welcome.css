@@ -44,6 +44,7 @@ h2 { margin: 0.75rem 0 0; color: var(--gold); font: italic 1.35rem var(--font-he
 .rival strong { font: 700 1.3rem var(--font-heading) }
 .temper { color: var(--gold); font-size: 0.75rem; letter-spacing: 0.12em; text-transform: uppercase }
 .habits { color: var(--muted-foreground); font-size: 0.9rem }
+.record { color: var(--gold); font-size: 0.85rem }
 
 @media (max-width: 700px) {
   .pitch { font-size: 1rem }

@@ -3,6 +3,7 @@ import ../art/doll { DollPicture }
 import ../art/portrait { Portrait }
 import ../rival/characters { Rival }
 import ../rules/dolls { Color, Doll, largest_size }
+import ../session
 
 table reputation(rival: Rival) -> (Str, Str) {
   :masha  => ("Gentle", "Packs in a hurry, loves to peek, and believes every stake.")
@@ -10,7 +11,7 @@ table reputation(rival: Rival) -> (Str, Str) {
   :zoya   => ("Ruthless", "Has counted every doll in the box, and hasn't blinked since Easter.")
 }
 
-pub view Welcome(on.choose: Rival) {
+pub view Welcome() {
   <main class="welcome">
     <div class="family" aria-hidden="true">
       for size in reverse 1..=largest_size {
@@ -28,11 +29,14 @@ pub view Welcome(on.choose: Rival) {
     <div class="rivals">
       for rival in Rival.all {
         (temper, habits) = reputation(rival)
-        <button class="plain rival" aria-label="Play {rival.label}" on.click={on.choose(rival)}>
+        <button class="plain rival" aria-label="Play {rival.label}" on.click={session.start(rival)}>
           <Portrait rival={rival}/>
           <strong>{rival.label}</strong>
           <span class="temper">{temper}</span>
           <span class="habits">{habits}</span>
+          if session.records.get(rival) is some(record) {
+            <span class="record">"You've won {record.won} and lost {record.lost}"</span>
+          }
         </button>
       }
     </div>

@@ -1,0 +1,94 @@
+// The end of a duel: who won, and where the beads went.
+import fields
+import extra/data_table
+import ../art/doll { DollPicture }
+import ../duel { Duel }
+import ../rules/dolls { Color, Doll }
+import ../rules/places { Mat, Seat }
+import ../rules/round { Round }
+import ../session
+
+// Your gains in one round.
+pub data LedgerRow { round: Int, sun: Int, moon: Int, star: Int, opening: Int, total: Int }
+pub LedgerRow is fields.Fields
+
+fn ledger(rounds: [Round]) -> List<LedgerRow> {
+  List.filled_by(rounds.size, at => {
+    betting = rounds[at].betting
+    LedgerRow {
+      round: at + 1,
+      sun: betting.pots.sun.gain(:you),
+      moon: betting.pots.moon.gain(:you),
+      star: betting.pots.star.gain(:you),
+      opening: betting.opening_gain(:you),
+      total: betting.net_gain(:you),
+    }
+  })
+}
+
+pub view ResultScreen(duel: Duel) {
+  live purses = duel.purses()
+
+  <div class="result" class.victory={duel.leader() == Seat.you}>
+    <div class="chorus" aria-hidden="true">
+      for at, size in [2, 4, 6, 8, 6, 4, 2] key at {
+        <span style.--order={at}>
+          <DollPicture
+            doll={Doll { size, color: Color.all[(at + 1) % 4] }}
+            is_open={duel.leader() == Seat.rival}
+          />
+        </span>
+      }
+    </div>
+    <h2 tabindex="-1" autofocus>
+      match duel.leader() {
+        some(:you) => "You win!"
+        some(:rival) => "{duel.rival.label} wins"
+        none => "A draw"
+      }
+    </h2>
+    <p class="summary">
+      "You finish with {@purses.you.with_noun("bead", "beads")} to {@purses.rival}."
+      if duel.ended_early() { " There weren't enough left on one side for another round." }
+    </p>
+    <Ledger rounds={duel.past}/>
+    <div class="row">
+      <button on.click={session.leave()}>"Choose another rival"</button>
+      <button class="primary" on.click={session.start(duel.rival)}>"Play again"</button>
+    </div>
+  </div>
+}
+
+view Ledger(rounds: [Round]) {
+  live columns = [
+    ("round", "Round"), ("sun", "Sun"), ("moon", "Moon"), ("star", "Star"), ("opening", "Opening"),
+    ("total", "Total"),
+  ].map(((field, label)) => data_table.column(field, label, sortable: false, numeric: true))
+  live table = data_table.table(ledger(rounds), row => "{row.round}", @columns)
+
+  <data_table.Table table={@table} label="Your beads, round by round" class="ledger" cards={false}>
+    view cell(row, field) {
+      round = rounds.get(row.round - 1) else return
+      if Mat.from_name(field) is some(mat) {
+        <Gain beads={round.betting.pots.at(mat).gain(:you)}/>
+        <small>{scoreline(round, mat)}</small>
+      } else if field == "round" {
+        {row.round}
+      } else {
+        <Gain beads={if field == "opening" { row.opening } else { row.total }}/>
+      }
+    }
+  </data_table.Table>
+}
+
+fn scoreline(round: Round, mat: Mat) -> Text {
+  strengths = round.strengths(mat)
+  note = if round.betting.pots.at(mat).ending is some(:folded(_)) { ", folded" } else { "" }
+  "{strengths.you} v {strengths.rival}{note}"
+}
+
+view Gain(beads: Int) {
+  <b class="gain" class.up={beads > 0} class.down={beads < 0}>
+    if beads > 0 { "+{beads}" } else if beads < 0 { "−{-beads}" } else { "0" }
+  </b>
+}

@@ -1,0 +1,59 @@
+import test_tabs { BrowserTab, css, wait }
+import ../scenes { finished_round, open_at, purses }
+
+with test_tabs
+
+// You go from 40 beads to 45, 44, 40 and then 47.
+pub fn open_last_showdown() -> BrowserTab {
+  past = [
+    finished_round(40, [:stake(:sun, 5), :call, :pass, :pass]),
+    finished_round(45, [:open(:star), :pass, :pass]),
+    finished_round(44, [:pass, :stake(:sun, 3), :fold, :pass, :pass]),
+  ]
+  last = finished_round(40, [
+    :stake(:moon, 5), :fold, :open(:sun), :stake(:star, 1), :fold, :pass, :pass,
+  ])
+  open_at(:playing(last), past: past)
+}
+
+test "the result lists what you won and lost on each mat" {
+  tab = open_last_showdown()
+  tab.click("See the result")
+  expect tab.is_visible("You win!") and tab.is_visible("You finish with 47 beads to 33.")
+  rows = tab.texts(css(".ledger .gain")).chunks(5).list().map(row => row.join(" "))
+  expect rows == ["+7 −2 0 0 +5", "+2 −2 0 −1 −1", "−2 −2 0 0 −4", "+2 +2 +2 +1 +7"]
+  expect tab.texts(css(".ledger small"))[6..9] == ["23 v 16, folded", "25 v 39", "11 v 11"]
+}
+
+test "a win is recorded once, and playing again starts from 40 beads each" {
+  tab = open_last_showdown()
+  tab.click("See the result")
+  tab.reload()
+  tab.click("Play again")
+  expect tab.is_visible("Round 1 of 4") and purses(tab) == ["40", "40"]
+  tab.click("Leave the duel")
+  tab.click("Leave")
+  expect tab.texts(css(".record")) == ["You've won 1 and lost 0"]
+}
+
+test "running out of beads loses the duel early" {
+  tab = open_at(:playing(finished_round(9, [
+    :stake(:moon, 3), :call, :open(:sun), :pass, :stake(:star, 1), :fold, :pass, :pass,
+  ])))
+  tab.click("See the result")
+  expect tab.is_visible("Baba Zoya wins")
+  expect tab.texts(css(".summary"))
+    == ["You finish with 5 beads to 75. There weren't enough left on one side for another round."]
+  wait(1s)
+  tab.click("Choose another rival")
+  expect tab.texts(css(".record")) == ["You've won 0 and lost 1"]
+}
+
+test "level purses are a draw, which isn't recorded" {
+  even = finished_round(40, [:pass, :pass])
+  tab = open_at(:playing(even), past: [even, even, even])
+  tab.click("See the result")
+  expect tab.is_visible("A draw")
+  tab.click("Choose another rival")
+  expect tab.is_visible("Choose your rival") and tab.count(css(".record")) == 0
+}
