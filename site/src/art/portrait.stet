@@ -1,7 +1,5 @@
 // The rivals' faces, each in a round frame of 100 by 100.
-import ../rival/characters { Rival }
-
-pub type Mood = calm | pleased | sour
+import ../rival/characters { Mood, Rival }
 
 table mouth(mood: Mood) -> Str {
   :calm    => "M44 68Q50 71 56 68"

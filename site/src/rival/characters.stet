@@ -14,3 +14,5 @@ pub table Rival | label: Str | care: Int | bluffing: F64 | trust: F64 | nerve: F
 }
 
 pub Rival is Json
+
+pub type Mood = calm | pleased | sour

@@ -3,16 +3,21 @@ import icons { Icon }
 import widgets/dialog
 import ../art/portrait { Portrait }
 import ../duel { Duel, rounds_in_a_duel }
+import ../rival/lines { line }
 import ../session
+import ../talk
 import ./packing_screen { PackingScreen }
 import ./result_screen { ResultScreen }
 import ./round_screen { RoundScreen }
 import ./scoreboard { Scoreboard }
 
 pub view DuelScreen(duel: Duel) {
+  live occasion = talk.occasion(duel)
+
   <main class="duel">
     <header>
-      <Portrait rival={duel.rival}/>
+      <Portrait rival={duel.rival} mood={@occasion.mood}/>
+      <p class="speech" key={@occasion}>{line(duel.rival, @occasion)}</p>
       <h1>"Round {duel.round_number()} of {rounds_in_a_duel}"</h1>
       <div class="tools">
         <button

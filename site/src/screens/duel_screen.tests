@@ -25,3 +25,15 @@ test "leaving a duel asks first" {
   tab.reload()
   expect tab.is_visible("Choose your rival")
 }
+
+test "the rival talks about what has just happened" {
+  tab = open_after([:pass, :stake(:moon, 5)])
+  expect tab.texts(css(".speech")) == ["Five. Do not hurry."]
+  tab.click("Fold")
+  expect tab.texts(css(".speech")) == ["A sensible child."]
+}
+
+test "the rival says the same over a bluff as over a great nest" {
+  bluff = open_after([:pass, :stake(:sun, 3)]).texts(css(".speech"))
+  expect open_after([:pass, :stake(:moon, 3)]).texts(css(".speech")) == bluff
+}

@@ -1,0 +1,45 @@
+// Chooses the rival's table talk from what you can already see, so it never gives a nest away.
+import ./duel { Duel }
+import ./rules/places { Mat, Seat }
+import ./rules/round { Round }
+import ./rival/lines { Occasion }
+
+pub fn occasion(duel: Duel) -> Occasion {
+  match duel.stage {
+    :packing(_, _) => if duel.past.is_empty() { :greets } else { :deals_again }
+    :playing(round) => if round.is_finished() { after_round(round) } else { during_round(round) }
+    :over => match duel.leader() {
+      some(:you) => :loses_duel
+      some(:rival) => :wins_duel
+      none => :draws
+    }
+  }
+}
+
+fn during_round(round: Round) -> Occasion {
+  if round.betting.phase is :showdown { return :shows_down }
+  latest = round.betting.history.last() else {
+    return if round.betting.to_move() == Seat.you { :waits } else { :begins }
+  }
+
+  match (latest.seat, latest.move) {
+    (:rival, :stake(_, beads)) => if beads == 5 { :stakes_high } else { :stakes }
+    (:rival, :open(mat)) => if round.glimpse(:you, mat).is_complete { :finds_nothing } else { :opens }
+    (:rival, :pass) => :passes
+    (:rival, :call) => :calls
+    (:rival, :fold) => :folds
+    (:you, :stake(_, _)) => :is_challenged
+    (:you, :open(_)) => :is_opened
+    (:you, :pass) => :sees_a_pass
+    (:you, :call) => :sees_a_call
+    (:you, :fold) => :sees_a_fold
+  }
+}
+
+fn after_round(round: Round) -> Occasion {
+  sight = round.sight(:you)
+  if Mat.all.any(mat => sight.bluffer(mat) == Seat.you) { return :was_bluffed }
+  if Mat.all.any(mat => sight.bluffer(mat) == Seat.rival) { return :bluffed_you }
+  gain = round.betting.net_gain(:rival)
+  if gain > 0 { :wins_round } else if gain < 0 { :loses_round } else { :draws }
+}
