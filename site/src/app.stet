@@ -2,11 +2,12 @@ import widgets/dialog
 import widgets/tooltips { Tooltips }
 import ./art/doll { Varnish }
 import ./screens/duel_screen { DuelScreen }
+import ./screens/handling
 import ./screens/welcome { Welcome }
 import ./session
 
 view Page() {
-  <div class="page dark">
+  <div class="page dark" on.keydown={handling.press(event)}>
     <Varnish/>
     <Tooltips/>
     <dialog.ConfirmDialog/>

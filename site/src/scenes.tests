@@ -56,7 +56,10 @@ pub fn purses(tab: BrowserTab) -> List<Text> { tab.texts(css(".purse b")) }
 // The dolls of `sample_round`, played to the end from a purse of this size. You move first.
 pub fn finished_round(you: Beads, moves: [Move]) -> Round {
   var round = Round(sample_round().packs, Both { you, rival: 80 - you }, :you)
-  for move in moves { expect round.play(round.betting.to_move() else panic("it's over"), move) }
+  for move in moves {
+    expect round.play(round.betting.to_move() else panic("it's over"), move)
+  }
+
   while round.showdown_mat() is not none { round.reveal() }
   round
 }

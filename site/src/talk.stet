@@ -24,7 +24,11 @@ fn during_round(round: Round) -> Occasion {
 
   match (latest.seat, latest.move) {
     (:rival, :stake(_, beads)) => if beads == 5 { :stakes_high } else { :stakes }
-    (:rival, :open(mat)) => if round.glimpse(:you, mat).is_complete { :finds_nothing } else { :opens }
+    (:rival, :open(mat)) => if round.glimpse(:you, mat).is_complete {
+      :finds_nothing
+    } else {
+      :opens
+    }
     (:rival, :pass) => :passes
     (:rival, :call) => :calls
     (:rival, :fold) => :folds

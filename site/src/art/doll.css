@@ -39,4 +39,5 @@ text { fill: var(--paint-ink); font: 800 37px var(--font-sans); text-anchor: mid
 .unknown path { fill: #4a2c1a14; stroke: #8a6f55; stroke-width: 2.5; stroke-dasharray: 6 6 }
 .unknown text { fill: #8a6f55; font-size: 52px }
 
-.shell { fill: var(--paint); stroke: #fff6df; stroke-width: 1.5; vector-effect: non-scaling-stroke }
+.shell { fill: var(--paint) }
+.glass { stroke: #2b130c; stroke-width: 1; vector-effect: non-scaling-stroke }

@@ -133,6 +133,7 @@ pub view Cutaway(dolls: [Doll]) {
       >
         <path class="shell" d={outline}/>
         <Face size={doll.size}/>
+        <path class="glass" d={outline} fill="url(#varnish)"/>
       </g>
     }
   </svg>

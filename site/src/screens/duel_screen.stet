@@ -6,6 +6,7 @@ import ../duel { Duel, rounds_in_a_duel }
 import ../rival/lines { line }
 import ../session
 import ../talk
+import ./guide { GuideButton }
 import ./packing_screen { PackingScreen }
 import ./result_screen { ResultScreen }
 import ./round_screen { RoundScreen }
@@ -20,6 +21,7 @@ pub view DuelScreen(duel: Duel) {
       <p class="speech" key={@occasion}>{line(duel.rival, @occasion)}</p>
       <h1>"Round {duel.round_number()} of {rounds_in_a_duel}"</h1>
       <div class="tools">
+        <GuideButton/>
         <button
           class="ghost icon"
           aria-label="Leave the duel"

@@ -3,14 +3,14 @@ import ../art/doll { Cutaway, DollPicture }
 import ../rules/dolls { Doll }
 import ../rules/nest { match_bonus, score, strength }
 
-pub view NestPreview(dolls: [Doll]) {
+pub view NestPreview(dolls: [Doll], tip: Str) {
   <div class="preview">
     if dolls.first() is some(outer) {
       <figure><DollPicture doll={outer}/><figcaption>"What shows"</figcaption></figure>
       <figure><Cutaway dolls={dolls}/><figcaption>"Your secret"</figcaption></figure>
       <p class="strength"><b>{strength(dolls)}</b> <span>"strength"</span></p>
     } else {
-      <p class="vacant">"Put dolls here. Each slips inside the next larger one."</p>
+      <p class="vacant">{tip}</p>
     }
   </div>
 }

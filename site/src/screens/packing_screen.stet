@@ -2,80 +2,49 @@
 import icons { Icon }
 import page
 import extra/sortable/dragging
-import widgets/shortcuts { Command }
 import ../art/cloth { Cloth }
 import ../art/doll { DollPicture }
 import ../art/figure { Figure }
-import ../duel { Step }
 import ../rules/dolls { Doll }
-import ../rules/nest { strength }
+import ../rules/nest { match_bonus, strength }
 import ../rules/packing { Packing }
 import ../rules/places { Mat }
 import ../session
+import ./handling { hold, put_down, rearrange }
 import ./nest_preview { Arithmetic, NestPreview }
 
-// With no mat, a doll goes back to your hand.
-const key_commands: List<Command<Mat?>> = [
-  Command { id: Mat.sun, label: "Put her on the Sun mat", keys: "1" },
-  Command { id: Mat.moon, label: "Put her on the Moon mat", keys: "2" },
-  Command { id: Mat.star, label: "Put her on the Star mat", keys: "3" },
-  Command { id: none, label: "Back to your hand", keys: "0" },
-]
-
 pub view PackingScreen(packing: Packing) {
-  var held: Doll? = none
-  var keys = shortcuts.Listener()
-  live drag = dragging.drag<Doll>(
-    on.lift: @held = value,
-    on.follow: {},
-    on.drop: drop(),
-    on.cancel: @held = none,
-  )
-
-  fn put_down(doll: Doll, mat: Mat?) {
-    change(if mat is some(chosen) { :place(doll, chosen) } else { :take_out(doll) })
-  }
-
-  fn change(step: Step) {
-    @held = none
-    session.take_step(step)
-  }
+  live drag =
+    dragging.drag<Doll>(on.lift: hold(value), on.follow: {}, on.drop: drop(), on.cancel: hold(none))
 
   fn grab(doll: Doll, event: PointerEvent) { @drag.begin(doll, event.handle, on_handle: true) }
 
   fn drop() {
-    doll = @held else return
+    doll = handling.held else return
     if Mat.all.first_where(mat => is_over("#mat-{mat.name}", @drag.pointer)) is some(mat) {
       put_down(doll, mat)
     } else if is_over("#hand", @drag.pointer) {
       put_down(doll, none)
     }
 
-    @held = none
+    hold(none)
   }
 
-  // If no doll is held, a key moves the largest that's left, so ten presses can pack a hand.
-  fn press(key: KeyEvent) {
-    if key.key == "Escape" { @held = none }
-    mat = @keys.press(key, key_commands) else return
-    put_down(@held else packing.loose().first() else return, mat)
-  }
-
-  <div class="packing" tabindex="-1" autofocus on.keydown={press(event)}>
+  <div class="packing" tabindex="-1" autofocus on.mount={hold(none)}>
     <div class="mats">
       for mat in Mat.all {
         dolls = packing.nests.at(mat).dolls
         <Cloth mat={mat} class="workbench">
-          <NestPreview dolls={dolls}/>
+          <NestPreview dolls={dolls} tip={tip(mat)}/>
           <div class="lineup">
             for depth, doll in dolls key doll {
-              <Pick doll={doll} held={edit @held} on.pointerdown={grab(doll, event)}>
+              <Pick doll={doll} on.pointerdown={grab(doll, event)}>
                 <Figure dolls={dolls} depth={depth} is_whole={true}/>
               </Pick>
             }
           </div>
           <Arithmetic dolls={dolls}/>
-          if @held is some(doll) and packing.mat_of(doll) != mat {
+          if handling.held is some(doll) and packing.mat_of(doll) != mat {
             <Landing packing={packing} doll={doll} mat={mat} on.click={put_down(doll, mat)}/>
           }
         </Cloth>
@@ -83,33 +52,46 @@ pub view PackingScreen(packing: Packing) {
     </div>
     <section id="hand" class="hand" aria-label="Your hand">
       for doll in packing.loose() key doll {
-        <Pick doll={doll} held={edit @held} on.pointerdown={grab(doll, event)}>
+        <Pick doll={doll} on.pointerdown={grab(doll, event)}>
           <DollPicture doll={doll}/>
         </Pick>
       }
-      if packing.loose().is_empty() { <p class="muted">"Your hand is empty."</p> }
-      if @held is some(doll) and packing.mat_of(doll) is not none {
+      if packing.loose().is_empty() {
+        <p class="muted">
+          "Each nest will face one of your rival's, and the stronger takes the beads."
+        </p>
+      }
+      if handling.held is some(doll) and packing.mat_of(doll) is not none {
         <button class="take-back" on.click={put_down(doll, none)}>"Back to your hand"</button>
       }
     </section>
     <footer class="prompt">
-      <p role="status">{instruction(packing, @held)}</p>
-      <button class="ghost" on.click={change(:unpack)}>
+      <p role="status">{instruction(packing, handling.held)}</p>
+      <button class="ghost" on.click={rearrange(:unpack)}>
         <Icon name={icons.rotate_ccw}/> "Unpack"
       </button>
-      <button class="ghost" on.click={change(:pack_for_me)}>
+      <button class="ghost" on.click={rearrange(:pack_for_me)}>
         <Icon name={icons.wand_sparkles}/> "Pack for me"
       </button>
       <button class="primary" disabled={packing.seal() is none} on.click={session.commit_to(:seal)}>
         "Seal the nests"
       </button>
     </footer>
-    if @drag.is_lifted and @held is some(doll) {
+    if @drag.is_lifted and handling.held is some(doll) {
       <div class="carried" style.left="{@drag.pointer.x}px" style.top="{@drag.pointer.y}px">
         <DollPicture doll={doll}/>
       </div>
     }
   </div>
+}
+
+// The empty mats teach the three things that there are to know about packing.
+fn tip(mat: Mat) -> Text {
+  match mat {
+    :sun => "Each doll slips inside a larger one. Their sizes add up."
+    :moon => "A doll directly inside one of her own color adds {match_bonus}."
+    :star => "The innermost doll counts double, even if she's alone."
+  }
 }
 
 fn is_over(selector: Str, point: dragging.Point) -> Bool {
@@ -128,12 +110,12 @@ fn instruction(packing: Packing, held: Doll?) -> Text {
   "Happy with them? Once they're sealed, there's no repacking."
 }
 
-view Pick(doll: Doll, edit held: Doll?, children: view(), ...button) {
+view Pick(doll: Doll, children: view(), ...button) {
   <button
     class="plain pick"
     aria-label="Pick up the {doll.name()}"
-    aria-pressed={@held == doll}
-    on.click={@held = if @held == doll { none } else { doll }}
+    aria-pressed={handling.held == doll}
+    on.click={hold(if handling.held == doll { none } else { doll })}
     ...
   >
     children()

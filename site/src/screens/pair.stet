@@ -36,7 +36,9 @@ pub view Pair(sight: Sight, mat: Mat, rival_name: Str, is_spotlit: Bool) {
       } else if @pot.ending is none and sight.betting.phase is not :showdown {
         <Offers sight={sight} mat={mat}/>
       } else if sight.bluffer(mat) is some(seat) {
-        <p class="bluff">if seat == :you { "Your bluff worked!" } else { "You were bluffed!" }</p>
+        <p class="bluff">
+          if seat == :you { "Your bluff worked!" } else { "You were bluffed!" }
+        </p>
       }
     </div>
   </Cloth>
@@ -120,12 +122,7 @@ view Answers(sight: Sight, mat: Mat) {
 }
 
 view OpenButton(sight: Sight, mat: Mat) {
-  <MoveButton
-    sight={sight}
-    move={:open(mat)}
-    class="open"
-    aria-label="Open {mat.label}"
-  >
+  <MoveButton sight={sight} move={:open(mat)} class="open" aria-label="Open {mat.label}">
     <Icon name={icons.eye}/> "Open" <small>"−{opening_price}"</small>
   </MoveButton>
 }

@@ -8,10 +8,16 @@ pub view Tally(sight: Sight) {
 
   <section class="tally">
     <h2>"Who could be hiding?"</h2>
-    <div class="chips" role="img" aria-label="Not yet seen: {@unseen.map(doll => doll.name()).join(", ")}">
+    <div
+      class="chips"
+      role="img"
+      aria-label="Not yet seen: {@unseen.map(doll => doll.name()).join(", ")}"
+    >
       for color in Color.all {
         for size in reverse 1..=largest_size {
-          <span class="token paint-{color.name}" class.unseen={@unseen.has(Doll { size, color })}>{size}</span>
+          <span class="token paint-{color.name}" class.unseen={@unseen.has(Doll { size, color })}>
+            {size}
+          </span>
         }
       }
     </div>

@@ -4,6 +4,7 @@ import ../art/portrait { Portrait }
 import ../rival/characters { Rival }
 import ../rules/dolls { Color, Doll, largest_size }
 import ../session
+import ./guide { GuideButton }
 
 table reputation(rival: Rival) -> (Str, Str) {
   :masha  => ("Gentle", "Packs in a hurry, loves to peek, and believes every stake.")
@@ -40,5 +41,6 @@ pub view Welcome() {
         </button>
       }
     </div>
+    <GuideButton/>
   </main>
 }
