@@ -11,9 +11,15 @@ import ./rules/round { Round }
 
 pub const storage_key = "dolls-within-dolls"
 
+// The sound is off, since the simulated browser has none, and a real one is much slower.
 pub fn open_at(stage: Stage, past: [Round] = [], rival: Rival = :zoya) -> BrowserTab {
   tab = open_blank_tab()
-  duel = json.fill(`{"duel": {"rival": ?, "stage": ?, "past": ?}}`, rival, stage, past.list())
+  duel = json.fill(
+    `{"duel": {"rival": ?, "stage": ?, "past": ?}, "is_muted": true}`,
+    rival,
+    stage,
+    past.list(),
+  )
   tab.store(:local, storage_key, duel)
   tab.visit("/")
   tab

@@ -2,19 +2,22 @@
 import json { Json }
 import random
 import storage
+import ./cues { cue_between }
 import ./duel { Duel, Step }
 import ./rival/characters { Rival }
+import ./sound
 
 // How many finished duels you've won and lost against one rival.
 pub data Record { won: Int = 0, lost: Int = 0 }
 
-pub data Saved { duel: Duel? = none, records: Map<Rival, Record> = Map() }
+pub data Saved { duel: Duel? = none, records: Map<Rival, Record> = Map(), is_muted: Bool = false }
 pub Saved is Json
 
 live saved = storage.slot("dolls-within-dolls", Saved {})
 
 pub live duel = @saved.value.duel
 pub live records = @saved.value.records
+pub live is_muted = @saved.value.is_muted
 
 pub fn start(rival: Rival) {
   var rng = random.new(new_seed())
@@ -24,9 +27,14 @@ pub fn start(rival: Rival) {
 
 pub fn leave() { @saved.change(it => it.duel = none) }
 
+pub fn toggle_sound() { @saved.change(it => it.is_muted = not it.is_muted) }
+
 pub fn take_step(step: Step) {
+  before = @duel else return
   seed = new_seed()
   @saved.change(it => it.apply(step, seed))
+  after = @duel else return
+  if not @is_muted and cue_between(before, after) is some(cue) { sound.play(cue) }
 }
 
 // Takes a step that can't be taken back. The next button often appears under the pointer, so the

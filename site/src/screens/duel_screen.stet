@@ -22,6 +22,7 @@ pub view DuelScreen(duel: Duel) {
       <h1>"Round {duel.round_number()} of {rounds_in_a_duel}"</h1>
       <div class="tools">
         <GuideButton/>
+        <SoundButton/>
         <button
           class="ghost icon"
           aria-label="Leave the duel"
@@ -39,6 +40,19 @@ pub view DuelScreen(duel: Duel) {
       :over => <ResultScreen duel={duel}/>
     }
   </main>
+}
+
+view SoundButton() {
+  live label = if session.is_muted { "Turn the sound on" } else { "Turn the sound off" }
+
+  <button
+    class="ghost icon"
+    aria-label={@label}
+    data-tip={@label}
+    on.click={session.toggle_sound()}
+  >
+    <Icon name={if session.is_muted { icons.volume_x } else { icons.volume_2 }}/>
+  </button>
 }
 
 action ask_to_leave() {

@@ -37,3 +37,10 @@ test "the rival says the same over a bluff as over a great nest" {
   bluff = open_after([:pass, :stake(:sun, 3)]).texts(css(".speech"))
   expect open_after([:pass, :stake(:moon, 3)]).texts(css(".speech")) == bluff
 }
+
+test "the choice of sound outlasts a reload" {
+  tab = open_packing()
+  tab.click("Turn the sound on")
+  tab.reload()
+  expect tab.is_visible("Turn the sound off")
+}

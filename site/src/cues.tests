@@ -1,0 +1,19 @@
+import json
+import random
+import ./duel { Step }
+import ./rules/helpers { sample_round }
+
+fn cue_for(step: Step) -> Cue? {
+  text = json.fill(`{"rival": "zoya", "stage": {"playing": ?}, "past": []}`, sample_round())
+  before = json.decode<Duel>(text)
+  var after = copy before, rng = random.new(0)
+  after.apply(step, edit rng)
+  cue_between(before, after)
+}
+
+test "a doll pops, beads clatter, and a step that does nothing is silent" {
+  expect cue_for(:play(:open(:moon))) == Cue.pop
+  expect cue_for(:play(:stake(:moon, 1))) == Cue.clatter
+  expect cue_for(:play(:pass)) == Cue.knock
+  expect cue_for(:play(:call)) is none
+}
