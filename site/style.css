@@ -37,13 +37,32 @@
 .lineup > :last-child { flex: none }
 
 /* The bar at the foot of the table, which says what to do next. */
-.prompt { display: flex; flex-wrap: wrap; align-items: center; gap: 0.5rem; min-height: 3.4rem; padding-bottom: 0.8rem }
+.prompt {
+  position: sticky;
+  bottom: 0;
+  z-index: 2;
+  display: flex;
+  flex-wrap: wrap;
+  align-items: center;
+  gap: 0.5rem;
+  margin-block: -0.3rem 0;
+  padding: 0.55rem 0.6rem 0.55rem 1rem;
+  border-radius: 0.8rem 0.8rem 0 0;
+  background: var(--card);
+}
+
 .prompt > p { flex: 1; margin: 0; font-size: 1.05rem }
 
 .paint-red { --paint: #d8343a; --paint-dark: #a51c27; --paint-trim: #ffd873; --paint-ink: #a51c27 }
 .paint-blue { --paint: #3471cc; --paint-dark: #1f4a96; --paint-trim: #e6f2ff; --paint-ink: #1f4a96 }
 .paint-green { --paint: #2f9660; --paint-dark: #1a6641; --paint-trim: #e9f5b0; --paint-ink: #1a6641 }
 .paint-gold { --paint: #f7c139; --paint-dark: #e39a14; --paint-trim: #8a3410; --paint-ink: #8a4a08 }
+
+@media (max-width: 700px) {
+  .mats { grid-template-columns: minmax(0, 1fr); gap: 0.5rem }
+  .prompt { margin-inline: -0.5rem; padding-left: 0.7rem }
+  .prompt > p { font-size: 0.9rem; line-height: 1.3 }
+}
 
 @keyframes wobble { 20% { rotate: -7deg } 45% { rotate: 5deg } 70% { rotate: -2.5deg } }
 

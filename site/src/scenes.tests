@@ -2,7 +2,6 @@
 import json
 import test_tabs { BrowserTab, css, open_blank_tab }
 import ./duel { Stage }
-import ./rival/characters { Rival }
 import ./rules/betting { Beads, Move }
 import ./rules/helpers { sample_round }
 import ./rules/packing { Packing }
@@ -12,15 +11,13 @@ import ./rules/round { Round }
 pub const storage_key = "dolls-within-dolls"
 
 // The sound is off, since the simulated browser has none, and a real one is much slower.
-pub fn open_at(stage: Stage, past: [Round] = [], rival: Rival = :zoya) -> BrowserTab {
+pub fn save(tab: BrowserTab, stage: Stage, past: [Round] = []) {
+  tab.store(:local, storage_key, json.fill(`{"duel": {"rival": "zoya", "stage": ?, "past": ?}, "is_muted": true}`, stage, past.list()))
+}
+
+pub fn open_at(stage: Stage, past: [Round] = []) -> BrowserTab {
   tab = open_blank_tab()
-  duel = json.fill(
-    `{"duel": {"rival": ?, "stage": ?, "past": ?}, "is_muted": true}`,
-    rival,
-    stage,
-    past.list(),
-  )
-  tab.store(:local, storage_key, duel)
+  save(tab, stage, past: past)
   tab.visit("/")
   tab
 }

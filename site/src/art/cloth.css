@@ -22,3 +22,8 @@ h2 {
   color: var(--thread);
   font: italic 700 1.15rem var(--font-heading);
 }
+
+@media (max-width: 700px) {
+  .cloth { padding: 0.7rem 0.6rem; background-position: 0 2px, 0 calc(100% - 2px), 0 0, 0 0; background-size: 5px 5px, 5px 5px, auto, auto }
+  h2 { font-size: 1rem }
+}

@@ -12,3 +12,7 @@
 }
 
 .matching { background: var(--paint-ink) }
+
+@media (max-width: 700px) {
+  .tag { padding: 0 0.15rem; font-size: 0.62rem; line-height: 0.95rem }
+}

@@ -3,8 +3,7 @@
   grid-template: auto 1fr / minmax(0, 1fr);
   gap: 0.8rem;
   width: 100%;
-  max-width: 84rem;
-  max-height: 66rem;
+  max-width: max(84rem, 165vh);
   margin-inline: auto;
   padding: 0.7rem 1.2rem 0;
 }
@@ -35,3 +34,15 @@ h1 { grid-area: round; margin: 0; color: var(--gold); font: italic 700 1.15rem v
 }
 
 @keyframes speak { from { opacity: 0; scale: 0.7 } }
+
+@media (max-width: 700px) {
+  .duel { gap: 0.5rem; padding: 0.4rem 0.5rem 0 }
+
+  header {
+    --portrait-size: 3.4rem;
+    grid-template: "face round tools" auto "face talk talk" minmax(2.5rem, auto) "score score score" auto / auto 1fr auto;
+    gap: 0 0.5rem;
+  }
+
+  .speech { padding: 0.15rem 0.6rem; font-size: 0.95rem }
+}

@@ -1,5 +1,5 @@
-import test_tabs { css }
-import ../scenes { open_after, open_packing, purses }
+import test_tabs { css, wait }
+import ../scenes { finished_round, open_after, open_at, open_packing, purses, round_after, save }
 
 with test_tabs
 
@@ -43,4 +43,43 @@ test "the choice of sound outlasts a reload" {
   tab.click("Turn the sound on")
   tab.reload()
   expect tab.is_visible("Turn the sound off")
+}
+
+test "every screen fits a phone" {
+  set_time_limit(120s)
+  round =
+    finished_round(40, [:stake(:sun, 5), :fold, :stake(:moon, 5), :fold, :stake(:star, 1), :fold])
+  tab = match each("packing", "betting", "showdown", "result") {
+    "packing" => open_packing()
+    "betting" => open_after([])
+    "showdown" => open_at(:playing(round))
+    else => open_at(:over, past: [round, round, round, round])
+  }
+
+  tab.resize(360, 700)
+  expect not tab.overflows_horizontally(css("html"))
+}
+
+test "on a phone, a stake on the last mat brings its buttons into view" {
+  set_time_limit(120s)
+  tab = open_after([])
+  tab.resize(360, 600)
+  wait(1s)
+  save(tab, :playing(round_after([:pass, :stake(:star, 3)])))
+  wait(1s)
+  call = tab.bounding_box("Call 3")
+  expect call.y + call.height <= tab.bounding_box(css(".prompt")).y
+}
+
+test "a finger can drag a doll, and an interrupted touch leaves her where she was" {
+  set_time_limit(120s)
+  tab = open_packing()
+  tab.resize(390, 900)
+  for is_interrupted in [true, false] {
+    tab.finger_down("Pick up the red 8", 20.0, 30.0)
+    tab.finger_move(css("#mat-star"), 100.0, 50.0)
+    if is_interrupted { tab.cancel_touch() } else { tab.finger_up() }
+    expect tab.count(css("#mat-star .pick")) == if is_interrupted { 0 } else { 1 }
+    expect tab.count(css(".carried, .landing")) == 0
+  }
 }

@@ -9,3 +9,10 @@ svg { grid-column: 1 / -1; width: 100%; overflow: visible }
 .beaten { fill: var(--win) }
 .stronger { fill: var(--thread) }
 .marker { fill: var(--linen-ink); font-size: 11px }
+
+@media (max-width: 850px) {
+  p { font-size: 0.75rem }
+  b { font-size: 1.05rem }
+  .fillings { display: none }
+  .marker { font-size: 15px }
+}

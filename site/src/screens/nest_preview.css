@@ -12,3 +12,11 @@ figcaption, .strength span, .arithmetic, .vacant { color: var(--linen-faint); fo
 .strength { display: grid; margin: 0; text-align: center }
 .strength b { font-size: 2.4rem; line-height: 1 }
 .arithmetic { min-height: 1.2rem; margin: 0; text-align: center }
+
+@media (max-width: 700px) {
+  .preview { min-height: 0 }
+  figure { display: none }
+  .strength b { font-size: 1.8rem }
+  .arithmetic { grid-area: 3 / 2; min-height: 1rem; line-height: 1rem }
+  .vacant { position: absolute; inset: 0 0.8rem 0 5rem; align-content: center; max-width: none }
+}

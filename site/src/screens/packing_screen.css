@@ -45,3 +45,15 @@
 .take-back { position: absolute; top: 0.5rem; right: 0.5rem }
 
 @keyframes drop-in { from { opacity: 0; transform: translateY(-2rem) } }
+
+@media (max-width: 700px) {
+  .packing { gap: 0.5rem }
+  .workbench { grid-template: auto 1fr auto / 4.2rem minmax(0, 1fr); gap: 0 }
+  .lineup { --doll-unit: clamp(2.7px, 0.39vh, 4px); grid-area: 1 / 2 / span 2; align-self: center }
+  .landing { place-items: end; padding: 0.55rem; font-size: 0.8rem; outline-offset: 1px }
+  .workbench:has(.landing) :global(.arithmetic) { visibility: hidden }
+  .hand { --doll-unit: 3.3px; gap: 0.2rem 0.6rem; min-height: 5.5rem; padding: 0.4rem }
+  .prompt { justify-content: space-between; gap: 0.3rem }
+  .prompt > p { flex-basis: 100% }
+  .prompt button { padding-inline: 0.5rem; font-size: 0.9rem }
+}

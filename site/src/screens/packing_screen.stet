@@ -103,7 +103,7 @@ fn instruction(packing: Packing, held: Doll?) -> Text {
   if held is some(doll) { return "Choose a mat for the {doll.name()}." }
   loose = packing.loose().size
   if loose > 0 {
-    return "Drag each doll to a mat, or tap her and then the mat. {loose} left to pack."
+    return "Drag or tap each doll onto a mat. {loose} left to pack."
   }
 
   if packing.empty_mats().first() is some(mat) { return "The {mat.label} mat needs a doll too." }

@@ -10,6 +10,7 @@
     "strength strength" auto
     "moves moves" 2.6rem / auto minmax(0, 1fr);
   align-items: center;
+  scroll-margin: 0.5rem 0 5.5rem 0;
   transition: box-shadow 300ms, filter 300ms;
 }
 
@@ -17,12 +18,14 @@
 .pair.folded:not(.spotlit) { filter: brightness(0.8) }
 
 p { margin: 0 }
+.pair > :global(h2) { grid-area: name }
 .owner { grid-area: owner; color: var(--linen-faint); font-size: 0.8rem; text-align: end }
 .theirs { grid-area: theirs; padding-top: 0.7rem }
 .yours { grid-area: yours }
 .own-strength { grid-area: strength; color: var(--linen-faint); font-size: 0.85rem; text-align: center }
 .own-strength b, .pot b { color: var(--linen-ink); font-size: 1.25rem }
 
+.own-strength small { margin-left: 0.5rem; color: inherit; font-size: 0.72rem }
 .place { transition: opacity 400ms }
 .secret { opacity: 0.5 }
 .mystery { margin-bottom: calc(1.15rem + 2px) }
@@ -30,7 +33,7 @@ p { margin: 0 }
 .emerging { animation: emerge 600ms cubic-bezier(0.3, 1.2, 0.5, 1) }
 
 .stakes { grid-area: stakes; display: flex; align-items: center; justify-content: center; gap: 0.3rem; height: clamp(2.6rem, 7vh, 4rem) }
-.heap { height: 100%; aspect-ratio: 2.5 }
+.heap { height: 100%; aspect-ratio: 2.5; max-width: 50% }
 .pot { color: var(--linen-faint); font-size: 0.85rem; white-space: nowrap }
 
 .verdict {
@@ -73,3 +76,35 @@ p { margin: 0 }
 }
 
 @keyframes stamp { from { opacity: 0; scale: 2.2 } }
+
+@media (max-width: 850px) {
+  .pair { padding-inline: 0.45rem }
+  .own-strength small { display: none }
+  .moves .open :global(svg) { display: none }
+  .moves { gap: 0.15rem; font-size: 0.85rem }
+  .moves .stake { width: 2rem; min-height: 2rem }
+}
+
+/* On a phone the mats are stacked, and the two nests face each other from the left and right. */
+@media (max-width: 700px) {
+  .pair {
+    --doll-unit: 2.9px;
+    grid-template:
+      "name strength" auto
+      "theirs yours" auto
+      "gauge stakes" auto
+      "moves moves" auto / minmax(0, 1fr) minmax(0, 1fr);
+    column-gap: 0.7rem;
+  }
+
+  .owner { grid-area: name; font-size: 0.7rem }
+  .theirs { padding-top: 0.4rem }
+  .yours { align-self: stretch; padding-left: 0.4rem; border-left: 1px dashed #b79f7c }
+  .own-strength b, .pot b { font-size: 1.05rem }
+  .hollow { font-size: 0.9rem }
+  .stakes { height: 2.4rem }
+  .verdict { padding-inline: 0.5rem; font-size: 0.8rem; line-height: 1.2 }
+  .moves { gap: 0.4rem; margin-top: 0.1rem }
+  .moves .open :global(svg) { display: block }
+  .moves .stake { width: 2.5rem; min-height: 2.3rem }
+}

@@ -29,7 +29,10 @@ pub view Pair(sight: Sight, mat: Mat, rival_name: Str, is_spotlit: Bool) {
     <div class="lineup yours">
       <YourNest dolls={sight.own.dolls_on(mat)} on_show={sight.own_on_show.at(mat)}/>
     </div>
-    <p class="own-strength">"Your nest: " <b>{strength(sight.own.dolls_on(mat))}</b></p>
+    <p class="own-strength">
+      "Your nest: " <b>{strength(sight.own.dolls_on(mat))}</b>
+      if sight.own_on_show.at(mat).dolls.size < sight.own.dolls_on(mat).size { <small>"faded dolls are secret"</small> }
+    </p>
     <div class="moves">
       if @is_challenged and sight.allows(:call) {
         <Answers sight={sight} mat={mat}/>

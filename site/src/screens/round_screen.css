@@ -9,3 +9,9 @@ aside :global(h2) { margin: 0 0 0.3rem; color: var(--gold); font: italic 700 1.1
 .story ol { flex: 1 1 0; min-height: 5rem; margin: 0; padding: 0; overflow-y: auto; font-size: 0.85rem; list-style: none }
 .story li { margin: 0; padding: 0.2rem 0; border-top: 1px solid #ffffff12; color: var(--muted-foreground) }
 .story li:last-child { color: var(--foreground) }
+
+@media (max-width: 1100px) {
+  .round { grid-template: 1fr auto auto / minmax(0, 1fr) }
+  aside { display: grid; grid-template-columns: repeat(auto-fit, minmax(16rem, 1fr)) }
+  .story ol { min-height: 8rem }
+}

@@ -35,6 +35,14 @@ pub view RoundScreen(round: Round, rival: Rival, is_last: Bool) {
     }
   }
 
+  // On a phone, the mat that matters may be off the screen.
+  task follow_spotlight {
+    restart on spotlight(round)
+
+    await next_draw()
+    if spotlight(round) is some(mat) { Window.scroll_into_view("mat-{mat.name}") }
+  }
+
   <div class="round" tabindex="-1" autofocus>
     <div class="mats">
       for mat in Mat.all {

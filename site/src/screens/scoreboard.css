@@ -2,3 +2,9 @@
 .purse { display: flex; align-items: baseline; gap: 0.4rem; margin: 0; font: 700 1.1rem var(--font-heading); white-space: nowrap }
 .purse:last-child { flex-direction: row-reverse }
 .purse b { min-width: 2ch; color: var(--gold); font: 700 1.5rem/1 var(--font-sans); text-align: center }
+
+@media (max-width: 700px) {
+  .scoreboard { gap: 0.3rem }
+  .purse { gap: 0.25rem; font-size: 0.9rem }
+  .purse b { font-size: 1.2rem }
+}
