@@ -1,4 +1,5 @@
-import test_tabs { css, open_tab }
+import test_tabs { BrowserTab, css, open_tab, role, wait }
+import ./scenes { open_after, open_packing, purses, storage_key }
 
 with test_tabs
 
@@ -38,4 +39,63 @@ test "a doll that was held when a duel was left isn't carried into the next" {
   tab.click("Leave")
   tab.click("Play Masha")
   expect tab.count(css(".landing")) == 0
+}
+
+// Presses the first of these that's there to be pressed.
+fn press_one_of(tab: BrowserTab, labels: [Str]) {
+  for label in labels {
+    if tab.is_visible(role(:button, label)) and tab.is_enabled(label) { return tab.click(label) }
+  }
+}
+
+test "a whole duel can be played, and the ledger accounts for every bead" {
+  set_time_limit(5m)
+  tab = open_tab("/")
+  tab.click("Play Uncle Grisha")
+  for _ in 0..200 {
+    if tab.is_visible("Play again") { break }
+    press_one_of(tab, [
+      "Seal the nests", "Pack for me", "Call 1", "Call 3", "Fold", "Stake 3 on Moon", "Pass",
+      "Pass, and show down", "Skip ahead", "Next round", "See the result",
+    ])
+    wait(1400ms)
+  }
+
+  totals = tab.texts(css(".ledger td:last-child .gain"))
+  gain = totals.sum(total => total.replace("−", "-").to_int() else panic("{total} isn't a number"))
+  expect not totals.is_empty() and purses(tab) == ["{40 - gain}", "{40 + gain}"]
+}
+
+test "two tabs share one duel, so neither can repack what the other has sealed" {
+  first = open_packing()
+  second = open_tab("/")
+  first.click("Pack for me")
+  second.press_in("Pick up the red 8", "enter")
+  first.click("Seal the nests")
+  sealed = first.texts(css(".own-strength b"))
+  second.press("0")
+  expect sealed.size == 3 and second.texts(css(".own-strength b")) == sealed
+
+  // Both tabs let the rival move, but she only answers once.
+  wait(1s)
+  first.press_in("Stake 1 on Moon", "enter")
+  wait(1500ms)
+  expect second.texts(css(".story li"))[1..] == ["You stake 1 on Moon.", "Baba Zoya calls."]
+}
+
+test "a saved duel that breaks a rule is set aside" {
+  tab = open_after([])
+  saved = tab.stored(:local, storage_key) else panic("nothing is saved")
+  nest = `{"size":8,"color":"red"},{"size":5,"color":"red"},{"size":2,"color":"red"}`
+  inside_out = `{"size":2,"color":"red"},{"size":5,"color":"red"},{"size":8,"color":"red"}`
+  expect saved.contains(nest) and not tab.is_visible("Choose your rival")
+  tab.store(:local, storage_key, saved.replace(nest, inside_out))
+  tab.reload()
+  expect tab.is_visible("Choose your rival")
+}
+
+test "clicking at random never breaks the page" {
+  set_time_limit(5m)
+  tab = if each(true, false) { open_packing() } else { open_after([]) }
+  tab.run_random_steps(40)
 }
