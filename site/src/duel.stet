@@ -78,6 +78,17 @@ pub fn Duel.apply(edit self, step: Step, edit rng: Rng) {
     @stage is :playing(after) and identical(after.packs, before.packs)
   }
 
+  // You bet with the hand that you were dealt, against the nests that were sealed at the deal.
+  claim if old @stage is :packing(dealt, sealed) {
+    match @stage {
+      :packing(yours, theirs) => yours.hand == dealt.hand and theirs == sealed
+      :playing(round) => round.packs.you.hand == dealt.hand
+        and round.packs.you.nests == dealt.nests
+        and round.packs.rival == sealed
+      :over => false
+    }
+  }
+
   match step {
     :seal => @start_betting()
     :go_on => @go_on(edit rng)

@@ -1,4 +1,4 @@
-import ./rules/helpers { doll, sample_round }
+import ./rules/helpers { doll, packed, sample_round }
 
 fn take_steps(edit duel: Duel, steps: [Step]) {
   var rng = random.new(duel.past.size)
@@ -76,4 +76,21 @@ test "a duel reads back from JSON at every stage" {
   sit_out_round(edit duel)
   take_steps(edit duel, [:pack_for_me, :seal, :rival_moves])
   expect json.try_decode<Duel>(json.encode(duel)) == duel
+}
+
+test "what's hidden in your nests makes no difference to the rival's move" {
+  (rival, seed) = (each(Rival.masha, Rival.grisha, Rival.zoya), each(0..4))
+  hands = [
+    packed("r8", "b8 g7 y4 b3 r2 r1", "b4 g3 y2"),
+    packed("r8 y7 y6 y5 y4 y3 y2", "b8 b7", "b4"),
+  ]
+  histories = hands.map(you => {
+    round = Round(Both { ..sample_round().packs, you }, Both { you: 40, rival: 40 }, :rival)
+    var duel = Duel { rival, stage: :playing(round), past: [] }, rng = random.new(seed)
+    duel.apply(:rival_moves, edit rng)
+    :playing(played) = duel.stage else panic("the round has gone")
+    played.betting.history
+  })
+
+  expect histories[0].size == 1 and histories[0] == histories[1]
 }

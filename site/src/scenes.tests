@@ -12,7 +12,15 @@ pub const storage_key = "dolls-within-dolls"
 
 // The sound is off, since the simulated browser has none, and a real one is much slower.
 pub fn save(tab: BrowserTab, stage: Stage, past: [Round] = []) {
-  tab.store(:local, storage_key, json.fill(`{"duel": {"rival": "zoya", "stage": ?, "past": ?}, "is_muted": true}`, stage, past.list()))
+  tab.store(
+    :local,
+    storage_key,
+    json.fill(
+      `{"duel": {"rival": "zoya", "stage": ?, "past": ?}, "is_muted": true}`,
+      stage,
+      past.list(),
+    ),
+  )
 }
 
 pub fn open_at(stage: Stage, past: [Round] = []) -> BrowserTab {

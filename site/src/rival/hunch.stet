@@ -12,6 +12,12 @@ pub type Hunch { pub readonly weights: Map<Int, F64>, pub readonly guess_count: 
 
 // Weighs each of `guesses`, so no contents are considered that wouldn't fit what's been revealed.
 pub fn Hunch.new(sight: Sight, mat: Mat, trust: F64) -> Hunch {
+  claim every considered, _ in result.weights {
+    any guess in guesses(sight, mat) {
+      considered == strength(sight.theirs.at(mat).dolls + guess.inside)
+    }
+  }
+
   shown = sight.theirs.at(mat).dolls
   boldness = beads_put_behind(sight.betting, sight.seat.other(), mat)
   var weights = Map<Int, F64>()

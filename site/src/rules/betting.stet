@@ -2,6 +2,8 @@
 import json { Json }
 import ./places { Both, Mat, PerMat, Seat, per_mat }
 
+must only panic explicitly
+
 pub const starting_beads = 40
 pub const ante = 2  // Each player puts this on each mat.
 pub const opening_price = 1
@@ -25,6 +27,8 @@ pub data Pot { staked: Both<Beads>, ending: Ending? = none }
 pub fn Pot.beads(self) -> Int {
   if @ending is none { @staked.you + @staked.rival } else { 0 }
 }
+
+fn Pot.shortfall(self, seat: Seat) -> Int { @staked.at(seat.other()) - @staked.at(seat) }
 
 pub fn Pot.winner(self) -> Seat? {
   match try @ending {
@@ -50,6 +54,20 @@ pub type Betting {
   // No bead is ever made or lost.
   claim @purses.you + @purses.rival + @pots.sun.beads() + @pots.moon.beads() + @pots.star.beads()
     == 2 * starting_beads
+
+  // The two players have staked the same on each mat, unless a stake there is still unanswered.
+  claim every mat in Mat.all {
+    staked = @pots.at(mat).staked
+    staked.you == staked.rival
+      or @pots.at(mat).ending is not none
+      or (@phase is :answer(open) and open.mat == mat)
+  }
+
+  // Nobody faces a stake that they can't afford to call.
+  claim if @phase is :answer(challenge) {
+    pot = @pots.at(challenge.mat)
+    pot.ending is none and 0 < pot.shortfall(challenge.to) <= @purses.at(challenge.to)
+  }
 
 pub Betting is Json
 
@@ -78,8 +96,7 @@ pub fn Betting.to_move(self) -> Seat? {
 // What it costs to call the stake that's waiting for an answer, or 0 if there's none.
 pub fn Betting.to_call(self) -> Int {
   :answer(challenge) = @phase else return 0
-  staked = @pots.at(challenge.mat).staked
-  staked.at(challenge.to.other()) - staked.at(challenge.to)
+  @pots.at(challenge.mat).shortfall(challenge.to)
 }
 
 // How many beads this player is up or down by for the layers that have been opened.
@@ -120,68 +137,81 @@ pub fn Betting.allows(self, seat: Seat, move: Move) -> Bool {
 pub fn Betting.play(edit self, seat: Seat, move: Move) -> Bool {
   claim result == old @allows(seat, move)
   claim result or identical(self, old self)
+  claim if result and move is :open(_) {
+    @purses.at(seat) == old @purses.at(seat) - opening_price and @pots == old @pots
+  }
 
   if not @allows(seat, move) { return false }
-  if @phase is :answer(challenge) { @answer(challenge, move) } else { @take_turn(seat, move) }
+  match move {
+    :stake(mat, beads) => @stake(seat, mat, beads)
+    :open(_) => @open(seat)
+    :pass => @pass(seat)
+    :call => @call()
+    :fold => @fold()
+  }
+
   @history.push(Played { seat, move })
   true
 }
 
-fn Betting.take_turn(edit self, seat: Seat, move: Move) {
+fn Betting.stake(edit self, seat: Seat, mat: Mat, beads: Beads) {
+  proved require @allows(seat, :stake(mat, beads))
+
   @turns_left.at(seat) -= 1
-  match move {
-    :stake(mat, beads) => {
-      @put_on(mat, seat, beads)
-      @phase = :answer(Challenge { to: seat.other(), mat })
-    }
-    :open(_) => {
-      @pay_to_open(seat)
-      @give_turn(seat.other())
-    }
-    else => if @history.last()?.move == Move.pass {
-      @phase = :showdown
-    } else {
-      @give_turn(seat.other())
-    }
-  }
-}
-
-// Answering doesn't use up a turn, so whoever answers moves next.
-fn Betting.answer(edit self, challenge: Challenge, move: Move) {
-  seat = challenge.to
-  match move {
-    :open(_) => {
-      @pay_to_open(seat)
-      @phase = :answer(Challenge { ..challenge, has_opened: true })
-      return
-    }
-    :call => @put_on(challenge.mat, seat, @to_call())
-    else => @pay_out(challenge.mat, :folded(seat))
-  }
-
-  @give_turn(seat)
-}
-
-fn Betting.give_turn(edit self, seat: Seat) {
-  goes_on = @turns_left.at(seat) > 0 and Mat.all.any(mat => @is_live(mat))
-  @phase = if goes_on { :turn(seat) } else { :showdown }
-}
-
-fn Betting.put_on(edit self, mat: Mat, seat: Seat, beads: Beads) {
-  require @is_live(mat)
-
   @purses.at(seat) -= beads
   @pots.at(mat).staked.at(seat) += beads
+  @phase = :answer(Challenge { to: seat.other(), mat })
 }
 
-fn Betting.pay_to_open(edit self, seat: Seat) {
+fn Betting.open(edit self, seat: Seat) {
+  proved require @to_move() == seat and @purses.at(seat) >= opening_price + @to_call()
+
   @purses.at(seat) -= opening_price
   @purses.at(seat.other()) += opening_price
+  if edit @phase is :answer(challenge) { challenge.has_opened = true } else { @end_turn(seat) }
 }
 
-fn Betting.pay_out(edit self, mat: Mat, ending: Ending) {
-  require @is_live(mat)
+fn Betting.pass(edit self, seat: Seat) {
+  proved require @phase is :turn(_)
 
+  @end_turn(seat)
+  if @history.last()?.move == Move.pass { @phase = :showdown }
+}
+
+// Answering doesn't use up a turn, so whoever calls or folds moves next.
+fn Betting.call(edit self) {
+  :answer(challenge) = @phase else return
+  owed = @to_call()
+  @purses.at(challenge.to) -= owed
+  @pots.at(challenge.mat).staked.at(challenge.to) += owed
+  @phase = :turn(challenge.to)
+  @stop_if_played_out()
+}
+
+fn Betting.fold(edit self) {
+  :answer(challenge) = @phase else return
+  @pay_out(challenge.mat, :folded(challenge.to), :turn(challenge.to))
+  @stop_if_played_out()
+}
+
+fn Betting.end_turn(edit self, seat: Seat) {
+  proved require @phase is :turn(_)
+
+  @turns_left.at(seat) -= 1
+  @phase = :turn(seat.other())
+  @stop_if_played_out()
+}
+
+fn Betting.stop_if_played_out(edit self) {
+  :turn(seat) = @phase else return
+  if @turns_left.at(seat) <= 0 or not Mat.all.any(mat => @is_live(mat)) { @phase = :showdown }
+}
+
+fn Betting.pay_out(edit self, mat: Mat, ending: Ending, next: Phase) {
+  proved require @is_live(mat) and next is not :answer(_)
+  proved require if @phase is :answer(challenge) { challenge.mat == mat }
+
+  @phase = next
   @pots.at(mat).ending = ending
   pot = @pots.at(mat)
   @purses.you += pot.staked.you + pot.gain(:you)
@@ -200,5 +230,5 @@ pub fn Betting.settle(edit self, mat: Mat, strengths: Both<Int>) {
     :won(:rival)
   }
 
-  @pay_out(mat, ending)
+  @pay_out(mat, ending, :showdown)
 }

@@ -63,7 +63,13 @@ pub fn score(dolls: [Doll]) -> Score {
   Score { sizes: dolls.sum(doll => Int(doll.size)), matches, innermost: dolls.last()?.size else 0 }
 }
 
-pub fn strength(dolls: [Doll]) -> Int { score(dolls).total() }
+pub fn strength(dolls: [Doll]) -> Int {
+  spec sizes = dolls.sum(doll => Int(doll.size))
+  spec matches = range_list(1, dolls.size).count(at => dolls[at].color == dolls[at - 1].color)
+  claim if dolls.last() is some(innermost) { result == sizes + 3 * matches + innermost.size }
+
+  score(dolls).total()
+}
 
 // What the nest's strength would be with this doll in it.
 pub fn Nest.strength_with(self, doll: Doll) -> Int {

@@ -19,6 +19,10 @@ pub Round is Json
 
 pub fn Round.new(take packs: Both<Packed>, purses: Both<Beads>, first: Seat) -> Round {
   require can_pay_antes(purses) and purses.you + purses.rival == 2 * starting_beads
+  claim identical(result.packs, packs)
+  claim every owner: Seat {
+    every mat: Mat { result.glimpse(owner, mat).dolls.size == 1 }
+  }
 
   closed: PerMat<Layers> = PerMat { sun: 0, moon: 0, star: 0 }
   Round { packs, betting: Betting(purses, first), opened: Both { you: closed, rival: closed } }
@@ -26,6 +30,9 @@ pub fn Round.new(take packs: Both<Packed>, purses: Both<Beads>, first: Seat) -> 
 
 // What's on show of the owner's nest: the outer doll, and one more for each that's been opened.
 pub fn Round.glimpse(self, owner: Seat, mat: Mat) -> Glimpse {
+  claim @packs.at(owner).dolls_on(mat).starts_with(result.dolls)
+  claim if result.is_complete { result.dolls == @packs.at(owner).dolls_on(mat) }
+
   nest = @packs.at(owner).dolls_on(mat)
   opened = @opened.at(owner).at(mat)
   shown = nest.first_items(opened + 1)
@@ -35,6 +42,10 @@ pub fn Round.glimpse(self, owner: Seat, mat: Mat) -> Glimpse {
 }
 
 pub fn Round.sight(self, seat: Seat) -> Sight {
+  claim identical(result.own, @packs.at(seat)) and identical(result.betting, @betting)
+  claim every mat: Mat { result.theirs.at(mat) == @glimpse(seat.other(), mat) }
+  claim every mat: Mat { result.own_on_show.at(mat) == @glimpse(seat, mat) }
+
   Sight {
     seat,
     betting: @betting,
@@ -49,6 +60,17 @@ pub fn Round.play(edit self, seat: Seat, move: Move) -> Bool {
   claim result == old @sight(seat).allows(move)
   claim result or identical(self, old self)
   claim identical(@packs, old @packs)
+
+  // The only way to see more is to open the other player's nest, which shows one doll at most.
+  claim every owner: Seat {
+    every mat: Mat {
+      if result and owner != seat and move == Move.open(mat) {
+        @glimpse(owner, mat).dolls.size <= old @glimpse(owner, mat).dolls.size + 1
+      } else {
+        @glimpse(owner, mat) == old @glimpse(owner, mat)
+      }
+    }
+  }
 
   if not @sight(seat).allows(move) { return false }
   if move is :open(mat) { @open_layer(seat.other(), mat) }
@@ -79,6 +101,14 @@ pub fn Round.is_finished(self) -> Bool { @betting.phase is :showdown and @showdo
 // Takes the showdown one step on, by opening a layer of both nests or else paying out their pot.
 pub fn Round.reveal(edit self) {
   claim identical(@packs, old @packs)
+  claim if old @betting.phase is not :showdown { identical(self, old self) }
+
+  // The showdown gives a pot to a player only if that player's nest is the stronger.
+  claim every mat: Mat {
+    if old @betting.is_live(mat) and @betting.pots.at(mat).winner() is some(winner) {
+      strength(@packs.at(winner).dolls_on(mat)) > strength(@packs.at(winner.other()).dolls_on(mat))
+    }
+  }
 
   mat = @showdown_mat() else return
   if @is_open(mat) {

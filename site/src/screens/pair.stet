@@ -31,7 +31,9 @@ pub view Pair(sight: Sight, mat: Mat, rival_name: Str, is_spotlit: Bool) {
     </div>
     <p class="own-strength">
       "Your nest: " <b>{strength(sight.own.dolls_on(mat))}</b>
-      if sight.own_on_show.at(mat).dolls.size < sight.own.dolls_on(mat).size { <small>"faded dolls are secret"</small> }
+      if sight.own_on_show.at(mat).dolls.size < sight.own.dolls_on(mat).size {
+        <small>"faded dolls are secret"</small>
+      }
     </p>
     <div class="moves">
       if @is_challenged and sight.allows(:call) {
