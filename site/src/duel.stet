@@ -2,6 +2,7 @@
 import json { Json }
 import random { Rng }
 import ./rival/characters { Rival }
+import ./rival/memory { trust_after }
 import ./rival/packer { pack }
 import ./rival/tactics { choose_move }
 import ./rules/betting { Beads, Move, can_pay_antes, starting_beads }
@@ -94,7 +95,7 @@ pub fn Duel.apply(edit self, step: Step, edit rng: Rng) {
     :go_on => @go_on(edit rng)
     else => match edit @stage {
       :packing(yours, _) => rearrange(edit yours, step, edit rng)
-      :playing(round) => advance(edit round, step, @rival, edit rng)
+      :playing(round) => advance(edit round, step, @rival, trust_after(@past, @rival), edit rng)
       :over => {}
     }
   }
@@ -117,11 +118,11 @@ fn Duel.start_betting(edit self) {
   @stage = :playing(Round(Both { you: sealed, rival: copy theirs }, @purses(), first))
 }
 
-fn advance(edit round: Round, step: Step, rival: Rival, edit rng: Rng) {
+fn advance(edit round: Round, step: Step, rival: Rival, trust: F64, edit rng: Rng) {
   match step {
     :play(move) => _ = round.play(:you, move)
     :rival_moves if round.betting.to_move() == Seat.rival => {
-      _ = round.play(:rival, choose_move(round.sight(:rival), rival, edit rng))
+      _ = round.play(:rival, choose_move(round.sight(:rival), rival, trust, edit rng))
     }
     :reveal => round.reveal()
     :reveal_all => while round.showdown_mat() is not none { round.reveal() }

@@ -2,6 +2,7 @@
 import ./duel { Duel }
 import ./rules/places { Mat, Seat }
 import ./rules/round { Round }
+import ./rules/sight { Glimpse }
 import ./rival/lines { Occasion }
 
 pub fn occasion(duel: Duel) -> Occasion {
@@ -24,7 +25,7 @@ fn during_round(round: Round) -> Occasion {
 
   match (latest.seat, latest.move) {
     (:rival, :stake(_, beads)) => if beads == 5 { :stakes_high } else { :stakes }
-    (:rival, :open(mat)) => if round.glimpse(:you, mat).is_complete {
+    (:rival, :open(mat)) => if is_shown_up(round.glimpse(:you, mat)) {
       :finds_nothing
     } else {
       :opens
@@ -39,6 +40,8 @@ fn during_round(round: Round) -> Occasion {
     (:you, :fold) => :sees_a_fold
   }
 }
+
+fn is_shown_up(nest: Glimpse) -> Bool { nest.is_complete and nest.dolls.size == 1 }
 
 fn after_round(round: Round) -> Occasion {
   sight = round.sight(:you)

@@ -61,7 +61,7 @@ fn tidiness(nest: [Doll]) -> F64 {
 // The more that a player has staked, the less likely it is that the nest is weak.
 fn plausibility(nest_strength: Int, boldness: Int, trust: F64) -> F64 {
   doubt = trust * min(F64(boldness) / 3.0, 1.0)
-  1.0 - doubt * (1.0 - chance_against_anyone(nest_strength))
+  1.0 - doubt * (1.0 - chance_against_anyone(nest_strength - min(boldness, 5)))
 }
 
 // A call shows some confidence, though less than a stake does.

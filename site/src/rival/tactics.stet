@@ -12,25 +12,25 @@ import ./packer { typical_strength }
 // weak enough to be folded.
 data Prospect { mat: Mat, chance: F64, scare: F64 }
 
-fn prospect_on(mat: Mat, sight: Sight, rival: Rival) -> Prospect {
-  hunch = Hunch(sight, mat, rival.trust)
+fn prospect_on(mat: Mat, sight: Sight, trust: F64) -> Prospect {
+  hunch = Hunch(sight, mat, trust)
   chance = hunch.chance_for(strength(sight.own.dolls_on(mat)))
   Prospect { mat, chance, scare: hunch.chance_for(typical_strength + 2) }
 }
 
-pub fn choose_move(sight: Sight, rival: Rival, edit rng: Rng) -> Move {
+pub fn choose_move(sight: Sight, rival: Rival, trust: F64, edit rng: Rng) -> Move {
   claim sight.betting.to_move() != sight.seat or sight.allows(result)
 
   if sight.betting.phase is :answer(challenge) {
-    return answer(sight, challenge.mat, rival, edit rng)
+    return answer(sight, challenge.mat, rival, trust, edit rng)
   }
 
-  wishes(sight, rival, edit rng).first_where(move => sight.allows(move)) else :pass
+  wishes(sight, rival, trust, edit rng).first_where(move => sight.allows(move)) else :pass
 }
 
 // Calls if the pot pays well enough for the risk, and may look first when that's a close thing.
-fn answer(sight: Sight, mat: Mat, rival: Rival, edit rng: Rng) -> Move {
-  chance = winning_chance(sight, mat, rival.trust)
+fn answer(sight: Sight, mat: Mat, rival: Rival, trust: F64, edit rng: Rng) -> Move {
+  chance = winning_chance(sight, mat, trust)
   cost = sight.betting.to_call()
   fair_odds = F64(cost) / F64(sight.betting.pots.at(mat).beads() + cost)
   is_worth_a_look = cost >= 3 and 0.15 < chance < 0.65
@@ -42,10 +42,10 @@ fn answer(sight: Sight, mat: Mat, rival: Rival, edit rng: Rng) -> Move {
 }
 
 // The moves that the rival would like to make on its turn, best first.
-fn wishes(sight: Sight, rival: Rival, edit rng: Rng) -> List<Move> {
+fn wishes(sight: Sight, rival: Rival, trust: F64, edit rng: Rng) -> List<Move> {
   prospects = Mat.all
     .filter(mat => sight.betting.is_live(mat))
-    .map(mat => prospect_on(mat, sight, rival))
+    .map(mat => prospect_on(mat, sight, trust))
     .sorted_by(prospect => -(prospect.chance * 1000.0).to_int_clamped(0, 1000))
   bluffs = prospects.filter(prospect => is_worth_a_bluff(sight, prospect))
   var moves = List<Move>()

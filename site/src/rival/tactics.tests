@@ -7,7 +7,7 @@ import ./packer { pack }
 
 fn rival_move(round: Round, rival: Rival, seed: Int = 0) -> Move {
   var rng = random.new(seed)
-  choose_move(round.sight(:rival), rival, edit rng)
+  choose_move(round.sight(:rival), rival, rival.trust, edit rng)
 }
 
 test "the rival is certain once a nest is open all the way" {
@@ -60,7 +60,8 @@ fn play_round(players: Both<Rival>, hands: Both<Hand>, first: Seat, seed: Int) -
   var round = Round(Both { you, rival }, Both { you: 40, rival: 40 }, first)
   var rng = random.stream(seed, 1)
   while round.betting.to_move() is some(seat) {
-    expect round.play(seat, choose_move(round.sight(seat), players.at(seat), edit rng))
+    player = players.at(seat)
+    expect round.play(seat, choose_move(round.sight(seat), player, player.trust, edit rng))
   }
 
   while not round.is_finished() { round.reveal() }

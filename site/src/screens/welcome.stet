@@ -9,7 +9,7 @@ import ./guide { GuideButton }
 table reputation(rival: Rival) -> (Str, Str) {
   :masha  => ("Gentle", "Packs in a hurry, loves to peek, and believes every stake.")
   :grisha => ("Reckless", "Once sold the same horse twice. His grandmothers are often empty.")
-  :zoya   => ("Ruthless", "Has counted every doll in the box, and hasn't blinked since Easter.")
+  :zoya   => ("Ruthless", "Counts every doll in the box, and never forgets a bluff.")
 }
 
 pub view Welcome() {
