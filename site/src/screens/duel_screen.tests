@@ -83,3 +83,10 @@ test "a finger can drag a doll, and an interrupted touch leaves her where she wa
     expect tab.count(css(".carried, .landing")) == 0
   }
 }
+
+test "the rival is sour after losing a round, and pleased after winning one" {
+  tab = open_at(:playing(finished_round(40, [:stake(:sun, 3), :call, :pass, :pass])))
+  expect tab.texts(css(".speech")) == ["Enjoy them while you hold them."]
+  save(tab, :playing(finished_round(40, [:stake(:moon, 3), :call, :pass, :pass])))
+  expect tab.texts(css(".speech")) == ["As I counted."]
+}

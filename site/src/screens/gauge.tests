@@ -40,3 +40,22 @@ test "the tally crosses off your dolls and those on show, but not those that are
   expect tab.texts(css(".tally p"))
     == ["Of these 18 dolls, 6 are in your rival's nests. The rest stayed in the box."]
 }
+
+test "the likeliest strength has the tallest bar, and your marker is under your strength" {
+  tab = open_after([:open(:star), :pass])
+
+  // Four of the five fillings make 11, which is drawn at 55. Only one makes 14.
+  heights = [55, 70, 60].map(x => bar_height(tab, "#mat-star .bar[x='{x}']"))
+  expect heights[0] > 0.99 and 0.1 < heights[1] < 0.9 and heights[2] == 0.0
+  expect tab.attribute(css("#mat-star .marker"), "transform") == "translate(57 32)"
+}
+
+fn bar_height(tab: BrowserTab, selector: Str) -> F64 {
+  style = tab.attribute(css(selector), "style") else panic("it has no style")
+  style.replace(";", "").words().list().last()?.to_float() else panic("{style} has no height")
+}
+
+test "the question mark is as large as the largest doll that could be inside" {
+  tab = open_after([:open(:moon), :pass])
+  expect tab.attribute(css("#mat-moon .unknown"), "style")?.contains("--size: 5") == true
+}

@@ -16,6 +16,7 @@ test "dolls nest by size, and the mat shows how its strength adds up" {
   put(tab, ["red 2", "blue 8", "red 5"], "Moon")
   expect dolls_in(tab, "#mat-moon .lineup") == "blue 8, red 5, red 2"
   expect tab.name_of(css("#mat-moon .preview svg[role=img]")) == "blue 8"
+  expect tab.count(css("#mat-moon .shell")) == 3 and tab.count(css(".paint-red > .shell")) == 2
   expect tab.texts(css("#mat-moon .arithmetic")) == ["sizes 15 + colors 3 + innermost 2"]
   expect tab.texts(css("#mat-moon .strength b")) == ["20"]
   expect tab.texts(css("#mat-moon .pick:last-child .tag")) == ["+3", "×2"]

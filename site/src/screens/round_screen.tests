@@ -1,5 +1,7 @@
 import test_tabs { BrowserTab, becomes_true, css, wait }
-import ../scenes { dolls_in, open_after, prompt, purses }
+import ../rules/helpers { sample_round }
+import ../rules/places { Both }
+import ../scenes { dolls_in, open_after, open_at, prompt, purses }
 
 with test_tabs
 
@@ -121,4 +123,10 @@ test "the showdown shows up a bluff, and only a bluff" {
   honest = open_after([:stake(:sun, 5), :fold, :stake(:moon, 5), :fold, :pass, :pass])
   honest.click("Skip ahead")
   expect honest.count(css(".verdict")) == 3 and honest.count(css(".bluff")) == 0
+}
+
+test "the prompt counts your own turns, even when the rival went first" {
+  var round = Round(sample_round().packs, Both { you: 40, rival: 40 }, :rival)
+  expect round.play(:rival, :pass)
+  expect prompt(open_at(:playing(round))).starts_with("Baba Zoya passes. Your turn (4 left)")
 }
