@@ -45,6 +45,9 @@ pub fn Duel.new(rival: Rival, edit rng: Rng) -> Duel {
 }
 
 fn deal_round(rival: Rival, edit rng: Rng) -> Stage {
+  claim result is :packing(packing, sealed)
+    and every doll in packing.hand.dolls { not sealed.hand.dolls.has(doll) }
+
   (yours, theirs) = deal(edit rng)
   packed = pack(theirs, rival.care, edit rng).seal() else panic("the packer left a doll out")
   :packing(Packing(yours), packed)

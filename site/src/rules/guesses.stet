@@ -21,7 +21,8 @@ pub fn guesses(sight: Sight, mat: Mat) -> List<Guess> {
   claim every guess in result { fits_inside(sight.theirs.at(mat), guess.inside) }
   claim every guess in result {
     every doll in guess.inside {
-      not sight.own.hand.dolls.has(doll) and not sight.has_seen(doll)
+      not sight.own.hand.dolls.has(doll)
+        and every other: Mat { not sight.theirs.at(other).dolls.has(doll) }
     }
   }
 

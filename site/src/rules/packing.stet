@@ -66,7 +66,9 @@ pub Packed is Json
 
 // Returns none while a doll is loose or a mat is empty.
 pub fn Packing.seal(self) -> Packed? {
-  claim (result is not none) == (@loose().is_empty() and @empty_mats().is_empty())
+  spec uses_every_doll = every doll in @hand.dolls { times_used(@nests, doll) > 0 }
+  spec fills_every_mat = every mat in Mat.all { @nests.at(mat).dolls.size > 0 }
+  claim (result is not none) == (uses_every_doll and fills_every_mat)
   claim if result is some(packed) { packed.hand == @hand and packed.nests == @nests }
 
   if not @loose().is_empty() or not @empty_mats().is_empty() { return none }

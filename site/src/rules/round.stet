@@ -60,6 +60,9 @@ pub fn Round.play(edit self, seat: Seat, move: Move) -> Bool {
   claim result == old @sight(seat).allows(move)
   claim result or identical(self, old self)
   claim identical(@packs, old @packs)
+  claim if result and move is :open(_) {
+    @betting.purses.at(seat) == old @betting.purses.at(seat) - 1
+  }
 
   // The only way to see more is to open the other player's nest, which shows one doll at most.
   claim every owner: Seat {
@@ -96,7 +99,13 @@ pub fn Round.showdown_mat(self) -> Mat? {
   Mat.all.first_where(mat => not @is_open(mat) or @betting.is_live(mat))
 }
 
-pub fn Round.is_finished(self) -> Bool { @betting.phase is :showdown and @showdown_mat() is none }
+pub fn Round.is_finished(self) -> Bool {
+  claim if result {
+    every mat: Mat { @is_open(mat) and @betting.pots.at(mat).ending is not none }
+  }
+
+  @betting.phase is :showdown and @showdown_mat() is none
+}
 
 // Takes the showdown one step on, by opening a layer of both nests or else paying out their pot.
 pub fn Round.reveal(edit self) {
