@@ -9,6 +9,7 @@ svg { grid-column: 1 / -1; width: 100%; overflow: visible }
 .beaten { fill: var(--win) }
 .stronger { fill: var(--thread) }
 .marker { fill: var(--linen-ink); font-size: 11px }
+.flipped { text-anchor: end }
 
 @media (max-width: 850px) {
   p { font-size: 0.75rem }

@@ -13,6 +13,7 @@ pub view Gauge(sight: Sight, mat: Mat) {
   // With no trust, the chart takes no notice of the stakes. Reading those is your job.
   live hunch = Hunch(sight, mat, 0.0)
   live own = strength(sight.own.dolls_on(mat))
+  live is_near_end = @own > 40
   live possible = @hunch.weights.keys().sorted()
   live heaviest = @hunch.weights.values().max_by(weight => weight) else 1.0
 
@@ -51,7 +52,7 @@ pub view Gauge(sight: Sight, mat: Mat) {
       }
       <g class="marker" transform="translate({@own * bar_width + 2} {chart_height + 2.0})">
         <path d="M0 0l5 8h-10Z"/>
-        <text x={if @own > 45 { -48 } else { 8 }} y="10">
+        <text x={if @is_near_end { -8 } else { 8 }} y="10" class.flipped={@is_near_end}>
           "yours {@own}"
         </text>
       </g>
