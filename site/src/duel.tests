@@ -1,4 +1,4 @@
-import ./rules/helpers { doll, packed, sample_round }
+import ./rules/helpers { disguised, doll, packed, random_move, random_round, sample_round }
 
 fn take_steps(edit duel: Duel, steps: [Step]) {
   var rng = random.new(duel.past.size)
@@ -93,4 +93,79 @@ test "what's hidden in your nests makes no difference to the rival's move" {
   })
 
   expect histories[0].size == 1 and histories[0] == histories[1]
+}
+
+// The round once the rival has moved in it, with the luck of this seed.
+fn after_rival_moves(round: Round, rival: Rival, past: [Round], seed: Int) -> Round {
+  var duel = Duel { rival, stage: :playing(copy round), past: past.list() }, rng = random.new(seed)
+  duel.apply(:rival_moves, edit rng)
+  :playing(after) = duel.stage else panic("the round has gone")
+  after
+}
+
+test "nor does it make a difference to any later move, or to an answer" {
+  set_time_limit(120s)
+  rival = each(Rival.masha, Rival.grisha, Rival.zoya)
+  var rng = random.new(Int(rival)), answers = 0, turns = 0
+  for number in 0..30 {
+    var round = random_round(Seat.all[number % 2], edit rng)
+    while round.betting.to_move() is some(seat) {
+      if seat == :you {
+        expect round.play(:you, random_move(round, edit rng))
+        continue
+      }
+
+      twin = disguised(round, :you, edit rng)
+      if twin != round {
+        if round.betting.phase is :answer(_) { answers += 1 } else { turns += 1 }
+      }
+
+      seed = rng.below(1000)
+      round = after_rival_moves(round, rival, [], seed)
+      expect after_rival_moves(twin, rival, [], seed).betting == round.betting
+    }
+  }
+
+  expect answers > 50 and turns > 50
+}
+
+// A finished round in which you staked three times on this mat of `sample_round`.
+fn staking_on(mat: Mat) -> Round {
+  var round = sample_round()
+  for _ in 0..3 {
+    expect round.play(:you, :stake(mat, 1)) and round.play(:rival, :call)
+    expect round.play(:rival, :pass)
+  }
+
+  expect round.play(:you, :pass)
+  while not round.is_finished() { round.reveal() }
+  round
+}
+
+// How many of the same 60 large stakes the rival calls, after these rounds.
+fn calls_after(past: [Round], rival: Rival) -> Int {
+  var calls = 0
+  for seed in 0..60 {
+    var rng = random.new(seed), round = random_round(:you, edit rng)
+    expect round.play(:you, :stake(:sun, 5))
+    while round.betting.phase is :answer(_) { round = after_rival_moves(round, rival, past, seed) }
+    if round.betting.is_live(:sun) { calls += 1 }
+  }
+
+  calls
+}
+
+test "in a duel, rivals call more often once you've bluffed, apart from Masha" {
+  (bluffs, honest) = (staking_on(:star), staking_on(:moon))
+  expect calls_after([honest], :zoya) < calls_after([], :zoya) < calls_after([bluffs], :zoya)
+
+  // One honest round hardly adds to Uncle Grisha's trust, and may change none of these answers.
+  expect calls_after([honest], :grisha) <= calls_after([], :grisha) < calls_after([bluffs], :grisha)
+  expect calls_after([bluffs], :masha) == calls_after([honest], :masha)
+}
+
+test "the rival remembers every earlier round, and not just the first or the last" {
+  (bluffs, honest) = (staking_on(:star), staking_on(:moon))
+  trusting = calls_after([honest, honest, honest], :zoya)
+  expect calls_after([honest, bluffs, honest], :zoya) > trusting
 }

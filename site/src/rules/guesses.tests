@@ -1,9 +1,6 @@
 import random
-import ./dolls { deal }
-import ./helpers { dolls_of, sample_round }
-import ./packing { Packed, Packing }
-import ./places { Both, PerMat }
-import ./round { Round }
+import ./helpers { dolls_of, random_round, sample_round }
+import ./places { PerMat }
 
 fn insides(found: [Guess]) -> List<List<Doll>> { found.map(guess => guess.inside) }
 
@@ -50,19 +47,9 @@ fn count_layouts(nests: PerMat<Glimpse>, unseen: [Doll], edit counts: Map<(Mat, 
   }
 }
 
-fn pack_at_random(hand: dolls.Hand, edit rng: random.Rng) -> Packed {
-  var packing = Packing(hand)
-  loop {
-    _ = packing.place(hand.dolls[rng.below(10)], Mat.all[rng.below(3)])
-    if packing.seal() is some(packed) { return packed }
-  }
-}
-
 test "the guesses are just those that a search of every layout finds" {
   var rng = random.new(each(0..25))
-  (yours, theirs) = deal(edit rng)
-  packs = Both { you: pack_at_random(yours, edit rng), rival: pack_at_random(theirs, edit rng) }
-  var round = Round(packs, Both { you: 40, rival: 40 }, :you)
+  var round = random_round(:you, edit rng)
   for _ in 0..3 {
     if round.play(:you, :open(Mat.all[rng.below(3)])) { expect round.play(:rival, :pass) }
   }
@@ -75,7 +62,7 @@ test "the guesses are just those that a search of every layout finds" {
       guessed.get_or_insert((mat, sight.theirs.at(mat).dolls + guess.inside), 0) += guess.ways
     }
 
-    expect guessed.has((mat, packs.rival.dolls_on(mat).list()))
+    expect guessed.has((mat, round.packs.rival.dolls_on(mat).list()))
   }
 
   expect guessed == counts

@@ -1,7 +1,9 @@
 // Short ways to write dolls in tests. "r8 b5 y1" is the red 8, the blue 5 and the gold 1.
-import ./dolls { Color, Doll, DollSize, Hand }
+import random { Rng }
+import ./betting { Move }
+import ./dolls { Color, Doll, DollSize, Hand, deal, full_set }
 import ./packing { Packed, Packing }
-import ./places { Both, Mat }
+import ./places { Both, Mat, Seat, per_mat }
 import ./round { Round }
 
 pub fn doll(word: Str) -> Doll {
@@ -35,4 +37,65 @@ pub fn sample_round() -> Round {
   you = packed("r8 r5 r2", "b8 g7 y4 b3", "b4 g3 y2")
   rival = packed("y8", "g8 g6 g5 g4 g2 b1", "r7 b2 y1")
   Round(Both { you, rival }, Both { you: 40, rival: 40 }, :you)
+}
+
+// Packs a hand with no thought at all, so its nests may be very weak or very strong.
+pub fn pack_at_random(dealt: Hand, edit rng: Rng) -> Packed {
+  var packing = Packing(dealt)
+  loop {
+    _ = packing.place(dealt.dolls[rng.below(10)], Mat.all[rng.below(3)])
+    if packing.seal() is some(sealed) { return sealed }
+  }
+}
+
+pub fn random_round(first: Seat, edit rng: Rng) -> Round {
+  (yours, theirs) = deal(edit rng)
+  packs = Both { you: pack_at_random(yours, edit rng), rival: pack_at_random(theirs, edit rng) }
+  Round(packs, Both { you: 40, rival: 40 }, first)
+}
+
+pub fn every_move() -> List<Move> {
+  var moves: List<Move> = [:pass, :call, :fold]
+  for mat in Mat.all { moves.extend([:open(mat), :stake(mat, 1), :stake(mat, 3), :stake(mat, 5)]) }
+  moves
+}
+
+// One of the moves that's open to whoever's turn it is.
+pub fn random_move(round: Round, edit rng: Rng) -> Move {
+  sight = round.sight(round.betting.to_move() else panic("it's over"))
+  rng.choice(every_move().filter(move => sight.allows(move))) else panic("there's no move")
+}
+
+// The same round with other dolls hidden in the owner's nests, which the other player can't tell
+// from it. The round has to have started with 40 beads each.
+pub fn disguised(round: Round, owner: Seat, edit rng: Rng) -> Round {
+  var packs = copy round.packs
+  packs.at(owner) = refilled(round, owner, edit rng)
+  first = round.betting.history.first()?.seat else round.betting.to_move() else panic("it's over")
+  var twin = Round(packs, Both { you: 40, rival: 40 }, first)
+  for played in round.betting.history { expect twin.play(played.seat, played.move) }
+  twin
+}
+
+fn refilled(round: Round, owner: Seat, edit rng: Rng) -> Packed {
+  shown = per_mat(mat => round.glimpse(owner, mat))
+  spare = full_set.filter(one => not round.packs.at(owner.other()).hand.dolls.has(one))
+  loop {
+    var nests = per_mat(mat => shown.at(mat).dolls)
+    for one in rng.sample(spare, spare.size) {
+      all = nests.sun + nests.moon + nests.star
+      mat = Mat.all[rng.below(3)]
+      fits = not shown.at(mat).is_complete
+        and shown.at(mat).dolls.all(outer => one.size < outer.size)
+        and nests.at(mat).all(other => one.size != other.size)
+      if fits and all.size < 10 and not all.has(one) { nests.at(mat).push(one) }
+    }
+
+    var packing = Packing(Hand.of(nests.sun + nests.moon + nests.star) else continue)
+    for mat in Mat.all {
+      for one in nests.at(mat) { expect packing.place(one, mat) }
+    }
+
+    return packing.seal() else panic("a doll is loose")
+  }
 }
