@@ -78,3 +78,12 @@ test "the stronger nest takes the pot, and a tie splits it" {
   expect Mat.all.map(mat => betting.pots.at(mat).gain(:you)) == [7, 0, -2]
   expect purses(betting) == (45, 35)
 }
+
+test "one point of strength is enough, for either player" {
+  var betting = start()
+  expect betting.play(:you, :pass) and betting.play(:rival, :pass)
+  betting.settle(:sun, Both { you: 20, rival: 21 })
+  expect purses(betting) == (34, 38)
+  betting.settle(:moon, Both { you: 21, rival: 20 })
+  expect purses(betting) == (38, 38)
+}
