@@ -69,12 +69,51 @@ pub type Betting {
     pot.ending is none and 0 < pot.shortfall(challenge.to) <= @purses.at(challenge.to)
   }
 
+  // The gains that the page reports are just what the players have gained.
+  claim every pub method {
+    every seat: Seat { purse_at_start(self, seat) == purse_at_start(old self, seat) }
+  }
+
+  // A pot is paid out once, and for good.
+  claim every pub method {
+    every mat: Mat { old @is_live(mat) or @pots.at(mat) == old @pots.at(mat) }
+  }
+
 pub Betting is Json
 
-pub fn can_pay_antes(purses: Both<Beads>) -> Bool { min(purses.you, purses.rival) >= 3 * ante }
+// What a player must have started with, to go by their purse, their stakes and `net_gain`.
+spec fn purse_at_start(betting: Betting, seat: Seat) -> Int {
+  beads_of(betting, seat) - betting.net_gain(seat)
+}
+
+spec fn beads_of(betting: Betting, seat: Seat) -> Int {
+  betting.purses.at(seat)
+    + at_stake(betting.pots.sun, seat)
+    + at_stake(betting.pots.moon, seat)
+    + at_stake(betting.pots.star, seat)
+}
+
+spec fn at_stake(pot: Pot, seat: Seat) -> Int {
+  if pot.ending is none { pot.staked.at(seat) } else { 0 }
+}
+
+pub fn can_pay_antes(purses: Both<Beads>) -> Bool {
+  claim result == (purses.you >= 6 and purses.rival >= 6)
+
+  min(purses.you, purses.rival) >= 3 * ante
+}
 
 pub fn Betting.new(purses: Both<Beads>, first: Seat) -> Betting {
   require can_pay_antes(purses) and purses.you + purses.rival == 2 * starting_beads
+  claim result.phase == Phase.turn(first) and result.history.is_empty()
+  claim every seat: Seat {
+    result.purses.at(seat) == purses.at(seat) - 6 and result.turns_left.at(seat) == 4
+  }
+
+  claim every seat: Seat { purse_at_start(result, seat) == purses.at(seat) }
+  claim every mat: Mat {
+    result.pots.at(mat) == Pot { staked: Both { you: 2, rival: 2 } }
+  }
 
   Betting {
     purses: Both { you: purses.you - 3 * ante, rival: purses.rival - 3 * ante },
@@ -107,12 +146,29 @@ pub fn Betting.opening_gain(self, seat: Seat) -> Int {
 
 // How many beads this player is up or down by, apart from any that are still on the mats.
 pub fn Betting.net_gain(self, seat: Seat) -> Int {
+  claim result
+    == @pots.sun.gain(seat) + @pots.moon.gain(seat) + @pots.star.gain(seat) + @opening_gain(seat)
+
   Mat.all.sum(mat => @pots.at(mat).gain(seat)) + @opening_gain(seat)
 }
 
 pub fn Betting.is_live(self, mat: Mat) -> Bool { @pots.at(mat).ending is none }
 
 pub fn Betting.allows(self, seat: Seat, move: Move) -> Bool {
+  spec has_turn = @phase == Phase.turn(seat)
+  spec must_answer = @phase is :answer(challenge) and challenge.to == seat
+  claim result == match move {
+    :stake(mat, beads) => has_turn
+      and @pots.at(mat).ending is none
+      and beads is 1 | 3 | 5
+      and every payer: Seat { beads <= @purses.at(payer) }
+    :open(mat) => (has_turn or @phase == Phase.answer(Challenge { to: seat, mat }))
+      and @pots.at(mat).ending is none
+      and @purses.at(seat) > @to_call()
+    :pass => has_turn
+    :call | :fold => must_answer
+  }
+
   purse = @purses.at(seat)
   match @phase {
     :turn(mover) if mover == seat => match move {
@@ -133,6 +189,59 @@ pub fn Betting.allows(self, seat: Seat, move: Move) -> Bool {
   }
 }
 
+// All that a legal move does.
+pub spec fn has_played(before: Betting, after: Betting, seat: Seat, move: Move) -> Bool {
+  after.history == before.history + [Played { seat, move }]
+    and has_moved_beads(before, after, seat, move)
+    and has_moved_on(before, after, seat, move)
+}
+
+// What a move does to the purses and the pots.
+spec fn has_moved_beads(before: Betting, after: Betting, seat: Seat, move: Move) -> Bool {
+  paid = before.purses.at(seat) - after.purses.at(seat)
+  given = after.purses.at(seat.other()) - before.purses.at(seat.other())
+  match (move, before.phase) {
+    (:stake(mat, beads), _) => paid == beads
+      and given == 0
+      and after.pots.at(mat).staked.at(seat) == before.pots.at(mat).staked.at(seat) + beads
+      and changes_only(mat, before, after)
+      and after.is_live(mat)
+    (:call, :answer(Challenge { mat, .. })) => given == 0
+      and every payer: Seat {
+        after.pots.at(mat).staked.at(payer) == before.pots.at(mat).staked.at(seat.other())
+      }
+      and changes_only(mat, before, after)
+      and after.is_live(mat)
+    (:fold, :answer(Challenge { mat, .. })) => paid == 0
+      and after.pots.at(mat) == Pot { ..before.pots.at(mat), ending: :folded(seat) }
+      and changes_only(mat, before, after)
+    (:open(_), _) => paid == 1 and given == 1 and after.pots == before.pots
+    else => after.purses == before.purses and after.pots == before.pots
+  }
+}
+
+spec fn changes_only(mat: Mat, before: Betting, after: Betting) -> Bool {
+  every other: Mat {
+    other == mat or after.pots.at(other) == before.pots.at(other)
+  }
+}
+
+// What a move does to the turns. An answer doesn't use one.
+spec fn has_moved_on(before: Betting, after: Betting, seat: Seat, move: Move) -> Bool {
+  is_answer = before.phase is :answer(_)
+  next = if is_answer { seat } else { seat.other() }
+  is_over = after.turns_left.at(next) <= 0
+    or (move == :pass and before.history.last()?.move == Move.pass)
+    or every mat: Mat { after.pots.at(mat).ending is not none }
+  after.turns_left.at(seat) == before.turns_left.at(seat) - Int(not is_answer)
+    and after.turns_left.at(seat.other()) == before.turns_left.at(seat.other())
+    and after.phase == match move {
+      :stake(mat, _) => Phase.answer(Challenge { to: seat.other(), mat })
+      :open(mat) if is_answer => Phase.answer(Challenge { to: seat, mat, has_opened: true })
+      else => if is_over { Phase.showdown } else { Phase.turn(next) }
+    }
+}
+
 // Returns false if the move isn't allowed.
 pub fn Betting.play(edit self, seat: Seat, move: Move) -> Bool {
   claim result == old @allows(seat, move)
@@ -140,6 +249,8 @@ pub fn Betting.play(edit self, seat: Seat, move: Move) -> Bool {
   claim if result and move is :open(_) {
     @purses.at(seat) == old @purses.at(seat) - opening_price and @pots == old @pots
   }
+
+  claim if result { has_played(old self, self, seat, move) }
 
   if not @allows(seat, move) { return false }
   match move {
@@ -151,6 +262,11 @@ pub fn Betting.play(edit self, seat: Seat, move: Move) -> Bool {
   }
 
   @history.push(Played { seat, move })
+  prove every player: Seat {
+    paid = if move is not :open(_) { 0 } else if player == seat { 1 } else { -1 }
+    @opening_gain(player) == old @opening_gain(player) - paid
+  }
+
   true
 }
 
@@ -221,6 +337,24 @@ fn Betting.pay_out(edit self, mat: Mat, ending: Ending, next: Phase) {
 // Pays a mat's pot to the stronger nest. A tie gives each player their own beads back.
 pub fn Betting.settle(edit self, mat: Mat, strengths: Both<Int>) {
   require @phase is :showdown and @is_live(mat)
+  claim every seat: Seat {
+    lead = strengths.at(seat) - strengths.at(seat.other())
+    staked = old @pots.at(mat).staked
+    share = if lead > 0 {
+      staked.you + staked.rival
+    } else if lead == 0 {
+      staked.at(seat)
+    } else {
+      0
+    }
+
+    @purses.at(seat) == old @purses.at(seat) + share
+      and (@pots.at(mat).ending == Ending.won(seat)) == (lead > 0)
+      and (@pots.at(mat).ending == Ending.tied) == (lead == 0)
+  }
+
+  claim changes_only(mat, old self, self) and @pots.at(mat).staked == old @pots.at(mat).staked
+  claim @phase is :showdown and @history == old @history
 
   ending: Ending = if strengths.you == strengths.rival {
     :tied
