@@ -128,7 +128,7 @@ fn advance(edit round: Round, step: Step, rival: Rival, trust: F64, edit rng: Rn
       _ = round.play(:rival, choose_move(round.sight(:rival), rival, trust, edit rng))
     }
     :reveal => round.reveal()
-    :reveal_all => while round.showdown_mat() is not none { round.reveal() }
+    :reveal_all => round.reveal_all()
     else => {}
   }
 }

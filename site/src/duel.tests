@@ -138,7 +138,7 @@ fn staking_on(mat: Mat) -> Round {
   }
 
   expect round.play(:you, :pass)
-  while not round.is_finished() { round.reveal() }
+  round.reveal_all()
   round
 }
 

@@ -56,7 +56,10 @@ pub fn random_round(first: Seat, edit rng: Rng) -> Round {
 
 pub fn every_move() -> List<Move> {
   var moves: List<Move> = [:pass, :call, :fold]
-  for mat in Mat.all { moves.extend([:open(mat), :stake(mat, 1), :stake(mat, 3), :stake(mat, 5)]) }
+  for mat in Mat.all {
+    moves.extend([:open(mat), :stake(mat, 1), :stake(mat, 3), :stake(mat, 5)])
+  }
+
   moves
 }
 

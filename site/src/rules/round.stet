@@ -1,6 +1,6 @@
 // One round, from the antes to the end of the showdown.
 import json { Json }
-import ./betting { Beads, Betting, Move, can_pay_antes, starting_beads }
+import ./betting { Beads, Betting, Move, can_pay_antes, has_played, starting_beads }
 import ./dolls { largest_size }
 import ./nest { strength }
 import ./packing { Packed }
@@ -14,12 +14,14 @@ pub type Round {
   pub readonly betting: Betting,
   opened: Both<PerMat<Layers>>,  // How many dolls have been opened in each of a player's nests.
 }
+  // Nothing repacks a nest, including any method that's added later.
+  claim every method { identical(@packs, old @packs) }
 
 pub Round is Json
 
 pub fn Round.new(take packs: Both<Packed>, purses: Both<Beads>, first: Seat) -> Round {
   require can_pay_antes(purses) and purses.you + purses.rival == 2 * starting_beads
-  claim identical(result.packs, packs)
+  claim identical(result.packs, packs) and result.betting == Betting(purses, first)
   claim every owner: Seat {
     every mat: Mat { result.glimpse(owner, mat).dolls.size == 1 }
   }
@@ -42,6 +44,7 @@ pub fn Round.glimpse(self, owner: Seat, mat: Mat) -> Glimpse {
 }
 
 pub fn Round.sight(self, seat: Seat) -> Sight {
+  claim result.seat == seat
   claim identical(result.own, @packs.at(seat)) and identical(result.betting, @betting)
   claim every mat: Mat { result.theirs.at(mat) == @glimpse(seat.other(), mat) }
   claim every mat: Mat { result.own_on_show.at(mat) == @glimpse(seat, mat) }
@@ -59,7 +62,7 @@ pub fn Round.sight(self, seat: Seat) -> Sight {
 pub fn Round.play(edit self, seat: Seat, move: Move) -> Bool {
   claim result == old @sight(seat).allows(move)
   claim result or identical(self, old self)
-  claim identical(@packs, old @packs)
+  claim if result { has_played(old @betting, @betting, seat, move) }
   claim if result and move is :open(_) {
     @betting.purses.at(seat) == old @betting.purses.at(seat) - 1
   }
@@ -73,6 +76,14 @@ pub fn Round.play(edit self, seat: Seat, move: Move) -> Bool {
         @glimpse(owner, mat) == old @glimpse(owner, mat)
       }
     }
+  }
+
+  // Whoever pays is shown the next doll, or else learns for the first time that there's none.
+  claim if result and move is :open(mat) {
+    (before, after) = (old @glimpse(seat.other(), mat), @glimpse(seat.other(), mat))
+    not before.is_complete
+      and (after.dolls.size == before.dolls.size + 1
+        or (after.dolls == before.dolls and after.is_complete))
   }
 
   if not @sight(seat).allows(move) { return false }
@@ -100,17 +111,54 @@ pub fn Round.showdown_mat(self) -> Mat? {
 }
 
 pub fn Round.is_finished(self) -> Bool {
-  claim if result {
-    every mat: Mat { @is_open(mat) and @betting.pots.at(mat).ending is not none }
+  spec is_all_open = every owner: Seat {
+    every mat: Mat { @glimpse(owner, mat).is_complete }
   }
+
+  spec is_all_paid = every mat: Mat { @betting.pots.at(mat).ending is not none }
+  claim result == (@betting.phase is :showdown and is_all_open and is_all_paid)
 
   @betting.phase is :showdown and @showdown_mat() is none
 }
 
+// What a player's purse will hold after the showdown, if the betting stops here.
+pub spec fn beads_due(round: Round, seat: Seat) -> Int {
+  round.betting.purses.at(seat)
+    + share(round, seat, :sun)
+    + share(round, seat, :moon)
+    + share(round, seat, :star)
+}
+
+// The stronger nest takes all of a pot that's still there, and a tie returns the stakes.
+spec fn share(round: Round, seat: Seat, mat: Mat) -> Int {
+  pot = round.betting.pots.at(mat)
+  own = strength(round.packs.at(seat).dolls_on(mat))
+  other = strength(round.packs.at(seat.other()).dolls_on(mat))
+  if pot.ending is not none or own < other { return 0 }
+  if own > other { pot.staked.you + pot.staked.rival } else { pot.staked.at(seat) }
+}
+
+// At most this many steps of the showdown are left.
+pub spec fn steps_left(round: Round) -> Int {
+  steps_left_on(round, :sun) + steps_left_on(round, :moon) + steps_left_on(round, :star)
+}
+
+spec fn steps_left_on(round: Round, mat: Mat) -> Int {
+  2 * largest_size
+    - round.opened.you.at(mat)
+    - round.opened.rival.at(mat)
+    + Int(round.betting.is_live(mat))
+}
+
 // Takes the showdown one step on, by opening a layer of both nests or else paying out their pot.
 pub fn Round.reveal(edit self) {
-  claim identical(@packs, old @packs)
-  claim if old @betting.phase is not :showdown { identical(self, old self) }
+  claim if old (@betting.phase is not :showdown or @is_finished()) {
+    identical(self, old self)
+  } else {
+    @betting.phase is :showdown and 0 <= steps_left(self) < steps_left(old self)
+  }
+
+  claim every seat: Seat { beads_due(self, seat) == beads_due(old self, seat) }
 
   // The showdown gives a pot to a player only if that player's nest is the stronger.
   claim every mat: Mat {
@@ -125,5 +173,21 @@ pub fn Round.reveal(edit self) {
   } else {
     @open_layer(:you, mat)
     @open_layer(:rival, mat)
+  }
+}
+
+// Takes the showdown to its end.
+pub fn Round.reveal_all(edit self) {
+  claim terminates
+  claim if old @betting.phase is :showdown {
+    @is_finished() and every seat: Seat { @betting.purses.at(seat) == beads_due(old self, seat) }
+  } else {
+    identical(self, old self)
+  }
+
+  while @showdown_mat() is not none {
+    decreases steps_left(self)
+
+    @reveal()
   }
 }

@@ -5,10 +5,6 @@ fn shows(words: Str, is_complete: Bool = false) -> Glimpse {
   Glimpse { dolls: dolls_of(words), is_complete }
 }
 
-fn finish(edit round: Round) {
-  while not round.is_finished() { round.reveal() }
-}
-
 test "only the outer dolls show at first" {
   sight = sample_round().sight(:you)
   expect sight.theirs == PerMat { sun: shows("y8"), moon: shows("g8"), star: shows("r7") }
@@ -41,6 +37,7 @@ test "the smallest doll is known to be empty" {
 test "nothing is revealed for free before the showdown" {
   var round = sample_round()
   round.reveal()
+  round.reveal_all()
   expect round == sample_round()
 }
 
@@ -49,7 +46,7 @@ test "the showdown pays each pot to the stronger nest, unless someone folded" {
   expect round.play(:you, :stake(:moon, 5)) and round.play(:rival, :fold)
   expect round.play(:rival, :stake(:sun, 3)) and round.play(:you, :call)
   expect round.play(:you, :pass) and round.play(:rival, :pass)
-  finish(edit round)
+  round.reveal_all()
   expect Mat.all.map(mat => round.strengths(mat).you) == [23, 25, 11]
   expect Mat.all.map(mat => round.strengths(mat).rival) == [16, 39, 11]
   expect Mat.all.map(mat => round.betting.pots.at(mat).gain(:you)) == [5, 2, 0]
@@ -77,7 +74,7 @@ test "however it's played, a round ends with everything open and paid" (seed: u3
   }
 
   expect round.betting.phase is :showdown
-  finish(edit round)
+  round.reveal_all()
   expect round.betting.purses.you + round.betting.purses.rival == 80
   for mat in Mat.all {
     expect round.glimpse(:rival, mat).dolls == round.packs.rival.dolls_on(mat)

@@ -24,6 +24,9 @@ pub data Sight {
 }
 
 pub fn Sight.allows(self, move: Move) -> Bool {
+  spec has_nothing_to_show = move is :open(mat) and @theirs.at(mat).is_complete
+  claim result == (@betting.allows(@seat, move) and not has_nothing_to_show)
+
   if move is :open(mat) and @theirs.at(mat).is_complete { return false }
   @betting.allows(@seat, move)
 }
