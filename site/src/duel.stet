@@ -5,11 +5,11 @@ import ./rival/characters { Rival }
 import ./rival/memory { trust_after }
 import ./rival/packer { pack }
 import ./rival/tactics { choose_move }
-import ./rules/betting { Beads, Move, can_pay_antes, starting_beads }
-import ./rules/dolls { Doll, deal }
+import ./rules/betting { Beads, Betting, Move, can_pay_antes, starting_beads }
+import ./rules/dolls { Doll, are_apart, deal }
 import ./rules/packing { Packed, Packing }
 import ./rules/places { Both, Mat, Seat }
-import ./rules/round { Round }
+import ./rules/round { Round, beads_due, has_made_move, steps_left }
 
 pub const rounds_in_a_duel = 4
 
@@ -36,11 +36,24 @@ pub type Duel {
   pub readonly stage: Stage,
   pub readonly past: List<Round>,
 }
+  // There are four rounds at most, and each is played to its end before the next is dealt.
+  claim @past.size + Int(@stage is not :over) <= 4
+  claim every round in @past { round.is_finished() }
+
+  // A hand is dealt only if both players can pay its antes.
+  claim if @stage is :packing(_, _) and @past.last() is some(round) {
+    round.betting.purses.you >= 6 and round.betting.purses.rival >= 6
+  }
+
+  // No doll is dealt to both players.
+  claim if @stage is :packing(yours, theirs) { are_apart(yours.hand, theirs.hand) }
 
 pub Duel is Json
 pub Stage is Json
 
 pub fn Duel.new(rival: Rival, edit rng: Rng) -> Duel {
+  claim result.rival == rival and result.stage is :packing(_, _) and result.past.is_empty()
+
   Duel { rival, stage: deal_round(rival, edit rng), past: [] }
 }
 
@@ -58,6 +71,11 @@ pub fn Duel.round_number(self) -> Int {
 }
 
 pub fn Duel.purses(self) -> Both<Beads> {
+  claim match (@stage, @past.last()) {
+    (:playing(round), _) | (_, some(round)) => result == round.betting.purses
+    else => result.you == 40 and result.rival == 40
+  }
+
   if @stage is :playing(round) { return round.betting.purses }
   @past.last()?.betting.purses else Both { you: starting_beads, rival: starting_beads }
 }
@@ -71,6 +89,10 @@ pub fn Duel.ended_early(self) -> Bool { @stage is :over and @past.size < rounds_
 
 // Whoever has more beads, or none if they're level.
 pub fn Duel.leader(self) -> Seat? {
+  claim every seat: Seat {
+    (result == seat) == (@purses().at(seat) > @purses().at(seat.other()))
+  }
+
   purses = @purses()
   if purses.you == purses.rival { none } else if purses.you > purses.rival { :you } else { :rival }
 }
@@ -93,6 +115,15 @@ pub fn Duel.apply(edit self, step: Step, edit rng: Rng) {
     }
   }
 
+  claim @rival == old @rival
+
+  // Each step does what it's for, and nothing else.
+  claim match old @stage {
+    :packing(yours, _) => follows_in_packing(old self, self, yours, step)
+    :playing(round) => follows_in_round(old self, self, round, step)
+    :over => identical(self, old self)
+  }
+
   match step {
     :seal => @start_betting()
     :go_on => @go_on(edit rng)
@@ -101,6 +132,51 @@ pub fn Duel.apply(edit self, step: Step, edit rng: Rng) {
       :playing(round) => advance(edit round, step, @rival, trust_after(@past, @rival), edit rng)
       :over => {}
     }
+  }
+}
+
+spec fn follows_in_packing(before: Duel, after: Duel, packing: Packing, step: Step) -> Bool {
+  identical(after.past, before.past) and match (step, after.stage) {
+    (:seal, :playing(round)) => {
+      first: Seat = if before.past.size is 0 | 2 { :you } else { :rival }
+      round == Round(round.packs, before.purses(), first)
+    }
+    (:seal, :packing(yours, _)) => yours == packing and packing.seal() is none
+    (:place(doll, mat), :packing(yours, _)) => if packing.hand.dolls.has(doll)
+        and packing.nests.at(mat).has_room_for(doll) {
+      yours.nests.at(mat).dolls.has(doll)
+    } else {
+      yours == packing
+    }
+    (:take_out(doll), :packing(yours, _)) => every mat: Mat {
+      not yours.nests.at(mat).dolls.has(doll)
+    }
+    (:unpack, :packing(yours, _)) => every mat: Mat { yours.nests.at(mat).dolls.is_empty() }
+    (:pack_for_me, :packing(_, _)) => true
+    else => identical(after, before)
+  }
+}
+
+spec fn follows_in_round(before: Duel, after: Duel, round: Round, step: Step) -> Bool {
+  if step is :go_on and round.is_finished() {
+    is_last = before.past.size == 3 or any seat: Seat { round.betting.purses.at(seat) < 6 }
+    return after.past == before.past + [round]
+      and if is_last { after.stage is :over } else { after.stage is :packing(_, _) }
+  }
+
+  :playing(next) = after.stage else return false
+  is_showing_down = round.betting.phase is :showdown and not round.is_finished()
+  identical(after.past, before.past) and match step {
+    :play(move) if round.sight(:you).allows(move) => has_made_move(round, next, :you, move)
+    :rival_moves if round.betting.to_move() == Seat.rival => next.betting.history.last()
+        is some(played)
+      and round.sight(:rival).allows(played.move)
+      and has_made_move(round, next, :rival, played.move)
+    :reveal if is_showing_down => steps_left(next) < steps_left(round)
+      and every seat: Seat { beads_due(next, seat) == beads_due(round, seat) }
+    :reveal_all if is_showing_down => next.is_finished()
+      and every seat: Seat { next.betting.purses.at(seat) == beads_due(round, seat) }
+    else => identical(next, round)
   }
 }
 

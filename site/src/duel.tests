@@ -78,6 +78,25 @@ test "a duel reads back from JSON at every stage" {
   expect json.try_decode<Duel>(json.encode(duel)) == duel
 }
 
+fn can_be_read(stage: Stage, past: [Round]) -> Bool {
+  text = json.fill(`{"rival": "zoya", "stage": ?, "past": ?}`, stage, past.list())
+  json.try_decode<Duel>(text) is not none
+}
+
+test "a saved duel that couldn't have been played isn't read" {
+  (packs, done) = (sample_round().packs, staking_on(:sun))
+  dealt = Stage.packing(Packing(packs.you.hand), packs.rival)
+  expect can_be_read(dealt, [done, done, done])
+  expect not can_be_read(dealt, [done, done, done, done])
+  expect not can_be_read(dealt, [sample_round()])
+  expect not can_be_read(:packing(Packing(packs.you.hand), packs.you), [])
+
+  round = json.encode(sample_round())
+  expect json.try_decode<Round>(round) is not none
+  expect json.try_decode<Round>(round.replace(json.encode(packs.rival), json.encode(packs.you)))
+    is none
+}
+
 test "what's hidden in your nests makes no difference to the rival's move" {
   (rival, seed) = (each(Rival.masha, Rival.grisha, Rival.zoya), each(0..4))
   hands = [

@@ -1,4 +1,5 @@
 // Plays whole duels beside a plain model of README.md's rules, which shares no code with them.
+import json
 import random { Rng }
 import ./duel { Duel }
 import ./rival/characters { Rival }
@@ -122,6 +123,9 @@ fn expect_same(duel: Duel, model: Table) {
   }
 }
 
+// A saved duel is checked against its type's claims as it's read, and a real one has to pass.
+fn expect_reads_back(duel: Duel) { expect json.try_decode<Duel>(json.encode(duel)) == duel }
+
 // You try any move at all, whether or not it's your turn, and the rival plays as it likes.
 fn bet(edit duel: Duel, edit model: Table, edit rng: Rng) {
   while not model.is_over() {
@@ -155,6 +159,7 @@ fn play_duel(rival: Rival, seed: Int) -> (List<Int>, Int) {
   while rounds < 4 and purses.all(purse => purse >= 6) {
     expect duel.round_number() == rounds + 1 and purses_of(duel) == purses
     duel.apply(:pack_for_me, edit rng)
+    expect_reads_back(duel)
     duel.apply(:seal, edit rng)
     packs = round_of(duel).packs
     nests = Seat.all.map(seat => Mat.all.map(mat => packs.at(seat).dolls_on(mat).list()))
@@ -164,6 +169,7 @@ fn play_duel(rival: Rival, seed: Int) -> (List<Int>, Int) {
 
     // The showdown is watched for a while, and then the rest is skipped.
     for _ in 0..rng.below(30) { duel.apply(:reveal, edit rng) }
+    expect_reads_back(duel)
     duel.apply(:reveal_all, edit rng)
     leads.append(model.show_down())
     expect purses_of(duel) == model.purses
@@ -175,6 +181,7 @@ fn play_duel(rival: Rival, seed: Int) -> (List<Int>, Int) {
 
   expect duel.stage is :over and duel.past.size == rounds and duel.ended_early() == (rounds < 4)
   expect purses_of(duel) == purses
+  expect_reads_back(duel)
   expect (duel.leader() == Seat.you) == (purses[0] > 40)
   expect (duel.leader() == Seat.rival) == (purses[0] < 40)
   (leads, rounds)

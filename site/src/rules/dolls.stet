@@ -55,6 +55,12 @@ pub fn Hand.of(dolls: [Doll]) -> Hand? {
   if is_packable_hand(sorted) { Hand { dolls: sorted } } else { none }
 }
 
+pub fn are_apart(one: Hand, other: Hand) -> Bool {
+  claim result == every doll in one.dolls { not other.dolls.has(doll) }
+
+  one.dolls.all(doll => not other.dolls.has(doll))
+}
+
 // Deals two hands from one set, and shuffles again if either of them couldn't be packed.
 pub fn deal(edit rng: Rng) -> (Hand, Hand) {
   // No doll is dealt to both players.

@@ -1,7 +1,7 @@
 // One round, from the antes to the end of the showdown.
 import json { Json }
 import ./betting { Beads, Betting, Move, can_pay_antes, has_played, starting_beads }
-import ./dolls { largest_size }
+import ./dolls { are_apart, largest_size }
 import ./nest { strength }
 import ./packing { Packed }
 import ./places { Both, Mat, PerMat, Seat, per_mat }
@@ -14,6 +14,9 @@ pub type Round {
   pub readonly betting: Betting,
   opened: Both<PerMat<Layers>>,  // How many dolls have been opened in each of a player's nests.
 }
+  // No doll is in both players' nests.
+  claim are_apart(@packs.you.hand, @packs.rival.hand)
+
   // Nothing repacks a nest, including any method that's added later.
   claim every method { identical(@packs, old @packs) }
 
@@ -21,9 +24,13 @@ pub Round is Json
 
 pub fn Round.new(take packs: Both<Packed>, purses: Both<Beads>, first: Seat) -> Round {
   require can_pay_antes(purses) and purses.you + purses.rival == 2 * starting_beads
+  require are_apart(packs.you.hand, packs.rival.hand)
   claim identical(result.packs, packs) and result.betting == Betting(purses, first)
   claim every owner: Seat {
-    every mat: Mat { result.glimpse(owner, mat).dolls.size == 1 }
+    every mat: Mat {
+      shown = result.glimpse(owner, mat)
+      shown.dolls.size == 1 and shown.is_complete == (shown.dolls[0].size == 1)
+    }
   }
 
   closed: PerMat<Layers> = PerMat { sun: 0, moon: 0, star: 0 }
@@ -58,32 +65,37 @@ pub fn Round.sight(self, seat: Seat) -> Sight {
   }
 }
 
-// Returns false if the move isn't allowed.
-pub fn Round.play(edit self, seat: Seat, move: Move) -> Bool {
-  claim result == old @sight(seat).allows(move)
-  claim result or identical(self, old self)
-  claim if result { has_played(old @betting, @betting, seat, move) }
-  claim if result and move is :open(_) {
-    @betting.purses.at(seat) == old @betting.purses.at(seat) - 1
-  }
-
-  // The only way to see more is to open the other player's nest, which shows one doll at most.
-  claim every owner: Seat {
+// All that a legal move does to a round.
+pub spec fn has_made_move(before: Round, after: Round, seat: Seat, move: Move) -> Bool {
+  has_played(before.betting, after.betting, seat, move) and every owner: Seat {
     every mat: Mat {
-      if result and owner != seat and move == Move.open(mat) {
-        @glimpse(owner, mat).dolls.size <= old @glimpse(owner, mat).dolls.size + 1
+      // The only way to see more is to open the other player's nest.
+      if owner != seat and move == Move.open(mat) {
+        shows_one_layer(before.glimpse(owner, mat), after.glimpse(owner, mat))
       } else {
-        @glimpse(owner, mat) == old @glimpse(owner, mat)
+        after.glimpse(owner, mat) == before.glimpse(owner, mat)
       }
     }
   }
+}
 
-  // Whoever pays is shown the next doll, or else learns for the first time that there's none.
-  claim if result and move is :open(mat) {
-    (before, after) = (old @glimpse(seat.other(), mat), @glimpse(seat.other(), mat))
-    not before.is_complete
-      and (after.dolls.size == before.dolls.size + 1
-        or (after.dolls == before.dolls and after.is_complete))
+// Whoever pays is shown the next doll, but not whether she's empty, or else learns that there's
+// none.
+spec fn shows_one_layer(before: Glimpse, after: Glimpse) -> Bool {
+  not before.is_complete
+    and if after.dolls.size == before.dolls.size + 1 {
+      after.is_complete == (after.dolls.last()?.size == 1)
+    } else {
+      after.dolls == before.dolls and after.is_complete
+    }
+}
+
+// Returns false if the move isn't allowed.
+pub fn Round.play(edit self, seat: Seat, move: Move) -> Bool {
+  claim result == old @sight(seat).allows(move)
+  claim if result { has_made_move(old self, self, seat, move) } else { identical(self, old self) }
+  claim if result and move is :open(_) {
+    @betting.purses.at(seat) == old @betting.purses.at(seat) - 1
   }
 
   if not @sight(seat).allows(move) { return false }
@@ -179,7 +191,7 @@ pub fn Round.reveal(edit self) {
 // Takes the showdown to its end.
 pub fn Round.reveal_all(edit self) {
   claim terminates
-  claim if old @betting.phase is :showdown {
+  claim if old (@betting.phase is :showdown and not @is_finished()) {
     @is_finished() and every seat: Seat { @betting.purses.at(seat) == beads_due(old self, seat) }
   } else {
     identical(self, old self)
