@@ -117,6 +117,14 @@ pub fn Duel.apply(edit self, step: Step, edit rng: Rng) {
 
   claim @rival == old @rival
 
+  // The rival chooses from what it can see, in its own character, and remembers every past round.
+  claim before choose_move(sight, rival, trust, _) {
+    old @stage is :playing(round)
+      and identical(sight, round.sight(:rival))
+      and rival == old @rival
+      and identical(trust, trust_after(old @past, rival))
+  }
+
   // Each step does what it's for, and nothing else.
   claim match old @stage {
     :packing(yours, _) => follows_in_packing(old self, self, yours, step)
@@ -215,4 +223,30 @@ fn Duel.go_on(edit self, edit rng: Rng) {
   next: Stage = if @is_decided() { :over } else { deal_round(@rival, edit rng) }
   @past.push(round)
   @stage = next
+}
+
+// Whatever you've hidden, the rival makes the same move, given the same luck. Nothing calls this.
+pub fn cannot_peek(duel: Duel, twin: Duel, rng: Rng) -> ProofOnly<Bool> {
+  claim result
+
+  (:playing(round), :playing(other)) = (duel.stage, twin.stage) else return proof_only(true)
+  var after = copy duel, twin_after = copy twin, luck = copy rng, twin_luck = copy rng
+  after.apply(:rival_moves, edit luck)
+  twin_after.apply(:rival_moves, edit twin_luck)
+  proof_only(
+    if duel.rival == twin.rival and identical(duel.past, twin.past) and look_alike(round, other) {
+      after.stage is :playing(moved)
+        and twin_after.stage is :playing(twin_moved)
+        and moved.betting == twin_moved.betting
+    }
+  )
+}
+
+// The two rounds differ only in your dolls that aren't on show.
+spec fn look_alike(round: Round, other: Round) -> Bool {
+  identical(round.betting, other.betting)
+    and identical(round.packs.rival, other.packs.rival)
+    and every owner: Seat {
+      every mat: Mat { round.glimpse(owner, mat) == other.glimpse(owner, mat) }
+    }
 }
