@@ -1,8 +1,9 @@
 // How the rival rates its chances on a mat.
 import ../rules/betting { Betting }
 import ../rules/dolls { Doll }
-import ../rules/guesses { guesses }
+import ../rules/guesses { could_face, guesses }
 import ../rules/nest { matches_outer, strength }
+import ../rules/packing { Packed }
 import ../rules/places { Mat, Seat }
 import ../rules/sight { Sight }
 import ./packer { chance_against_anyone }
@@ -16,6 +17,11 @@ pub fn Hunch.new(sight: Sight, mat: Mat, trust: F64) -> Hunch {
     any guess in guesses(sight, mat) {
       considered == strength(sight.theirs.at(mat).dolls + guess.inside)
     }
+  }
+
+  // No strength that the nest could have is left out.
+  claim every theirs: Packed {
+    if could_face(sight, theirs) { result.weights.has(strength(theirs.dolls_on(mat))) }
   }
 
   shown = sight.theirs.at(mat).dolls

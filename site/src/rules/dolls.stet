@@ -14,8 +14,19 @@ pub Doll is Json
 
 pub fn Doll.name(self) -> Text { "{@color.name} {@size}" }
 
+pub spec fn is_largest_first(dolls: [Doll]) -> Bool {
+  every later in 0..dolls.size {
+    every earlier in 0..later { dolls[later].size <= dolls[earlier].size }
+  }
+}
+
 // All 32 dolls, largest first.
 pub const full_set: List<Doll> = every_doll()
+
+pub proof fn the_set_is_whole() {
+  claim every doll: Doll { full_set.has(doll) }
+  claim is_largest_first(full_set)
+}
 
 fn every_doll() -> List<Doll> {
   var dolls = List<Doll>()
@@ -34,6 +45,8 @@ pub type Hand { pub readonly dolls: List<Doll> }
 pub Hand is Json
 
 fn is_packable_hand(dolls: [Doll]) -> Bool {
+  claim if result { dolls.size == 10 and dolls.all_distinct(doll => doll) }
+
   if dolls.size != hand_size { return false }
   for later in 0..hand_size {
     for earlier in 0..later {

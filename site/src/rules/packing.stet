@@ -76,3 +76,13 @@ pub fn Packing.seal(self) -> Packed? {
 }
 
 pub fn Packed.dolls_on(self, mat: Mat) -> [Doll] { @nests.at(mat).dolls }
+
+// The three nests have ten dolls between them, and none twice.
+pub proof fn holds_ten_dolls(packed: Packed) {
+  spec all = packed.dolls_on(:sun) + packed.dolls_on(:moon) + packed.dolls_on(:star)
+  claim all.size == 10 and all.all_distinct(doll => doll)
+
+  prove all.all_distinct(doll => doll)
+  pigeonhole(all, doll => doll, packed.hand.dolls)
+  pigeonhole(packed.hand.dolls, doll => doll, all)
+}

@@ -1,6 +1,6 @@
 // What one player can see of a round.
 import ./betting { Betting, Move }
-import ./dolls { Doll, full_set, hand_size }
+import ./dolls { Doll, full_set, hand_size, is_largest_first, the_set_is_whole }
 import ./nest { strength }
 import ./packing { Packed }
 import ./places { Mat, PerMat, Seat }
@@ -38,6 +38,14 @@ pub fn Sight.has_seen(self, doll: Doll) -> Bool {
 
 // The dolls that are either hiding in the other player's nests or still in the box, largest first.
 pub fn Sight.unseen(self) -> List<Doll> {
+  claim every doll: Doll {
+    result.has(doll)
+      == (not @own.hand.dolls.has(doll) and every mat: Mat { not @theirs.at(mat).dolls.has(doll) })
+  }
+
+  claim is_largest_first(result)
+
+  proof the_set_is_whole()
   full_set.filter(doll => not @own.hand.dolls.has(doll) and not @has_seen(doll))
 }
 
