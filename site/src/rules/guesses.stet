@@ -109,13 +109,13 @@ fn fillings(glimpse: Glimpse, dolls: [Doll], most: Int) -> List<List<Doll>> {
 
   var runs: List<List<Doll>> = [[]]
   for done, doll in dolls {
+    // Every run of the dolls that have been tried is already there.
     invariant every run: List<Doll> {
       if is_run_of(run, dolls[..done], glimpse.size_limit(), most) { runs.has(run) }
     }
 
     spec earlier = runs
     for at in 0..runs.size {
-      invariant runs.starts_with(earlier)
       invariant every run in earlier[..at] {
         if can_extend(run, doll, glimpse.size_limit(), most) { runs.has(run + [doll]) }
       }
@@ -146,7 +146,6 @@ fn ways_to_hide(count: Int, supply: [Int], taken: [Doll], limits: [Int]) -> Int 
   var ways = List.filled(count + 1, 0)
   ways[0] = 1
   for size in 1..largest_size {
-    invariant ways.size == count + 1
     invariant if is_in_supply(taken, supply) {
       counts_up_to(ways, room_below(size, supply, taken, limits))
     }
@@ -156,7 +155,6 @@ fn ways_to_hide(count: Int, supply: [Int], taken: [Doll], limits: [Int]) -> Int 
     spec before = ways
     spec room = room_below(size, supply, taken, limits)
     for n in reverse 1..count + 1 {
-      invariant ways.size == count + 1 and every m in 0..n { ways[m] == before[m] }
       invariant if is_in_supply(taken, supply) {
         every m in n..count + 1 {
           ways[m] >= 0 and (ways[m] > 0) == (m <= room + min(spare, nests))

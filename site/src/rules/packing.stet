@@ -82,7 +82,6 @@ pub proof fn holds_ten_dolls(packed: Packed) {
   spec all = packed.dolls_on(:sun) + packed.dolls_on(:moon) + packed.dolls_on(:star)
   claim all.size == 10 and all.all_distinct(doll => doll)
 
-  prove all.all_distinct(doll => doll)
   pigeonhole(all, doll => doll, packed.hand.dolls)
   pigeonhole(packed.hand.dolls, doll => doll, all)
 }

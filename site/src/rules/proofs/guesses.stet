@@ -106,9 +106,6 @@ proof fn none_is_hidden_twice(sight: Sight, theirs: Packed, unseen: [Doll], size
     (hidden(sight, theirs, :sun), hidden(sight, theirs, :moon), hidden(sight, theirs, :star))
   claim of_size(sun, size) + of_size(moon, size) + of_size(star, size) <= of_size(unseen, size)
 
-  hidden_part_fits(sight, theirs, :sun, unseen)
-  hidden_part_fits(sight, theirs, :moon, unseen)
-  hidden_part_fits(sight, theirs, :star, unseen)
   prove (sun + moon + star).all_distinct(doll => doll)
   no_more_of_a_size(sun + moon + star, unseen, size)
 }
@@ -151,6 +148,8 @@ proof fn two_runs_have_room(
 
   if size > 1 {
     two_runs_have_room(one, two, size - 1, supply, taken, limits)
+
+    // The newest size adds one doll at most to each run.
     one_of_a_size_at_most(one, limits[0], size - 1)
     one_of_a_size_at_most(two, limits[1], size - 1)
     count_one_size_more(one, size)
@@ -191,8 +190,6 @@ proof fn the_rest_has_room(
   (taken, one, two) =
     (hidden(sight, theirs, mat), hidden(sight, theirs, left), hidden(sight, theirs, right))
   hidden_parts_add_up(sight, theirs)
-  hidden_part_fits(sight, theirs, left, unseen)
-  hidden_part_fits(sight, theirs, right, unseen)
   prove every size in 1..largest_size {
     of_size(taken, size) + of_size(one, size) + of_size(two, size) <= supply[size]
   } by {
