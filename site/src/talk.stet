@@ -17,6 +17,15 @@ pub fn occasion(duel: Duel) -> Occasion {
   }
 }
 
+// In two rounds that look the same to you, the rival talks and looks the same.
+pub proof fn gives_nothing_away(duel: Duel, twin: Duel) {
+  claim if duel.stage is :playing(round)
+      and twin.stage is :playing(other)
+      and identical(round.sight(:you), other.sight(:you)) {
+    occasion(duel) == occasion(twin)
+  }
+}
+
 fn during_round(round: Round) -> Occasion {
   if round.betting.phase is :showdown { return :shows_down }
   latest = round.betting.history.last() else {

@@ -1,5 +1,6 @@
+import random
 import test_tabs { BrowserTab, becomes_true, css, wait }
-import ../rules/helpers { sample_round }
+import ../rules/helpers { disguised, random_move, random_round, sample_round }
 import ../rules/places { Both }
 import ../scenes { dolls_in, open_after, open_at, prompt, purses }
 
@@ -129,4 +130,43 @@ test "the prompt counts your own turns, even when the rival went first" {
   var round = Round(sample_round().packs, Both { you: 40, rival: 40 }, :rival)
   expect round.play(:rival, :pass)
   expect prompt(open_at(:playing(round))).starts_with("Baba Zoya passes. Your turn (4 left)")
+}
+
+// All the words on the table, and how the rival's side of it is drawn.
+fn appearance(round: Round) -> List<Text> {
+  tab = open_at(:playing(copy round))
+  var seen: List<Text> = [tab.screen(), tab.name_of(css(".chips"))]
+  for kind in [".theirs svg.open", ".theirs .tag", ".possible", ".unseen", "button:disabled"] {
+    seen.push("{tab.count(css(kind))} of {kind}")
+  }
+
+  for mat in Mat.all {
+    seen.push(dolls_in(tab, "#mat-{mat.name} .theirs"))
+    unknown = css("#mat-{mat.name} .unknown")
+    if tab.count(unknown) > 0 { seen.push(tab.attribute(unknown, "style") else "") }
+
+    for value in 0..60 {
+      seen.push(
+        tab.attribute(css("#mat-{mat.name} .bar[x='{value * 5}']"), "style")
+          else panic("the bar has no height")
+      )
+    }
+  }
+
+  tab.close()
+  seen
+}
+
+test "the table looks the same, whatever the rival has hidden" {
+  set_time_limit(120s)
+  moves = each(0, 4, 8)
+  var rng = random.new(moves), round = random_round(:you, edit rng)
+  for _ in 0..moves {
+    seat = round.betting.to_move() else break
+    expect round.play(seat, random_move(round, edit rng))
+  }
+
+  twin = disguised(round, :rival, edit rng)
+  expect twin.packs.rival != round.packs.rival
+  expect appearance(twin) == appearance(round)
 }
