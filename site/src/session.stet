@@ -47,6 +47,21 @@ pub action commit_to(step: Step) {
 }
 
 fn Saved.apply(edit self, step: Step, seed: u64) {
+  // A duel counts once, at the step that ends it, and only against its own rival.
+  claim every rival: Rival {
+    (before, after) = (old @records.get(rival) else Record {}, @records.get(rival) else Record {})
+    if old @duel is some(was)
+        and was.stage is not :over
+        and @duel is some(now)
+        and now.stage is :over
+        and was.rival == rival {
+      after.won == before.won + Int(now.purses().you > 40)
+        and after.lost == before.lost + Int(now.purses().you < 40)
+    } else {
+      after == before
+    }
+  }
+
   var rng = random.new(seed)
   edit current = @duel else return
   if current.stage is :over { return }
