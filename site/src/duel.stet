@@ -7,7 +7,7 @@ import ./rival/packer { pack }
 import ./rival/tactics { choose_move }
 import ./rules/betting { Beads, Betting, Move, can_pay_antes, starting_beads }
 import ./rules/dolls { Doll, are_apart, deal }
-import ./rules/packing { Packed, Packing }
+import ./rules/packing { Packed, Packing, is_ready, moves_only }
 import ./rules/places { Both, Mat, Seat }
 import ./rules/round { Round, beads_due, has_made_move, steps_left }
 
@@ -60,6 +60,7 @@ pub fn Duel.new(rival: Rival, edit rng: Rng) -> Duel {
 fn deal_round(rival: Rival, edit rng: Rng) -> Stage {
   claim result is :packing(packing, sealed)
     and every doll in packing.hand.dolls { not sealed.hand.dolls.has(doll) }
+  claim before pack(_, tries, _) { tries == rival.care }
 
   (yours, theirs) = deal(edit rng)
   packed = pack(theirs, rival.care, edit rng).seal() else panic("the packer left a doll out")
@@ -125,6 +126,15 @@ pub fn Duel.apply(edit self, step: Step, edit rng: Rng) {
       and identical(trust, trust_after(old @past, rival))
   }
 
+  // And it makes the move that it chose.
+  claim if step is :rival_moves
+      and old @stage is :playing(before)
+      and before.betting.to_move() == Seat.rival {
+    last choose_move returned chosen
+      and @stage is :playing(round)
+      and round.betting.history.last()?.move == chosen
+  }
+
   // Each step does what it's for, and nothing else.
   claim match old @stage {
     :packing(yours, _) => follows_in_packing(old self, self, yours, step)
@@ -143,28 +153,29 @@ pub fn Duel.apply(edit self, step: Step, edit rng: Rng) {
   }
 }
 
+// What each step does while you're packing.
 spec fn follows_in_packing(before: Duel, after: Duel, packing: Packing, step: Step) -> Bool {
   identical(after.past, before.past) and match (step, after.stage) {
     (:seal, :playing(round)) => {
       first: Seat = if before.past.size is 0 | 2 { :you } else { :rival }
       round == Round(round.packs, before.purses(), first)
     }
-    (:seal, :packing(yours, _)) => yours == packing and packing.seal() is none
+    (:seal, :packing(yours, _)) => yours == packing and not is_ready(packing)
     (:place(doll, mat), :packing(yours, _)) => if packing.hand.dolls.has(doll)
         and packing.nests.at(mat).has_room_for(doll) {
-      yours.nests.at(mat).dolls.has(doll)
+      yours.nests.at(mat).dolls.has(doll) and moves_only(doll, packing, yours)
     } else {
       yours == packing
     }
-    (:take_out(doll), :packing(yours, _)) => every mat: Mat {
-      not yours.nests.at(mat).dolls.has(doll)
-    }
+    (:take_out(doll), :packing(yours, _)) => moves_only(doll, packing, yours)
+      and every mat: Mat { not yours.nests.at(mat).dolls.has(doll) }
     (:unpack, :packing(yours, _)) => every mat: Mat { yours.nests.at(mat).dolls.is_empty() }
-    (:pack_for_me, :packing(_, _)) => true
+    (:pack_for_me, :packing(yours, _)) => is_ready(yours)
     else => identical(after, before)
   }
 }
 
+// What each step does from the antes to the end of the round.
 spec fn follows_in_round(before: Duel, after: Duel, round: Round, step: Step) -> Bool {
   if step is :go_on and round.is_finished() {
     is_last = before.past.size == 3 or any seat: Seat { round.betting.purses.at(seat) < 6 }
@@ -176,10 +187,12 @@ spec fn follows_in_round(before: Duel, after: Duel, round: Round, step: Step) ->
   is_showing_down = round.betting.phase is :showdown and not round.is_finished()
   identical(after.past, before.past) and match step {
     :play(move) if round.sight(:you).allows(move) => has_made_move(round, next, :you, move)
-    :rival_moves if round.betting.to_move() == Seat.rival => next.betting.history.last()
-        is some(played)
-      and round.sight(:rival).allows(played.move)
-      and has_made_move(round, next, :rival, played.move)
+    :rival_moves if round.betting.to_move() == Seat.rival => {
+      latest = next.betting.history.last()?.move
+      latest is some(move)
+        and round.sight(:rival).allows(move)
+        and has_made_move(round, next, :rival, move)
+    }
     :reveal if is_showing_down => steps_left(next) < steps_left(round)
       and every seat: Seat { beads_due(next, seat) == beads_due(round, seat) }
     :reveal_all if is_showing_down => next.is_finished()

@@ -2,13 +2,15 @@
 import random { Rng }
 import ../rules/dolls { Doll, Hand, largest_size }
 import ../rules/nest { strength }
-import ../rules/packing { Packing }
+import ../rules/packing { Packing, is_ready }
 import ../rules/places { Mat }
 
 pub const typical_strength = 23
 
 // Tries this many packings, and keeps the one that's likely to win the most mats.
 pub fn pack(hand: Hand, tries: Int, edit rng: Rng) -> Packing {
+  claim result.hand == hand and is_ready(result)
+
   var best = pack_at_random(hand, edit rng)
   for _ in 1..tries {
     trial = pack_at_random(hand, edit rng)
@@ -20,6 +22,8 @@ pub fn pack(hand: Hand, tries: Int, edit rng: Rng) -> Packing {
 
 // A hand never has four dolls of one size, so each doll has a nest with room for her.
 fn pack_at_random(hand: Hand, edit rng: Rng) -> Packing {
+  claim result.hand == hand and is_ready(result)
+
   loop {
     var packing = Packing(copy hand)
     for doll in hand.dolls {

@@ -22,7 +22,11 @@ pub fn Nest.new() -> Nest {
 }
 
 // A doll can go in at any depth, so only another of the same size keeps her out.
-pub fn Nest.has_room_for(self, doll: Doll) -> Bool { @dolls.all(other => other.size != doll.size) }
+pub fn Nest.has_room_for(self, doll: Doll) -> Bool {
+  claim result == not any other in @dolls { other.size == doll.size }
+
+  @dolls.all(other => other.size != doll.size)
+}
 
 // Puts the doll in at the one depth where she fits.
 pub fn Nest.add(edit self, doll: Doll) {

@@ -34,10 +34,20 @@ pub fn Packing.empty_mats(self) -> List<Mat> {
   Mat.all.filter(mat => @nests.at(mat).dolls.is_empty())
 }
 
+// Every doll but this one is where she was.
+pub spec fn moves_only(doll: Doll, before: Packing, after: Packing) -> Bool {
+  after.hand == before.hand and every other: Doll {
+    every mat: Mat {
+      other == doll or after.nests.at(mat).dolls.has(other) == before.nests.at(mat).dolls.has(other)
+    }
+  }
+}
+
 // Moves a doll into a nest from wherever she is. Returns false if that nest already has her size.
 pub fn Packing.place(edit self, doll: Doll, mat: Mat) -> Bool {
   claim result == old (@hand.dolls.has(doll) and @nests.at(mat).has_room_for(doll))
   claim if result { @nests.at(mat).dolls.has(doll) } else { identical(self, old self) }
+  claim moves_only(doll, old self, self)
 
   if not @hand.dolls.has(doll) or not @nests.at(mat).has_room_for(doll) { return false }
   @take_out(doll)
@@ -47,6 +57,7 @@ pub fn Packing.place(edit self, doll: Doll, mat: Mat) -> Bool {
 
 pub fn Packing.take_out(edit self, doll: Doll) {
   claim times_used(@nests, doll) == 0
+  claim moves_only(doll, old self, self)
 
   @nests.sun.remove(doll)
   @nests.moon.remove(doll)
@@ -64,11 +75,15 @@ pub type Packed { pub readonly hand: Hand, pub readonly nests: PerMat<Nest> }
 
 pub Packed is Json
 
+// No doll is loose, and no mat is empty.
+pub spec fn is_ready(packing: Packing) -> Bool {
+  every doll in packing.hand.dolls { times_used(packing.nests, doll) > 0 }
+    and every mat in Mat.all { packing.nests.at(mat).dolls.size > 0 }
+}
+
 // Returns none while a doll is loose or a mat is empty.
 pub fn Packing.seal(self) -> Packed? {
-  spec uses_every_doll = every doll in @hand.dolls { times_used(@nests, doll) > 0 }
-  spec fills_every_mat = every mat in Mat.all { @nests.at(mat).dolls.size > 0 }
-  claim (result is not none) == (uses_every_doll and fills_every_mat)
+  claim (result is not none) == is_ready(self)
   claim if result is some(packed) { packed.hand == @hand and packed.nests == @nests }
 
   if not @loose().is_empty() or not @empty_mats().is_empty() { return none }
