@@ -1,5 +1,5 @@
 import test_tabs { BrowserTab, css, open_tab, role, wait }
-import ./scenes { open_after, open_packing, purses, storage_key }
+import ./scenes { finished_round, open_after, open_at, open_packing, purses, storage_key }
 
 with test_tabs
 
@@ -40,6 +40,30 @@ test "a doll that was held when a duel was left isn't carried into the next" {
   tab.click("Play Masha")
   expect tab.count(css(".landing")) == 0
 }
+
+fn hand_in(tab: BrowserTab) -> List<Text> {
+  List.filled_by(10, at => tab.name_of(css("#hand .pick:nth-child({at + 1})")))
+}
+
+test "each duel is shuffled afresh" {
+  tab = open_tab("/")
+  tab.click("Play Masha")
+  first = hand_in(tab)
+  tab.click("Leave the duel")
+  tab.click("Leave")
+  tab.click("Play Masha")
+  expect hand_in(tab) != first
+}
+
+fn next_hand() -> List<Text> {
+  tab = open_at(:playing(finished_round(40, [:pass, :pass])))
+  tab.click("Next round")
+  hand = hand_in(tab)
+  tab.close()
+  hand
+}
+
+test "so is each later round" { expect next_hand() != next_hand() }
 
 // Presses the first of these that's there to be pressed.
 fn press_one_of(tab: BrowserTab, labels: [Str]) {

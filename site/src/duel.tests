@@ -30,6 +30,20 @@ test "betting can't start until every doll is packed" {
   expect duel.stage is :playing(_)
 }
 
+test "packing for you takes more care than Masha does" {
+  var yours = 0, hers = 0
+  for seed in 0..40 {
+    var rng = random.new(seed), duel = Duel(:masha, edit rng)
+    duel.apply(:pack_for_me, edit rng)
+    duel.apply(:seal, edit rng)
+    :playing(round) = duel.stage else panic("the nests weren't sealed")
+    yours += Mat.all.sum(mat => round.strengths(mat).you)
+    hers += Mat.all.sum(mat => round.strengths(mat).rival)
+  }
+
+  expect yours > hers + 40 * 5
+}
+
 test "nothing repacks a nest once the betting has started" {
   start = Duel { rival: :zoya, stage: :playing(sample_round()), past: [] }
   var duel = copy start

@@ -19,6 +19,15 @@ test "the rival is certain once a nest is open all the way" {
   expect winning_chance(round.sight(:rival), :sun, 0.5) == 0.0
 }
 
+test "a sure tie is half a chance" {
+  var round = sample_round()
+  for _ in 0..3 {
+    expect round.play(:you, :pass) and round.play(:rival, :open(:star))
+  }
+
+  expect winning_chance(round.sight(:rival), :star, 0.5) == 0.5
+}
+
 test "the rival is certain when nothing that fits could win" {
   // The most that could be in your blue 4 makes 4 + 3 + 2 + 1 + 1 + 9, which is under 39.
   you = packed("r8 r5 r2", "b4 g3 y2", "b8 g7 y4 b3")

@@ -13,6 +13,8 @@ test "a hand has ten different dolls, and never four of a size" {
   expect Hand.of(dolls_of("r8 b8 y7 g6 y5 r3 b3 g3 r2")) is none
   expect Hand.of(dolls_of("r8 r8 y7 g6 y5 r3 b3 g3 r2 r1")) is none
   expect Hand.of(dolls_of("r8 b8 y7 g6 y3 r3 b3 g3 r2 r1")) is none
+  expect Hand.of(dolls_of("r8 b8 g8 y8 y5 r3 b3 g3 r2 r1")) is none
+  expect Hand.of(dolls_of("r8 b8 y7 g6 y5 r3 r1 b1 g1 y1")) is none
 }
 
 test "a deal gives out twenty different dolls" (seed: u32) {
