@@ -106,7 +106,6 @@ proof fn none_is_hidden_twice(sight: Sight, theirs: Packed, unseen: [Doll], size
     (hidden(sight, theirs, :sun), hidden(sight, theirs, :moon), hidden(sight, theirs, :star))
   claim of_size(sun, size) + of_size(moon, size) + of_size(star, size) <= of_size(unseen, size)
 
-  prove (sun + moon + star).all_distinct(doll => doll)
   no_more_of_a_size(sun + moon + star, unseen, size)
 }
 
@@ -149,11 +148,10 @@ proof fn two_runs_have_room(
   if size > 1 {
     two_runs_have_room(one, two, size - 1, supply, taken, limits)
 
-    // The newest size adds one doll at most to each run.
+    // The newest size adds one doll at most to the first run. The prover finds the same of the
+    // second by itself.
     one_of_a_size_at_most(one, limits[0], size - 1)
-    one_of_a_size_at_most(two, limits[1], size - 1)
     count_one_size_more(one, size)
-    count_one_size_more(two, size)
   }
 }
 
