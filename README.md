@@ -28,30 +28,52 @@ The brief leaves these open, so the page decides them:
 
 ### Proved
 
+The dolls:
+
 - **Every doll is strictly smaller than those around her,** in every nest, even while it's being packed.
-- **Each dealt doll is used exactly once** in the nests that are bet on, no other doll is used, and no doll is dealt to both players. Nests can be sealed just when no doll is loose and no mat is empty.
+- **Each dealt doll is used exactly once** in the nests that are bet on, no other doll is used, and no doll is dealt to both players. Nests can be sealed just when no doll is loose and no mat is empty. Moving a doll leaves the others in their nests, and "Pack for me" gives nests that can be sealed.
 - **Nests can't be repacked after the betting starts.** No step of a duel changes either player's nests, or leaves the round before its showdown is over. You can still abandon the whole duel.
-- **The rival considers only contents that fit.** Each filling that it lists for a nest gets smaller going inward, is smaller than every doll on show there, and uses no doll that the rival holds or can see. Each strength that it weighs is that of such a filling.
-- Only the outer dolls show at first. Until the showdown, more shows only when a player opens the other's nest, which costs a bead and shows one doll at most.
-- A nest's strength is as described above, and the showdown never gives a pot to a nest that isn't the stronger.
-- There are always 80 beads, no purse goes below zero, and nobody faces a stake that they can't afford to call.
-- The rival's moves are always legal.
+- Only the outer dolls show at first. Until the showdown, more shows only when a player pays to open the other's nest, which shows the next doll or that there's none.
+
+The rival:
+
+- **It considers only contents that fit.** Each filling that it lists for a nest gets smaller going inward, is smaller than every doll on show there, and uses no doll that the rival holds or can see. Each strength that it weighs is that of such a filling.
+- **It misses no filling.** Whatever the other player's nests could hold is on that list, including what they really hold, and its strength is among those that are weighed. Your chart is drawn from the same list.
+- **It can't peek.** In two duels that differ only in your hidden dolls, the same luck gives the same move or answer.
+- Its moves are always legal. It chooses each one from what it can see and from its memory of all the earlier rounds, which are finished, and it plays the move that it chose.
+- What it says during a round depends only on what you can see.
+
+The beads and the turns:
+
+- A move is allowed just when the rules above allow it. A legal move takes effect in the duel: it moves the beads, and passes the turn or ends the betting, as they say. An illegal move changes nothing.
+- **The stronger nest is paid.** Strength is as described above. The showdown comes to an end with everything open, and each pot that wasn't folded has then reached the stronger nest's purse, or gone back after a tie. No pot is paid twice.
+- There are always 80 beads, no purse goes below zero, and nobody faces a stake that they can't afford to call. The gain that's worked out for a round is what the purse gained.
+- You start the first and third rounds, and the purses carry over. The duel ends after the fourth round, or as soon as one leaves someone under 6 beads. Whoever has more wins, and the step that ends the duel adds it to your record once.
+
+The proofs stop at the functions that the page calls, and say nothing of what it draws or how the browser saves. They're about calls that return: dealing and the rival's packing try again until they succeed, and that they do is only tested.
+
+### Checked as it runs
+
+A saved duel is checked when it's read, and is set aside if it breaks a rule about its nests, its hands, its beads or its number of rounds. That doesn't show that it came from fair play.
 
 ### Only tested
 
-- That no filling is missed. The list is compared with a search of every layout, on 25 deals.
-- That your hidden dolls make no difference to the rival's move. It chooses from a `Sight`, which is proved to have only the part of your nests that's on show, and from what it remembers of finished rounds.
-- The order of turns, the amounts that are won, and when a round or a duel ends.
-- How the rivals play, and that Baba Zoya beats the other two over 80 rounds each.
-- Everything on the page: what it draws, dragging, the keys, saving, and the layout on a phone. The tests check which sound is chosen, but nobody has listened to the sounds.
+- That each listed filling leaves room for the other hidden dolls, and in how many ways. The list is compared with a search of every layout, on 25 deals.
+- That nobody is dealt four dolls of one size, and that each deal is shuffled afresh.
+- How the rivals pack and bet, what they learn from your bluffs, and that Baba Zoya beats the other two over 80 rounds each.
+- That the table gives none of the rival's hidden dolls away. Its words, dolls and charts are compared for two different fillings.
+- Everything else on the page: what it draws, dragging, the keys, saving, and the layout on a phone. The tests check which sound is chosen, but nobody has listened to the sounds.
 
-Which bars the chart has is exact. Their heights are an estimate, which supposes that a packer likes matching colors.
+Whole duels are also played beside a plain model of the rules, in site/src/model.tests, which would notice a mistake that a claim shares with the code.
+
+The heights of the chart's bars are an estimate, which supposes that a packer likes matching colors.
 
 ## Where things are
 
 | In site/src | What it has |
 |-|-|
 | rules/ | Dolls, nests, packing, betting, a round, and what each player can see and guess |
+| rules/proofs/ | The lemmas that show that no filling is missed |
 | rival/ | The three characters: how they pack, weigh a nest, bet, remember and talk |
 | duel.stet | A duel of four rounds, and the one function that changes it |
 | session.stet | The saved state |
