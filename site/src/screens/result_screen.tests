@@ -57,3 +57,10 @@ test "level purses are a draw, which isn't recorded" {
   tab.click("Choose another rival")
   expect tab.is_visible("Choose your rival") and tab.count(css(".record")) == 0
 }
+
+test "a duel that has been won is recorded, even if you leave without seeing the result" {
+  tab = open_last_showdown()
+  tab.click("Leave the duel")
+  tab.click("Leave")
+  expect tab.texts(css(".record")) == ["You've won 1 and lost 0"]
+}
