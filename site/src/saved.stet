@@ -1,0 +1,87 @@
+// All that the page keeps from one visit to the next: the duel, and your record against each rival.
+import json { Json }
+import random
+import ./duel { Duel, Step }
+import ./rival/characters { Rival }
+import ./rules/places { Seat }
+import ./rules/round { beads_due }
+
+// How many finished duels you've won and lost against one rival.
+pub data Record { won: Int = 0, lost: Int = 0 }
+
+pub type Saved {
+  pub readonly duel: Duel? = none,
+  pub readonly records: Map<Rival, Record> = Map(),
+  pub readonly is_muted: Bool = false,
+}
+  // Nothing takes away a win or a loss once its last bet has been made.
+  claim every method {
+    every rival: Rival {
+      every seat: Seat {
+        duels_won(self, rival, seat) >= duels_won(old self, rival, seat)
+      }
+    }
+  }
+
+pub Saved is Json
+
+// How many of your duels with this rival a player has won, including one that isn't recorded yet.
+spec fn duels_won(saved: Saved, rival: Rival, seat: Seat) -> Int {
+  record = saved.records.get(rival) else Record {}
+  is_pending = saved.duel is some(duel) and duel.rival == rival and is_bound_to_win(duel, seat)
+  (if seat == :you { record.won } else { record.lost }) + Int(is_pending)
+}
+
+// The last round's betting is over, and its showdown leaves this player with most of the beads.
+spec fn is_bound_to_win(duel: Duel, seat: Seat) -> Bool {
+  duel.stage is :playing(round)
+    and round.betting.phase is :showdown
+    and (duel.past.size == 3 or any payer: Seat { beads_due(round, payer) < 6 })
+    and beads_due(round, seat) > 40
+}
+
+pub fn Saved.new() -> Saved { Saved {} }
+
+pub fn Saved.toggle_sound(edit self) { @is_muted = not @is_muted }
+
+pub fn Saved.start(edit self, rival: Rival, seed: u64) {
+  var rng = random.new(seed)
+  @duel = Duel(rival, edit rng)
+}
+
+pub fn Saved.leave(edit self) {
+  claim @duel is none
+  claim every rival: Rival {
+    every seat: Seat {
+      duels_won(self, rival, seat) == duels_won(old self, rival, seat)
+    }
+  }
+
+  @duel = none
+}
+
+pub fn Saved.apply(edit self, step: Step, seed: u64) {
+  // A duel counts once, at the step that ends it, and only against its own rival.
+  claim every rival: Rival {
+    (before, after) = (old @records.get(rival) else Record {}, @records.get(rival) else Record {})
+    if old @duel is some(was)
+        and was.stage is not :over
+        and @duel is some(now)
+        and now.stage is :over
+        and was.rival == rival {
+      after.won == before.won + Int(now.purses().you > 40)
+        and after.lost == before.lost + Int(now.purses().you < 40)
+    } else {
+      after == before
+    }
+  }
+
+  var rng = random.new(seed)
+  edit current = @duel else return
+  if current.stage is :over { return }
+  current.apply(step, edit rng)
+  if current.stage is :over and current.leader() is some(winner) {
+    edit record = @records.get_or_insert(current.rival, Record {})
+    if winner == :you { record.won += 1 } else { record.lost += 1 }
+  }
+}
