@@ -45,11 +45,13 @@ pub fn Saved.new() -> Saved { Saved {} }
 pub fn Saved.toggle_sound(edit self) { @is_muted = not @is_muted }
 
 pub fn Saved.start(edit self, rival: Rival, seed: u64) {
+  @leave(seed)
   var rng = random.new(seed)
   @duel = Duel(rival, edit rng)
 }
 
-pub fn Saved.leave(edit self) {
+// If all that's left of the duel is its last showdown, that's played out first, and it counts.
+pub fn Saved.leave(edit self, seed: u64) {
   claim @duel is none
   claim every rival: Rival {
     every seat: Seat {
@@ -57,6 +59,8 @@ pub fn Saved.leave(edit self) {
     }
   }
 
+  @apply(:reveal_all, seed)
+  @apply(:go_on, seed)
   @duel = none
 }
 

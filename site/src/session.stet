@@ -17,7 +17,10 @@ pub fn start(rival: Rival) {
   @slot.change(it => it.start(rival, seed))
 }
 
-pub fn leave() { @slot.change(it => it.leave()) }
+pub fn leave() {
+  seed = new_seed()
+  @slot.change(it => it.leave(seed))
+}
 
 pub fn toggle_sound() { @slot.change(it => it.toggle_sound()) }
 
