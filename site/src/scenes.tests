@@ -11,7 +11,8 @@ import ./rules/round { Round }
 pub const storage_key = "dolls-within-dolls"
 
 // The sound is off, since the simulated browser has none, and a real one is much slower.
-pub fn save(tab: BrowserTab, stage: Stage, past: [Round] = []) {
+// A tab that's frozen, or in the back/forward cache, doesn't hear of a save.
+pub fn save(tab: BrowserTab, stage: Stage, past: [Round] = [], is_heard: Bool = true) {
   tab.store(
     :local,
     storage_key,
@@ -20,6 +21,7 @@ pub fn save(tab: BrowserTab, stage: Stage, past: [Round] = []) {
       stage,
       past.list(),
     ),
+    is_heard: is_heard,
   )
 }
 
