@@ -1,5 +1,9 @@
 // Tabs share one saved duel, so it can change between being shown and being acted on.
+import json
+import random
 import test_tabs { BrowserTab, css, open_tab, wait }
+import ./duel { Duel, Step }
+import ./saved { Saved }
 import ./scenes { open_after, prompt, round_after, save, storage_key }
 import ./screens/result_screen { open_last_showdown }
 
@@ -24,4 +28,86 @@ test "a tab that has fallen behind doesn't call a larger stake than it shows" {
   save(tab, :playing(later), is_heard: false)
   tab.click("Call 1")
   expect prompt(tab).ends_with("Call 5 on Moon, or fold and lose the 2 you have there.")
+}
+
+type Screen = welcome | packing | your_turn | answering | showdown | round_over | result
+
+fn screen_of(game: Duel) -> Screen? {
+  match game.stage {
+    :packing(yours, _) => if yours.seal() is none { none } else { :packing }
+    :playing(round) if round.is_finished() => :round_over
+    :playing(round) => match round.betting.phase {
+      :turn(:you) => :your_turn
+      :answer(challenge) if challenge.to == :you => :answering
+      :showdown => :showdown
+      else => none
+    }
+    :over => :result
+  }
+}
+
+// Plays a duel until it first comes to this screen.
+fn duel_at(screen: Screen, seed: Int) -> Duel? {
+  if screen == :welcome { return none }
+  var rng = random.new(seed), game = Duel(:grisha, edit rng)
+  for _ in 0..200 {
+    for step in [
+      Step.pack_for_me,
+      :seal,
+      :play(:pass),
+      :rival_moves,
+      :play(:call),
+      :reveal,
+      :go_on,
+    ] {
+      game.apply(step, edit rng)
+      if screen_of(game) == screen { return game }
+    }
+  }
+
+  panic("the duel never came to that screen")
+}
+
+fn store(tab: BrowserTab, game: Duel?, is_heard: Bool) {
+  tab.store(
+    :local,
+    storage_key,
+    json.fill(`{"duel": ?, "is_muted": true}`, game),
+    is_heard: is_heard,
+  )
+}
+
+fn stored_duel(tab: BrowserTab) -> Duel? {
+  json.decode<Saved>(tab.stored(:local, storage_key) else panic("nothing is saved")).duel
+}
+
+// `screen` writes each control as [Label], [Label: more words] or [Label, disabled].
+fn enabled_buttons(tab: BrowserTab) -> List<Text> {
+  controls = tab.screen().split('[').list()[1..].map(piece => Text(piece.cut(']').0.cut(':').0))
+  controls.filter(label => not label.ends_with(", disabled"))
+}
+
+test "in a tab that has fallen behind, no button on any screen changes the newer duel" {
+  set_time_limit(5m)
+  screen = Screen.all[each(0..Screen.all.size)]
+
+  // The newer duel is one that the press would otherwise work on.
+  shown = duel_at(screen, 1)
+  newer = duel_at(if screen is :welcome | :result { :your_turn } else { screen }, 2)
+  tab = open_tab("/")
+  store(tab, shown, is_heard: true)
+  buttons = enabled_buttons(tab)
+  expect buttons.size >= 4
+  for label in buttons {
+    store(tab, shown, is_heard: true)
+    store(tab, newer, is_heard: false)
+    tab.press_in(label, "enter")
+    if tab.is_visible("Leave this duel?") { tab.click("Leave") }
+
+    // This puts down a doll that was picked up, or closes the rules.
+    tab.press("1")
+    tab.press("escape")
+    expect stored_duel(tab) == newer
+    wait(500ms)
+  }
 }
