@@ -71,6 +71,16 @@ pub fn Duel.round_number(self) -> Int {
   if @stage is :over { @past.size } else { @past.size + 1 }
 }
 
+// Every duel is shuffled afresh, so the nests that the rival packed first tell one from another.
+pub fn Duel.first_nests(self) -> Packed? {
+  if @past.first() is some(round) { return round.packs.rival }
+  match @stage {
+    :packing(_, theirs) => theirs
+    :playing(round) => round.packs.rival
+    :over => none
+  }
+}
+
 pub fn Duel.purses(self) -> Both<Beads> {
   claim match (@stage, @past.last()) {
     (:playing(round), _) | (_, some(round)) => result == round.betting.purses
@@ -116,7 +126,7 @@ pub fn Duel.apply(edit self, step: Step, edit rng: Rng) {
     }
   }
 
-  claim @rival == old @rival
+  claim @rival == old @rival and @first_nests() == old @first_nests()
 
   // The rival chooses from what it can see, in its own character, and remembers every past round.
   claim before choose_move(sight, rival, trust, _) {

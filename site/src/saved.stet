@@ -1,4 +1,5 @@
 // All that the page keeps from one visit to the next: the duel, and your record against each rival.
+// Tabs share it, so it may have changed since the screen that's being pressed was drawn.
 import json { Json }
 import random
 import ./duel { Duel, Step }
@@ -45,26 +46,45 @@ pub fn Saved.new() -> Saved { Saved {} }
 pub fn Saved.toggle_sound(edit self) { @is_muted = not @is_muted }
 
 pub fn Saved.start(edit self, rival: Rival, seed: u64) {
-  @leave(seed)
+  claim if old @duel is some(was) and was.stage is not :over {
+    identical(self, old self)
+  } else {
+    @duel is some(now) and now.rival == rival and now.past.is_empty()
+  }
+
+  if @duel is some(current) and current.stage is not :over { return }
   var rng = random.new(seed)
   @duel = Duel(rival, edit rng)
 }
 
-// If all that's left of the duel is its last showdown, that's played out first, and it counts.
-pub fn Saved.leave(edit self, seed: u64) {
-  claim @duel is none
+// The duel may have moved on since it was shown, as the rival plays on while you're being asked.
+// If all that's left of it is its last showdown, that's played out first, and it counts.
+pub fn Saved.leave(edit self, shown: Duel, seed: u64) {
+  claim if old @duel is some(was) and was.first_nests() == shown.first_nests() {
+    @duel is none
+  } else {
+    identical(self, old self)
+  }
+
   claim every rival: Rival {
     every seat: Seat {
       duels_won(self, rival, seat) == duels_won(old self, rival, seat)
     }
   }
 
+  if @duel is not some(current) or current.first_nests() != shown.first_nests() { return }
   @apply(:reveal_all, seed)
   @apply(:go_on, seed)
   @duel = none
 }
 
-pub fn Saved.apply(edit self, step: Step, seed: u64) {
+pub fn Saved.take_step(edit self, shown: Duel, step: Step, seed: u64) {
+  claim old @duel == shown or identical(self, old self)
+
+  if @duel == shown { @apply(step, seed) }
+}
+
+fn Saved.apply(edit self, step: Step, seed: u64) {
   // A duel counts once, at the step that ends it, and only against its own rival.
   claim every rival: Rival {
     (before, after) = (old @records.get(rival) else Record {}, @records.get(rival) else Record {})

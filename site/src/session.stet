@@ -1,7 +1,7 @@
 // The page's state. It's all kept in the browser's storage, so a reload can't take back a move.
 import storage
 import ./cues { cue_between }
-import ./duel { Step }
+import ./duel { Duel, Step }
 import ./rival/characters { Rival }
 import ./saved { Saved }
 import ./sound
@@ -17,9 +17,9 @@ pub fn start(rival: Rival) {
   @slot.change(it => it.start(rival, seed))
 }
 
-pub fn leave() {
+pub fn leave(shown: Duel) {
   seed = new_seed()
-  @slot.change(it => it.leave(seed))
+  @slot.change(it => it.leave(shown, seed))
 }
 
 pub fn toggle_sound() { @slot.change(it => it.toggle_sound()) }
@@ -27,7 +27,7 @@ pub fn toggle_sound() { @slot.change(it => it.toggle_sound()) }
 pub fn take_step(step: Step) {
   before = @duel else return
   seed = new_seed()
-  @slot.change(it => it.apply(step, seed))
+  @slot.change(it => it.take_step(before, step, seed))
   after = @duel else return
   if not @is_muted and cue_between(before, after) is some(cue) { sound.play(cue) }
 }

@@ -81,10 +81,15 @@ fn stored_duel(tab: BrowserTab) -> Duel? {
   json.decode<Saved>(tab.stored(:local, storage_key) else panic("nothing is saved")).duel
 }
 
-// `screen` writes each control as [Label], [Label: more words] or [Label, disabled].
+// `screen` writes each control as [Label] or [Label: its words], and may add ", disabled".
 fn enabled_buttons(tab: BrowserTab) -> List<Text> {
-  controls = tab.screen().split('[').list()[1..].map(piece => Text(piece.cut(']').0.cut(':').0))
-  controls.filter(label => not label.ends_with(", disabled"))
+  var labels = List<Text>()
+  for piece in tab.screen().split('[') {
+    (control, some(_)) = piece.cut(']') else continue
+    if not control.ends_with(", disabled") { labels.push(control.cut(':').0) }
+  }
+
+  labels
 }
 
 test "in a tab that has fallen behind, no button on any screen changes the newer duel" {
@@ -110,4 +115,20 @@ test "in a tab that has fallen behind, no button on any screen changes the newer
     expect stored_duel(tab) == newer
     wait(500ms)
   }
+}
+
+test "you can still leave a duel in which the rival moved while you were being asked" {
+  tab = open_after([:stake(:moon, 1)])
+  tab.click("Leave the duel")
+  wait(1500ms)
+  expect tab.count(css(".story li")) == 3
+  tab.click("Leave")
+  expect tab.is_visible("Choose your rival")
+}
+
+test "the rival still answers in a tab that had fallen behind" {
+  tab = open_after([:stake(:sun, 1)])
+  save(tab, :playing(round_after([:stake(:moon, 5)])), is_heard: false)
+  wait(3s)
+  expect tab.texts(css(".story li")).has("Baba Zoya calls.")
 }

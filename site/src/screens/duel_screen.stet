@@ -27,7 +27,7 @@ pub view DuelScreen(duel: Duel) {
           class="ghost icon"
           aria-label="Leave the duel"
           data-tip="Leave the duel"
-          on.click={if duel.stage is :over { session.leave() } else { ask_to_leave() }}
+          on.click={if duel.stage is :over { session.leave(duel) } else { ask_to_leave(duel) }}
         >
           <Icon name={icons.log_out}/>
         </button>
@@ -55,7 +55,7 @@ view SoundButton() {
   </button>
 }
 
-action ask_to_leave() {
+action ask_to_leave(duel: Duel) {
   skip if running
 
   if await dialog.confirm(
@@ -65,6 +65,6 @@ action ask_to_leave() {
     decline: "Stay",
     is_destructive: true,
   ) {
-    session.leave()
+    session.leave(duel)
   }
 }

@@ -53,7 +53,7 @@ pub view ResultScreen(duel: Duel) {
     </p>
     <Ledger rounds={duel.past}/>
     <div class="row">
-      <button on.click={session.leave()}>"Choose another rival"</button>
+      <button on.click={session.leave(duel)}>"Choose another rival"</button>
       <button class="primary" on.click={session.start(duel.rival)}>"Play again"</button>
     </div>
   </div>

@@ -18,7 +18,7 @@ pub view RoundScreen(round: Round, rival: Rival, is_last: Bool) {
 
   task let_rival_move {
     run while round.betting.to_move() == Seat.rival
-    restart on round.betting.history.size
+    restart on round
 
     await sleep(thinking_time)
     session.take_step(:rival_moves)
