@@ -139,3 +139,14 @@ test "the number keys place the held doll, or else the largest that's left" {
   tab.press("0")
   expect dolls_in(tab, "#mat-star .lineup") == ""
 }
+
+test "on a tablet, the innermost doll of a large nest can still be picked up" {
+  set_time_limit(120s)
+  tab = open_packing()
+  tab.resize(768, 1024)
+  put(tab, ["red 8", "green 7", "red 5", "blue 4", "blue 3", "red 2"], "Sun")
+  wait(1s)
+  expect not tab.bounding_box("Pick up the red 2").overlaps(tab.bounding_box(css("#mat-moon")))
+  tab.click("Pick up the red 2")
+  expect prompt(tab) == "Choose a mat for the red 2."
+}
