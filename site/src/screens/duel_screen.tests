@@ -1,4 +1,9 @@
 import test_tabs { css, wait }
+import ../duel { Stage }
+import ../rules/helpers { packed }
+import ../rules/packing { Packing }
+import ../rules/places { Both, Mat }
+import ../rules/round { Round }
 import ../scenes { finished_round, open_after, open_at, open_packing, purses, round_after, save }
 
 with test_tabs
@@ -58,6 +63,48 @@ test "every screen fits a phone" {
 
   tab.resize(360, 700)
   expect not tab.overflows_horizontally(css("html"))
+}
+
+// Both players have a nest of all eight sizes on the Sun mat.
+fn crowded(moment: Str) -> Stage {
+  you = packed("r8 r7 r6 r5 r4 r3 r2 r1", "b8", "b7")
+  rival = packed("g8 g7 g6 g5 g4 g3 g2 g1", "y8", "y7")
+  if moment == "packing" {
+    var packing = Packing(you.hand)
+    for doll in you.dolls_on(:sun) { expect packing.place(doll, :sun) }
+    return :packing(packing, rival)
+  }
+
+  var round = Round(Both { you, rival }, Both { you: 40, rival: 40 }, :you)
+  if moment == "betting" { return :playing(round) }
+  expect round.play(:you, :pass) and round.play(:rival, :stake(:sun, 5))
+  if moment == "answering" { return :playing(round) }
+  expect round.play(:you, :call) and round.play(:you, :pass) and round.play(:rival, :pass)
+  round.reveal_all()
+  :playing(round)
+}
+
+test "every doll, button and figure stays on its own mat, in a window of any size" {
+  set_time_limit(5m)
+  tab = open_at(crowded(each("packing", "betting", "answering", "showdown")))
+  wait(1s)
+
+  // Each layout is tightest at its narrowest, and a taller window has larger dolls.
+  var spills = List<Text>()
+  for width in [320, 390, 701, 768, 851, 1024, 1101, 1280, 1920] {
+    for height in [400, 1100] {
+      tab.resize(width, height)
+      for mat in Mat.all {
+        cloth = tab.bounding_box(css("#mat-{mat.name}"))
+        parts = tab.bounding_boxes(css("#mat-{mat.name} :is(.doll, button, p)"))
+        if parts.any(part => part.x < cloth.x or part.x + part.width > cloth.x + cloth.width) {
+          spills.push("{mat.label} at {width} by {height}")
+        }
+      }
+    }
+  }
+
+  expect spills == []
 }
 
 test "on a phone, a stake on the last mat brings its buttons into view" {
