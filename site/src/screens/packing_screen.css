@@ -1,6 +1,6 @@
 .packing { display: grid; grid-template-rows: 1fr auto auto; gap: 0.8rem; outline: none }
-.workbench { display: grid; grid-template-rows: auto 1fr auto auto; gap: 0.2rem }
-.lineup { --doll-unit: clamp(3.6px, 0.66vh, 5.5px) }
+.workbench { display: grid; grid-template: auto 1fr auto auto / minmax(0, 1fr); gap: 0.2rem }
+.lineup { --doll-unit: clamp(3px, min(0.66vh, 0.42vw), 5.5px) }
 
 .pick { padding: 0; border-radius: 1rem; background: none; cursor: grab; touch-action: none; transition: translate 150ms }
 .pick:hover { translate: 0 -4px }

@@ -62,7 +62,9 @@ p { margin: 0 }
 .caption { color: var(--linen-faint); font-size: 0.8rem }
 
 .moves .stake {
+  flex: 0 1 auto;
   width: 2.3rem;
+  min-width: 0;
   padding: 0;
   background: radial-gradient(circle at 35% 28%, #ffe9ad, #f5a032 45%, #d97410);
   box-shadow: 0 2px 3px #5a280566;
