@@ -59,3 +59,11 @@ test "the question mark is as large as the largest doll that could be inside" {
   tab = open_after([:open(:moon), :pass])
   expect tab.attribute(css("#mat-moon .unknown"), "style")?.contains("--size: 5") == true
 }
+
+test "the tally crosses off a doll that no nest has room for any more" {
+  // The gold 8 turns out to be empty, which leaves the green 6 and the red 7 to hide in.
+  tab = open_after([:open(:sun), :pass, :open(:moon), :pass])
+  expect tab.texts(css(".unseen.paint-blue")) == ["6", "5", "2", "1"]
+  expect tab.texts(css(".tally p"))
+    == ["Of these 16 dolls, 6 are in your rival's nests. The rest stayed in the box."]
+}
