@@ -1,5 +1,9 @@
+import random
 import test_tabs { BrowserTab, css }
-import ../scenes { open_after }
+import ../rules/dolls { Color, Doll, full_set }
+import ../rules/guesses { guesses }
+import ../rules/helpers { random_move, random_round }
+import ../scenes { open_after, open_at, save }
 
 with test_tabs
 
@@ -66,4 +70,32 @@ test "the tally crosses off a doll that no nest has room for any more" {
   expect tab.texts(css(".unseen.paint-blue")) == ["6", "5", "2", "1"]
   expect tab.texts(css(".tally p"))
     == ["Of these 16 dolls, 6 are in your rival's nests. The rest stayed in the box."]
+}
+
+test "at each moment of a round, the tally lights up just the dolls that are in some filling" {
+  set_time_limit(120s)
+  var rng = random.new(each(0..6)), round = random_round(:you, edit rng)
+  tab = open_at(:playing(copy round))
+  loop {
+    var hiding = Set<Doll>()
+    for mat in Mat.all {
+      for guess in guesses(round.sight(:you), mat) {
+        for doll in guess.inside { hiding.add(doll) }
+      }
+    }
+
+    for color in Color.all {
+      expected = full_set.filter(doll => doll.color == color and hiding.has(doll))
+      expect tab.texts(css(".unseen.paint-{color.name}")) == expected.map(doll => "{doll.size}")
+    }
+
+    if round.is_finished() { break }
+    if round.betting.to_move() is some(seat) {
+      expect round.play(seat, random_move(round, edit rng))
+    } else {
+      round.reveal()
+    }
+
+    save(tab, :playing(copy round))
+  }
 }
