@@ -54,6 +54,12 @@ pub fn Sight.hidden_count(self) -> Int {
   hand_size - Mat.all.sum(mat => @theirs.at(mat).dolls.size)
 }
 
+// The unseen dolls that one of the other player's nests could still hold.
+pub fn Sight.could_be_hiding(self) -> List<Doll> {
+  if @hidden_count() == 0 { return [] }
+  @unseen().filter(doll => Mat.all.any(mat => doll.size < @theirs.at(mat).size_limit()))
+}
+
 // Whoever made a stronger nest fold on this mat, once that can be seen.
 pub fn Sight.bluffer(self, mat: Mat) -> Seat? {
   some(:folded(folder)) = @betting.pots.at(mat).ending else return none

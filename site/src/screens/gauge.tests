@@ -2,8 +2,10 @@ import random
 import test_tabs { BrowserTab, css }
 import ../rules/dolls { Color, Doll, full_set }
 import ../rules/guesses { guesses }
-import ../rules/helpers { random_move, random_round }
-import ../scenes { open_after, open_at, save }
+import ../rules/helpers { packed, random_move, random_round }
+import ../rules/places { Both }
+import ../rules/round { Round }
+import ../scenes { finished_round, open_after, open_at, save }
 
 with test_tabs
 
@@ -39,8 +41,8 @@ test "a nest that's open all the way has one strength" {
 
 test "the tally crosses off your dolls and those on show, but not those that are hidden" {
   tab = open_after([:open(:moon), :pass])
-  expect tab.texts(css(".unseen.paint-red")) == ["6", "4", "3", "1"]
-  expect tab.texts(css(".unseen.paint-green")) == ["5", "4", "2", "1"]
+  expect tab.texts(css(".lit.paint-red")) == ["6", "4", "3", "1"]
+  expect tab.texts(css(".lit.paint-green")) == ["5", "4", "2", "1"]
   expect tab.texts(css(".tally p"))
     == ["Of these 18 dolls, 6 are in your rival's nests. The rest stayed in the box."]
 }
@@ -67,9 +69,22 @@ test "the question mark is as large as the largest doll that could be inside" {
 test "the tally crosses off a doll that no nest has room for any more" {
   // The gold 8 turns out to be empty, which leaves the green 6 and the red 7 to hide in.
   tab = open_after([:open(:sun), :pass, :open(:moon), :pass])
-  expect tab.texts(css(".unseen.paint-blue")) == ["6", "5", "2", "1"]
+  expect tab.texts(css(".lit.paint-blue")) == ["6", "5", "2", "1"]
   expect tab.texts(css(".tally p"))
     == ["Of these 16 dolls, 6 are in your rival's nests. The rest stayed in the box."]
+}
+
+test "the tally says when nobody is hiding, and when nobody is left in doubt" {
+  tab = open_at(:playing(finished_round(40, [:pass, :pass])))
+  expect tab.texts(css(".tally p")) == ["Nobody. All of your rival's dolls are on show."]
+  expect tab.name_of(css(".chips")) == "Nobody"
+
+  // Seven dolls are hidden in a 4 and two 3s, and you hold all the other small ones.
+  you = packed("r8 b3 y2 y1", "b8 g7 g6", "g8 y7 y6")
+  rival = packed("r4 r3 r2 r1", "g3 b2 b1", "y3 g2 g1")
+  save(tab, :playing(Round(Both { you, rival }, Both { you: 40, rival: 40 }, :you)))
+  expect tab.texts(css(".tally p")) == ["Every doll that's lit is in your rival's nests."]
+  expect tab.name_of(css(".chips")) == "red 3, red 2, blue 2, green 2, red 1, blue 1, green 1"
 }
 
 test "at each moment of a round, the tally lights up just the dolls that are in some filling" {
@@ -86,7 +101,7 @@ test "at each moment of a round, the tally lights up just the dolls that are in 
 
     for color in Color.all {
       expected = full_set.filter(doll => doll.color == color and hiding.has(doll))
-      expect tab.texts(css(".unseen.paint-{color.name}")) == expected.map(doll => "{doll.size}")
+      expect tab.texts(css(".lit.paint-{color.name}")) == expected.map(doll => "{doll.size}")
     }
 
     if round.is_finished() { break }

@@ -136,7 +136,7 @@ test "the prompt counts your own turns, even when the rival went first" {
 fn appearance(round: Round) -> List<Text> {
   tab = open_at(:playing(copy round))
   var seen: List<Text> = [tab.screen(), tab.name_of(css(".chips"))]
-  for kind in [".theirs svg.open", ".theirs .tag", ".possible", ".unseen", "button:disabled"] {
+  for kind in [".theirs svg.open", ".theirs .tag", ".possible", ".lit", "button:disabled"] {
     seen.push("{tab.count(css(kind))} of {kind}")
   }
 

@@ -12,6 +12,6 @@
   transition: background 600ms, color 600ms;
 }
 
-.unseen { background: var(--paint); color: #fff }
-.unseen.paint-gold { color: var(--linen-ink) }
+.lit { background: var(--paint); color: #fff }
+.lit.paint-gold { color: var(--linen-ink) }
 p { margin: 0.5rem 0 0; color: var(--muted-foreground); font-size: 0.85rem }

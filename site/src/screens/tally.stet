@@ -1,9 +1,9 @@
-// The whole set of dolls, with those that you can account for crossed off.
+// The whole set of dolls, with those that can't be hiding in the rival's nests crossed off.
 import ../rules/dolls { Color, Doll, largest_size }
 import ../rules/sight { Sight }
 
 pub view Tally(sight: Sight) {
-  live unseen = sight.unseen()
+  live suspects = sight.could_be_hiding()
   live hidden_count = sight.hidden_count()
 
   <section class="tally">
@@ -11,22 +11,27 @@ pub view Tally(sight: Sight) {
     <div
       class="chips"
       role="img"
-      aria-label="Not yet seen: {@unseen.map(doll => doll.name()).join(", ")}"
+      aria-label={
+        if @suspects.is_empty() { "Nobody" } else { @suspects.map(doll => doll.name()).join(", ") }
+      }
     >
       for color in Color.all {
         for size in reverse 1..=largest_size {
-          <span class="token paint-{color.name}" class.unseen={@unseen.has(Doll { size, color })}>
+          <span class="token paint-{color.name}" class.lit={@suspects.has(Doll { size, color })}>
             {size}
           </span>
         }
       }
     </div>
     <p>
-      "Of these {@unseen.size} dolls, "
-      match @hidden_count {
-        0 => "none is in your rival's nests. They all stayed in the box."
-        1 => "1 is in your rival's nests. The rest stayed in the box."
-        else => "{@hidden_count} are in your rival's nests. The rest stayed in the box."
+      if @hidden_count == 0 {
+        "Nobody. All of your rival's dolls are on show."
+      } else if @hidden_count == @suspects.size {
+        "Every doll that's lit is in your rival's nests."
+      } else {
+        verb = if @hidden_count == 1 { "is" } else { "are" }
+        "Of these {@suspects.size} dolls, {@hidden_count} {verb} in your rival's nests. "
+        "The rest stayed in the box."
       }
     </p>
   </section>
