@@ -114,3 +114,9 @@ test "at each moment of a round, the tally lights up just the dolls that are in 
     save(tab, :playing(copy round))
   }
 }
+
+test "the rules say how to read the chart, for anyone who can't hover over it" {
+  tab = open_after([])
+  tab.press_in("How to play", "enter")
+  expect tab.has_text(css("dialog"), "Tall bars are likelier, and you beat the green ones.")
+}
