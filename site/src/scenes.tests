@@ -1,7 +1,8 @@
 // Opens the page at a chosen moment of a duel, by saving that moment first.
 import json
+import random
 import test_tabs { BrowserTab, css, open_blank_tab }
-import ./duel { Stage }
+import ./duel { Duel, Stage, Step }
 import ./rules/betting { Beads, Move }
 import ./rules/helpers { sample_round }
 import ./rules/packing { Packing }
@@ -75,4 +76,44 @@ pub fn finished_round(you: Beads, moves: [Move]) -> Round {
 
   while round.showdown_mat() is not none { round.reveal() }
   round
+}
+
+pub type Screen = welcome | packing | your_turn | answering | showdown | round_over | result
+
+fn screen_of(duel: Duel) -> Screen? {
+  match duel.stage {
+    :packing(yours, _) => if yours.seal() is none { none } else { :packing }
+    :playing(round) if round.is_finished() => :round_over
+    :playing(round) => match round.betting.phase {
+      :turn(:you) => :your_turn
+      :answer(challenge) if challenge.to == :you => :answering
+      :showdown => :showdown
+      else => none
+    }
+    :over => :result
+  }
+}
+
+// Plays a duel until it first comes to this screen.
+pub fn duel_at(screen: Screen, seed: Int) -> Duel? {
+  if screen == :welcome { return none }
+  var rng = random.new(seed), duel = Duel(:grisha, edit rng)
+  steps = [Step.pack_for_me, :seal, :play(:pass), :rival_moves, :play(:call), :reveal, :go_on]
+  for _ in 0..200 {
+    for step in steps {
+      duel.apply(step, edit rng)
+      if screen_of(duel) == screen { return duel }
+    }
+  }
+
+  panic("the duel never came to that screen")
+}
+
+pub fn save_duel(tab: BrowserTab, duel: Duel?, is_heard: Bool = true) {
+  tab.store(
+    :local,
+    storage_key,
+    json.fill(`{"duel": ?, "is_muted": true}`, duel),
+    is_heard: is_heard,
+  )
 }

@@ -1,10 +1,8 @@
 // Tabs share one saved duel, so it can change between being shown and being acted on.
 import json
-import random
 import test_tabs { BrowserTab, css, open_tab, wait }
-import ./duel { Duel, Step }
 import ./saved { Saved }
-import ./scenes { open_after, prompt, round_after, save, storage_key }
+import ./scenes { Screen, duel_at, open_after, prompt, round_after, save, save_duel, storage_key }
 import ./screens/result_screen { open_last_showdown }
 
 with test_tabs
@@ -30,53 +28,6 @@ test "a tab that has fallen behind doesn't call a larger stake than it shows" {
   expect prompt(tab).ends_with("Call 5 on Moon, or fold and lose the 2 you have there.")
 }
 
-type Screen = welcome | packing | your_turn | answering | showdown | round_over | result
-
-fn screen_of(game: Duel) -> Screen? {
-  match game.stage {
-    :packing(yours, _) => if yours.seal() is none { none } else { :packing }
-    :playing(round) if round.is_finished() => :round_over
-    :playing(round) => match round.betting.phase {
-      :turn(:you) => :your_turn
-      :answer(challenge) if challenge.to == :you => :answering
-      :showdown => :showdown
-      else => none
-    }
-    :over => :result
-  }
-}
-
-// Plays a duel until it first comes to this screen.
-fn duel_at(screen: Screen, seed: Int) -> Duel? {
-  if screen == :welcome { return none }
-  var rng = random.new(seed), game = Duel(:grisha, edit rng)
-  for _ in 0..200 {
-    for step in [
-      Step.pack_for_me,
-      :seal,
-      :play(:pass),
-      :rival_moves,
-      :play(:call),
-      :reveal,
-      :go_on,
-    ] {
-      game.apply(step, edit rng)
-      if screen_of(game) == screen { return game }
-    }
-  }
-
-  panic("the duel never came to that screen")
-}
-
-fn store(tab: BrowserTab, game: Duel?, is_heard: Bool) {
-  tab.store(
-    :local,
-    storage_key,
-    json.fill(`{"duel": ?, "is_muted": true}`, game),
-    is_heard: is_heard,
-  )
-}
-
 fn stored_duel(tab: BrowserTab) -> Duel? {
   json.decode<Saved>(tab.stored(:local, storage_key) else panic("nothing is saved")).duel
 }
@@ -100,12 +51,12 @@ test "in a tab that has fallen behind, no button on any screen changes the newer
   shown = duel_at(screen, 1)
   newer = duel_at(if screen is :welcome | :result { :your_turn } else { screen }, 2)
   tab = open_tab("/")
-  store(tab, shown, is_heard: true)
+  save_duel(tab, shown)
   buttons = enabled_buttons(tab)
   expect buttons.size >= 4
   for label in buttons {
-    store(tab, shown, is_heard: true)
-    store(tab, newer, is_heard: false)
+    save_duel(tab, shown)
+    save_duel(tab, newer, is_heard: false)
     tab.press_in(label, "enter")
     if tab.is_visible("Leave this duel?") { tab.click("Leave") }
 
