@@ -9,6 +9,9 @@ const strengths_on_axis = 60
 const bar_width = 5
 const chart_height = 30.0
 
+pub const chart_key = "Each bar of a mat's chart is a strength that your rival's nest could have. "
+  + "Tall bars are likelier, and you beat the green ones."
+
 pub view Gauge(sight: Sight, mat: Mat) {
   // With no trust, the chart takes no notice of the stakes. Reading those is your job.
   live hunch = Hunch(sight, mat, 0.0)
@@ -17,10 +20,7 @@ pub view Gauge(sight: Sight, mat: Mat) {
   live possible = @hunch.weights.keys().sorted()
   live heaviest = @hunch.weights.values().max_by(weight => weight) else 1.0
 
-  <div
-    class="gauge"
-    data-tip="Each bar is a strength that this nest could have. Tall bars are likelier, and you beat the green ones."
-  >
+  <div class="gauge" data-tip={chart_key}>
     <p class="range">
       weakest = @possible.first() else 0
       strongest = @possible.last() else 0

@@ -6,6 +6,7 @@ import ../duel { rounds_in_a_duel }
 import ../rules/betting { ante, opening_price, starting_beads, turns_each }
 import ../rules/dolls { Doll }
 import ../rules/nest { match_bonus }
+import ./gauge { chart_key }
 import ./nest_preview { Arithmetic }
 
 const example: List<Doll> = [
@@ -79,10 +80,8 @@ view Betting() {
       </li>
       <li><b>"Pass."</b> " Two passes in a row end the betting."</li>
     </ul>
-    <p>
-      "The chart on each mat shows every strength that your rival's nest could still have. "
-      "Your rival reasons the same way about yours, and never peeks for free."
-    </p>
+    <p>{chart_key}</p>
+    <p>"Your rival reasons the same way about your nests, and never peeks for free."</p>
     <h3>"3. Show down"</h3>
     <p>"Every doll is opened. On each mat where nobody folded, the stronger nest takes the pot."</p>
   </section>
