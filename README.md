@@ -22,7 +22,16 @@ The brief leaves these open, so the page decides them:
 - You can't stake more than either purse holds. Two passes in a row end the betting, and a tie returns the stakes.
 - A doll of size 1 is solid, so nobody pays to open her.
 - You start the first and third rounds. The duel ends early if a round leaves someone unable to pay the next 6 beads.
-- The duel is saved in the browser after every move, and tabs share it. The rival's nests are in that save, so the developer tools would let you cheat.
+- A duel that you leave goes on your record only if its last round's betting is over.
+- The duel is saved in the browser after every move, and tabs share it. In a tab that has fallen behind, a move only brings it up to date.
+
+## Questions for the owner
+
+- **Should leaving a duel early count as a loss?** It doesn't, so you can keep a clean record by leaving before the last showdown.
+- **What should a rival remember as a bluff?** It counts a stake on a nest weaker than 23. The table says "Your bluff worked!" whenever a stronger nest folded, so Baba Zoya can call a stake a bluff and then trust you more for it. She could go by the table's rule.
+- **Should your record outlast a save that can't be read?** They're saved together, so the page starts afresh without either, and says nothing. Only a damaged or edited save does that.
+- **Should "Unpack" and "Pack for me" ask first, or have an undo?** Each replaces your own packing at one press.
+- **Does it matter that the developer tools would let you cheat?** The rival's nests are in the save. Hiding them would take a server.
 
 ## The rules that it keeps
 
@@ -38,7 +47,7 @@ The dolls:
 The rival:
 
 - **It considers only contents that fit.** Each filling that it lists for a nest gets smaller going inward, is smaller than every doll on show there, and uses no doll that the rival holds or can see. Each strength that it weighs is that of such a filling.
-- **It misses no filling.** Whatever the other player's nests could hold is on that list, including what they really hold, and its strength is among those that are weighed. Your chart is drawn from the same list.
+- **It misses no filling.** Whatever the other player's nests could hold is on that list, including what they really hold, and its strength is among those that are weighed. How much weight each gets is only tested.
 - **It can't peek.** In two duels that differ only in your hidden dolls, the same luck gives the same move or answer.
 - Its moves are always legal. It chooses each one from what it can see and from its memory of all the earlier rounds, which are finished, and it plays the move that it chose.
 - What it says during a round depends only on what you can see.
@@ -48,13 +57,18 @@ The beads and the turns:
 - A move is allowed just when the rules above allow it. A legal move takes effect in the duel: it moves the beads, and passes the turn or ends the betting, as they say. An illegal move changes nothing.
 - **The stronger nest is paid.** Strength is as described above. The showdown comes to an end with everything open, and each pot that wasn't folded has then reached the stronger nest's purse, or gone back after a tie. No pot is paid twice.
 - There are always 80 beads, no purse goes below zero, and nobody faces a stake that they can't afford to call. The gain that's worked out for a round is what the purse gained.
-- You start the first and third rounds, and the purses carry over. The duel ends after the fourth round, or as soon as one leaves someone under 6 beads. Whoever has more wins, and the step that ends the duel adds it to your record once.
+- You start the first and third rounds, and the purses carry over. The duel ends after the fourth round, or as soon as one leaves someone under 6 beads. Whoever has more wins.
+
+The save:
+
+- **A win or a loss is never taken away** once its last bet has been made, even if you leave before the result. The step that ends the duel adds it to your record once.
+- A move changes nothing unless the saved duel is the one that it was chosen for. Starting a duel never replaces one that's under way, and leaving ends only the one that you were asked about. Duels are told apart by the rival's first three nests.
 
 The proofs stop at the functions that the page calls, and say nothing of what it draws or how the browser saves. They're about calls that return: dealing and the rival's packing try again until they succeed, and that they do is only tested.
 
 ### Checked as it runs
 
-A saved duel is checked when it's read, and is set aside if it breaks a rule about its nests, its hands, its beads or its number of rounds. That doesn't show that it came from fair play.
+A saved duel is checked when it's read, and the whole save is set aside if it breaks a rule about its nests, its hands, its beads or its number of rounds. That doesn't show that it came from fair play.
 
 ### Only tested
 
@@ -62,7 +76,9 @@ A saved duel is checked when it's read, and is set aside if it breaks a rule abo
 - That nobody is dealt four dolls of one size, and that each deal is shuffled afresh.
 - How the rivals pack and bet, what they learn from your bluffs, and that Baba Zoya beats the other two over 80 rounds each.
 - That the table gives none of the rival's hidden dolls away. Its words, dolls and charts are compared for two different fillings.
-- Everything else on the page: what it draws, dragging, the keys, saving, and the layout on a phone. The tests check which sound is chosen, but nobody has listened to the sounds.
+- That your charts follow the list of fillings, and that "Who could be hiding?" lights up just the dolls that are in one.
+- That no button in a tab that has fallen behind changes a newer duel.
+- Everything else on the page: what it draws, dragging, the keys, saving, and the layout in windows from 320 to 1920 pixels wide. The tests check which sound is chosen, but nobody has listened to the sounds.
 
 Whole duels are also played beside a plain model of the rules, in site/src/model.tests, which would notice a mistake that a claim shares with the code.
 
@@ -76,7 +92,8 @@ The heights of the chart's bars are an estimate, which supposes that a packer li
 | rules/proofs/ | The lemmas that show that no filling is missed |
 | rival/ | The three characters: how they pack, weigh a nest, bet, remember and talk |
 | duel.stet | A duel of four rounds, and the one function that changes it |
-| session.stet | The saved state |
+| saved.stet | What's saved, and the rules for changing it |
+| session.stet | Keeps that in the browser's storage |
 | art/, screens/ | The drawings and the screens, each with its own styles |
 
 The page uses Stet's look, dialog, tooltips, shortcuts, icons and data table, and the drag helper of extra/sortable. It leaves out `Sortable` itself, because a doll's size decides her place in a nest, and a gap that followed the pointer would mislead. It leaves out toasts, because the mat or the bar at the foot of the table already says what has happened.
