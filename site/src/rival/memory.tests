@@ -1,5 +1,7 @@
 import ../rules/betting { Move }
-import ../rules/helpers { sample_round }
+import ../rules/helpers { packed, sample_round }
+import ../rules/packing { Packed }
+import ../rules/places { Both }
 
 fn round_with(moves: [Move]) -> Round {
   var round = sample_round()
@@ -32,4 +34,32 @@ test "each of your stakes counts, and a first impression counts as two" {
   expect [[honest], [bluff]].map(past => percent(trust_after(past, :zoya))) == [90, 53]
   expect percent(trust_after([honest, bluff], :zoya)) == 72
   expect percent(trust_after([bluff, honest], :grisha)) == 72
+}
+
+// A finished round in which your only stake is 5 on Sun.
+fn staking_on_sun(you: Packed, rival: Packed, answer: Move) -> Round {
+  var round = Round(Both { you, rival }, Both { you: 40, rival: 40 }, :you)
+  expect round.play(:you, :stake(:sun, 5)) and round.play(:rival, answer)
+  expect round.play(:rival, :pass) and round.play(:you, :pass)
+  round.reveal_all()
+  round
+}
+
+test "a stake on 25 against 27 is a bluff, whether it's folded or called" {
+  you = packed("r8 b7 g5", "b8 g7 y4 b3", "b4 g3 y2")
+  rival = packed("y8 y7 y3", "g8 g6 g4 g2", "r7 b2 y1")
+  round = staking_on_sun(you, rival, each(Move.fold, Move.call))
+  expect round.strengths(:sun) == Both { you: 25, rival: 27 }
+  expect [Rival.zoya, Rival.masha].map(who => percent(trust_after([round], who))) == [53, 90]
+}
+
+test "a stake on 11 is honest against 8, or against another 11" {
+  you = packed("g6 b3 r1", "r8 g7 b5 r3", "b8 b4 y2")
+  (rival, faced) = each(
+    (packed("y4", "g8 y7 g5 g4 g2", "y8 r7 b2 y1"), 8),
+    (packed("r7 b2 y1", "g8 y7 g5 g4 g2", "y8 y4"), 11),
+  )
+  round = staking_on_sun(you, rival, each(Move.fold, Move.call))
+  expect round.strengths(:sun) == Both { you: 11, rival: faced }
+  expect [Rival.zoya, Rival.masha].map(who => percent(trust_after([round], who))) == [87, 90]
 }
