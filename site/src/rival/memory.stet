@@ -1,5 +1,6 @@
 // What the rival learns about you from earlier showdowns, where every doll was opened.
 import ../rules/nest { strength }
+import ../rules/places { Mat, Seat }
 import ../rules/round { Round }
 import ./characters { Rival }
 import ./packer { typical_strength }
@@ -15,9 +16,20 @@ pub fn trust_after(past: [Round], rival: Rival) -> F64 {
       :stake(mat, _) = played.move else continue
       if played.seat != :you { continue }
       evidence += rival.memory
-      if strength(round.packs.you.dolls_on(mat)) >= typical_strength { honesty += rival.memory }
+      if is_remembered_as_honest(round, mat) { honesty += rival.memory }
     }
   }
 
   honesty / evidence
+}
+
+// How a stake of yours on this mat is remembered.
+fn is_remembered_as_honest(round: Round, mat: Mat) -> Bool {
+  claim result
+    == (strength(round.packs.you.dolls_on(mat)) >= strength(round.packs.rival.dolls_on(mat)))
+
+  // A stake that the table calls a bluff is never remembered as honest.
+  claim if round.sight(:you).bluffer(mat) == Seat.you { not result }
+
+  strength(round.packs.you.dolls_on(mat)) >= typical_strength
 }

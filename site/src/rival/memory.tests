@@ -1,5 +1,6 @@
+import random
 import ../rules/betting { Move }
-import ../rules/helpers { packed, sample_round }
+import ../rules/helpers { packed, random_move, random_round, sample_round }
 import ../rules/packing { Packed }
 import ../rules/places { Both }
 
@@ -62,4 +63,27 @@ test "a stake on 11 is honest against 8, or against another 11" {
   round = staking_on_sun(you, rival, each(Move.fold, Move.call))
   expect round.strengths(:sun) == Both { you: 11, rival: faced }
   expect [Rival.zoya, Rival.masha].map(who => percent(trust_after([round], who))) == [87, 90]
+}
+
+test "in any rounds, trust follows the share of your stakes that no stronger nest faced" (
+  rival: Rival,
+  seed: u32,
+) {
+  var rng = random.new(seed), past = List<Round>(), stakes = 0, bluffs = 0
+  for first in [Seat.you, Seat.rival, Seat.you] {
+    var round = random_round(first, edit rng)
+    while round.betting.to_move() is some(seat) {
+      move = random_move(round, edit rng)
+      expect round.play(seat, move)
+      if seat == :you and move is :stake(mat, _) {
+        stakes += 1
+        if round.strengths(mat).you < round.strengths(mat).rival { bluffs += 1 }
+      }
+    }
+
+    round.reveal_all()
+    past.push(round)
+    honesty = 2.0 * rival.trust + rival.memory * F64(stakes - bluffs)
+    expect (trust_after(past, rival) - honesty / (2.0 + rival.memory * F64(stakes))).abs() < 1e-9
+  }
 }
