@@ -15,6 +15,8 @@ You each start with 40 beads, and whoever has more after four rounds wins.
 2. **Bet.** You both put 2 beads on each mat, and take up to four turns each. *Stake* 1, 3 or 5 beads on a mat, which the other player has to call or fold. Or pay them 1 bead to *open* one layer of a nest. Or *pass*. A chart on each mat shows the strengths that the rival's nest could still have.
 3. **Show down.** Everything is opened, and the stronger nest takes each pot that wasn't folded.
 
+A stake was a *bluff* just when its nest was weaker than the one it faced, whether it was called or folded. Baba Zoya and Uncle Grisha trust your stakes less after a bluff, and more after an honest one.
+
 The brief leaves these open, so the page decides them:
 
 - Every mat needs a doll. A deal that would give someone four dolls of one size is shuffled again.
@@ -28,7 +30,6 @@ The brief leaves these open, so the page decides them:
 ## Questions for the owner
 
 - **Should leaving a duel early count as a loss?** It doesn't, so you can keep a clean record by leaving before the last showdown.
-- **What should a rival remember as a bluff?** It counts a stake on a nest weaker than 23. The table says "Your bluff worked!" whenever a stronger nest folded, so Baba Zoya can call a stake a bluff and then trust you more for it. She could go by the table's rule.
 - **Should your record outlast a save that can't be read?** They're saved together, so the page starts afresh without either, and says nothing. Only a damaged or edited save does that.
 - **Should "Unpack" and "Pack for me" ask first, or have an undo?** Each replaces your own packing at one press.
 - **Does it matter that the developer tools would let you cheat?** The rival's nests are in the save. Hiding them would take a server.
@@ -50,6 +51,7 @@ The rival:
 - **It misses no filling.** Whatever the other player's nests could hold is on that list, including what they really hold, and its strength is among those that are weighed. How much weight each gets is only tested.
 - **It can't peek.** In two duels that differ only in your hidden dolls, the same luck gives the same move or answer.
 - Its moves are always legal. It chooses each one from what it can see and from its memory of all the earlier rounds, which are finished, and it plays the move that it chose.
+- **A stake that the table calls a bluff is never judged honest** by its memory. One of yours is judged honest just when its nest was at least as strong as the one it faced. Adding those up into its trust is only tested.
 - What it says during a round depends only on what you can see.
 
 The beads and the turns:
@@ -74,7 +76,7 @@ A saved duel is checked when it's read, and the whole save is set aside if it br
 
 - That each listed filling leaves room for the other hidden dolls, and in how many ways. The list is compared with a search of every layout, on 25 deals.
 - That nobody is dealt four dolls of one size, and that each deal is shuffled afresh.
-- How the rivals pack and bet, what they learn from your bluffs, and that Baba Zoya beats the other two over 80 rounds each.
+- How the rivals pack and bet, how far your stakes move their trust, and that Baba Zoya beats the other two over 80 rounds each.
 - That the table gives none of the rival's hidden dolls away. Its words, dolls and charts are compared for two different fillings.
 - That your charts follow the list of fillings, and that "Who could be hiding?" lights up just the dolls that are in one.
 - That no button in a tab that has fallen behind changes a newer duel.

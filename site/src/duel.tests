@@ -189,7 +189,7 @@ fn calls_after(past: [Round], rival: Rival) -> Int {
 }
 
 test "in a duel, rivals call more often once you've bluffed, apart from Masha" {
-  (bluffs, honest) = (staking_on(:star), staking_on(:moon))
+  (bluffs, honest) = (staking_on(:moon), staking_on(:star))
   expect calls_after([honest], :zoya) < calls_after([], :zoya) < calls_after([bluffs], :zoya)
 
   // One honest round hardly adds to Uncle Grisha's trust, and may change none of these answers.
@@ -198,7 +198,7 @@ test "in a duel, rivals call more often once you've bluffed, apart from Masha" {
 }
 
 test "the rival remembers every earlier round, and not just the first or the last" {
-  (bluffs, honest) = (staking_on(:star), staking_on(:moon))
+  (bluffs, honest) = (staking_on(:moon), staking_on(:star))
   trusting = calls_after([honest, honest, honest], :zoya)
   expect calls_after([honest, bluffs, honest], :zoya) > trusting
 }

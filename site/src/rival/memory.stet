@@ -1,14 +1,13 @@
 // What the rival learns about you from earlier showdowns, where every doll was opened.
-import ../rules/nest { strength }
+import ../rules/nest { is_bluff, strength }
 import ../rules/places { Mat, Seat }
 import ../rules/round { Round }
 import ./characters { Rival }
-import ./packer { typical_strength }
 
 // A rival's first impression counts for as much as this many of your stakes.
 const first_impression = 2.0
 
-// Trust rises each time you turn out to have staked on a good nest, and falls with each bluff.
+// Trust rises each time a stake of yours turns out to have been honest, and falls with each bluff.
 pub fn trust_after(past: [Round], rival: Rival) -> F64 {
   var honesty = rival.trust * first_impression, evidence = first_impression
   for round in past {
@@ -31,5 +30,5 @@ fn is_remembered_as_honest(round: Round, mat: Mat) -> Bool {
   // A stake that the table calls a bluff is never remembered as honest.
   claim if round.sight(:you).bluffer(mat) == Seat.you { not result }
 
-  strength(round.packs.you.dolls_on(mat)) >= typical_strength
+  not is_bluff(round.packs.you.dolls_on(mat), round.packs.rival.dolls_on(mat))
 }

@@ -75,6 +75,9 @@ pub fn strength(dolls: [Doll]) -> Int {
   score(dolls).total()
 }
 
+// Whether a stake on one nest, against the other, is a bluff. How it's answered makes no difference.
+pub fn is_bluff(staked_on: [Doll], faced: [Doll]) -> Bool { strength(staked_on) < strength(faced) }
+
 // What the nest's strength would be with this doll in it.
 pub fn Nest.strength_with(self, doll: Doll) -> Int {
   var trial = copy self

@@ -1,7 +1,7 @@
 // What one player can see of a round.
 import ./betting { Betting, Move }
 import ./dolls { Doll, full_set, hand_size, is_largest_first, the_set_is_whole }
-import ./nest { strength }
+import ./nest { is_bluff }
 import ./packing { Packed }
 import ./places { Mat, PerMat, Seat }
 
@@ -64,7 +64,8 @@ pub fn Sight.could_be_hiding(self) -> List<Doll> {
 pub fn Sight.bluffer(self, mat: Mat) -> Seat? {
   some(:folded(folder)) = @betting.pots.at(mat).ending else return none
   if not @theirs.at(mat).is_complete or not @own_on_show.at(mat).is_complete { return none }
-  lead = strength(@own.dolls_on(mat)) - strength(@theirs.at(mat).dolls)
-  folder_was_ahead = if folder == @seat { lead > 0 } else { lead < 0 }
-  if folder_was_ahead { folder.other() } else { none }
+  own = @own.dolls_on(mat)
+  theirs = @theirs.at(mat).dolls
+  was_bluffed = if folder == @seat { is_bluff(theirs, own) } else { is_bluff(own, theirs) }
+  if was_bluffed { folder.other() } else { none }
 }

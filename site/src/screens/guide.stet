@@ -84,5 +84,9 @@ view Betting() {
     <p>"Your rival reasons the same way about your nests, and never peeks for free."</p>
     <h3>"3. Show down"</h3>
     <p>"Every doll is opened. On each mat where nobody folded, the stronger nest takes the pot."</p>
+    <p>
+      "A stake was a " <b>"bluff"</b> " if its nest was weaker than the one it faced, "
+      "whether it was called or folded. An equal or stronger nest makes it honest."
+    </p>
   </section>
 }

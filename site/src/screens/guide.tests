@@ -18,3 +18,12 @@ test "on every screen, a tooltip that Tab can't reach is also a paragraph of the
     expect tab.count(css(only_by_hovering)) == 0
   }
 }
+
+test "the rules say what a bluff is" {
+  tab = open_tab("/")
+  tab.click("How to play")
+  expect tab.has_text(
+    css("dialog"),
+    "A stake was a bluff if its nest was weaker than the one it faced",
+  )
+}
