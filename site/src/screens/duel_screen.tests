@@ -1,10 +1,12 @@
-import test_tabs { css, wait }
+import test_tabs { BoundingBox, BrowserTab, css, wait }
 import ../duel { Stage }
 import ../rules/helpers { packed }
 import ../rules/packing { Packing }
 import ../rules/places { Both, Mat }
 import ../rules/round { Round }
-import ../scenes { finished_round, open_after, open_at, open_packing, purses, round_after, save }
+import ../scenes {
+  duel_at, finished_round, open_after, open_at, open_packing, purses, round_after, save, save_duel,
+}
 
 with test_tabs
 
@@ -116,6 +118,55 @@ test "on a phone, a stake on the last mat brings its buttons into view" {
   wait(1s)
   call = tab.bounding_box("Call 3")
   expect call.y + call.height <= tab.bounding_box(css(".prompt")).y
+}
+
+// Whether both purses, and this mat's nests, pot and buttons, are in the window and uncovered.
+fn can_play_on(tab: BrowserTab, mat: Mat) -> Bool {
+  if tab.count(css("#mat-{mat.name} button:enabled")) == 0 { return false }
+  header = tab.bounding_box(css("header"))
+  floor = tab.bounding_box(css(".prompt")).y
+  parts = tab.bounding_boxes(css("#mat-{mat.name} :is(h2, .doll, .tag, .pot, button)"))
+  tab.bounding_boxes(css(".purse")).all(purse => purse.y >= 0.0)
+    and parts.all(part => part.y >= header.y + header.height and part.y + part.height <= floor)
+    and not tab.overflows_horizontally(css("html"))
+}
+
+test "on a phone that's held sideways, you see your moves and both purses" {
+  set_time_limit(120s)
+  (width, height) = each((844, 390), (667, 375))
+  tab = open_packing()
+  tab.resize(width, height)
+  tab.click("Pack for me")
+  tab.click("Seal the nests")
+  wait(1s)
+  expect can_play_on(tab, :sun)
+  expect tab.texts(css("#mat-sun button")) == ["Open −1", "1", "3", "5"]
+
+  save(tab, :playing(round_after([:pass, :stake(:star, 3)])))
+  wait(1s)
+  expect can_play_on(tab, :star)
+  tab.reload()
+  wait(1s)
+  expect can_play_on(tab, :star)
+  expect tab.texts(css("#mat-star button")) == ["Open −1", "Fold", "Call 3"]
+}
+
+fn touches(one: BoundingBox, other: BoundingBox) -> Bool {
+  BoundingBox { ..one, x: one.x - 1.0, width: one.width + 2.0 }.overlaps(other)
+}
+
+test "on an upright phone, no mat's name touches the words beside it" {
+  set_time_limit(120s)
+  tab = open_packing()
+  save_duel(tab, duel_at(:your_turn, 1))
+
+  // A scroll bar takes 15 pixels.
+  tab.resize(each(360, 345), 640)
+  for mat in Mat.all {
+    owner = css("#mat-{mat.name} .owner", text: "Uncle Grisha's nest")
+    expect not touches(tab.bounding_box(css("#mat-{mat.name} h2")), tab.bounding_box(owner))
+    expect not tab.overflows_horizontally(owner)
+  }
 }
 
 test "a finger can drag a doll, and an interrupted touch leaves her where she was" {
