@@ -1,11 +1,13 @@
 import test_tabs { BoundingBox, BrowserTab, css, wait }
 import ../duel { Stage }
+import ../rules/betting { Move }
 import ../rules/helpers { packed }
 import ../rules/packing { Packing }
 import ../rules/places { Both, Mat }
 import ../rules/round { Round }
 import ../scenes {
-  duel_at, finished_round, open_after, open_at, open_packing, purses, round_after, save, save_duel,
+  Screen, duel_at, finished_round, open_after, open_at, open_packing, purses, round_after, save,
+  save_duel,
 }
 
 with test_tabs
@@ -167,6 +169,61 @@ test "on an upright phone, no mat's name touches the words beside it" {
     expect not touches(tab.bounding_box(css("#mat-{mat.name} h2")), tab.bounding_box(owner))
     expect not tab.overflows_horizontally(owner)
   }
+}
+
+// Phones both ways up, with and without the browser's bars, and the corners of each larger layout.
+const windows: List<(Int, Int)> = [
+  (320, 568), (568, 320), (345, 640), (640, 345), (480, 320), (780, 280), (390, 844), (932, 430),
+  (701, 620), (701, 621), (1024, 768), (1100, 621), (1101, 621), (1920, 620), (1920, 621),
+]
+
+test "when it's your move, you see both purses and a mat to play on, in a window of any size" {
+  set_time_limit(5m)
+  scenes: List<(List<Move>, List<Mat>)> = [
+    ([:open(:star), :pass], Mat.all.list()),
+    ([:stake(:sun, 1), :fold, :stake(:moon, 1), :fold, :open(:star), :pass], [:star]),
+    ([:stake(:star, 1), :fold, :pass], [:sun, :moon]),
+    ([:pass, :stake(:sun, 5)], [:sun]),
+    ([:pass, :stake(:star, 5)], [:star]),
+  ]
+  (moves, mats) = scenes[each(0..scenes.size)]
+  tab = open_after(moves)
+  var hidden = List<Text>()
+  for at, (width, height) in windows {
+    // The window changes during your move, as it does when a phone is turned.
+    tab.resize(width, height)
+    wait(100ms)
+    if not mats.any(mat => can_play_on(tab, mat)) { hidden.push("turned to {width} by {height}") }
+
+    // You scroll to one end of the page while the rival thinks.
+    save(tab, :playing(round_after(moves[..moves.size - 1])))
+    tab.scroll_by(css(".prompt"), 0.0, if at % 2 == 0 { 2000.0 } else { -2000.0 })
+    save(tab, :playing(round_after(moves)))
+    wait(100ms)
+    if not mats.any(mat => can_play_on(tab, mat)) { hidden.push("at {width} by {height}") }
+  }
+
+  expect hidden == []
+}
+
+test "no words or buttons on a mat are printed over others, in a window of any size" {
+  set_time_limit(5m)
+  tab = open_packing()
+  save_duel(tab, duel_at(each(Screen.your_turn, Screen.answering, Screen.round_over), 1))
+  wait(1s)
+  words = css(".pair :is(h2, p, button, .caption)")
+  var clashes = List<Text>()
+  for (width, height) in windows {
+    tab.resize(width, height)
+
+    // Rows of text have some room above and below their letters.
+    boxes = tab.bounding_boxes(words)
+      .map(box => BoundingBox { ..box, y: box.y + 2.0, height: box.height - 4.0 })
+    has_overlap = boxes.any(box => boxes.count(other => box.overlaps(other)) > 1)
+    if has_overlap or tab.overflows_horizontally(words) { clashes.push("{width} by {height}") }
+  }
+
+  expect clashes == []
 }
 
 test "a finger can drag a doll, and an interrupted touch leaves her where she was" {
