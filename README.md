@@ -25,6 +25,7 @@ The brief leaves these open, so the page decides them:
 - A doll of size 1 is solid, so nobody pays to open her.
 - You start the first and third rounds. The duel ends early if a round leaves someone unable to pay the next 6 beads.
 - A duel that you leave goes on your record only if its last round's betting is over.
+- On your move, both purses and a mat that you can play on are brought into view. If a stake is waiting, it's that mat.
 - The duel is saved in the browser after every move, and tabs share it. In a tab that has fallen behind, a move only brings it up to date.
 
 ## Questions for the owner
@@ -80,6 +81,7 @@ A saved duel is checked when it's read, and the whole save is set aside if it br
 - That the table gives none of the rival's hidden dolls away. Its words, dolls and charts are compared for two different fillings.
 - That your charts follow the list of fillings, and that "Who could be hiding?" lights up just the dolls that are in one.
 - That no button in a tab that has fallen behind changes a newer duel.
+- That the purses and a mat are in view on your move, in 15 sizes of window, with phones both ways up.
 - Everything else on the page: what it draws, dragging, the keys, saving, and the layout in windows from 320 to 1920 pixels wide. The tests check which sound is chosen, but nobody has listened to the sounds.
 
 Whole duels are also played beside a plain model of the rules, in site/src/model.tests, which would notice a mistake that a claim shares with the code.

@@ -23,7 +23,7 @@ h2 {
   font: italic 700 1.15rem var(--font-heading);
 }
 
-@media (max-width: 700px) {
+@media (max-width: 700px), (max-height: 620px) {
   .cloth { padding: 0.7rem 0.6rem; background-position: 0 2px, 0 calc(100% - 2px), 0 0, 0 0; background-size: 5px 5px, 5px 5px, auto, auto }
   h2 { font-size: 1rem }
 }

@@ -46,3 +46,48 @@ h1 { grid-area: round; margin: 0; color: var(--gold); font: italic 700 1.15rem v
 
   .speech { padding: 0.15rem 0.6rem; font-size: 0.95rem }
 }
+
+/* Where a round has to be scrolled, the purses stay in view. --header-room is what they cover. */
+@media (min-width: 701px) and (max-width: 1100px), (min-width: 560px) and (max-height: 620px) {
+  .in-round { --header-room: 5rem }
+  .in-round > header { position: sticky; top: 0; z-index: 2; background: var(--background) }
+}
+
+/* On an upright phone, the rest of the header scrolls away. Something sticky stays within its area
+   of the grid, so the scoreboard's area runs down the whole table. */
+@media (max-width: 559px), (max-width: 700px) and (min-height: 621px) {
+  .in-round {
+    --header-room: 2rem;
+    grid-template: "face round tools" auto "face talk talk" minmax(2.5rem, auto) "score score score" 1.75rem "table table table" 1fr / auto minmax(0, 1fr) auto;
+    gap: 0 0.5rem;
+  }
+
+  .in-round > header { display: contents }
+  .in-round > header > :global(*) { align-self: center }
+  .in-round > :global(.round) { grid-area: table }
+
+  .in-round > header > :global(.scoreboard) {
+    position: sticky;
+    top: 0;
+    z-index: 2;
+    grid-row: score / table;
+    align-self: start;
+    padding-block: 0.2rem;
+    background: var(--background);
+  }
+}
+
+/* On a phone that's held sideways, the header is two thin rows. */
+@media (min-width: 560px) and (max-height: 620px) {
+  .duel { --header-room: 3.5rem; gap: 0.2rem; padding: 0 0.5rem }
+
+  header {
+    --portrait-size: 2.8rem;
+    grid-template: "face talk round tools" auto "face score score tools" auto / auto minmax(0, 1fr) auto auto;
+    gap: 0 0.5rem;
+    padding-block: 0.2rem;
+  }
+
+  h1 { font-size: 0.95rem }
+  .speech { padding: 0.15rem 0.6rem; font-size: 0.85rem }
+}

@@ -15,7 +15,7 @@ import ./scoreboard { Scoreboard }
 pub view DuelScreen(duel: Duel) {
   live occasion = talk.occasion(duel)
 
-  <main class="duel">
+  <main class="duel" class.in-round={duel.stage is :playing(_)}>
     <header>
       <Portrait rival={duel.rival} mood={@occasion.mood}/>
       <p class="speech" key={@occasion}>{line(duel.rival, @occasion)}</p>

@@ -125,11 +125,13 @@ test "on a phone, a stake on the last mat brings its buttons into view" {
 // Whether both purses, and this mat's nests, pot and buttons, are in the window and uncovered.
 fn can_play_on(tab: BrowserTab, mat: Mat) -> Bool {
   if tab.count(css("#mat-{mat.name} button:enabled")) == 0 { return false }
-  header = tab.bounding_box(css("header"))
+  scoreboard = tab.bounding_box(css(".scoreboard"))
   floor = tab.bounding_box(css(".prompt")).y
   parts = tab.bounding_boxes(css("#mat-{mat.name} :is(h2, .doll, .tag, .pot, button)"))
   tab.bounding_boxes(css(".purse")).all(purse => purse.y >= 0.0)
-    and parts.all(part => part.y >= header.y + header.height and part.y + part.height <= floor)
+    and parts.all(
+      part => part.y >= scoreboard.y + scoreboard.height and part.y + part.height <= floor
+    )
     and not tab.overflows_horizontally(css("html"))
 }
 
@@ -153,6 +155,20 @@ test "on a phone that's held sideways, you see your moves and both purses" {
   expect tab.texts(css("#mat-star button")) == ["Open −1", "Fold", "Call 3"]
 }
 
+test "a reload brings back the mat with a stake waiting, wherever you had scrolled to" {
+  set_time_limit(120s)
+  (mat, distance) = each((Mat.sun, 2000.0), (Mat.star, -2000.0))
+  tab = open_after([:pass, :stake(mat, 3)])
+  tab.resize(667, 375)
+  wait(1s)
+  tab.scroll_by(css(".prompt"), 0.0, distance)
+  wait(1s)
+  expect not can_play_on(tab, mat)
+  tab.reload()
+  wait(1s)
+  expect can_play_on(tab, mat)
+}
+
 fn touches(one: BoundingBox, other: BoundingBox) -> Bool {
   BoundingBox { ..one, x: one.x - 1.0, width: one.width + 2.0 }.overlaps(other)
 }
@@ -174,7 +190,7 @@ test "on an upright phone, no mat's name touches the words beside it" {
 // Phones both ways up, with and without the browser's bars, and the corners of each larger layout.
 const windows: List<(Int, Int)> = [
   (320, 568), (568, 320), (345, 640), (640, 345), (480, 320), (780, 280), (390, 844), (932, 430),
-  (701, 620), (701, 621), (1024, 768), (1100, 621), (1101, 621), (1920, 620), (1920, 621),
+  (701, 620), (1920, 620), (701, 621), (1024, 768), (1100, 621), (1101, 621), (1920, 621),
 ]
 
 test "when it's your move, you see both purses and a mat to play on, in a window of any size" {

@@ -11,9 +11,14 @@ svg { grid-column: 1 / -1; width: 100%; overflow: visible }
 .marker { fill: var(--linen-ink); font-size: 11px }
 .flipped { text-anchor: end }
 
-@media (max-width: 850px) {
+@media (max-width: 850px), (max-height: 620px) {
   p { font-size: 0.75rem }
   b { font-size: 1.05rem }
   .fillings { display: none }
   .marker { font-size: 15px }
+}
+
+/* The chart is at its smallest on a phone that's held sideways. */
+@media (min-width: 560px) and (max-width: 950px) and (max-height: 620px) {
+  .marker text { font-size: 21px; translate: 0 7px }
 }

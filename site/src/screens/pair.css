@@ -1,5 +1,6 @@
 .pair {
   --doll-unit: clamp(3.6px, min(0.68vh, 0.46vw), 7px);
+  --prompt-room: clamp(3rem, 100vh - 36rem, 5.5rem);
   display: grid;
   grid-template:
     "name owner" auto
@@ -10,9 +11,11 @@
     "strength strength" auto
     "moves moves" 2.6rem / auto minmax(0, 1fr);
   align-items: center;
-  scroll-margin: 0.5rem 0 5.5rem 0;
   transition: box-shadow 300ms, filter 300ms;
 }
+
+/* Scrolling to a mat leaves it clear of the purses and the prompt, if all three fit in the window. */
+.pair, .moves button { scroll-margin: var(--header-room, 0.5rem) 0 var(--prompt-room) 0 }
 
 .pair.spotlit { box-shadow: 0 0 0 3px var(--gold), 0 0 32px 4px #ffbf4780 }
 .pair.folded:not(.spotlit) { filter: brightness(0.8) }
@@ -88,18 +91,18 @@ p { margin: 0 }
 }
 
 /* On a phone the mats are stacked, and the two nests face each other from the left and right. */
-@media (max-width: 700px) {
+@media (max-width: 700px), (max-height: 620px) {
   .pair {
     --doll-unit: 2.9px;
+    --prompt-room: clamp(3rem, 100vh - 17rem, 7.5rem);
     grid-template:
-      "name strength" auto
-      "theirs yours" auto
-      "gauge stakes" auto
-      "moves moves" auto / minmax(0, 1fr) minmax(0, 1fr);
-    column-gap: 0.7rem;
+      "name owner . strength" auto
+      "theirs theirs . yours" auto
+      "gauge gauge . stakes" auto
+      "moves moves moves moves" auto / auto minmax(0, 1fr) 0.7rem calc(50% - 0.35rem);
   }
 
-  .owner { grid-area: name; font-size: 0.7rem }
+  .owner { margin-left: 0.3rem; font-size: 0.7rem; line-height: 1 }
   .theirs { padding-top: 0.4rem }
   .yours { align-self: stretch; padding-left: 0.4rem; border-left: 1px dashed #b79f7c }
   .own-strength b, .pot b { font-size: 1.05rem }
@@ -109,4 +112,29 @@ p { margin: 0 }
   .moves { gap: 0.4rem; margin-top: 0.1rem }
   .moves .open :global(svg) { display: block }
   .moves .stake { width: 2.5rem; min-height: 2.3rem }
+}
+
+/* If it's held sideways, each mat is one low strip, with its buttons at the end. */
+@media (min-width: 560px) and (max-height: 620px) {
+  .pair {
+    --doll-unit: clamp(2.5px, min(0.7vh, 0.36vw), 4px);
+    --prompt-room: 3.6rem;
+    grid-template:
+      "name owner gauge strength moves" auto
+      "theirs theirs gauge yours moves" 1fr
+      "theirs theirs stakes yours moves" auto / 4.4rem minmax(0, 2fr) minmax(6.6rem, 2.6fr) minmax(0, 3.3fr) 10rem;
+    column-gap: 0.4rem;
+    padding-block: 0.5rem 0.4rem;
+  }
+
+  .owner { margin: 0; text-align: start }
+  .own-strength { line-height: 1.2 }
+  .own-strength small { display: none }
+  .theirs { padding-top: 0.2rem }
+  .stakes { height: 1.8rem }
+  .stakes:has(.verdict) { height: auto }
+  .verdict { padding-block: 0.1rem }
+  .moves { flex-wrap: wrap; justify-content: end; gap: 0.3rem; margin: 0; font-size: 0.85rem }
+  .moves .open { flex-basis: 100% }
+  .moves .stake { width: 2.3rem }
 }

@@ -1,4 +1,4 @@
-.round { display: grid; grid-template: 1fr auto / minmax(0, 1fr) 14.5rem; gap: 0.8rem 1rem; outline: none }
+.round { display: grid; grid-template: 1fr auto / minmax(0, 1fr) 14.5rem; gap: 0.8rem 1rem; outline: none; scroll-margin-top: 8rem }
 .prompt { grid-column: 1 / -1 }
 .prompt button { min-width: 7rem }
 
@@ -14,4 +14,11 @@ aside :global(h2) { margin: 0 0 0.3rem; color: var(--gold); font: italic 700 1.1
   .round { grid-template: 1fr auto auto / minmax(0, 1fr) }
   aside { display: grid; grid-template-columns: repeat(auto-fit, minmax(16rem, 1fr)) }
   .story ol { min-height: 8rem }
+}
+
+@media (max-height: 620px) {
+  .round { row-gap: 0.5rem }
+  .mats { grid-template-columns: minmax(0, 1fr); gap: 0.3rem }
+  .prompt { padding-block: 0.25rem }
+  .prompt > p { font-size: 0.9rem; line-height: 1.3 }
 }

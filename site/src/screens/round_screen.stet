@@ -1,7 +1,8 @@
 // The table while a round is being played. The mats are given only your `Sight` of it.
+import browser
 import ../narration { is_last_word, outcome, situation, story }
 import ../rival/characters { Rival }
-import ../rules/betting { ante }
+import ../rules/betting { Phase, ante }
 import ../rules/places { Mat, Seat }
 import ../rules/round { Round }
 import ../session
@@ -35,13 +36,23 @@ pub view RoundScreen(round: Round, rival: Rival, is_last: Bool) {
     }
   }
 
-  // On a phone, the mat that matters may be off the screen.
-  task follow_spotlight {
-    restart on spotlight(round)
+  // On a phone, the mat that matters may be off the screen, or go off it when the phone is turned.
+  task follow_play {
+    restart on mat_to_show(round)
 
+    mat = mat_to_show(round) else return
     await next_draw()
-    if spotlight(round) is some(mat) { Window.scroll_into_view("mat-{mat.name}") }
+    loop {
+      Window.scroll_into_view("mat-{mat.name}")
+
+      // The height is no guide, since it changes whenever scrolling hides a phone's address bar.
+      width = Window.size().0
+      while Window.size().0 == width { await Window.wait_for(["resize"]) }
+    }
   }
+
+  // After a reload, the browser would otherwise scroll away from that mat, to where it was before.
+  task forget_scrolling { window.history.scroll_restoration = :manual }
 
   <div class="round" tabindex="-1" autofocus>
     <div class="mats">
@@ -92,4 +103,14 @@ pub view RoundScreen(round: Round, rival: Rival, is_last: Bool) {
 
 fn spotlight(round: Round) -> Mat? {
   if round.betting.phase is :answer(challenge) { challenge.mat } else { round.showdown_mat() }
+}
+
+// On your turn any mat that's still in play will do, and the last one played on is likely in view.
+fn mat_to_show(round: Round) -> Mat? {
+  if round.betting.phase != Phase.turn(:you) { return spotlight(round) }
+  for played in reverse round.betting.history {
+    if played.move is :stake(mat, _) | :open(mat) and round.betting.is_live(mat) { return mat }
+  }
+
+  Mat.all.first_where(mat => round.betting.is_live(mat))
 }

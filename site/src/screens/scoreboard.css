@@ -3,7 +3,7 @@
 .purse:last-child { flex-direction: row-reverse }
 .purse b { min-width: 2ch; color: var(--gold); font: 700 1.5rem/1 var(--font-sans); text-align: center }
 
-@media (max-width: 700px) {
+@media (max-width: 700px), (max-height: 620px) {
   .scoreboard { gap: 0.3rem }
   .purse { gap: 0.25rem; font-size: 0.9rem }
   .purse b { font-size: 1.2rem }
