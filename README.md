@@ -22,6 +22,7 @@ The brief leaves these open, so the page decides them:
 - Every mat needs a doll. A deal that would give someone four dolls of one size is shuffled again.
 - Before answering a stake, you may pay to open one layer of that nest. An answer doesn't use a turn.
 - You can't stake more than either purse holds. Two passes in a row end the betting, and a tie returns the stakes.
+- Uncle Grisha packs a lone 7 or 8 in more than one round in four, on any mat.
 - A doll of size 1 is solid, so nobody pays to open her.
 - You start the first and third rounds. The duel ends early if a round leaves someone unable to pay the next 6 beads.
 - A duel that you leave goes on your record only if its last round's betting is over.
@@ -77,7 +78,8 @@ A saved duel is checked when it's read, and the whole save is set aside if it br
 
 - That each listed filling leaves room for the other hidden dolls, and in how many ways. The list is compared with a search of every layout, on 25 deals.
 - That nobody is dealt four dolls of one size, and that each deal is shuffled afresh.
-- How the rivals pack and bet, how far your stakes move their trust, and that Baba Zoya beats the other two over 80 rounds each.
+- That Uncle Grisha packs a lone 7 or 8 in at least 100 of 400 deals, twice as often as Baba Zoya, and that neither the mat nor the outer dolls say where.
+- How else the rivals pack and bet, how far your stakes move their trust, and that Baba Zoya beats the other two over 400 rounds each.
 - That the table gives none of the rival's hidden dolls away. Its words, dolls and charts are compared for two different fillings.
 - That your charts follow the list of fillings, and that "Who could be hiding?" lights up just the dolls that are in one.
 - That no button in a tab that has fallen behind changes a newer duel.

@@ -3,7 +3,7 @@ import json { Json }
 import random { Rng }
 import ./rival/characters { Rival }
 import ./rival/memory { trust_after }
-import ./rival/packer { pack }
+import ./rival/packer { pack, pack_as }
 import ./rival/tactics { choose_move }
 import ./rules/betting { Beads, Betting, Move, can_pay_antes, starting_beads }
 import ./rules/dolls { Doll, are_apart, deal }
@@ -60,10 +60,10 @@ pub fn Duel.new(rival: Rival, edit rng: Rng) -> Duel {
 fn deal_round(rival: Rival, edit rng: Rng) -> Stage {
   claim result is :packing(packing, sealed)
     and every doll in packing.hand.dolls { not sealed.hand.dolls.has(doll) }
-  claim before pack(_, tries, _) { tries == rival.care }
+  claim before pack_as(packer, _, _) { packer == rival }
 
   (yours, theirs) = deal(edit rng)
-  packed = pack(theirs, rival.care, edit rng).seal() else panic("the packer left a doll out")
+  packed = pack_as(rival, theirs, edit rng).seal() else panic("the packer left a doll out")
   :packing(Packing(yours), packed)
 }
 

@@ -13,6 +13,24 @@ test "so does a hand that leaves almost no choice" {
   expect pack(hand("r8 b8 g8 r7 b7 g7 r6 b6 g6 r5"), 3, edit rng).seal() is not none
 }
 
+test "every rival can pack every hand" (rival: Rival, seed: u32) {
+  var rng = random.new(seed)
+  (dealt, _) = deal(edit rng)
+  expect pack_as(rival, dealt, edit rng).seal()?.hand == dealt
+}
+
+test "a grandmother is left empty only if the other dolls fit in two nests" {
+  var rng = random.new(each(0..10))
+  expect choose_hollow(hand("r8 b7 r6 b6 g6 r5 r4 r3 r2 r1"), edit rng) is none
+  expect choose_hollow(hand("r8 b8 g8 r7 b7 g7 r4 r3 r2 r1"), edit rng) is none
+  expect choose_hollow(hand("r6 b6 r5 b5 r4 b4 r3 b3 r2 r1"), edit rng) is none
+
+  dealt = hand("r8 r7 b7 g7 r5 b5 r3 b3 r2 b2")
+  hollow = choose_hollow(dealt, edit rng) else panic("a 7 could have been spared")
+  expect hollow.doll.size == 7
+  expect pack(dealt, 3, edit rng, hollow: hollow).nests.at(hollow.mat).dolls == [hollow.doll]
+}
+
 test "taking more care makes stronger nests" {
   var rng = random.new(1), careless = 0, careful = 0
   for _ in 0..20 {

@@ -3,7 +3,7 @@ import ../rules/helpers { packed, sample_round }
 import ../rules/packing { Packed }
 import ../rules/places { Both, Seat }
 import ../rules/round { Round }
-import ./packer { pack }
+import ./packer { pack_as }
 
 fn rival_move(round: Round, rival: Rival, seed: Int = 0) -> Move {
   var rng = random.new(seed)
@@ -79,7 +79,7 @@ fn play_round(players: Both<Rival>, hands: Both<Hand>, first: Seat, seed: Int) -
 
 fn pack_for(player: Rival, hand: Hand, seed: Int) -> Packed {
   var rng = random.stream(seed, 2 + hand.dolls.sum(doll => Int(doll.size)))
-  pack(hand, player.care, edit rng).seal() else panic("it isn't finished")
+  pack_as(player, hand, edit rng).seal() else panic("it isn't finished")
 }
 
 // Each deal is played twice, with the hands swapped, so that the luck of the deal cancels out.
@@ -98,6 +98,6 @@ fn winnings(you: Rival, rival: Rival, deals: Int) -> Int {
 test "neither seat has an edge" { expect winnings(:grisha, :grisha, 10) == 0 }
 
 test "Baba Zoya beats both of the others" {
-  set_time_limit(120s)
-  expect winnings(:zoya, each(Rival.masha, Rival.grisha), 40) > 0
+  set_time_limit(5m)
+  expect winnings(:zoya, each(Rival.masha, Rival.grisha), 200) > 0
 }
