@@ -25,13 +25,12 @@ The brief leaves these open, so the page decides them:
 - Uncle Grisha packs a lone 7 or 8 in more than one round in four, on any mat.
 - A doll of size 1 is solid, so nobody pays to open her.
 - You start the first and third rounds. The duel ends early if a round leaves someone unable to pay the next 6 beads.
-- A duel that you leave goes on your record only if its last round's betting is over.
+- Leaving counts as nothing until you've sealed your first nests, and then as a loss, however the beads stand. Once the duel's last betting is over, its true result counts, and a draw counts as neither. "Leave this duel?" says which applies, and keeps up if that changes. Closing or reloading the page isn't leaving.
 - On your move, both purses and a mat that you can play on are brought into view. If a stake is waiting, it's that mat.
 - The duel is saved in the browser after every move, and tabs share it. In a tab that has fallen behind, a move only brings it up to date.
 
 ## Questions for the owner
 
-- **Should leaving a duel early count as a loss?** It doesn't, so you can keep a clean record by leaving before the last showdown.
 - **Should your record outlast a save that can't be read?** They're saved together, so the page starts afresh without either, and says nothing. Only a damaged or edited save does that.
 - **Should "Unpack" and "Pack for me" ask first, or have an undo?** Each replaces your own packing at one press.
 - **Does it matter that the developer tools would let you cheat?** The rival's nests are in the save. Hiding them would take a server.
@@ -65,8 +64,9 @@ The beads and the turns:
 
 The save:
 
-- **A win or a loss is never taken away** once its last bet has been made, even if you leave before the result. The step that ends the duel adds it to your record once.
-- A move changes nothing unless the saved duel is the one that it was chosen for. Starting a duel never replaces one that's under way, and leaving ends only the one that you were asked about. Duels are told apart by the rival's first three nests.
+- **A duel in which you've sealed your nests goes on your record exactly once,** when it's finished or left, unless it ends in a draw. Nothing else adds to the record. Leaving it before its last betting is over is a loss.
+- **A win or a loss is never taken away** once its last bet has been made, even if you leave before the result.
+- A move changes nothing unless the saved duel is the one that it was chosen for. Starting a duel never replaces one that's under way, and leaving ends only the one that you were asked about, and only while it counts as it did when you were asked. The question's words are only tested. Duels are told apart by the rival's first three nests.
 
 The proofs stop at the functions that the page calls, and say nothing of what it draws or how the browser saves. They're about calls that return: dealing and the rival's packing try again until they succeed, and that they do is only tested.
 

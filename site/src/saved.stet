@@ -2,12 +2,13 @@
 // Tabs share it, so it may have changed since the screen that's being pressed was drawn.
 import json { Json }
 import random
-import ./duel { Duel, Step }
+import ./duel { Duel, Step, rounds_in_a_duel }
 import ./rival/characters { Rival }
+import ./rules/betting { can_pay_antes }
 import ./rules/places { Seat }
 import ./rules/round { beads_due }
 
-// How many finished duels you've won and lost against one rival.
+// How many duels you've won and lost against one rival.
 pub data Record { won: Int = 0, lost: Int = 0 }
 
 pub type Saved {
@@ -24,7 +25,35 @@ pub type Saved {
     }
   }
 
+  // Once you've sealed your nests, a duel goes on your record when it's finished or left, unless
+  // it's a draw. Nothing else adds to the record, so no duel is there twice.
+  claim every method {
+    every rival: Rival {
+      duels_recorded(self, rival)
+        == duels_recorded(old self, rival) + Int(
+          old @duel is some(was)
+            and was.rival == rival
+            and has_sealed(was)
+            and has_ended(was, @duel)
+            and not is_bound_to_draw(was)
+        )
+    }
+  }
+
 pub Saved is Json
+
+spec fn duels_recorded(saved: Saved, rival: Rival) -> Int {
+  record = saved.records.get(rival) else Record {}
+  record.won + record.lost
+}
+
+spec fn has_sealed(duel: Duel) -> Bool { duel.stage is not :packing(_, _) or duel.past.size > 0 }
+
+// The duel was under way, and now it's over, gone or replaced.
+spec fn has_ended(was: Duel, later: Duel?) -> Bool {
+  was.stage is not :over
+    and (later is not some(now) or now.stage is :over or now.first_nests() != was.first_nests())
+}
 
 // How many of your duels with this rival a player has won, including one that isn't recorded yet.
 spec fn duels_won(saved: Saved, rival: Rival, seat: Seat) -> Int {
@@ -33,12 +62,38 @@ spec fn duels_won(saved: Saved, rival: Rival, seat: Seat) -> Int {
   (if seat == :you { record.won } else { record.lost }) + Int(is_pending)
 }
 
-// The last round's betting is over, and its showdown leaves this player with most of the beads.
-spec fn is_bound_to_win(duel: Duel, seat: Seat) -> Bool {
+// The betting is over in the fourth round, or in one that leaves a player unable to go on.
+spec fn is_in_last_showdown(duel: Duel) -> Bool {
   duel.stage is :playing(round)
     and round.betting.phase is :showdown
     and (duel.past.size == 3 or any payer: Seat { beads_due(round, payer) < 6 })
-    and beads_due(round, seat) > 40
+}
+
+spec fn is_bound_to_win(duel: Duel, seat: Seat) -> Bool {
+  is_in_last_showdown(duel) and duel.stage is :playing(round) and beads_due(round, seat) > 40
+}
+
+spec fn is_bound_to_draw(duel: Duel) -> Bool {
+  is_in_last_showdown(duel) and duel.stage is :playing(round) and beads_due(round, :you) == 40
+}
+
+// What a duel counts as, if you leave it.
+pub type Leaving = nothing | loss | true_result
+
+pub fn leaving_counts_as(duel: Duel) -> Leaving {
+  claim (result == :nothing) == not has_sealed(duel)
+  claim (result == :true_result) == (duel.stage is :over or is_in_last_showdown(duel))
+
+  match duel.stage {
+    :packing(_, _) => if duel.past.is_empty() { :nothing } else { :loss }
+    :playing(round) => {
+      var ended = copy round
+      ended.reveal_all()
+      is_last = duel.round_number() == rounds_in_a_duel or not can_pay_antes(ended.betting.purses)
+      if ended.is_finished() and is_last { :true_result } else { :loss }
+    }
+    :over => :true_result
+  }
 }
 
 pub fn Saved.new() -> Saved { Saved {} }
@@ -58,23 +113,34 @@ pub fn Saved.start(edit self, rival: Rival, seed: u64) {
 }
 
 // The duel may have moved on since it was shown, as the rival plays on while you're being asked.
-// If all that's left of it is its last showdown, that's played out first, and it counts.
+// It's left only if that still counts as what you were told.
 pub fn Saved.leave(edit self, shown: Duel, seed: u64) {
-  claim if old @duel is some(was) and was.first_nests() == shown.first_nests() {
-    @duel is none
-  } else {
-    identical(self, old self)
-  }
+  spec is_as_told = old @duel is some(was)
+    and was.first_nests() == shown.first_nests()
+    and leaving_counts_as(was) == leaving_counts_as(shown)
+  claim if is_as_told { @duel is none } else { identical(self, old self) }
 
+  // A forfeit is one more win for that rival. Any other duel keeps the winner that it had.
   claim every rival: Rival {
-    every seat: Seat {
-      duels_won(self, rival, seat) == duels_won(old self, rival, seat)
-    }
+    is_forfeit = is_as_told
+      and leaving_counts_as(shown) == :loss
+      and old @duel is some(was)
+      and was.rival == rival
+    duels_won(self, rival, :you) == duels_won(old self, rival, :you)
+      and duels_won(self, rival, :rival) == duels_won(old self, rival, :rival) + Int(is_forfeit)
   }
 
   if @duel is not some(current) or current.first_nests() != shown.first_nests() { return }
-  @apply(:reveal_all, seed)
-  @apply(:go_on, seed)
+  if leaving_counts_as(current) != leaving_counts_as(shown) { return }
+  match leaving_counts_as(current) {
+    :nothing => {}
+    :loss => @records.get_or_insert(current.rival, Record {}).lost += 1
+    :true_result => {
+      @apply(:reveal_all, seed)
+      @apply(:go_on, seed)
+    }
+  }
+
   @duel = none
 }
 

@@ -4,6 +4,8 @@ import widgets/dialog
 import ../art/portrait { Portrait }
 import ../duel { Duel, rounds_in_a_duel }
 import ../rival/lines { line }
+import ../rules/packing { Packed }
+import ../saved { Leaving, leaving_counts_as }
 import ../session
 import ../talk
 import ./guide { GuideButton }
@@ -23,14 +25,7 @@ pub view DuelScreen(duel: Duel) {
       <div class="tools">
         <GuideButton/>
         <SoundButton/>
-        <button
-          class="ghost icon"
-          aria-label="Leave the duel"
-          data-tip="Leave the duel"
-          on.click={if duel.stage is :over { session.leave(duel) } else { ask_to_leave(duel) }}
-        >
-          <Icon name={icons.log_out}/>
-        </button>
+        <LeaveButton duel={duel}/>
       </div>
       <Scoreboard duel={duel}/>
     </header>
@@ -55,16 +50,43 @@ view SoundButton() {
   </button>
 }
 
-action ask_to_leave(duel: Duel) {
-  skip if running
+view LeaveButton(duel: Duel) {
+  var asked_about: Packed? = none
 
-  if await dialog.confirm(
-    "Leave this duel?",
-    detail: "You can't come back to it.",
-    accept: "Leave",
-    decline: "Stay",
-    is_destructive: true,
-  ) {
-    session.leave(duel)
+  action ask(shown: Duel) {
+    restart if running
+
+    @asked_about = shown.first_nests()
+    if await dialog.confirm(
+      "Leave this duel?",
+      detail: "{warning(leaving_counts_as(shown))} You can't come back to it.",
+      accept: "Leave",
+      decline: "Stay",
+      is_destructive: true,
+    ) {
+      session.leave(shown)
+    }
   }
+
+  // While you're being asked, the rival may make the last bet, or another tab may seal the nests.
+  task keep_question_true {
+    restart on leaving_counts_as(duel)
+
+    if ask.running and duel.first_nests() == @asked_about { ask(duel) }
+  }
+
+  <button
+    class="ghost icon"
+    aria-label="Leave the duel"
+    data-tip="Leave the duel"
+    on.click={if duel.stage is :over { session.leave(duel) } else { ask(duel) }}
+  >
+    <Icon name={icons.log_out}/>
+  </button>
+}
+
+table warning(leaving: Leaving) -> Str {
+  :nothing     => "You haven't sealed any nests yet, so it won't count."
+  :loss        => "You've sealed your first nests, so it counts as a loss."
+  :true_result => "The last betting is over, so its true result counts."
 }

@@ -1,5 +1,5 @@
 import test_tabs { BrowserTab, css, wait }
-import ../scenes { finished_round, open_at, purses, round_after }
+import ../scenes { finished_round, open_at, purses }
 
 with test_tabs
 
@@ -63,23 +63,4 @@ test "a duel that has been won is recorded, even if you leave without seeing the
   tab.click("Leave the duel")
   tab.click("Leave")
   expect tab.texts(css(".record")) == ["You've won 1 and lost 0"]
-}
-
-fn record_after_leaving(round: Round, past: [Round]) -> List<Text> {
-  tab = open_at(:playing(copy round), past: past)
-  tab.click("Leave the duel")
-  tab.click("Leave")
-  expect tab.is_visible("Choose your rival")
-  record = tab.texts(css(".record"))
-  tab.close()
-  record
-}
-
-test "leaving during the last showdown counts, but leaving any earlier doesn't" {
-  set_time_limit(120s)
-  even = finished_round(40, [:pass, :pass])
-  losing = round_after([:stake(:moon, 5), :call, :pass, :pass])
-  expect record_after_leaving(losing, [even, even, even]) == ["You've won 0 and lost 1"]
-  expect record_after_leaving(losing, [even, even]).is_empty()
-  expect record_after_leaving(round_after([:stake(:moon, 5), :call]), [even, even, even]).is_empty()
 }

@@ -1,0 +1,160 @@
+// What leaving a duel puts on your record, and what you're told of that first.
+import test_tabs { BrowserTab, css, open_tab, wait }
+import ./duel { Stage }
+import ./rules/betting { Beads, Move }
+import ./rules/helpers { sample_round }
+import ./rules/packing { Packing }
+import ./rules/places { Both, Seat }
+import ./rules/round { Round }
+import ./scenes {
+  finished_round, open_after, open_at, open_packing, round_after, save, storage_key,
+}
+
+with test_tabs
+
+const wont_count = "You haven't sealed any nests yet, so it won't count. You can't come back to it."
+
+const is_a_loss =
+  "You've sealed your first nests, so it counts as a loss. You can't come back to it."
+
+const result_counts =
+  "The last betting is over, so its true result counts. You can't come back to it."
+
+fn question(tab: BrowserTab) -> Text { tab.texts(css("dialog p")).join(" ") }
+
+fn record(tab: BrowserTab) -> Text {
+  expect tab.is_visible("Choose your rival")
+  tab.texts(css(".record")).join(", ")
+}
+
+// Returns what you were told, and your record afterward.
+fn leave(tab: BrowserTab) -> (Text, Text) {
+  tab.click("Leave the duel")
+  told = question(tab)
+  tab.click("Leave")
+  (told, record(tab))
+}
+
+// The dolls of `sample_round` after these moves, from a purse of this size.
+fn playing(you: Beads, moves: [Move], first: Seat = :you) -> Stage {
+  var round = Round(sample_round().packs, Both { you, rival: 80 - you }, first)
+  for move in moves {
+    expect round.play(round.betting.to_move() else panic("it's over"), move)
+  }
+
+  :playing(round)
+}
+
+fn even_rounds(count: Size) -> List<Round> {
+  List.filled(count, finished_round(40, [:pass, :pass]))
+}
+
+test "leaving counts as nothing until you've sealed your first nests, and then as a loss" {
+  set_time_limit(120s)
+  tab = open_tab("/")
+  tab.click("Play Masha")
+  tab.click("Pack for me")
+  expect leave(tab) == (wont_count, "")
+
+  tab.click("Play Masha")
+  tab.click("Pack for me")
+  tab.click("Seal the nests")
+  saved = tab.stored(:local, storage_key)
+  tab.click("Leave the duel")
+  expect question(tab) == is_a_loss
+  tab.click("Stay")
+  expect tab.stored(:local, storage_key) == saved and tab.is_visible("Round 1 of 4")
+  expect leave(tab) == (is_a_loss, "You've won 0 and lost 1")
+  expect tab.has_text("Play Masha", "You've won 0 and lost 1")
+}
+
+test "leaving with a lead, while packing for the third round, adds a loss to an old record" {
+  set_time_limit(120s)
+  past = [
+    finished_round(40, [:stake(:sun, 5), :call, :pass, :stake(:sun, 5), :call, :pass, :pass]),
+    finished_round(50, [:stake(:sun, 5), :call, :pass, :pass]),
+  ]
+  packs = sample_round().packs
+  tab = open_at(:packing(Packing(packs.you.hand), packs.rival), past: past)
+  saved = tab.stored(:local, storage_key) else panic("nothing is saved")
+  records = `"records":[["masha",{"won":5,"lost":1}],["zoya",{"won":2,"lost":3}]],"is_muted"`
+  tab.store(:local, storage_key, saved.replace(`"is_muted"`, records))
+  tab.reload()
+  expect tab.texts(css(".purse b")) == ["25", "55"]
+  expect leave(tab) == (is_a_loss, "You've won 5 and lost 1, You've won 2 and lost 4")
+}
+
+test "leaving during the last showdown counts its true result, and a draw counts as neither" {
+  set_time_limit(120s)
+  (stage, rounds_before, recorded) = each(
+    // These leave you 46, 40 and 35 beads.
+    (playing(41, [:stake(:sun, 5), :call, :pass, :pass]), 3, "You've won 1 and lost 0"),
+    (playing(40, [:pass, :pass]), 3, ""),
+    (playing(40, [:stake(:moon, 5), :call, :pass, :pass]), 3, "You've won 0 and lost 1"),
+    // This leaves the rival 4, which ends the duel early.
+    (playing(72, [:stake(:moon, 1), :fold, :pass, :pass]), 1, "You've won 1 and lost 0"),
+  )
+  expect leave(open_at(stage, past: even_rounds(rounds_before))) == (result_counts, recorded)
+}
+
+test "leaving during an earlier showdown, or before the last bet, is a loss even if you lead" {
+  set_time_limit(120s)
+  (stage, rounds_before) = each(
+    (playing(60, [:stake(:sun, 5), :call, :pass, :pass]), 2),
+    (playing(60, [:stake(:sun, 5), :call, :pass]), 3),
+    // This leaves the rival 6, which is just enough for another round.
+    (playing(73, [:stake(:sun, 1), :call, :pass, :pass]), 1),
+  )
+  tab = open_at(stage, past: even_rounds(rounds_before))
+  expect leave(tab) == (is_a_loss, "You've won 0 and lost 1")
+}
+
+test "closing or reloading the page isn't leaving, even while you're being asked" {
+  set_time_limit(120s)
+  tab = open_after([])
+  saved = tab.stored(:local, storage_key)
+  tab.click("Leave the duel")
+  tab.reload()
+  tab.close()
+  later = open_tab("/")
+  expect later.is_visible("Round 1 of 4") and later.stored(:local, storage_key) == saved
+}
+
+test "the question changes if the rival ends the last betting while you're being asked" {
+  set_time_limit(120s)
+  moves: List<Move> = [
+    :pass, :open(:sun), :pass, :open(:star), :pass, :open(:moon), :pass, :stake(:moon, 1),
+  ]
+  tab = open_at(playing(60, moves, first: :rival), past: even_rounds(3))
+  tab.click("Leave the duel")
+  expect question(tab) == is_a_loss
+  wait(1500ms)
+  expect question(tab) == result_counts
+  tab.click("Leave")
+  expect record(tab) == "You've won 1 and lost 0"
+}
+
+test "a duel that's sealed in one tab, and left in two, is one loss" {
+  set_time_limit(120s)
+  first = open_packing()
+  second = open_tab("/")
+  first.click("Leave the duel")
+  second.click("Pack for me")
+  second.click("Seal the nests")
+  expect question(first) == is_a_loss
+  second.click("Leave the duel")
+  first.click("Leave")
+  second.click("Leave")
+  expect record(first) == "You've won 0 and lost 1" and record(second) == record(first)
+}
+
+test "a tab that has fallen behind doesn't leave a sealed duel after saying that it won't count" {
+  set_time_limit(120s)
+  tab = open_packing()
+  save(tab, :playing(round_after([])), is_heard: false)
+  tab.click("Leave the duel")
+  expect question(tab) == wont_count
+  tab.click("Leave")
+  expect tab.is_visible("Round 1 of 4")
+  expect leave(tab) == (is_a_loss, "You've won 0 and lost 1")
+}
