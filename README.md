@@ -20,6 +20,7 @@ A stake was a *bluff* just when its nest was weaker than the one it faced, wheth
 The brief leaves these open, so the page decides them:
 
 - Every mat needs a doll. A deal that would give someone four dolls of one size is shuffled again.
+- After "Unpack" or "Pack for me", "Undo" puts every doll back where she was before that press, or before the first of several in a row. It's offered in that tab until you use it, move a doll yourself, seal or reload.
 - Before answering a stake, you may pay to open one layer of that nest. An answer doesn't use a turn.
 - You can't stake more than either purse holds. Two passes in a row end the betting, and a tie returns the stakes.
 - Uncle Grisha packs a lone 7 or 8 in more than one round in four, on any mat.
@@ -29,11 +30,10 @@ The brief leaves these open, so the page decides them:
 - On your move, both purses and a mat that you can play on are brought into view. If a stake is waiting, it's that mat.
 - The duel is saved in the browser after every move, and tabs share it. In a tab that has fallen behind, a move only brings it up to date.
 
-## Questions for the owner
+## Limits
 
-- **Should your record outlast a save that can't be read?** They're saved together, so the page starts afresh without either, and says nothing. Only a damaged or edited save does that.
-- **Should "Unpack" and "Pack for me" ask first, or have an undo?** Each replaces your own packing at one press.
-- **Does it matter that the developer tools would let you cheat?** The rival's nests are in the save. Hiding them would take a server.
+- A save that can't be read takes your record with it. The page starts afresh, and says nothing. Only a damaged or edited save does that.
+- The developer tools can show the rival's nests, since they're in the save. Hiding them would take a server.
 
 ## The rules that it keeps
 
@@ -44,6 +44,7 @@ The dolls:
 - **Every doll is strictly smaller than those around her,** in every nest, even while it's being packed.
 - **Each dealt doll is used exactly once** in the nests that are bet on, no other doll is used, and no doll is dealt to both players. Nests can be sealed just when no doll is loose and no mat is empty. Moving a doll leaves the others in their nests, and "Pack for me" gives nests that can be sealed.
 - **Nests can't be repacked after the betting starts.** No step of a duel changes either player's nests, or leaves the round before its showdown is over. You can still abandon the whole duel.
+- **Undo never changes a sealed nest, and never brings back dolls from another deal.** It puts back only a packing of the hand that you hold, and is offered only while the duel is just as the last "Unpack" or "Pack for me" left it. What it offers is your packing from before the first of those presses. That the page tells it of each step is only tested.
 - Only the outer dolls show at first. Until the showdown, more shows only when a player pays to open the other's nest, which shows the next doll or that there's none.
 
 The rival:
@@ -99,7 +100,8 @@ The heights of the chart's bars are an estimate, which supposes that a packer li
 | rival/ | The three characters: how they pack, weigh a nest, bet, remember and talk |
 | duel.stet | A duel of four rounds, and the one function that changes it |
 | saved.stet | What's saved, and the rules for changing it |
-| session.stet | Keeps that in the browser's storage |
+| undo.stet | What "Undo" would put back, and when it's offered |
+| session.stet | Keeps the save in the browser's storage, and the undo in the tab |
 | art/, screens/ | The drawings and the screens, each with its own styles |
 
 The page uses Stet's look, dialog, tooltips, shortcuts, icons and data table, and the drag helper of extra/sortable. It leaves out `Sortable` itself, because a doll's size decides her place in a nest, and a gap that followed the pointer would mislead. It leaves out toasts, because the mat or the bar at the foot of the table already says what has happened.

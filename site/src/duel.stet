@@ -24,6 +24,7 @@ pub type Step =
   | take_out(Doll)
   | unpack
   | pack_for_me
+  | restore(Packing)
   | seal
   | play(Move)
   | rival_moves
@@ -181,6 +182,8 @@ spec fn follows_in_packing(before: Duel, after: Duel, packing: Packing, step: St
       and every mat: Mat { not yours.nests.at(mat).dolls.has(doll) }
     (:unpack, :packing(yours, _)) => every mat: Mat { yours.nests.at(mat).dolls.is_empty() }
     (:pack_for_me, :packing(yours, _)) => is_ready(yours)
+    (:restore(earlier), :packing(yours, _)) => yours
+      == if earlier.hand == packing.hand { earlier } else { packing }
     else => identical(after, before)
   }
 }
@@ -217,6 +220,7 @@ fn rearrange(edit packing: Packing, step: Step, edit rng: Rng) {
     :take_out(doll) => packing.take_out(doll)
     :unpack => packing = Packing(packing.hand)
     :pack_for_me => packing = pack(packing.hand, helpers_care, edit rng)
+    :restore(earlier) if earlier.hand == packing.hand => packing = earlier
     else => {}
   }
 }

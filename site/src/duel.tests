@@ -52,6 +52,22 @@ test "nothing repacks a nest once the betting has started" {
   expect duel == start
 }
 
+test "an earlier packing is put back only before the seal, and only if it's of this hand" {
+  var duel = new_duel()
+  :packing(unpacked, _) = new_duel().stage else panic("nothing was dealt")
+  take_steps(edit duel, [:pack_for_me])
+  packed_duel = copy duel
+  take_steps(edit duel, [:restore(Packing(sample_round().packs.you.hand))])
+  expect duel == packed_duel
+  take_steps(edit duel, [:restore(unpacked)])
+  expect duel == new_duel()
+
+  take_steps(edit duel, [:pack_for_me, :seal])
+  sealed = copy duel
+  take_steps(edit duel, [:restore(unpacked)])
+  expect duel == sealed
+}
+
 test "a duel has four rounds, and the players take turns to start" {
   var duel = new_duel()
   for number in 1..=4 {

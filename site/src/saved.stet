@@ -144,10 +144,14 @@ pub fn Saved.leave(edit self, shown: Duel, seed: u64) {
   @duel = none
 }
 
-pub fn Saved.take_step(edit self, shown: Duel, step: Step, seed: u64) {
-  claim old @duel == shown or identical(self, old self)
+// Returns false if the saved duel isn't the one that was shown.
+pub fn Saved.take_step(edit self, shown: Duel, step: Step, seed: u64) -> Bool {
+  claim result == (old @duel == shown)
+  claim result or identical(self, old self)
 
-  if @duel == shown { @apply(step, seed) }
+  if @duel != shown { return false }
+  @apply(step, seed)
+  true
 }
 
 fn Saved.apply(edit self, step: Step, seed: u64) {

@@ -1,16 +1,24 @@
-// The page's state. It's all kept in the browser's storage, so a reload can't take back a move.
+// The page's state. The duel is kept in the browser's storage, so a reload can't take back a move.
 import storage
 import ./cues { cue_between }
 import ./duel { Duel, Step }
 import ./rival/characters { Rival }
 import ./saved { Saved }
 import ./sound
+import ./undo { Undo, offer, undo_after }
 
-live slot = storage.slot("dolls-within-dolls", Saved())
+live slot = storage.slot("dolls-within-dolls", Saved(), on.outside_change: forget_stale_undo())
+var undo: Undo? = none
 
 pub live duel = @slot.value.duel
 pub live records = @slot.value.records
 pub live is_muted = @slot.value.is_muted
+pub live packing_to_restore = if @duel is some(now) { offer(@undo, now) } else { none }
+
+// Otherwise the offer would come back if another tab moved a doll away and back again.
+fn forget_stale_undo() {
+  if @packing_to_restore is none { @undo = none }
+}
 
 pub fn start(rival: Rival) {
   seed = new_seed()
@@ -27,8 +35,9 @@ pub fn toggle_sound() { @slot.change(it => it.toggle_sound()) }
 pub fn take_step(step: Step) {
   before = @duel else return
   seed = new_seed()
-  @slot.change(it => it.take_step(before, step, seed))
+  was_taken = @slot.change(it => it.take_step(before, step, seed))
   after = @duel else return
+  @undo = if was_taken { undo_after(@undo, before, step, after) } else { none }
   if not @is_muted and cue_between(before, after) is some(cue) { sound.play(cue) }
 }
 

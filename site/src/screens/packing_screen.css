@@ -56,4 +56,7 @@
   .prompt { justify-content: space-between; gap: 0.3rem }
   .prompt > p { flex-basis: 100% }
   .prompt button { padding-inline: 0.5rem; font-size: 0.9rem }
+
+  /* "Undo" shares the upper row, so the other buttons stay where they are when it appears. */
+  .prompt:has(.undo) > p { flex-basis: calc(100% - 6rem) }
 }

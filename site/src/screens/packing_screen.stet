@@ -67,6 +67,11 @@ pub view PackingScreen(packing: Packing) {
     </section>
     <footer class="prompt">
       <p role="status">{instruction(packing, handling.held)}</p>
+      if session.packing_to_restore is some(earlier) {
+        <button class="ghost undo" on.click={rearrange(:restore(earlier))}>
+          <Icon name={icons.undo_2}/> "Undo"
+        </button>
+      }
       <button class="ghost" on.click={rearrange(:unpack)}>
         <Icon name={icons.rotate_ccw}/> "Unpack"
       </button>

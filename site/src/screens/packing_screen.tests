@@ -1,5 +1,7 @@
-import test_tabs { BrowserTab, css, wait }
-import ../scenes { dolls_in, open_packing, prompt }
+import random
+import test_tabs { BrowserTab, css, open_tab, wait }
+import ../rules/helpers { doll, sample_round }
+import ../scenes { dolls_in, open_packing, prompt, save }
 
 with test_tabs
 
@@ -69,6 +71,118 @@ test "the page can pack for you, and unpack, even while a doll is held" {
   expect tab.is_enabled("Seal the nests")
   tab.click("Unpack")
   expect tab.count(css("#hand .pick")) == 10
+}
+
+// The dolls on each mat, and then those in your hand.
+fn layout(tab: BrowserTab) -> List<Text> {
+  Mat.all.map(mat => dolls_in(tab, "#mat-{mat.name} .lineup")) + [dolls_in(tab, "#hand")]
+}
+
+test "Undo goes back to before the first of several presses, and only once" {
+  tab = open_packing()
+  put(tab, ["red 8", "red 5"], "Sun")
+  put(tab, ["blue 4"], "Star")
+  expect not tab.is_visible("Undo")
+  for label in ["Pack for me", "Pack for me", "Unpack", "Undo"] { tab.click(label) }
+  expect layout(tab)
+    == ["red 8, red 5", "", "blue 4", "blue 8, green 7, gold 4, blue 3, green 3, red 2, gold 2"]
+  expect not tab.is_visible("Undo")
+}
+
+test "Undo isn't offered once you've moved a doll or sealed, or in the next round" {
+  set_time_limit(120s)
+  tab = open_packing()
+  tab.click("Pack for me")
+  expect tab.is_visible("Undo")
+  tab.press_in("Pick up the red 8", "enter")
+  tab.press("0")
+  expect not tab.is_visible("Undo")
+
+  tab.click("Pack for me")
+  expect tab.is_visible("Undo")
+  tab.click("Seal the nests")
+  for _ in 0..40 {
+    wait(1400ms)
+    expect not tab.is_visible("Undo")
+    for label in ["Fold", "Pass", "Pass, and show down", "Skip ahead", "Next round"] {
+      if tab.count(css("button:enabled", text: label)) == 1 { tab.click(label) }
+    }
+
+    if tab.is_visible("Round 2 of 4") { break }
+  }
+
+  expect tab.count(css("#hand .pick")) == 10 and not tab.is_visible("Undo")
+}
+
+test "Undo isn't carried into another duel" {
+  tab = open_packing()
+  for label in ["Pack for me", "Leave the duel", "Leave", "Play Masha"] { tab.click(label) }
+  expect tab.count(css("#hand .pick")) == 10 and not tab.is_visible("Undo")
+}
+
+test "in any run of presses and moves, Undo is offered and acts as a plain model says" {
+  set_time_limit(120s)
+  var rng = random.new(each(0..4)), undone = 0
+  var earlier: List<Text>? = none
+  tab = open_packing()
+  for _ in 0..40 {
+    before = layout(tab)
+    choice = rng.below(4)
+    if choice == 0 {
+      tab.click(if rng.chance(0.5) { "Unpack" } else { "Pack for me" })
+      if earlier is none { earlier = before }
+    } else if choice == 1 and earlier.take() is some(expected) {
+      tab.click("Undo")
+      expect layout(tab) == expected
+      undone += 1
+    } else {
+      // Some of these are refused, or put her back where she was.
+      chosen = sample_round().packs.you.hand.dolls[rng.below(10)]
+      tab.press_in("Pick up the {chosen.name()}", "enter")
+      tab.press(["0", "1", "2", "3", "escape"][rng.below(5)])
+      if layout(tab) != before { earlier = none }
+    }
+
+    expect tab.is_visible("Undo") == (earlier is not none)
+  }
+
+  expect undone > 0
+}
+
+test "moving a doll in another tab ends the offer of Undo, though other changes there don't" {
+  first = open_packing()
+  second = open_tab("/")
+  first.click("Unpack")
+  second.click("Turn the sound on")
+  second.click("Turn the sound off")
+  expect first.is_visible("Undo")
+  put(second, ["red 8"], "Sun")
+  second.press_in("Pick up the red 8", "enter")
+  second.press("0")
+  expect not first.is_visible("Undo")
+}
+
+test "in a tab that has fallen behind, no press undoes newer packing, or offers to" {
+  tab = open_packing()
+  tab.click("Pack for me")
+  packs = sample_round().packs
+  var newer = Packing(packs.you.hand)
+  expect newer.place(doll("r2"), :moon)
+  save(tab, :packing(newer, packs.rival), is_heard: false)
+  tab.click(each("Undo", "Unpack"))
+  expect layout(tab)[..3] == ["", "red 2", ""] and not tab.is_visible("Undo")
+}
+
+test "Undo fits beside the other buttons, and doesn't move them from under your finger" {
+  set_time_limit(120s)
+  (width, height) = each((320, 568), (360, 640), (667, 375), (701, 900), (844, 390))
+  tab = open_packing()
+  tab.resize(width, height)
+  others = css(".prompt button:not(.undo)")
+  before = tab.bounding_boxes(others).map(box => (box.x, box.width))
+  tab.click("Pack for me")
+  expect tab.is_visible("Undo") and not tab.overflows_horizontally(css("html, .prompt"))
+  expect tab.bounding_boxes(others).map(box => (box.x, box.width)) == before
 }
 
 test "half-packed nests are still there after a reload" {
