@@ -84,7 +84,7 @@ A saved duel is checked when it's read, and the whole save is set aside if it br
 - That the table gives none of the rival's hidden dolls away. Its words, dolls and charts are compared for two different fillings.
 - That your charts follow the list of fillings, and that "Who could be hiding?" lights up just the dolls that are in one.
 - That no button in a tab that has fallen behind changes a newer duel.
-- That the purses and a mat are in view on your move, in 15 sizes of window, with phones both ways up.
+- That the purses and a mat are in view on your move, in 16 sizes of window, with phones both ways up.
 - Everything else on the page: what it draws, dragging, the keys, saving, and the layout in windows from 320 to 1920 pixels wide. The tests check which sound is chosen, but nobody has listened to the sounds.
 
 Whole duels are also played beside a plain model of the rules, in site/src/model.tests, which would notice a mistake that a claim shares with the code.

@@ -190,7 +190,8 @@ test "on an upright phone, no mat's name touches the words beside it" {
 // Phones both ways up, with and without the browser's bars, and the corners of each larger layout.
 const windows: List<(Int, Int)> = [
   (320, 568), (568, 320), (345, 640), (640, 345), (480, 320), (780, 280), (390, 844), (932, 430),
-  (701, 620), (1920, 620), (701, 621), (1024, 768), (1100, 621), (1101, 621), (1920, 621),
+  (701, 620), (1280, 620), (1920, 620), (701, 621), (1024, 768), (1100, 621), (1101, 621),
+  (1920, 621),
 ]
 
 test "when it's your move, you see both purses and a mat to play on, in a window of any size" {

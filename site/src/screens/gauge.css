@@ -22,3 +22,7 @@ svg { grid-column: 1 / -1; width: 100%; overflow: visible }
 @media (min-width: 560px) and (max-width: 950px) and (max-height: 620px) {
   .marker text { font-size: 21px; translate: 0 7px }
 }
+
+@media (min-width: 1280px) {
+  .fillings { display: block }
+}
