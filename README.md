@@ -17,13 +17,13 @@ You each start with 40 beads, and whoever has more after four rounds wins.
 
 A stake was a *bluff* just when its nest was weaker than the one it faced, whether it was called or folded. Baba Zoya and Uncle Grisha trust your stakes less after a bluff, and more after an honest one.
 
-The brief leaves these open, so the page decides them:
+The finer points, which the brief leaves open:
 
 - Every mat needs a doll. A deal that would give someone four dolls of one size is shuffled again.
 - After "Unpack" or "Pack for me", "Undo" puts every doll back where she was before that press, or before the first of several in a row. It's offered in that tab until you use it, move a doll yourself, seal or reload.
+- Uncle Grisha packs a lone 7 or 8 in more than one round in four, on any mat.
 - Before answering a stake, you may pay to open one layer of that nest. An answer doesn't use a turn.
 - You can't stake more than either purse holds. Two passes in a row end the betting, and a tie returns the stakes.
-- Uncle Grisha packs a lone 7 or 8 in more than one round in four, on any mat.
 - A doll of size 1 is solid, so nobody pays to open her.
 - You start the first and third rounds. The duel ends early if a round leaves someone unable to pay the next 6 beads.
 - Leaving counts as nothing until you've sealed your first nests, and then as a loss, however the beads stand. Once the duel's last betting is over, its true result counts, and a draw counts as neither. "Leave this duel?" says which applies, and keeps up if that changes. Closing or reloading the page isn't leaving.

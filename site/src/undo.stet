@@ -23,7 +23,7 @@ pub fn undo_after(undo: Undo?, before: Duel, step: Step, after: Duel) -> Undo? {
 
   // The offer ends for good when you use it, move a doll yourself or seal, and not before.
   claim if step is :restore(_) { result is none }
-  claim if step is :place(_, _) | :take_out(_) | :seal {
+  claim if step is not (:unpack | :pack_for_me | :restore(_)) {
     if after == before { identical(result, undo) } else { result is none }
   }
 

@@ -75,7 +75,8 @@ pub fn strength(dolls: [Doll]) -> Int {
   score(dolls).total()
 }
 
-// Whether a stake on one nest, against the other, is a bluff. How it's answered makes no difference.
+// Whether a stake on one nest, against the other, is a bluff. How it's answered makes no
+// difference.
 pub fn is_bluff(staked_on: [Doll], faced: [Doll]) -> Bool { strength(staked_on) < strength(faced) }
 
 // What the nest's strength would be with this doll in it.
