@@ -1,6 +1,6 @@
 # Dolls Within Dolls
 
-A bluffing duel with nesting dolls, played in a web page against one of three computer rivals. It's written in Stet, whose pages are experimental. It has only been tried in Chromium.
+A bluffing duel with nesting dolls, played in a web page against one of three computer rivals, or against a friend on the same device. It's written in Stet, whose pages are experimental. It has only been tried in Chromium.
 
     stet run --watch    # serves it at http://127.0.0.1:8080 (needs Node 22.15 or later)
     stet test           # runs the tests, some of them in Chromium
@@ -28,7 +28,24 @@ The finer points, which the brief leaves open:
 - You start the first and third rounds. The duel ends early if a round leaves someone unable to pay the next 6 beads.
 - Leaving counts as nothing until you've sealed your first nests, and then as a loss, however the beads stand. Once the duel's last betting is over, its true result counts, and a draw counts as neither. "Leave this duel?" says which applies, and keeps up if that changes. Closing or reloading the page isn't leaving.
 - On your move, both purses and a mat that you can play on are brought into view. If a stake is waiting, it's that mat.
+- While you pack on a phone that's held sideways, the three mats and every loose doll are in view together.
 - The duel is saved in the browser after every move, and tabs share it. In a tab that has fallen behind, a move only brings it up to date.
+
+## Playing a friend
+
+"Play a friend" is a duel for two people with one device. The rules for dolls, beads and turns are the same, and no rival talks or moves.
+
+1. **Names.** The last pair is offered, in the order of their last duel. Spaces at the ends are dropped, and a blank becomes "Player 1" or "Player 2". A name over 12 characters is refused, and so are two that are the same ignoring capitals. An accented letter or an emoji is one character. The first player starts rounds one and three.
+2. **Packing.** Whoever starts the round packs first. Each packing begins behind a curtain, "Pass the device to Anna", until she presses "I'm Anna". Sealing is final, and neither packer sees any of the other's dolls.
+3. **The shared table** shows only what both know, and a nest's strength once it's open all the way. The first player keeps the near side, which is the right on a phone. Every move can be made here.
+4. **"Look in secret"** is free, for whoever must move or answer. After their curtain they see the table as they would against a rival, and can move from there. The shared table returns when they press "Hide", when the move passes to the other player, or when the betting ends.
+
+The finer points:
+
+- A curtain is lifted in one tab only, and only for that packing or look, even if another tab plays on. A reload or a new tab resumes at the curtain during packing, and at the shared table during betting.
+- The second half of a double click never lifts a curtain or makes a move.
+- Each pair of names has a score of duels won, whatever their order or capitals. It shows with the result, and when those names are entered. A draw adds nothing, and your record against the rivals isn't touched. "Play again" swaps who starts.
+- Leaving counts as nothing until both have sealed their first nests. After the duel's last betting, its true result counts. In between, one of them has to give up, which is a win for the other.
 
 ## Limits
 
