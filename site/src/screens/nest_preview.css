@@ -20,3 +20,17 @@ figcaption, .strength span, .arithmetic, .vacant { color: var(--linen-faint); fo
   .arithmetic { grid-area: 3 / 2; min-height: 1rem; line-height: 1rem }
   .vacant { position: absolute; inset: 0 0.8rem 0 5rem; align-content: center; max-width: none }
 }
+
+/* On a phone that's held sideways, the strength is beside the mat's name. */
+@media (min-width: 560px) and (max-height: 560px), (560px <= width <= 700px) and (max-height: 620px) {
+  .preview { justify-content: end; min-height: 0 }
+  figure { display: none }
+  .strength { display: flex; flex-direction: row-reverse; align-items: baseline; gap: 0.3rem }
+  .strength b { font-size: 1.4rem }
+  :global(.workbench) > .arithmetic { grid-area: 3 / 1 / auto / -1; min-height: 0.9rem; font-size: 0.68rem; line-height: 0.9rem }
+  .vacant { position: absolute; inset: 1.5rem 0.6rem; align-content: center; max-width: none; font-size: 0.95rem }
+}
+
+@media (min-width: 560px) and (max-height: 300px) {
+  :global(.workbench) > .arithmetic { display: none }
+}

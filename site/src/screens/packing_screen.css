@@ -60,3 +60,26 @@
   /* "Undo" shares the upper row, so the other buttons stay where they are when it appears. */
   .prompt:has(.undo) > p { flex-basis: calc(100% - 6rem) }
 }
+
+/* On a phone that's held sideways, the mats are side by side, over one row of loose dolls. */
+@media (min-width: 560px) and (max-height: 560px), (560px <= width <= 700px) and (max-height: 620px) {
+  .packing { gap: 0.3rem }
+  .mats { grid-template-columns: repeat(3, minmax(0, 1fr)); gap: 0.4rem }
+  .workbench { grid-template: 1.5rem 1fr auto / auto minmax(0, 1fr); gap: 0; padding: 0.5rem 0.4rem }
+  .lineup { --doll-unit: clamp(2px, min(2vh - 3.5px, 0.48vw), 4.5px); grid-area: 2 / 1 / auto / -1; align-self: center }
+  .landing { place-items: end center; justify-content: center; padding: 0.5rem 0; font-size: 0.8rem; outline-offset: 1px }
+  .workbench:has(.landing) :global(.arithmetic) { visibility: hidden }
+
+  .hand {
+    --doll-unit: clamp(2.6px, min(1vh, 0.6vw), 5px);
+    flex-wrap: nowrap;
+    gap: 0.4rem;
+    min-height: calc(var(--doll-unit) * 21 + 0.6rem + 4px);
+    padding: 0.3rem;
+  }
+
+  .take-back { top: -0.5rem; height: 1.9rem; min-height: 0; padding-block: 0; font-size: 0.85rem }
+  .prompt { flex-wrap: nowrap; gap: 0.2rem; margin-top: 0; padding-block: 0.25rem }
+  .prompt > p, .prompt:has(.undo) > p { flex-basis: 0; font-size: 0.8rem; line-height: 1.15 }
+  .prompt button { padding-inline: 0.5rem; font-size: 0.85rem }
+}

@@ -1,7 +1,7 @@
 import random
 import test_tabs { BrowserTab, css, open_tab, wait }
-import ../rules/helpers { doll, sample_round }
-import ../scenes { dolls_in, open_packing, prompt, save }
+import ../rules/helpers { doll, hand, packed, sample_round }
+import ../scenes { dolls_in, open_at, open_packing, prompt, save }
 
 with test_tabs
 
@@ -263,4 +263,72 @@ test "on a tablet, the innermost doll of a large nest can still be picked up" {
   expect not tab.bounding_box("Pick up the red 2").overlaps(tab.bounding_box(css("#mat-moon")))
   tab.click("Pick up the red 2")
   expect prompt(tab) == "Choose a mat for the red 2."
+}
+
+// No hand takes more room than this one.
+fn open_widest_hand() -> BrowserTab {
+  theirs = packed("y8 y4 y3 y2", "y7 r4 r3", "y6 b4 b3")
+  open_at(:packing(Packing(hand("r8 b8 g8 r7 b7 g7 r6 b6 g6 r5")), theirs))
+}
+
+// The header, the mats, the loose dolls' numbers and the bar are in the window, one under another.
+fn is_all_in_view(tab: BrowserTab, height: Int) -> Bool {
+  var floor = 0.0
+  for selector in ["header", ".workbench", "#hand :is(text, p)", ".prompt"] {
+    boxes = tab.bounding_boxes(css(selector))
+    if boxes.any(box => box.y < floor) { return false }
+    for box in boxes { floor = max(floor, box.y + box.height) }
+  }
+
+  floor <= F64(height) + 0.5 and not tab.overflows_horizontally(css("html, #hand"))
+}
+
+test "on a phone that's held sideways, all ten dolls can be dragged or tapped without scrolling" {
+  set_time_limit(5m)
+  (width, height) = each((667, 375), (844, 390))
+  is_dragged = each(true, false)
+  tab = open_widest_hand()
+  tab.resize(width, height)
+  for at in 0..10 {
+    expect is_all_in_view(tab, height)
+    (next, mat) = (css("#hand .pick:first-child"), Mat.all[at % 3])
+    if is_dragged {
+      tab.finger_down(next, 15.0, 30.0)
+      tab.finger_move(css("#mat-{mat.name}"), 100.0, 50.0)
+      tab.finger_up()
+    } else {
+      tab.tap(next)
+      tab.tap("Put her on the {mat.label} mat")
+    }
+  }
+
+  expect is_all_in_view(tab, height) and tab.is_enabled("Seal the nests")
+}
+
+test "the mats and the loose dolls are in view together in any low window" {
+  set_time_limit(120s)
+  tab = open_widest_hand()
+
+  // "Undo" and "Back to your hand" take room too.
+  put(tab, ["red 5"], "Sun")
+  tab.click("Unpack")
+  is_holding = each(true, false)
+  if is_holding {
+    tab.click("Undo")
+    tab.press_in("Pick up the red 5", "enter")
+  }
+
+  var cramped = List<Text>()
+  for (width, height) in [
+    (568, 320), (640, 345), (780, 280), (932, 430), (700, 620), (701, 561), (1280, 561),
+  ] {
+    tab.resize(width, height)
+    numbers = tab.bounding_boxes(css("#hand text"))
+    is_covered = is_holding
+      and tab.bounding_boxes(css(".take-back"))
+        .any(button => numbers.any(number => number.overlaps(button)))
+    if is_covered or not is_all_in_view(tab, height) { cramped.push("{width} by {height}") }
+  }
+
+  expect cramped == []
 }
