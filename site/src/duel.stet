@@ -1,14 +1,16 @@
-// A whole duel against one rival. Everything that happens in it goes through `Duel.apply`.
+// A whole duel, against a rival or between friends. All that happens in it goes through
+// `Duel.apply`.
 import json { Json }
 import random { Rng }
+import ./friends { Friends }
 import ./rival/characters { Rival }
 import ./rival/memory { trust_after }
 import ./rival/packer { pack, pack_as }
 import ./rival/tactics { choose_move }
 import ./rules/betting { Beads, Betting, Move, can_pay_antes, starting_beads }
-import ./rules/dolls { Doll, are_apart, deal }
+import ./rules/dolls { Doll, Hand, are_apart, deal }
 import ./rules/packing { Packed, Packing, is_ready, moves_only }
-import ./rules/places { Both, Mat, Seat }
+import ./rules/places { Both, Mat, Seat, seated }
 import ./rules/round { Round, beads_due, has_made_move, steps_left }
 
 pub const rounds_in_a_duel = 4
@@ -16,8 +18,13 @@ pub const rounds_in_a_duel = 4
 // "Pack for me" is decent, but someone who thinks about it can do better.
 const helpers_care = 30
 
-// The rival's nests are sealed at the deal, before you've packed anything.
-pub type Stage = packing(yours: Packing, theirs: Packed) | playing(Round) | over
+// Whoever packs last faces nests that are already sealed. A rival's are sealed at the deal, so only
+// a friend is ever `packing_first`.
+pub type Stage =
+  | packing(yours: Packing, theirs: Packed)
+  | playing(Round)
+  | over
+  | packing_first(yours: Packing, theirs: Hand)
 
 pub type Step =
   | place(Doll, Mat)
@@ -33,21 +40,27 @@ pub type Step =
   | go_on
 
 pub type Duel {
-  pub readonly rival: Rival,
+  pub readonly rival: Rival?,
+  pub readonly friends: Friends? = none,
   pub readonly stage: Stage,
   pub readonly past: List<Round>,
 }
+  // It's against a rival or between friends, and never both.
+  claim (@rival is none) == (@friends is not none)
+  claim if @stage is :packing_first(_, _) { @friends is not none }
+
   // There are four rounds at most, and each is played to its end before the next is dealt.
   claim @past.size + Int(@stage is not :over) <= 4
   claim every round in @past { round.is_finished() }
 
   // A hand is dealt only if both players can pay its antes.
-  claim if @stage is :packing(_, _) and @past.last() is some(round) {
+  claim if @stage is :packing(_, _) | :packing_first(_, _) and @past.last() is some(round) {
     round.betting.purses.you >= 6 and round.betting.purses.rival >= 6
   }
 
   // No doll is dealt to both players.
   claim if @stage is :packing(yours, theirs) { are_apart(yours.hand, theirs.hand) }
+  claim if @stage is :packing_first(yours, theirs) { are_apart(yours.hand, theirs) }
 
 pub Duel is Json
 pub Stage is Json
@@ -56,6 +69,19 @@ pub fn Duel.new(rival: Rival, edit rng: Rng) -> Duel {
   claim result.rival == rival and result.stage is :packing(_, _) and result.past.is_empty()
 
   Duel { rival, stage: deal_round(rival, edit rng), past: [] }
+}
+
+pub fn Duel.between(friends: Friends, edit rng: Rng) -> Duel {
+  claim result.friends == friends
+    and result.stage is :packing_first(_, _)
+    and result.past.is_empty()
+
+  Duel { rival: none, friends, stage: deal_to_friends(edit rng), past: [] }
+}
+
+fn deal_to_friends(edit rng: Rng) -> Stage {
+  (first, second) = deal(edit rng)
+  :packing_first(Packing(first), second)
 }
 
 fn deal_round(rival: Rival, edit rng: Rng) -> Stage {
@@ -72,14 +98,42 @@ pub fn Duel.round_number(self) -> Int {
   if @stage is :over { @past.size } else { @past.size + 1 }
 }
 
-// Every duel is shuffled afresh, so the nests that the rival packed first tell one from another.
-pub fn Duel.first_nests(self) -> Packed? {
-  if @past.first() is some(round) { return round.packs.rival }
+pub fn Duel.name(self, seat: Seat) -> Str {
+  if @friends is some(friends) { return friends.names.at(seat) }
+  if seat == :rival and @rival is some(rival) { rival.label } else { "You" }
+}
+
+fn Duel.starter(self) -> Seat {
+  if @past.size % 2 == 0 { :you } else { :rival }
+}
+
+pub fn Duel.last_to_pack(self) -> Seat {
+  // Of two friends, whoever starts the round packs first.
+  claim if @stage is not :over {
+    (result == :rival) == (@friends is not none and @past.size is 0 | 2)
+  }
+
+  if @friends is none { :you } else { @starter().other() }
+}
+
+// The hand that's being packed, whoever's it is.
+pub fn Duel.packing(self) -> Packing? {
+  if @stage is :packing(yours, _) | :packing_first(yours, _) { yours } else { none }
+}
+
+// Every duel is shuffled afresh, so the hands of the first round tell one from another.
+pub fn Duel.first_deal(self) -> Both<Hand>? {
+  if @past.first() is some(round) { return hands_in(round) }
   match @stage {
-    :packing(_, theirs) => theirs
-    :playing(round) => round.packs.rival
+    :packing_first(yours, theirs) => seated(@starter(), yours.hand, theirs)
+    :packing(yours, theirs) => seated(@last_to_pack(), yours.hand, theirs.hand)
+    :playing(round) => hands_in(round)
     :over => none
   }
+}
+
+fn hands_in(round: Round) -> Both<Hand> {
+  Both { you: round.packs.you.hand, rival: round.packs.rival.hand }
 }
 
 pub fn Duel.purses(self) -> Both<Beads> {
@@ -116,18 +170,28 @@ pub fn Duel.apply(edit self, step: Step, edit rng: Rng) {
     @stage is :playing(after) and identical(after.packs, before.packs)
   }
 
-  // You bet with the hand that you were dealt, against the nests that were sealed at the deal.
-  claim if old @stage is :packing(dealt, sealed) {
+  // The first friend seals just the nests that they packed, and the second gets the other hand.
+  claim if old @stage is :packing_first(dealt, waiting) {
     match @stage {
-      :packing(yours, theirs) => yours.hand == dealt.hand and theirs == sealed
-      :playing(round) => round.packs.you.hand == dealt.hand
-        and round.packs.you.nests == dealt.nests
-        and round.packs.rival == sealed
-      :over => false
+      :packing_first(yours, theirs) => yours.hand == dealt.hand and theirs == waiting
+      :packing(yours, theirs) =>
+        yours == Packing(waiting) and theirs.hand == dealt.hand and theirs.nests == dealt.nests
+      else => false
     }
   }
 
-  claim @rival == old @rival and @first_nests() == old @first_nests()
+  // The last to pack bets with the hand that they were dealt, against the nests sealed before.
+  claim if old @stage is :packing(dealt, sealed) {
+    match @stage {
+      :packing(yours, theirs) => yours.hand == dealt.hand and theirs == sealed
+      :playing(round) => round.packs.at(old @last_to_pack()).hand == dealt.hand
+        and round.packs.at(old @last_to_pack()).nests == dealt.nests
+        and round.packs.at(old @last_to_pack().other()) == sealed
+      else => false
+    }
+  }
+
+  claim @rival == old @rival and @friends == old @friends and @first_deal() == old @first_deal()
 
   // The rival chooses from what it can see, in its own character, and remembers every past round.
   claim before choose_move(sight, rival, trust, _) {
@@ -139,6 +203,7 @@ pub fn Duel.apply(edit self, step: Step, edit rng: Rng) {
 
   // And it makes the move that it chose.
   claim if step is :rival_moves
+      and @rival is not none
       and old @stage is :playing(before)
       and before.betting.to_move() == Seat.rival {
     last choose_move returned chosen
@@ -148,42 +213,46 @@ pub fn Duel.apply(edit self, step: Step, edit rng: Rng) {
 
   // Each step does what it's for, and nothing else.
   claim match old @stage {
-    :packing(yours, _) => follows_in_packing(old self, self, yours, step)
+    :packing(yours, _) | :packing_first(yours, _) => follows_in_packing(old self, self, yours, step)
     :playing(round) => follows_in_round(old self, self, round, step)
     :over => identical(self, old self)
   }
 
   match step {
-    :seal => @start_betting()
+    :seal => @seal()
     :go_on => @go_on(edit rng)
     else => match edit @stage {
-      :packing(yours, _) => rearrange(edit yours, step, edit rng)
-      :playing(round) => advance(edit round, step, @rival, trust_after(@past, @rival), edit rng)
+      :packing(yours, _) | :packing_first(yours, _) => rearrange(edit yours, step, edit rng)
+      :playing(round) => advance(edit round, step, @rival, @past, edit rng)
       :over => {}
     }
   }
 }
 
-// What each step does while you're packing.
+// What each step does while someone is packing.
 spec fn follows_in_packing(before: Duel, after: Duel, packing: Packing, step: Step) -> Bool {
-  identical(after.past, before.past) and match (step, after.stage) {
-    (:seal, :playing(round)) => {
-      first: Seat = if before.past.size is 0 | 2 { :you } else { :rival }
-      round == Round(round.packs, before.purses(), first)
-    }
-    (:seal, :packing(yours, _)) => yours == packing and not is_ready(packing)
-    (:place(doll, mat), :packing(yours, _)) => if packing.hand.dolls.has(doll)
+  if not identical(after.past, before.past) { return false }
+  if step is :seal and is_ready(packing) {
+    first: Seat = if before.past.size is 0 | 2 { :you } else { :rival }
+    if before.stage is :packing_first(_, _) { return after.stage is :packing(_, _) }
+    return after.stage is :playing(round) and round == Round(round.packs, before.purses(), first)
+  }
+
+  // Nothing else ends a packing.
+  (:packing(_, _), :packing(yours, _)) | (:packing_first(_, _), :packing_first(yours, _)) =
+    (before.stage, after.stage) else return false
+  match step {
+    :place(doll, mat) => if packing.hand.dolls.has(doll)
         and packing.nests.at(mat).has_room_for(doll) {
       yours.nests.at(mat).dolls.has(doll) and moves_only(doll, packing, yours)
     } else {
       yours == packing
     }
-    (:take_out(doll), :packing(yours, _)) => moves_only(doll, packing, yours)
+    :take_out(doll) => moves_only(doll, packing, yours)
       and every mat: Mat { not yours.nests.at(mat).dolls.has(doll) }
-    (:unpack, :packing(yours, _)) => every mat: Mat { yours.nests.at(mat).dolls.is_empty() }
-    (:pack_for_me, :packing(yours, _)) => is_ready(yours)
-    (:restore(earlier), :packing(yours, _)) => yours
-      == if earlier.hand == packing.hand { earlier } else { packing }
+    :unpack => every mat: Mat { yours.nests.at(mat).dolls.is_empty() }
+    :pack_for_me => is_ready(yours)
+    :restore(earlier) => yours == if earlier.hand == packing.hand { earlier } else { packing }
     else => identical(after, before)
   }
 }
@@ -192,15 +261,25 @@ spec fn follows_in_packing(before: Duel, after: Duel, packing: Packing, step: St
 spec fn follows_in_round(before: Duel, after: Duel, round: Round, step: Step) -> Bool {
   if step is :go_on and round.is_finished() {
     is_last = before.past.size == 3 or any seat: Seat { round.betting.purses.at(seat) < 6 }
-    return after.past == before.past + [round]
-      and if is_last { after.stage is :over } else { after.stage is :packing(_, _) }
+    return after.past == before.past + [round] and match after.stage {
+      :over => is_last
+      :packing(_, _) => not is_last and before.friends is none
+      :packing_first(_, _) => not is_last
+      :playing(_) => false
+    }
   }
 
   :playing(next) = after.stage else return false
   is_showing_down = round.betting.phase is :showdown and not round.is_finished()
+  player: Seat = if before.friends is not none and round.betting.to_move() == Seat.rival {
+    :rival
+  } else {
+    :you
+  }
+
   identical(after.past, before.past) and match step {
-    :play(move) if round.sight(:you).allows(move) => has_made_move(round, next, :you, move)
-    :rival_moves if round.betting.to_move() == Seat.rival => {
+    :play(move) if round.sight(player).allows(move) => has_made_move(round, next, player, move)
+    :rival_moves if before.friends is none and round.betting.to_move() == Seat.rival => {
       latest = next.betting.history.last()?.move
       latest is some(move)
         and round.sight(:rival).allows(move)
@@ -225,17 +304,22 @@ fn rearrange(edit packing: Packing, step: Step, edit rng: Rng) {
   }
 }
 
-fn Duel.start_betting(edit self) {
-  :packing(yours, theirs) = @stage else return
-  sealed = yours.seal() else return
-  first: Seat = if @past.size % 2 == 0 { :you } else { :rival }
-  @stage = :playing(Round(Both { you: sealed, rival: copy theirs }, @purses(), first))
+fn Duel.seal(edit self) {
+  sealed = @packing()?.seal() else return
+  if @stage is :packing_first(_, theirs) {
+    @stage = :packing(Packing(theirs), sealed)
+  } else if @stage is :packing(_, theirs) {
+    @stage = :playing(Round(seated(@last_to_pack(), sealed, copy theirs), @purses(), @starter()))
+  }
 }
 
-fn advance(edit round: Round, step: Step, rival: Rival, trust: F64, edit rng: Rng) {
+// With no rival, a move is made for whichever friend's move it is.
+fn advance(edit round: Round, step: Step, opponent: Rival?, past: [Round], edit rng: Rng) {
   match step {
-    :play(move) => _ = round.play(:you, move)
-    :rival_moves if round.betting.to_move() == Seat.rival => {
+    :play(move) if opponent is not none => _ = round.play(:you, move)
+    :play(move) if round.betting.to_move() is some(seat) => _ = round.play(seat, move)
+    :rival_moves if opponent is some(rival) and round.betting.to_move() == Seat.rival => {
+      trust = trust_after(past, rival)
       _ = round.play(:rival, choose_move(round.sight(:rival), rival, trust, edit rng))
     }
     :reveal => round.reveal()
@@ -247,7 +331,14 @@ fn advance(edit round: Round, step: Step, rival: Rival, trust: F64, edit rng: Rn
 fn Duel.go_on(edit self, edit rng: Rng) {
   :playing(round) = @stage else return
   if not round.is_finished() { return }
-  next: Stage = if @is_decided() { :over } else { deal_round(@rival, edit rng) }
+  next: Stage = if @is_decided() {
+    :over
+  } else if @rival is some(rival) {
+    deal_round(rival, edit rng)
+  } else {
+    deal_to_friends(edit rng)
+  }
+
   @past.push(round)
   @stage = next
 }

@@ -1,3 +1,4 @@
+import ./friends { named }
 import ./rules/helpers { disguised, doll, packed, random_move, random_round, sample_round }
 
 fn take_steps(edit duel: Duel, steps: [Step]) {
@@ -217,4 +218,16 @@ test "the rival remembers every earlier round, and not just the first or the las
   (bluffs, honest) = (staking_on(:moon), staking_on(:star))
   trusting = calls_after([honest, honest, honest], :zoya)
   expect calls_after([honest, bluffs, honest], :zoya) > trusting
+}
+
+test "a friend's seal is final, and the other can't take over their packing" {
+  var rng = random.new(5), duel = Duel.between(named("Anna", "Boris"), edit rng)
+  take_steps(edit duel, [:seal, :pack_for_me])
+  :packing_first(annas, hand) = copy duel.stage else panic("Anna isn't packing")
+  take_steps(edit duel, [:seal])
+  expect duel.packing() == Packing(hand)
+  sealed = copy duel
+  hers = annas.hand.dolls[0]
+  take_steps(edit duel, [:unpack, :restore(annas), :take_out(hers), :place(hers, :sun), :seal])
+  expect duel == sealed
 }

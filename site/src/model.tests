@@ -2,6 +2,7 @@
 import json
 import random { Rng }
 import ./duel { Duel }
+import ./friends { named }
 import ./rival/characters { Rival }
 import ./rules/betting { Move }
 import ./rules/dolls { Doll }
@@ -127,6 +128,7 @@ fn expect_same(duel: Duel, model: Table) {
 fn expect_reads_back(duel: Duel) { expect json.try_decode<Duel>(json.encode(duel)) == duel }
 
 // You try any move at all, whether or not it's your turn, and the rival plays as it likes.
+// Between friends, the move that's tried is for whoever has to make one.
 fn bet(edit duel: Duel, edit model: Table, edit rng: Rng) {
   while not model.is_over() {
     before = copy duel
@@ -136,12 +138,13 @@ fn bet(edit duel: Duel, edit model: Table, edit rng: Rng) {
 
     tried = rng.choice(every_move()) else panic("there are no moves")
     duel.apply(:play(tried), edit rng)
-    if model.mover == 0 and model.allows(tried) {
+    is_rivals_move = model.mover == 1 and duel.friends is none
+    if not is_rivals_move and model.allows(tried) {
       model.play(tried)
     } else {
       expect duel == before
       duel.apply(:rival_moves, edit rng)
-      if model.mover == 1 {
+      if is_rivals_move {
         chosen = round_of(duel).betting.history.last()?.move else panic("the rival didn't move")
         expect duel != before and model.allows(chosen)
         model.play(chosen)
@@ -152,17 +155,31 @@ fn bet(edit duel: Duel, edit model: Table, edit rng: Rng) {
   }
 }
 
+// Returns the nests that were sealed.
+fn pack_and_seal(edit duel: Duel, edit rng: Rng) -> List<List<Doll>> {
+  duel.apply(:pack_for_me, edit rng)
+  expect_reads_back(duel)
+  packing = duel.packing() else panic("nobody is packing")
+  duel.apply(:seal, edit rng)
+  Mat.all.map(mat => packing.nests.at(mat).dolls)
+}
+
 // Returns your lead on each mat that came to a showdown, and how many rounds there were.
-fn play_duel(rival: Rival, seed: Int) -> (List<Int>, Int) {
-  var rng = random.new(seed), duel = Duel(rival, edit rng)
+fn play_duel(opponent: Rival?, seed: Int) -> (List<Int>, Int) {
+  var rng = random.new(seed)
+  var duel = match opponent {
+    some(rival) => Duel(rival, edit rng)
+    none => Duel.between(named("Anna", "Boris"), edit rng)
+  }
+
   var purses: List<Int> = [40, 40], leads = List<Int>(), rounds = 0
   while rounds < 4 and purses.all(purse => purse >= 6) {
     expect duel.round_number() == rounds + 1 and purses_of(duel) == purses
-    duel.apply(:pack_for_me, edit rng)
-    expect_reads_back(duel)
-    duel.apply(:seal, edit rng)
+    packers: List<Int> = if opponent is none { [rounds % 2, 1 - rounds % 2] } else { [0] }
+    sealed = packers.map(_ => pack_and_seal(edit duel, edit rng))
     packs = round_of(duel).packs
     nests = Seat.all.map(seat => Mat.all.map(mat => packs.at(seat).dolls_on(mat).list()))
+    expect packers.map(seat => nests[seat]) == sealed
     var model = Table { nests, purses: purses.map(purse => purse - 6), mover: rounds % 2 }
     expect_same(duel, model)
     bet(edit duel, edit model, edit rng)
@@ -188,6 +205,8 @@ fn play_duel(rival: Rival, seed: Int) -> (List<Int>, Int) {
 }
 
 test "a duel goes as the plain rules say" (rival: Rival, seed: u32) { _ = play_duel(rival, seed) }
+
+test "so does one between friends" (seed: u32) { _ = play_duel(none, seed) }
 
 test "so do duels that have a tie, a win by one point either way, or an early end" {
   set_time_limit(120s)

@@ -47,12 +47,12 @@ spec fn duels_recorded(saved: Saved, rival: Rival) -> Int {
   record.won + record.lost
 }
 
-spec fn has_sealed(duel: Duel) -> Bool { duel.stage is not :packing(_, _) or duel.past.size > 0 }
+spec fn has_sealed(duel: Duel) -> Bool { duel.stage is :playing(_) | :over or duel.past.size > 0 }
 
 // The duel was under way, and now it's over, gone or replaced.
 spec fn has_ended(was: Duel, later: Duel?) -> Bool {
   was.stage is not :over
-    and (later is not some(now) or now.stage is :over or now.first_nests() != was.first_nests())
+    and (later is not some(now) or now.stage is :over or now.first_deal() != was.first_deal())
 }
 
 // How many of your duels with this rival a player has won, including one that isn't recorded yet.
@@ -85,7 +85,7 @@ pub fn leaving_counts_as(duel: Duel) -> Leaving {
   claim (result == :true_result) == (duel.stage is :over or is_in_last_showdown(duel))
 
   match duel.stage {
-    :packing(_, _) => if duel.past.is_empty() { :nothing } else { :loss }
+    :packing(_, _) | :packing_first(_, _) => if duel.past.is_empty() { :nothing } else { :loss }
     :playing(round) => {
       var ended = copy round
       ended.reveal_all()
@@ -116,7 +116,7 @@ pub fn Saved.start(edit self, rival: Rival, seed: u64) {
 // It's left only if that still counts as what you were told.
 pub fn Saved.leave(edit self, shown: Duel, seed: u64) {
   spec is_as_told = old @duel is some(was)
-    and was.first_nests() == shown.first_nests()
+    and was.first_deal() == shown.first_deal()
     and leaving_counts_as(was) == leaving_counts_as(shown)
   claim if is_as_told { @duel is none } else { identical(self, old self) }
 
@@ -130,11 +130,11 @@ pub fn Saved.leave(edit self, shown: Duel, seed: u64) {
       and duels_won(self, rival, :rival) == duels_won(old self, rival, :rival) + Int(is_forfeit)
   }
 
-  if @duel is not some(current) or current.first_nests() != shown.first_nests() { return }
+  if @duel is not some(current) or current.first_deal() != shown.first_deal() { return }
   if leaving_counts_as(current) != leaving_counts_as(shown) { return }
   match leaving_counts_as(current) {
     :nothing => {}
-    :loss => @records.get_or_insert(current.rival, Record {}).lost += 1
+    :loss => if current.rival is some(rival) { @records.get_or_insert(rival, Record {}).lost += 1 }
     :true_result => {
       @apply(:reveal_all, seed)
       @apply(:go_on, seed)
@@ -174,8 +174,8 @@ fn Saved.apply(edit self, step: Step, seed: u64) {
   edit current = @duel else return
   if current.stage is :over { return }
   current.apply(step, edit rng)
-  if current.stage is :over and current.leader() is some(winner) {
-    edit record = @records.get_or_insert(current.rival, Record {})
+  if current.stage is :over and current.leader() is some(winner) and current.rival is some(rival) {
+    edit record = @records.get_or_insert(rival, Record {})
     if winner == :you { record.won += 1 } else { record.lost += 1 }
   }
 }

@@ -82,7 +82,11 @@ pub type Screen = welcome | packing | your_turn | answering | showdown | round_o
 
 fn screen_of(duel: Duel) -> Screen? {
   match duel.stage {
-    :packing(yours, _) => if yours.seal() is none { none } else { :packing }
+    :packing(yours, _) | :packing_first(yours, _) => if yours.seal() is none {
+      none
+    } else {
+      :packing
+    }
     :playing(round) if round.is_finished() => :round_over
     :playing(round) => match round.betting.phase {
       :turn(:you) => :your_turn

@@ -7,7 +7,11 @@ import ./rival/lines { Occasion }
 
 pub fn occasion(duel: Duel) -> Occasion {
   match duel.stage {
-    :packing(_, _) => if duel.past.is_empty() { :greets } else { :deals_again }
+    :packing(_, _) | :packing_first(_, _) => if duel.past.is_empty() {
+      :greets
+    } else {
+      :deals_again
+    }
     :playing(round) => if round.is_finished() { after_round(round) } else { during_round(round) }
     :over => match duel.leader() {
       some(:you) => :loses_duel

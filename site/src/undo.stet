@@ -17,7 +17,8 @@ pub fn offer(undo: Undo?, duel: Duel) -> Packing? {
 // What can be undone once a step has taken the duel from `before` to `after`.
 pub fn undo_after(undo: Undo?, before: Duel, step: Step, after: Duel) -> Undo? {
   // A press is undone to just before it, or to before the first of several in a row.
-  claim if step is :unpack | :pack_for_me and before.stage is :packing(yours, _) {
+  claim if step is :unpack | :pack_for_me
+      and before.stage is :packing(yours, _) | :packing_first(yours, _) {
     offer(result, after) == (offer(undo, before) else yours)
   }
 
@@ -27,7 +28,7 @@ pub fn undo_after(undo: Undo?, before: Duel, step: Step, after: Duel) -> Undo? {
     if after == before { identical(result, undo) } else { result is none }
   }
 
-  if step is :unpack | :pack_for_me and before.stage is :packing(packing, _) {
+  if step is :unpack | :pack_for_me and before.packing() is some(packing) {
     return Undo { packing: offer(undo, before) else packing, duel: after }
   }
 

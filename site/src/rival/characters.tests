@@ -6,7 +6,10 @@ import ../rules/places { Mat }
 
 fn first_nests(rival: Rival, seed: Int, deals: Int) -> List<Packed> {
   var rng = random.new(seed)
-  List.filled_by(deals, _ => Duel(rival, edit rng).first_nests() else panic("nothing was dealt"))
+  List.filled_by(deals, _ => {
+    :packing(_, theirs) = Duel(rival, edit rng).stage else panic("nothing was dealt")
+    theirs
+  })
 }
 
 fn is_hollow(nests: Packed, mat: Mat) -> Bool { nests.dolls_on(mat) is [doll] and doll.size >= 7 }

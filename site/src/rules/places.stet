@@ -25,6 +25,10 @@ pub fn Both.at(self, seat: Seat) -> edit T {
   if seat == :you { @you } else { @rival }
 }
 
+pub fn seated<T>(seat: Seat, take own: T, take other: T) -> Both<T> {
+  if seat == :you { Both { you: own, rival: other } } else { Both { you: other, rival: own } }
+}
+
 // One value for each mat.
 pub data PerMat<T> { sun: T, moon: T, star: T }
 pub PerMat<T: Json> is Json

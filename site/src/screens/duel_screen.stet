@@ -4,7 +4,8 @@ import widgets/dialog
 import ../art/portrait { Portrait }
 import ../duel { Duel, rounds_in_a_duel }
 import ../rival/lines { line }
-import ../rules/packing { Packed }
+import ../rules/dolls { Hand }
+import ../rules/places { Both }
 import ../saved { Leaving, leaving_counts_as }
 import ../session
 import ../talk
@@ -17,10 +18,12 @@ import ./scoreboard { Scoreboard }
 pub view DuelScreen(duel: Duel) {
   live occasion = talk.occasion(duel)
 
+  rival = duel.rival else return
+
   <main class="duel" class.in-round={duel.stage is :playing(_)}>
     <header>
-      <Portrait rival={duel.rival} mood={@occasion.mood}/>
-      <p class="speech" key={@occasion}>{line(duel.rival, @occasion)}</p>
+      <Portrait rival={rival} mood={@occasion.mood}/>
+      <p class="speech" key={@occasion}>{line(rival, @occasion)}</p>
       <h1>"Round {duel.round_number()} of {rounds_in_a_duel}"</h1>
       <div class="tools">
         <GuideButton/>
@@ -30,8 +33,8 @@ pub view DuelScreen(duel: Duel) {
       <Scoreboard duel={duel}/>
     </header>
     match duel.stage {
-      :packing(yours, _) => <PackingScreen packing={yours}/>
-      :playing(round) => <RoundScreen round={round} rival={duel.rival} is_last={duel.is_decided()}/>
+      :packing(yours, _) | :packing_first(yours, _) => <PackingScreen packing={yours}/>
+      :playing(round) => <RoundScreen round={round} rival={rival} is_last={duel.is_decided()}/>
       :over => <ResultScreen duel={duel}/>
     }
   </main>
@@ -51,12 +54,12 @@ view SoundButton() {
 }
 
 view LeaveButton(duel: Duel) {
-  var asked_about: Packed? = none
+  var asked_about: Both<Hand>? = none
 
   action ask(shown: Duel) {
     restart if running
 
-    @asked_about = shown.first_nests()
+    @asked_about = shown.first_deal()
     if await dialog.confirm(
       "Leave this duel?",
       detail: "{warning(leaving_counts_as(shown))} You can't come back to it.",
@@ -72,7 +75,7 @@ view LeaveButton(duel: Duel) {
   task keep_question_true {
     restart on leaving_counts_as(duel)
 
-    if ask.running and duel.first_nests() == @asked_about { ask(duel) }
+    if ask.running and duel.first_deal() == @asked_about { ask(duel) }
   }
 
   <button

@@ -43,7 +43,7 @@ pub view ResultScreen(duel: Duel) {
     <h2 tabindex="-1" autofocus>
       match duel.leader() {
         some(:you) => "You win!"
-        some(:rival) => "{duel.rival.label} wins"
+        some(:rival) => "{duel.name(:rival)} wins"
         none => "A draw"
       }
     </h2>
@@ -54,7 +54,9 @@ pub view ResultScreen(duel: Duel) {
     <Ledger rounds={duel.past}/>
     <div class="row">
       <button on.click={session.leave(duel)}>"Choose another rival"</button>
-      <button class="primary" on.click={session.start(duel.rival)}>"Play again"</button>
+      <button class="primary" on.click={if duel.rival is some(rival) { session.start(rival) }}>
+        "Play again"
+      </button>
     </div>
   </div>
 }

@@ -7,8 +7,8 @@ pub view Scoreboard(duel: Duel) {
   live purses = duel.purses()
 
   <div class="scoreboard">
-    <p class="purse">{duel.rival.label} <b>{@purses.rival}</b></p>
+    <p class="purse">{duel.name(:rival)} <b>{@purses.rival}</b></p>
     <Abacus left={@purses.rival} right={@purses.you} total={2 * starting_beads}/>
-    <p class="purse">"You" <b>{@purses.you}</b></p>
+    <p class="purse">{duel.name(:you)} <b>{@purses.you}</b></p>
   </div>
 }
