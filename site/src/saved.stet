@@ -1,11 +1,13 @@
-// All that the page keeps from one visit to the next: the duel, and your record against each rival.
-// Tabs share it, so it may have changed since the screen that's being pressed was drawn.
+// All that the page keeps from one visit to the next: the duel, your record against each rival, and
+// the friends' scores. Tabs share it, so it may have changed since the screen that's being
+// pressed was drawn.
 import json { Json }
 import random
 import ./duel { Duel, Step, rounds_in_a_duel }
+import ./friends { Friends, Win }
 import ./rival/characters { Rival }
 import ./rules/betting { can_pay_antes }
-import ./rules/places { Seat }
+import ./rules/places { Both, Seat }
 import ./rules/round { beads_due }
 
 // How many duels you've won and lost against one rival.
@@ -15,6 +17,8 @@ pub type Saved {
   pub readonly duel: Duel? = none,
   pub readonly records: Map<Rival, Record> = Map(),
   pub readonly is_muted: Bool = false,
+  pub readonly last_friends: Friends? = none,
+  wins: Map<Win, Int> = Map(),
 }
   // Nothing takes away a win or a loss once its last bet has been made.
   claim every method {
@@ -40,7 +44,44 @@ pub type Saved {
     }
   }
 
+  // Nor does anything take away a friend's win.
+  claim every method {
+    every win: Win { times_won(self, win) >= times_won(old self, win) }
+  }
+
+  // Once both friends have sealed, a duel goes on their score when it's finished or left, unless
+  // it's a draw. Nothing else adds to any score.
+  claim every method {
+    every pair: Friends {
+      duels_scored(self, pair)
+        == duels_scored(old self, pair) + Int(
+          old @duel is some(was)
+            and is_between(was, pair)
+            and has_sealed(was)
+            and has_ended(was, @duel)
+            and not is_bound_to_draw(was)
+        )
+    }
+  }
+
 pub Saved is Json
+
+spec fn duels_scored(saved: Saved, pair: Friends) -> Int {
+  score(saved, pair).you + score(saved, pair).rival
+}
+
+// The duel is between these two names, in either order.
+spec fn is_between(duel: Duel, pair: Friends) -> Bool {
+  duel.friends is some(friends) and any seat: Seat { friends.win_for(seat) == pair.win_for(:you) }
+}
+
+// How often one name has beaten another, including in a duel that isn't scored yet.
+spec fn times_won(saved: Saved, win: Win) -> Int {
+  is_pending = saved.duel is some(duel)
+    and duel.friends is some(friends)
+    and any seat: Seat { friends.win_for(seat) == win and is_bound_to_win(duel, seat) }
+  (saved.wins.get(win) else 0) + Int(is_pending)
+}
 
 spec fn duels_recorded(saved: Saved, rival: Rival) -> Int {
   record = saved.records.get(rival) else Record {}
@@ -77,7 +118,7 @@ spec fn is_bound_to_draw(duel: Duel) -> Bool {
   is_in_last_showdown(duel) and duel.stage is :playing(round) and beads_due(round, :you) == 40
 }
 
-// What a duel counts as, if you leave it.
+// What a duel counts as, if you leave it. Between friends, a loss is for whoever gives up.
 pub type Leaving = nothing | loss | true_result
 
 pub fn leaving_counts_as(duel: Duel) -> Leaving {
@@ -98,6 +139,14 @@ pub fn leaving_counts_as(duel: Duel) -> Leaving {
 
 pub fn Saved.new() -> Saved { Saved {} }
 
+// How many duels each of these friends has won against the other.
+pub fn score(saved: Saved, friends: Friends) -> Both<Int> {
+  Both {
+    you: saved.wins.get(friends.win_for(:you)) else 0,
+    rival: saved.wins.get(friends.win_for(:rival)) else 0,
+  }
+}
+
 pub fn Saved.toggle_sound(edit self) { @is_muted = not @is_muted }
 
 pub fn Saved.start(edit self, rival: Rival, seed: u64) {
@@ -112,9 +161,23 @@ pub fn Saved.start(edit self, rival: Rival, seed: u64) {
   @duel = Duel(rival, edit rng)
 }
 
+pub fn Saved.start_between(edit self, friends: Friends, seed: u64) {
+  claim if old @duel is some(was) and was.stage is not :over {
+    identical(self, old self)
+  } else {
+    @duel is some(now) and now.friends == friends and now.past.is_empty() and @last_friends == friends
+  }
+
+  if @duel is some(current) and current.stage is not :over { return }
+  var rng = random.new(seed)
+  @duel = Duel.between(friends, edit rng)
+  @last_friends = friends
+}
+
 // The duel may have moved on since it was shown, as the rival plays on while you're being asked.
-// It's left only if that still counts as what you were told.
-pub fn Saved.leave(edit self, shown: Duel, seed: u64) {
+// It's left only if that still counts as what you were told. `quitter` is the friend who gives up,
+// if one has to.
+pub fn Saved.leave(edit self, shown: Duel, quitter: Seat, seed: u64) {
   spec is_as_told = old @duel is some(was)
     and was.first_deal() == shown.first_deal()
     and leaving_counts_as(was) == leaving_counts_as(shown)
@@ -130,11 +193,25 @@ pub fn Saved.leave(edit self, shown: Duel, seed: u64) {
       and duels_won(self, rival, :rival) == duels_won(old self, rival, :rival) + Int(is_forfeit)
   }
 
+  // Giving up is one more win for the other friend, and for nobody else.
+  claim every win: Win {
+    is_given = is_as_told
+      and leaving_counts_as(shown) == :loss
+      and old @duel is some(was)
+      and was.friends is some(friends)
+      and friends.win_for(quitter.other()) == win
+    times_won(self, win) == times_won(old self, win) + Int(is_given)
+  }
+
   if @duel is not some(current) or current.first_deal() != shown.first_deal() { return }
   if leaving_counts_as(current) != leaving_counts_as(shown) { return }
   match leaving_counts_as(current) {
     :nothing => {}
-    :loss => if current.rival is some(rival) { @records.get_or_insert(rival, Record {}).lost += 1 }
+    :loss => if current.rival is some(rival) {
+      @records.get_or_insert(rival, Record {}).lost += 1
+    } else if current.friends is some(friends) {
+      @wins.get_or_insert(friends.win_for(quitter.other()), 0) += 1
+    }
     :true_result => {
       @apply(:reveal_all, seed)
       @apply(:go_on, seed)
@@ -170,12 +247,26 @@ fn Saved.apply(edit self, step: Step, seed: u64) {
     }
   }
 
+  // Between friends, it counts for the one with more beads.
+  claim every win: Win {
+    is_won = old @duel is some(was)
+      and was.stage is not :over
+      and @duel is some(now)
+      and now.stage is :over
+      and was.friends is some(friends)
+      and any seat: Seat { friends.win_for(seat) == win and now.purses().at(seat) > 40 }
+    (@wins.get(win) else 0) == (old @wins.get(win) else 0) + Int(is_won)
+  }
+
   var rng = random.new(seed)
   edit current = @duel else return
   if current.stage is :over { return }
   current.apply(step, edit rng)
-  if current.stage is :over and current.leader() is some(winner) and current.rival is some(rival) {
+  if current.stage is not :over or current.leader() is not some(winner) { return }
+  if current.rival is some(rival) {
     edit record = @records.get_or_insert(rival, Record {})
     if winner == :you { record.won += 1 } else { record.lost += 1 }
+  } else if current.friends is some(friends) {
+    @wins.get_or_insert(friends.win_for(winner), 0) += 1
   }
 }

@@ -3,6 +3,7 @@ import storage
 import ./cues { cue_between }
 import ./duel { Duel, Step }
 import ./rival/characters { Rival }
+import ./rules/places { Seat }
 import ./saved { Saved }
 import ./sound
 import ./undo { Undo, offer, undo_after }
@@ -25,9 +26,9 @@ pub fn start(rival: Rival) {
   @slot.change(it => it.start(rival, seed))
 }
 
-pub fn leave(shown: Duel) {
+pub fn leave(shown: Duel, quitter: Seat = :you) {
   seed = new_seed()
-  @slot.change(it => it.leave(shown, seed))
+  @slot.change(it => it.leave(shown, quitter, seed))
 }
 
 pub fn toggle_sound() { @slot.change(it => it.toggle_sound()) }

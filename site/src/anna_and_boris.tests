@@ -1,0 +1,43 @@
+// Moments of a duel between two friends, in which Anna is the first player.
+import json
+import ./duel { Duel, Stage }
+import ./friends { Friends, named }
+import ./rules/betting { Beads, Move }
+import ./rules/helpers { packed }
+import ./rules/packing { Packed, Packing }
+import ./rules/places { Both }
+import ./rules/round { Round }
+
+// Her strengths are 25, 25 and 11, and his are 27, 16 and 26.
+pub fn annas() -> Packed { packed("r8 b7 g5", "b8 g7 y4 b3", "b4 g3 y2") }
+pub fn boriss() -> Packed { packed("y8 y7 y3", "g8", "r7 g6 r5 g4 b2 y1") }
+
+pub fn anna_packing() -> Stage { :packing_first(Packing(annas().hand), boriss().hand) }
+pub fn boris_packing() -> Stage { :packing(Packing(boriss().hand), annas()) }
+
+// The round after these moves, which Anna starts with this many beads.
+pub fn played(moves: [Move], beads: Beads = 40, hers: Packed? = none) -> Round {
+  packs = Both { you: hers else annas(), rival: boriss() }
+  var round = Round(packs, Both { you: beads, rival: 80 - beads }, :you)
+  for move in moves {
+    expect round.play(round.betting.to_move() else panic("it's over"), move)
+  }
+
+  round
+}
+
+// Finished rounds, the last of which leaves Anna ahead by 45 to 35.
+pub fn earlier_rounds(count: Size) -> List<Round> {
+  var round = played([:pass, :pass], beads: 47)
+  round.reveal_all()
+  List.filled(count, round)
+}
+
+pub fn duel_of(stage: Stage, rounds_before: Size = 0, friends: Friends? = none) -> Duel {
+  json.decode<Duel>(json.fill(
+    `{"friends": ?, "stage": ?, "past": ?}`,
+    friends else named("Anna", "Boris"),
+    stage,
+    earlier_rounds(rounds_before),
+  ))
+}
