@@ -1,5 +1,6 @@
 // Moments of a duel between two friends, in which Anna is the first player.
 import json
+import test_tabs { BrowserTab, open_blank_tab, wait }
 import ./duel { Duel, Stage }
 import ./friends { Friends, named }
 import ./rules/betting { Beads, Move }
@@ -7,6 +8,7 @@ import ./rules/helpers { packed }
 import ./rules/packing { Packed, Packing }
 import ./rules/places { Both }
 import ./rules/round { Round }
+import ./scenes { save_duel }
 
 // Her strengths are 25, 25 and 11, and his are 27, 16 and 26.
 pub fn annas() -> Packed { packed("r8 b7 g5", "b8 g7 y4 b3", "b4 g3 y2") }
@@ -40,4 +42,19 @@ pub fn duel_of(stage: Stage, rounds_before: Size = 0, friends: Friends? = none) 
     stage,
     earlier_rounds(rounds_before),
   ))
+}
+
+pub fn open_duel(stage: Stage, rounds_before: Size = 0, friends: Friends? = none) -> BrowserTab {
+  tab = open_blank_tab()
+  save_duel(tab, duel_of(stage, rounds_before: rounds_before, friends: friends))
+  tab.visit("/")
+  tab
+}
+
+// Clicks each of these, too slowly for a double click.
+pub fn press(tab: BrowserTab, labels: [Str]) {
+  for label in labels {
+    tab.click(label)
+    wait(600ms)
+  }
 }

@@ -57,9 +57,9 @@ fn during_round(round: Round) -> Occasion {
 fn is_shown_up(nest: Glimpse) -> Bool { nest.is_complete and nest.dolls.size == 1 }
 
 fn after_round(round: Round) -> Occasion {
-  sight = round.sight(:you)
-  if Mat.all.any(mat => sight.bluffer(mat) == Seat.you) { return :was_bluffed }
-  if Mat.all.any(mat => sight.bluffer(mat) == Seat.rival) { return :bluffed_you }
+  shared = round.shared()
+  if Mat.all.any(mat => shared.bluffer(mat) == Seat.you) { return :was_bluffed }
+  if Mat.all.any(mat => shared.bluffer(mat) == Seat.rival) { return :bluffed_you }
   gain = round.betting.net_gain(:rival)
   if gain > 0 { :wins_round } else if gain < 0 { :loses_round } else { :draws }
 }

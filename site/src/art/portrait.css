@@ -11,6 +11,9 @@
 .of-masha { --backdrop: #bfe0dc; --clothes: #fff6df; --headwear: #cf2f35; --hair: #e09a2f }
 .of-grisha { --backdrop: #edc575; --clothes: #27579f; --headwear: #41302c; --hair: #8a441c }
 .of-zoya { --backdrop: #9b2a33; --clothes: #2c6b4a; --headwear: #241a2b; --hair: #c9c5c5 }
+.of-friends { --backdrop: #f0dcae }
+.first { --clothes: #d8343a; --headwear: #a51c27; --hair: #5b2f17 }
+.second { --clothes: #3471cc; --headwear: #1f4a96; --hair: #e09a2f }
 
 .clothes { fill: var(--clothes) }
 .headwear { fill: var(--headwear) }

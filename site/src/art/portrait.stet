@@ -30,6 +30,29 @@ pub view Portrait(rival: Rival, mood: Mood = :calm) {
   </svg>
 }
 
+// Two friends, cheek to cheek.
+pub view FriendsPortrait() {
+  <svg class="portrait of-friends" viewBox="0 0 100 100" aria-hidden="true">
+    <g class="first" transform="translate(-2 22) rotate(4) scale(0.68)"><Friend/></g>
+    <g class="second" transform="translate(102 22) rotate(-4) scale(-0.68 0.68)"><Friend/></g>
+  </svg>
+}
+
+view Friend() {
+  <path class="clothes" d="M8 125Q8 78 36 76H64Q90 78 90 125Z"/>
+  <circle class="headwear" cx="50" cy="52" r="32"/>
+  <circle class="pearls" cx="50" cy="53" r="28"/>
+  <circle class="skin" cx="50" cy="55" r="24"/>
+  <path class="hair" d="M26 55A24 24 0 0 1 74 55Q70 40 50 35Q30 40 26 55Z"/>
+  <circle class="cheek" cx="35" cy="62" r="5"/>
+  <circle class="cheek" cx="65" cy="62" r="5"/>
+  <g class="eyes">
+    <circle cx="44" cy="53" r="2.8"/>
+    <circle cx="62" cy="53" r="2.8"/>
+  </g>
+  <path class="line mouth" d={mouth(:pleased)}/>
+}
+
 view Behind(rival: Rival) {
   match rival {
     :masha => {

@@ -28,7 +28,7 @@ fn is_remembered_as_honest(round: Round, mat: Mat) -> Bool {
     == (strength(round.packs.you.dolls_on(mat)) >= strength(round.packs.rival.dolls_on(mat)))
 
   // A stake that the table calls a bluff is never remembered as honest.
-  claim if round.sight(:you).bluffer(mat) == Seat.you { not result }
+  claim if round.shared().bluffer(mat) == Seat.you { not result }
 
   not is_bluff(round.packs.you.dolls_on(mat), round.packs.rival.dolls_on(mat))
 }

@@ -5,7 +5,7 @@ import ./dolls { are_apart, largest_size }
 import ./nest { strength }
 import ./packing { Packed }
 import ./places { Both, Mat, PerMat, Seat, per_mat }
-import ./sight { Glimpse, Sight }
+import ./sight { Glimpse, Shared, Sight }
 
 type Layers = Int where 0 <= it <= largest_size
 
@@ -62,6 +62,18 @@ pub fn Round.sight(self, seat: Seat) -> Sight {
     own: @packs.at(seat),
     own_on_show: per_mat(mat => @glimpse(seat, mat)),
     theirs: per_mat(mat => @glimpse(seat.other(), mat)),
+  }
+}
+
+pub fn Round.shared(self) -> Shared {
+  // Every move can be made from what both players know.
+  claim every seat: Seat {
+    every move: Move { result.allows(seat, move) == @sight(seat).allows(move) }
+  }
+
+  Shared {
+    betting: @betting,
+    nests: Both { you: per_mat(mat => @glimpse(:you, mat)), rival: per_mat(mat => @glimpse(:rival, mat)) },
   }
 }
 

@@ -3,7 +3,7 @@ import ./betting { Betting, Move }
 import ./dolls { Doll, full_set, hand_size, is_largest_first, the_set_is_whole }
 import ./nest { is_bluff }
 import ./packing { Packed }
-import ./places { Mat, PerMat, Seat }
+import ./places { Both, Mat, PerMat, Seat }
 
 // The part of a nest that's on show, from the outside in. It's complete once the last of those
 // dolls is known to be empty.
@@ -60,12 +60,19 @@ pub fn Sight.could_be_hiding(self) -> List<Doll> {
   @unseen().filter(doll => Mat.all.any(mat => doll.size < @theirs.at(mat).size_limit()))
 }
 
+// What both players know of a round. It has no hidden doll in it.
+pub data Shared { betting: Betting, nests: Both<PerMat<Glimpse>> }
+
+pub fn Shared.allows(self, seat: Seat, move: Move) -> Bool {
+  if move is :open(mat) and @nests.at(seat.other()).at(mat).is_complete { return false }
+  @betting.allows(seat, move)
+}
+
 // Whoever made a stronger nest fold on this mat, once that can be seen.
-pub fn Sight.bluffer(self, mat: Mat) -> Seat? {
+pub fn Shared.bluffer(self, mat: Mat) -> Seat? {
   some(:folded(folder)) = @betting.pots.at(mat).ending else return none
-  if not @theirs.at(mat).is_complete or not @own_on_show.at(mat).is_complete { return none }
-  own = @own.dolls_on(mat)
-  theirs = @theirs.at(mat).dolls
-  was_bluffed = if folder == @seat { is_bluff(theirs, own) } else { is_bluff(own, theirs) }
-  if was_bluffed { folder.other() } else { none }
+  staked_on = @nests.at(folder.other()).at(mat)
+  folded = @nests.at(folder).at(mat)
+  if not staked_on.is_complete or not folded.is_complete { return none }
+  if is_bluff(staked_on.dolls, folded.dolls) { folder.other() } else { none }
 }

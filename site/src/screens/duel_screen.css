@@ -33,6 +33,8 @@ h1 { grid-area: round; margin: 0; color: var(--gold); font: italic 700 1.15rem v
   animation: speak 300ms cubic-bezier(0.3, 1.4, 0.5, 1);
 }
 
+.billing { grid-area: talk; margin: 0; font: italic 700 1.3rem/1.2 var(--font-heading); overflow-wrap: anywhere }
+
 @keyframes speak { from { opacity: 0; scale: 0.7 } }
 
 @media (max-width: 700px) {
@@ -45,6 +47,7 @@ h1 { grid-area: round; margin: 0; color: var(--gold); font: italic 700 1.15rem v
   }
 
   .speech { padding: 0.15rem 0.6rem; font-size: 0.95rem }
+  .billing { font-size: 1.1rem }
 }
 
 /* Where a round has to be scrolled, the purses stay in view. --header-room is what they cover. */
@@ -90,4 +93,5 @@ h1 { grid-area: round; margin: 0; color: var(--gold); font: italic 700 1.15rem v
 
   h1 { font-size: 0.95rem }
   .speech { padding: 0.15rem 0.6rem; font-size: 0.85rem }
+  .billing { font-size: 0.95rem }
 }

@@ -1,7 +1,7 @@
 // The table, at whatever stage the duel has reached.
 import icons { Icon }
 import widgets/dialog
-import ../art/portrait { Portrait }
+import ../art/portrait { FriendsPortrait, Portrait }
 import ../duel { Duel, rounds_in_a_duel }
 import ../rival/lines { line }
 import ../rules/dolls { Hand }
@@ -9,6 +9,7 @@ import ../rules/places { Both }
 import ../saved { Leaving, leaving_counts_as }
 import ../session
 import ../talk
+import ../vantage { vantage_on }
 import ./guide { GuideButton }
 import ./packing_screen { PackingScreen }
 import ./result_screen { ResultScreen }
@@ -18,12 +19,15 @@ import ./scoreboard { Scoreboard }
 pub view DuelScreen(duel: Duel) {
   live occasion = talk.occasion(duel)
 
-  rival = duel.rival else return
-
   <main class="duel" class.in-round={duel.stage is :playing(_)}>
     <header>
-      <Portrait rival={rival} mood={@occasion.mood}/>
-      <p class="speech" key={@occasion}>{line(rival, @occasion)}</p>
+      if duel.rival is some(rival) {
+        <Portrait rival={rival} mood={@occasion.mood}/>
+        <p class="speech" key={@occasion}>{line(rival, @occasion)}</p>
+      } else {
+        <FriendsPortrait/>
+        <p class="billing">{billing(duel)}</p>
+      }
       <h1>"Round {duel.round_number()} of {rounds_in_a_duel}"</h1>
       <div class="tools">
         <GuideButton/>
@@ -34,10 +38,19 @@ pub view DuelScreen(duel: Duel) {
     </header>
     match duel.stage {
       :packing(yours, _) | :packing_first(yours, _) => <PackingScreen packing={yours}/>
-      :playing(round) => <RoundScreen round={round} rival={rival} is_last={duel.is_decided()}/>
+      :playing(round) => if vantage_on(duel, false) is some(vantage) { <RoundScreen round={round} vantage={vantage} is_last={duel.is_decided()}/> }
       :over => <ResultScreen duel={duel}/>
     }
   </main>
+}
+
+// What stands in place of a rival's talk.
+fn billing(duel: Duel) -> Text {
+  if duel.stage is :playing(round) and round.betting.to_move() is some(seat) {
+    return "{duel.name(seat)}'s move"
+  }
+
+  "{duel.name(:you)} and {duel.name(:rival)}"
 }
 
 view SoundButton() {

@@ -26,7 +26,12 @@ p { margin: 0 }
 .theirs { grid-area: theirs; padding-top: 0.7rem }
 .yours { grid-area: yours }
 .own-strength { grid-area: strength; color: var(--linen-faint); font-size: 0.85rem; text-align: center }
-.own-strength b, .pot b { color: var(--linen-ink); font-size: 1.25rem }
+.owner b, .own-strength b, .pot b { color: var(--linen-ink); font-size: 1.25rem }
+
+/* The shared table has no chart, and treats both nests alike. */
+.shared { grid-template: "name" auto "owner" 2rem "theirs" 1fr "stakes" auto "yours" 1fr "strength" 2rem "moves" 2.6rem / minmax(0, 1fr) }
+.shared .owner { margin: 0; font-size: 0.85rem; text-align: center }
+.shared .lineup { padding-top: 0.5rem }
 
 .own-strength small { margin-left: 0.5rem; color: inherit; font-size: 0.72rem }
 .place { transition: opacity 400ms }
@@ -102,10 +107,19 @@ p { margin: 0 }
       "moves moves moves moves" auto / auto minmax(0, 1fr) 0.7rem calc(50% - 0.35rem);
   }
 
+  .shared {
+    grid-template:
+      "name stakes stakes stakes" auto
+      "owner owner . strength" minmax(1.3rem, auto)
+      "theirs theirs . yours" auto
+      "moves moves moves moves" auto / auto minmax(0, 1fr) 0.7rem calc(50% - 0.35rem);
+  }
+
+  .shared :is(.owner, .own-strength) { font-size: 0.8rem; line-height: 1.1 }
   .owner { margin-left: 0.3rem; font-size: 0.7rem; line-height: 1 }
   .theirs { padding-top: 0.4rem }
   .yours { align-self: stretch; padding-left: 0.4rem; border-left: 1px dashed #b79f7c }
-  .own-strength b, .pot b { font-size: 1.05rem }
+  .owner b, .own-strength b, .pot b { font-size: 1.05rem }
   .hollow { font-size: 0.9rem }
   .stakes { height: 2.4rem }
   .verdict { padding-inline: 0.5rem; font-size: 0.8rem; line-height: 1.2 }
@@ -127,6 +141,14 @@ p { margin: 0 }
     padding-block: 0.5rem 0.4rem;
   }
 
+  .shared {
+    grid-template:
+      "owner name strength moves" auto
+      "theirs stakes yours moves" 1fr / minmax(0, 3fr) minmax(6.6rem, 2fr) minmax(0, 3fr) 10rem;
+  }
+
+  .shared > :global(h2) { justify-self: center }
+  .shared .lineup { padding: 0.3rem 0 0; border: 0 }
   .owner { margin: 0; text-align: start }
   .own-strength { line-height: 1.2 }
   .own-strength small { display: none }

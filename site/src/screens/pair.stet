@@ -1,4 +1,4 @@
-// One mat during the betting: the rival's nest, the pot, your nest, and what you can do about them.
+// One mat during the betting: the far nest, the pot, the near nest, and what can be done about them.
 import icons { Icon }
 import ../art/beads { Pile }
 import ../art/cloth { Cloth }
@@ -8,45 +8,64 @@ import ../rules/betting { Move, Pot, opening_price, stake_sizes }
 import ../rules/dolls { Doll }
 import ../rules/nest { strength }
 import ../rules/places { Mat }
-import ../rules/sight { Glimpse, Sight }
+import ../rules/sight { Glimpse }
 import ../session
+import ../vantage { Vantage }
 import ./gauge { Gauge }
 
-pub view Pair(sight: Sight, mat: Mat, rival_name: Str, is_spotlit: Bool) {
-  live pot = sight.betting.pots.at(mat)
-  live is_challenged = sight.betting.phase is :answer(challenge) and challenge.mat == mat
+pub view Pair(vantage: Vantage, mat: Mat, is_spotlit: Bool) {
+  live betting = vantage.shared.betting
+  live pot = @betting.pots.at(mat)
+  live is_challenged = @betting.phase is :answer(challenge) and challenge.mat == mat
+  live near = vantage.shared.nests.at(vantage.near()).at(mat)
+  live far = vantage.shared.nests.at(vantage.near().other()).at(mat)
 
   <Cloth
     mat={mat}
     class="pair"
+    class.friendly={vantage.you is none}
+    class.shared={vantage.sight is none}
     class.spotlit={is_spotlit}
     class.folded={@pot.ending is some(:folded(_))}
   >
-    <p class="owner">"{rival_name}'s nest"</p>
-    <div class="lineup theirs"><TheirNest glimpse={sight.theirs.at(mat)}/></div>
-    <Gauge sight={sight} mat={mat}/>
-    <Stakes pot={@pot} rival_name={rival_name}/>
-    <div class="lineup yours">
-      <YourNest dolls={sight.own.dolls_on(mat)} on_show={sight.own_on_show.at(mat)}/>
-    </div>
-    <p class="own-strength">
-      "Your nest: " <b>{strength(sight.own.dolls_on(mat))}</b>
-      if sight.own_on_show.at(mat).dolls.size < sight.own.dolls_on(mat).size {
-        <small>"faded dolls are secret"</small>
-      }
+    <p class="owner">
+      "{vantage.names.at(vantage.near().other())}'s nest"
+      if vantage.sight is none { <OpenStrength glimpse={@far}/> }
     </p>
-    <div class="moves">
-      if @is_challenged and sight.allows(:call) {
-        <Answers sight={sight} mat={mat}/>
-      } else if @pot.ending is none and sight.betting.phase is not :showdown {
-        <Offers sight={sight} mat={mat}/>
-      } else if sight.bluffer(mat) is some(seat) {
+    <div class="lineup theirs"><NestOnShow glimpse={@far}/></div>
+    if vantage.sight is some(sight) { <Gauge sight={sight} mat={mat}/> }
+    <Stakes pot={@pot} vantage={vantage}/>
+    if vantage.sight is some(sight) {
+      <div class="lineup yours"><YourNest dolls={sight.own.dolls_on(mat)} on_show={@near}/></div>
+      <p class="own-strength">
+        "Your nest: " <b>{strength(sight.own.dolls_on(mat))}</b>
+        if @near.dolls.size < sight.own.dolls_on(mat).size {
+          <small>"faded dolls are secret"</small>
+        }
+      </p>
+    } else {
+      <div class="lineup yours"><NestOnShow glimpse={@near}/></div>
+      <p class="own-strength">"{vantage.names.you}'s nest" <OpenStrength glimpse={@near}/></p>
+    }
+    // Each friend gets new buttons, so a second press of one can't move for the other.
+    <div class="moves" key={vantage.player()}>
+      if @is_challenged and vantage.allows(:call) {
+        <Answers vantage={vantage} mat={mat}/>
+      } else if @pot.ending is none and @betting.phase is not :showdown {
+        <Offers vantage={vantage} mat={mat}/>
+      } else if vantage.shared.bluffer(mat) is some(seat) {
         <p class="bluff">
-          if seat == :you { "Your bluff worked!" } else { "You were bluffed!" }
+          if vantage.you is none {
+            "{vantage.names.at(seat)}'s bluff worked!"
+          } else if seat == :you { "Your bluff worked!" } else { "You were bluffed!" }
         </p>
       }
     </div>
   </Cloth>
+}
+
+view OpenStrength(glimpse: Glimpse) {
+  if glimpse.is_complete { ": " <b>{strength(glimpse.dolls)}</b> }
 }
 
 fn has_been_opened(glimpse: Glimpse, depth: Int) -> Bool {
@@ -54,7 +73,7 @@ fn has_been_opened(glimpse: Glimpse, depth: Int) -> Bool {
   doll.size > 1 and (glimpse.is_complete or depth < glimpse.dolls.size - 1)
 }
 
-view TheirNest(glimpse: Glimpse) {
+view NestOnShow(glimpse: Glimpse) {
   for depth, doll in glimpse.dolls key doll {
     <div class="place" class.emerging={depth > 0}>
       <Figure
@@ -85,16 +104,18 @@ view YourNest(dolls: [Doll], on_show: Glimpse) {
   }
 }
 
-view Stakes(pot: Pot, rival_name: Str) {
+view Stakes(pot: Pot, vantage: Vantage) {
   <div class="stakes">
     if pot.ending is some(ending) {
-      gain = pot.gain(:you)
+      // A stamp gives your gain, or that of the friend whom it names.
+      gain = pot.gain(vantage.you else if ending is :folded(seat) | :won(seat) { seat } else { :you })
+      beads = if gain < 0 { "−{-gain}" } else { "+{gain}" }
       <p class="verdict" class.won={gain > 0} class.lost={gain < 0}>
         match ending {
-          :folded(:you) => "You folded: −{-gain}"
-          :folded(:rival) => "{rival_name} folded: +{gain}"
-          :won(:you) => "You win: +{gain}"
-          :won(:rival) => "You lose: −{-gain}"
+          :folded(seat) => "{vantage.names.at(seat)} folded: {beads}"
+          :won(seat) if vantage.you is none => "{vantage.names.at(seat)} wins: {beads}"
+          :won(:you) => "You win: {beads}"
+          :won(:rival) => "You lose: {beads}"
           :tied => "A tie: stakes returned"
         }
       </p>
@@ -105,12 +126,12 @@ view Stakes(pot: Pot, rival_name: Str) {
   </div>
 }
 
-view Offers(sight: Sight, mat: Mat) {
-  <OpenButton sight={sight} mat={mat}/>
+view Offers(vantage: Vantage, mat: Mat) {
+  <OpenButton vantage={vantage} mat={mat}/>
   <span class="caption">"Stake"</span>
   for beads in stake_sizes {
     <MoveButton
-      sight={sight}
+      vantage={vantage}
       move={:stake(mat, beads)}
       class="stake"
       aria-label="Stake {beads} on {mat.label}"
@@ -120,20 +141,20 @@ view Offers(sight: Sight, mat: Mat) {
   }
 }
 
-view Answers(sight: Sight, mat: Mat) {
-  <OpenButton sight={sight} mat={mat}/>
-  <MoveButton sight={sight} move={:fold} class="fold">"Fold"</MoveButton>
-  <MoveButton sight={sight} move={:call} class="call">"Call {sight.betting.to_call()}"</MoveButton>
+view Answers(vantage: Vantage, mat: Mat) {
+  <OpenButton vantage={vantage} mat={mat}/>
+  <MoveButton vantage={vantage} move={:fold} class="fold">"Fold"</MoveButton>
+  <MoveButton vantage={vantage} move={:call} class="call">"Call {vantage.shared.betting.to_call()}"</MoveButton>
 }
 
-view OpenButton(sight: Sight, mat: Mat) {
-  <MoveButton sight={sight} move={:open(mat)} class="open" aria-label="Open {mat.label}">
+view OpenButton(vantage: Vantage, mat: Mat) {
+  <MoveButton vantage={vantage} move={:open(mat)} class="open" aria-label="Open {mat.label}">
     <Icon name={icons.eye}/> "Open" <small>"−{opening_price}"</small>
   </MoveButton>
 }
 
-view MoveButton(sight: Sight, move: Move, children: view(), ...button) {
-  <button disabled={not sight.allows(move)} on.click={session.commit_to(:play(move))} ...>
+view MoveButton(vantage: Vantage, move: Move, children: view(), ...button) {
+  <button disabled={not vantage.allows(move)} on.click={session.commit_to(:play(move))} ...>
     children()
   </button>
 }

@@ -1,11 +1,11 @@
-// The table while a round is being played. The mats are given only your `Sight` of it.
+// The table while a round is being played. The mats are given only a `Vantage` on it.
 import browser
 import ../narration { is_last_word, outcome, situation, story }
-import ../rival/characters { Rival }
 import ../rules/betting { Phase, ante }
 import ../rules/places { Mat, Seat }
 import ../rules/round { Round }
 import ../session
+import ../vantage { Vantage }
 import ./pair { Pair }
 import ./tally { Tally }
 
@@ -13,12 +13,11 @@ const thinking_time = 1300ms
 const layer_time = 850ms
 const time_between_mats = 700ms
 
-pub view RoundScreen(round: Round, rival: Rival, is_last: Bool) {
-  live sight = round.sight(:you)
-  live sentences = story(@sight, rival.label)
+pub view RoundScreen(round: Round, vantage: Vantage, is_last: Bool) {
+  live sentences = story(vantage)
 
   task let_rival_move {
-    run while round.betting.to_move() == Seat.rival
+    run while vantage.you is not none and round.betting.to_move() == Seat.rival
     restart on round
 
     await sleep(thinking_time)
@@ -38,9 +37,9 @@ pub view RoundScreen(round: Round, rival: Rival, is_last: Bool) {
 
   // On a phone, the mat that matters may be off the screen, or go off it when the phone is turned.
   task follow_play {
-    restart on mat_to_show(round)
+    restart on mat_to_show(round, vantage.player()), vantage.player()
 
-    mat = mat_to_show(round) else return
+    mat = mat_to_show(round, vantage.player()) else return
     await next_draw()
     loop {
       Window.scroll_into_view("mat-{mat.name}")
@@ -57,16 +56,18 @@ pub view RoundScreen(round: Round, rival: Rival, is_last: Bool) {
   <div class="round" tabindex="-1" autofocus>
     <div class="mats">
       for mat in Mat.all {
-        <Pair
-          sight={@sight}
-          mat={mat}
-          rival_name={rival.label}
-          is_spotlit={spotlight(round) == mat}
-        />
+        <Pair vantage={vantage} mat={mat} is_spotlit={spotlight(round) == mat}/>
       }
     </div>
     <aside>
-      <Tally sight={@sight}/>
+      if vantage.sight is some(sight) {
+        owner = if vantage.you is none {
+          vantage.names.at(sight.seat.other())
+        } else {
+          "your rival"
+        }
+        <Tally sight={sight} owner={owner}/>
+      }
       <section class="story">
         <h2>"This round"</h2>
         <ol follow={@sentences.size}>
@@ -77,24 +78,24 @@ pub view RoundScreen(round: Round, rival: Rival, is_last: Bool) {
     </aside>
     <footer class="prompt">
       <p role="status">
-        if @sight.betting.phase is not :showdown and @sentences.last() is some(latest) {
+        if round.betting.phase is not :showdown and @sentences.last() is some(latest) {
           <span class="muted">"{latest} "</span>
         }
-        if round.is_finished() {
-          {outcome(round.betting)}
-        } else {
-          {situation(@sight, rival.label)}
-        }
+        if round.is_finished() { {outcome(vantage)} } else { {situation(vantage)} }
       </p>
       if round.is_finished() {
         <button class="primary" autofocus on.click={session.commit_to(:go_on)}>
           if is_last { "See the result" } else { "Next round" }
         </button>
-      } else if @sight.betting.phase is :showdown {
+      } else if round.betting.phase is :showdown {
         <button on.click={session.commit_to(:reveal_all)}>"Skip ahead"</button>
       } else {
-        <button disabled={not @sight.allows(:pass)} on.click={session.commit_to(:play(:pass))}>
-          if is_last_word(@sight) { "Pass, and show down" } else { "Pass" }
+        <button
+          key={vantage.player()}
+          disabled={not vantage.allows(:pass)}
+          on.click={session.commit_to(:play(:pass))}
+        >
+          if is_last_word(vantage) { "Pass, and show down" } else { "Pass" }
         </button>
       }
     </footer>
@@ -106,8 +107,8 @@ fn spotlight(round: Round) -> Mat? {
 }
 
 // On your turn any mat that's still in play will do, and the last one played on is likely in view.
-fn mat_to_show(round: Round) -> Mat? {
-  if round.betting.phase != Phase.turn(:you) { return spotlight(round) }
+fn mat_to_show(round: Round, player: Seat) -> Mat? {
+  if round.betting.phase != Phase.turn(player) { return spotlight(round) }
   for played in reverse round.betting.history {
     if played.move is :stake(mat, _) | :open(mat) and round.betting.is_live(mat) { return mat }
   }

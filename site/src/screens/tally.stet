@@ -2,7 +2,8 @@
 import ../rules/dolls { Color, Doll, largest_size }
 import ../rules/sight { Sight }
 
-pub view Tally(sight: Sight) {
+// `owner` is what to call the other player.
+pub view Tally(sight: Sight, owner: Str) {
   live suspects = sight.could_be_hiding()
   live hidden_count = sight.hidden_count()
 
@@ -25,12 +26,12 @@ pub view Tally(sight: Sight) {
     </div>
     <p>
       if @hidden_count == 0 {
-        "Nobody. All of your rival's dolls are on show."
+        "Nobody. All of {owner}'s dolls are on show."
       } else if @hidden_count == @suspects.size {
-        "Every doll that's lit is in your rival's nests."
+        "Every doll that's lit is in {owner}'s nests."
       } else {
         verb = if @hidden_count == 1 { "is" } else { "are" }
-        "Of these {@suspects.size} dolls, {@hidden_count} {verb} in your rival's nests. "
+        "Of these {@suspects.size} dolls, {@hidden_count} {verb} in {owner}'s nests. "
         "The rest stayed in the box."
       }
     </p>

@@ -1,0 +1,58 @@
+// All that the page is given to draw a round from.
+import ./duel { Duel }
+import ./rules/betting { Move }
+import ./rules/places { Both, Mat, Seat }
+import ./rules/sight { Shared, Sight }
+
+// `sight` is what one player alone may see, and the shared table has none. `you` is the player
+// who's called that, and friends go by their names.
+pub data Vantage { shared: Shared, sight: Sight?, names: Both<Text>, you: Seat? }
+
+// `is_looking` says that the friend who has to move is taking a secret look.
+pub fn vantage_on(duel: Duel, is_looking: Bool) -> Vantage? {
+  claim if duel.stage is :playing(round) {
+    result is some(vantage) and every seat: Seat {
+      may_see = if duel.friends is none {
+        seat == :you
+      } else {
+        is_looking and round.betting.to_move() == seat
+      }
+
+      (vantage.sight == round.sight(seat)) == may_see
+    }
+  }
+
+  :playing(round) = duel.stage else return none
+  you: Seat? = if duel.friends is none { :you } else { none }
+  viewer = if you is none and is_looking { round.betting.to_move() } else { you }
+  Vantage {
+    shared: round.shared(),
+    sight: viewer.map(seat => round.sight(seat)),
+    names: Both { you: duel.name(:you), rival: duel.name(:rival) },
+    you,
+  }
+}
+
+// Whatever a friend has hidden, the shared table is the same, and so is the other's secret look.
+pub proof fn keeps_the_secret(duel: Duel, twin: Duel, owner: Seat, is_looking: Bool) {
+  claim if duel.friends is not none
+      and twin.friends == duel.friends
+      and duel.stage is :playing(round)
+      and twin.stage is :playing(other)
+      and identical(round.betting, other.betting)
+      and identical(round.packs.at(owner.other()), other.packs.at(owner.other()))
+      and every seat: Seat {
+        every mat: Mat { round.glimpse(seat, mat) == other.glimpse(seat, mat) }
+      }
+      and not (is_looking and round.betting.to_move() == owner) {
+    vantage_on(duel, is_looking) == vantage_on(twin, is_looking)
+  }
+}
+
+// Whose nests are on the near side of the mats.
+pub fn Vantage.near(self) -> Seat { @sight?.seat else :you }
+
+// Whom the buttons move for.
+pub fn Vantage.player(self) -> Seat { @you else @shared.betting.to_move() else :you }
+
+pub fn Vantage.allows(self, move: Move) -> Bool { @shared.allows(@player(), move) }
