@@ -1,26 +1,26 @@
 // Which sound goes with a change in the duel.
 import ./duel { Duel }
-import ./rules/places { Mat, Seat }
-import ./rules/round { Round }
+import ./rules/places { Seat }
+import ./rules/sight { Shared }
 
 pub type Cue = knock | pop | clatter | cheer | sigh
 
 pub fn cue_between(before: Duel, after: Duel) -> Cue? {
   if before == after { return none }
   match (before.stage, after.stage) {
-    (:playing(earlier), :playing(later)) => cue_in_round(earlier, later)
+    (:playing(earlier), :playing(later)) => cue_in_round(earlier.shared(), later.shared())
     (:packing(_, _), :playing(_)) => :clatter
-    (_, :over) => if after.leader() == Seat.rival { :sigh } else { :cheer }
+    (_, :over) => if after.friends is none and after.leader() == Seat.rival {
+      :sigh
+    } else {
+      :cheer
+    }
     else => :knock
   }
 }
 
-fn cue_in_round(before: Round, after: Round) -> Cue {
-  for mat in Mat.all {
-    for seat in Seat.all {
-      if before.glimpse(seat, mat) != after.glimpse(seat, mat) { return :pop }
-    }
-  }
-
+// It's given only what both players know, so no sound tells of a hidden doll.
+fn cue_in_round(before: Shared, after: Shared) -> Cue {
+  if before.nests != after.nests { return :pop }
   if before.betting.purses == after.betting.purses { :knock } else { :clatter }
 }

@@ -1,5 +1,6 @@
 import json
 import random
+import ./anna_and_boris { duel_of, played }
 import ./duel { Step }
 import ./rules/helpers { sample_round }
 
@@ -16,4 +17,13 @@ test "a doll pops, beads clatter, and a step that does nothing is silent" {
   expect cue_for(:play(:stake(:moon, 1))) == Cue.clatter
   expect cue_for(:play(:pass)) == Cue.knock
   expect cue_for(:play(:call)) is none
+}
+
+test "a duel between friends ends with a cheer, whoever wins" {
+  var duel = duel_of(:playing(played([:pass, :pass], beads: each(30, 50))), rounds_before: 3)
+  var rng = random.new(0)
+  duel.apply(:reveal_all, edit rng)
+  before = copy duel
+  duel.apply(:go_on, edit rng)
+  expect cue_between(before, duel) == Cue.cheer
 }

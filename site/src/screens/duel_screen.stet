@@ -5,11 +5,12 @@ import ../art/portrait { FriendsPortrait, Portrait }
 import ../duel { Duel, rounds_in_a_duel }
 import ../rival/lines { line }
 import ../rules/dolls { Hand }
-import ../rules/places { Both }
+import ../rules/places { Both, Seat }
 import ../saved { Leaving, leaving_counts_as }
 import ../session
 import ../talk
 import ../vantage { vantage_on }
+import ./curtain_screen { CurtainScreen }
 import ./guide { GuideButton }
 import ./packing_screen { PackingScreen }
 import ./result_screen { ResultScreen }
@@ -19,14 +20,19 @@ import ./scoreboard { Scoreboard }
 pub view DuelScreen(duel: Duel) {
   live occasion = talk.occasion(duel)
 
-  <main class="duel" class.in-round={duel.stage is :playing(_)}>
+  // A device can be set to take two slow clicks as a double click.
+  fn notice_double_click(press: PointerEvent) {
+    if duel.friends is not none and press.click_count == 2 { session.ignore_double_click() }
+  }
+
+  <main class="duel" class.in-round={duel.stage is :playing(_) and session.closed_curtain is none} on.mousedown={notice_double_click(event)}>
     <header>
       if duel.rival is some(rival) {
         <Portrait rival={rival} mood={@occasion.mood}/>
         <p class="speech" key={@occasion}>{line(rival, @occasion)}</p>
       } else {
         <FriendsPortrait/>
-        <p class="billing">{billing(duel)}</p>
+        <p class="billing">{billing(duel, session.viewer)}</p>
       }
       <h1>"Round {duel.round_number()} of {rounds_in_a_duel}"</h1>
       <div class="tools">
@@ -36,16 +42,22 @@ pub view DuelScreen(duel: Duel) {
       </div>
       <Scoreboard duel={duel}/>
     </header>
-    match duel.stage {
-      :packing(yours, _) | :packing_first(yours, _) => <PackingScreen packing={yours}/>
-      :playing(round) => if vantage_on(duel, false) is some(vantage) { <RoundScreen round={round} vantage={vantage} is_last={duel.is_decided()}/> }
-      :over => <ResultScreen duel={duel}/>
+    if session.closed_curtain is some(curtain) {
+      <CurtainScreen key={curtain} curtain={curtain} name={duel.name(curtain.owner)} other_name={duel.name(curtain.owner.other())}/>
+    } else if session.packing is some(packing) {
+      opponent = if session.viewer is some(seat) { duel.name(seat.other()) } else { "your rival" }
+      <PackingScreen packing={packing} opponent={opponent}/>
+    } else if duel.stage is :playing(round) and vantage_on(duel, session.viewer is not none) is some(vantage) {
+      <RoundScreen key={session.viewer is none} round={round} vantage={vantage} is_last={duel.is_decided()}/>
+    } else if duel.stage is :over {
+      <ResultScreen duel={duel}/>
     }
   </main>
 }
 
 // What stands in place of a rival's talk.
-fn billing(duel: Duel) -> Text {
+fn billing(duel: Duel, viewer: Seat?) -> Text {
+  if viewer is some(seat) { return "For {duel.name(seat)}'s eyes only" }
   if duel.stage is :playing(round) and round.betting.to_move() is some(seat) {
     return "{duel.name(seat)}'s move"
   }

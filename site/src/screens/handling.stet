@@ -29,7 +29,7 @@ pub fn rearrange(step: Step) {
 
 // If no doll is held, a key moves the largest that's left, so ten presses can pack a hand.
 pub fn press(key: KeyEvent) {
-  some(:packing(packing, _)) = session.duel?.stage else return
+  packing = session.packing else return
   if key.key == "Escape" { @held = none }
   mat = @keys.press(key, key_commands) else return
   put_down(@held else packing.loose().first() else return, mat)

@@ -13,7 +13,8 @@ import ../session
 import ./handling { hold, put_down, rearrange }
 import ./nest_preview { Arithmetic, NestPreview }
 
-pub view PackingScreen(packing: Packing) {
+// `opponent` is what to call the other player.
+pub view PackingScreen(packing: Packing, opponent: Str) {
   live drag =
     dragging.drag<Doll>(on.lift: hold(value), on.follow: {}, on.drop: drop(), on.cancel: hold(none))
 
@@ -58,7 +59,7 @@ pub view PackingScreen(packing: Packing) {
       }
       if packing.loose().is_empty() {
         <p class="muted">
-          "Each nest will face one of your rival's, and the stronger takes the beads."
+          "Each nest will face one of {opponent}'s, and the stronger takes the beads."
         </p>
       }
       if handling.held is some(doll) and packing.mat_of(doll) is not none {

@@ -22,3 +22,10 @@ aside :global(h2) { margin: 0 0 0.3rem; color: var(--gold); font: italic 700 1.1
   .prompt { padding-block: 0.25rem }
   .prompt > p { font-size: 0.9rem; line-height: 1.3 }
 }
+
+/* Friends have two buttons, which leave no room for words beside them on an upright phone. */
+@media (max-width: 559px) {
+  .friendly { gap: 0.3rem 0.5rem }
+  .friendly > p { flex-basis: 100% }
+  .friendly button { flex: 1; padding-inline: 0.4rem }
+}

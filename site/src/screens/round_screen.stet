@@ -1,5 +1,6 @@
 // The table while a round is being played. The mats are given only a `Vantage` on it.
 import browser
+import icons { Icon }
 import ../narration { is_last_word, outcome, situation, story }
 import ../rules/betting { Phase, ante }
 import ../rules/places { Mat, Seat }
@@ -76,7 +77,7 @@ pub view RoundScreen(round: Round, vantage: Vantage, is_last: Bool) {
         </ol>
       </section>
     </aside>
-    <footer class="prompt">
+    <footer class="prompt" class.friendly={vantage.you is none}>
       <p role="status">
         if round.betting.phase is not :showdown and @sentences.last() is some(latest) {
           <span class="muted">"{latest} "</span>
@@ -90,6 +91,11 @@ pub view RoundScreen(round: Round, vantage: Vantage, is_last: Bool) {
       } else if round.betting.phase is :showdown {
         <button on.click={session.commit_to(:reveal_all)}>"Skip ahead"</button>
       } else {
+        if vantage.sight is none {
+          <button on.click={session.ask_to_look()}><Icon name={icons.eye}/> "Look in secret"</button>
+        } else if vantage.you is none {
+          <button class="primary" on.click={session.hide()}><Icon name={icons.eye_off}/> "Hide"</button>
+        }
         <button
           key={vantage.player()}
           disabled={not vantage.allows(:pass)}
