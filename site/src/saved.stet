@@ -137,6 +137,19 @@ pub fn leaving_counts_as(duel: Duel) -> Leaving {
   }
 }
 
+// Whether it's down to dolls that are still hidden if this showdown is the duel's last.
+pub fn may_end_early(duel: Duel) -> Bool {
+  // Otherwise the purses on show decide that, so the question about leaving gives nothing away.
+  claim if not result and duel.stage is :playing(round) {
+    is_in_last_showdown(duel) == (round.betting.phase is :showdown and duel.is_decided())
+  }
+
+  duel.stage is :playing(round)
+    and round.showdown_mat() is not none
+    and duel.round_number() < rounds_in_a_duel
+    and not can_pay_antes(round.betting.purses)
+}
+
 pub fn Saved.new() -> Saved { Saved {} }
 
 // How many duels each of these friends has won against the other.

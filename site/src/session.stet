@@ -3,9 +3,10 @@ import storage
 import ./cues { cue_between }
 import ./curtain { Curtain, Secret, curtain_in, is_lifted_in, packing_in_view }
 import ./duel { Duel, Step }
+import ./friends { Friends }
 import ./rival/characters { Rival }
-import ./rules/places { Seat }
-import ./saved { Saved }
+import ./rules/places { Both, Seat }
+import ./saved { Saved, score }
 import ./sound
 import ./undo { Undo, offer, undo_after }
 
@@ -48,6 +49,14 @@ pub fn start(rival: Rival) {
   seed = new_seed()
   @slot.change(it => it.start(rival, seed))
 }
+
+pub fn start_between(friends: Friends) {
+  seed = new_seed()
+  @slot.change(it => it.start_between(friends, seed))
+  ignore_double_click()
+}
+
+pub fn score_between(friends: Friends) -> Both<Int> { score(@slot.value, friends) }
 
 pub fn leave(shown: Duel, quitter: Seat = :you) {
   seed = new_seed()

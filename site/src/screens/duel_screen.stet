@@ -13,6 +13,7 @@ import ../vantage { vantage_on }
 import ./curtain_screen { CurtainScreen }
 import ./guide { GuideButton }
 import ./packing_screen { PackingScreen }
+import ./parting { Parting }
 import ./result_screen { ResultScreen }
 import ./round_screen { RoundScreen }
 import ./scoreboard { Scoreboard }
@@ -96,6 +97,16 @@ view LeaveButton(duel: Duel) {
     }
   }
 
+  fn press() {
+    if duel.stage is :over {
+      session.leave(duel)
+    } else if duel.friends is none {
+      ask(duel)
+    } else {
+      @asked_about = duel.first_deal()
+    }
+  }
+
   // While you're being asked, the rival may make the last bet, or another tab may seal the nests.
   task keep_question_true {
     restart on leaving_counts_as(duel)
@@ -107,10 +118,13 @@ view LeaveButton(duel: Duel) {
     class="ghost icon"
     aria-label="Leave the duel"
     data-tip="Leave the duel"
-    on.click={if duel.stage is :over { session.leave(duel) } else { ask(duel) }}
+    on.click={press()}
   >
     <Icon name={icons.log_out}/>
   </button>
+  if duel.friends is not none and @asked_about is some(deal) and duel.first_deal() == deal {
+    <Parting duel={duel} on.stay={@asked_about = none}/>
+  }
 }
 
 table warning(leaving: Leaving) -> Str {

@@ -1,6 +1,7 @@
 .result { display: grid; grid-template-columns: minmax(0, 1fr); justify-items: center; align-content: center; gap: 0.8rem; padding-bottom: 1.5rem; text-align: center }
-h2 { margin: 0; outline: none; color: var(--gold); font: 700 clamp(2rem, 6vw, 3rem) / 1 var(--font-heading) }
+h2 { margin: 0; outline: none; color: var(--gold); font: 700 clamp(2rem, 6vw, 3rem) / 1 var(--font-heading); overflow-wrap: anywhere }
 .summary { margin: 0; font-size: 1.1rem }
+.caption { margin: 0 0 -0.5rem; font-size: 0.9rem }
 .row { justify-content: center }
 
 .chorus { --doll-unit: min(6px, 1.1vw, 0.7vh); display: flex; align-items: end; gap: 0.3rem; padding-top: 1rem }

@@ -7,8 +7,9 @@ import ../rules/dolls { Color, Doll }
 import ../rules/places { Mat, Seat }
 import ../rules/round { Round }
 import ../session
+import ./score { Score }
 
-// Your gains in one round.
+// Your gains in one round, or the first friend's.
 pub data LedgerRow { round: Int, sun: Int, moon: Int, star: Int, opening: Int, total: Int }
 pub LedgerRow is fields.Fields
 
@@ -28,47 +29,61 @@ fn ledger(rounds: [Round]) -> List<LedgerRow> {
 
 pub view ResultScreen(duel: Duel) {
   live purses = duel.purses()
+  live is_defeat = duel.friends is none and duel.leader() == Seat.rival
 
-  <div class="result" class.victory={duel.leader() == Seat.you}>
+  fn play_again() {
+    if duel.rival is some(rival) { session.start(rival) }
+    if duel.friends is some(friends) { session.start_between(friends.swapped()) }
+  }
+
+  <div class="result" class.victory={duel.leader() is not none and not @is_defeat}>
     <div class="chorus" aria-hidden="true">
       for at, size in [2, 4, 6, 8, 6, 4, 2] key at {
         <span style.--order={at}>
-          <DollPicture
-            doll={Doll { size, color: Color.all[(at + 1) % 4] }}
-            is_open={duel.leader() == Seat.rival}
-          />
+          <DollPicture doll={Doll { size, color: Color.all[(at + 1) % 4] }} is_open={@is_defeat}/>
         </span>
       }
     </div>
     <h2 tabindex="-1" autofocus>
       match duel.leader() {
+        some(seat) if duel.friends is not none => "{duel.name(seat)} wins!"
         some(:you) => "You win!"
         some(:rival) => "{duel.name(:rival)} wins"
         none => "A draw"
       }
     </h2>
     <p class="summary">
-      "You finish with {@purses.you.with_noun("bead", "beads")} to {@purses.rival}."
+      beads = @purses.you.with_noun("bead", "beads")
+      if duel.friends is none {
+        "You finish with {beads} to {@purses.rival}."
+      } else {
+        "{duel.name(:you)} finishes with {beads}, and {duel.name(:rival)} with {@purses.rival}."
+      }
       if duel.ended_early() { " There weren't enough left on one side for another round." }
     </p>
-    <Ledger rounds={duel.past}/>
+    if duel.friends is some(friends) {
+      caption = "{friends.names.you}'s beads, round by round"
+      <Score friends={friends}/>
+      <p class="caption muted" aria-hidden="true">{caption}</p>
+      <Ledger rounds={duel.past} caption={caption}/>
+    } else {
+      <Ledger rounds={duel.past} caption="Your beads, round by round"/>
+    }
     <div class="row">
       <button on.click={session.leave(duel)}>"Choose another rival"</button>
-      <button class="primary" on.click={if duel.rival is some(rival) { session.start(rival) }}>
-        "Play again"
-      </button>
+      <button class="primary" on.click={play_again()}>"Play again"</button>
     </div>
   </div>
 }
 
-view Ledger(rounds: [Round]) {
+view Ledger(rounds: [Round], caption: Str) {
   live columns = [
     ("round", "Round"), ("sun", "Sun"), ("moon", "Moon"), ("star", "Star"), ("opening", "Opening"),
     ("total", "Total"),
   ].map(((field, label)) => data_table.column(field, label, sortable: false, numeric: true))
   live table = data_table.table(ledger(rounds), row => "{row.round}", @columns)
 
-  <data_table.Table table={@table} label="Your beads, round by round" class="ledger" cards={false}>
+  <data_table.Table table={@table} label={caption} class="ledger" cards={false}>
     view cell(row, field) {
       round = rounds.get(row.round - 1) else return
       if Mat.from_name(field) is some(mat) {
