@@ -19,6 +19,7 @@ var lifted: Curtain? = none
 
 pub live duel = @slot.value.duel
 pub live records = @slot.value.records
+pub live last_friends = @slot.value.last_friends
 pub live is_muted = @slot.value.is_muted
 pub live packing_to_restore = if @duel is some(now) { offer(@undo, now) } else { none }
 pub live packing = if @duel is some(now) { packing_in_view(now, @lifted) } else { none }

@@ -35,6 +35,7 @@ view Guide(on.close) {
       <Packing/>
       <Betting/>
     </div>
+    <PlayingAFriend/>
     <footer><button class="primary" on.click={on.close()}>"Got it"</button></footer>
   </Dialog>
 }
@@ -87,6 +88,27 @@ view Betting() {
     <p>
       "A stake was a " <b>"bluff"</b> " if its nest was weaker than the one it faced, "
       "whether it was called or folded. An equal or stronger nest makes it honest."
+    </p>
+  </section>
+}
+
+view PlayingAFriend() {
+  <section class="friends">
+    <h3>"Playing a friend"</h3>
+    <p>
+      "Two of you can duel on one device, by the same rules. You pack in turn, each behind a "
+      <b>"curtain"</b>
+      ", so pass the device and look away. Then you bet together at a shared table, "
+      "which shows only what you both know."
+    </p>
+    <p>
+      "On your move, " <b>"Look in secret"</b> " shows your own nests and the charts, for free. "
+      "You can move from there. It ends when you press " <b>"Hide"</b> ", when the move passes, "
+      "or when the betting ends."
+    </p>
+    <p>
+      "Each pair of names keeps a score of duels won. Once you've both sealed your first nests, "
+      "leaving before the last betting is over means that one of you gives up."
     </p>
   </section>
 }

@@ -27,3 +27,9 @@ test "the rules say what a bluff is" {
     "A stake was a bluff if its nest was weaker than the one it faced",
   )
 }
+
+test "the rules say how to play a friend" {
+  tab = open_tab("/")
+  tab.click("How to play")
+  expect tab.is_visible("Playing a friend") and tab.has_text(css("dialog"), "Look in secret")
+}

@@ -23,9 +23,9 @@ h1 em { color: var(--linen); font-weight: 400 }
 h2 { margin: 0.75rem 0 0; color: var(--gold); font: italic 1.35rem var(--font-heading) }
 .pitch { max-width: 40rem; margin: 0; font-size: 1.1rem }
 
-.rivals { display: grid; grid-template-columns: repeat(3, minmax(0, 16rem)); gap: 1rem }
+.rivals { display: grid; grid-template-columns: repeat(4, minmax(0, 16rem)); gap: 1rem }
 
-.rival {
+.rival, .friend {
   --portrait-size: 5.5rem;
   display: grid;
   justify-items: center;
@@ -40,8 +40,8 @@ h2 { margin: 0.75rem 0 0; color: var(--gold); font: italic 1.35rem var(--font-he
   transition: translate 150ms, border-color 150ms;
 }
 
-.rival:hover { translate: 0 -4px; border-color: var(--gold) }
-.rival strong { font: 700 1.3rem var(--font-heading) }
+:is(.rival, .friend):hover { translate: 0 -4px; border-color: var(--gold) }
+.rivals strong { font: 700 1.3rem var(--font-heading) }
 .temper { color: var(--gold); font-size: 0.75rem; letter-spacing: 0.12em; text-transform: uppercase }
 .habits { color: var(--muted-foreground); font-size: 0.9rem }
 .record { color: var(--gold); font-size: 0.85rem }
@@ -50,7 +50,7 @@ h2 { margin: 0.75rem 0 0; color: var(--gold); font: italic 1.35rem var(--font-he
   .pitch { font-size: 1rem }
   .rivals { grid-template-columns: 1fr; gap: 0.6rem }
 
-  .rival {
+  .rival, .friend {
     --portrait-size: 4.5rem;
     grid-template-columns: auto 1fr;
     justify-items: start;
@@ -59,5 +59,5 @@ h2 { margin: 0.75rem 0 0; color: var(--gold); font: italic 1.35rem var(--font-he
     text-align: start;
   }
 
-  .rival > :global(svg) { grid-row: span 4; align-self: center }
+  :is(.rival, .friend) > :global(svg) { grid-row: span 4; align-self: center }
 }

@@ -1,10 +1,11 @@
-// The first screen, where you choose a rival.
+// The first screen, where you choose a rival or a friend.
 import ../art/doll { DollPicture }
-import ../art/portrait { Portrait }
+import ../art/portrait { FriendsPortrait, Portrait }
 import ../rival/characters { Rival }
 import ../rules/dolls { Color, Doll, largest_size }
 import ../session
 import ./guide { GuideButton }
+import ./naming { Naming }
 
 table reputation(rival: Rival) -> (Str, Str) {
   :masha  => ("Gentle", "Packs in a hurry, loves to peek, and believes every stake.")
@@ -13,6 +14,8 @@ table reputation(rival: Rival) -> (Str, Str) {
 }
 
 pub view Welcome() {
+  var is_naming = false
+
   <main class="welcome">
     <div class="family" aria-hidden="true">
       for size in reverse 1..=largest_size {
@@ -40,7 +43,14 @@ pub view Welcome() {
           }
         </button>
       }
+      <button class="plain friend" aria-label="Play a friend" on.click={@is_naming = true}>
+        <FriendsPortrait/>
+        <strong>"Play a friend"</strong>
+        <span class="temper">"Face to face"</span>
+        <span class="habits">"Pass one device between you, and try to keep a straight face."</span>
+      </button>
     </div>
     <GuideButton/>
+    if @is_naming { <Naming on.close={@is_naming = false}/> }
   </main>
 }
