@@ -46,11 +46,12 @@ The finer points:
 - The second half of a double click never lifts a curtain or makes a move.
 - Each pair of names has a score of duels won, whatever their order or capitals. It shows with the result, and when those names are entered. A draw adds nothing, and your record against the rivals isn't touched. "Play again" swaps who starts.
 - Leaving counts as nothing until both have sealed their first nests. After the duel's last betting, its true result counts. In between, one of them has to give up, which is a win for the other.
+- If they ask to leave during a showdown that might end the duel early, it skips ahead first, so that the question gives no hidden doll away.
 
 ## Limits
 
 - A save that can't be read takes your record with it. The page starts afresh, and says nothing. Only a damaged or edited save does that.
-- The developer tools can show the rival's nests, since they're in the save. Hiding them would take a server.
+- The developer tools can show a rival's or a friend's nests, since they're in the save. Hiding them would take a server.
 
 ## The rules that it keeps
 
@@ -82,9 +83,16 @@ The beads and the turns:
 
 The save:
 
-- **A duel in which you've sealed your nests goes on your record exactly once,** when it's finished or left, unless it ends in a draw. Nothing else adds to the record. Leaving it before its last betting is over is a loss.
+- **A duel against a rival in which you've sealed your nests goes on your record exactly once,** when it's finished or left, unless it ends in a draw. Nothing else adds to the record. Leaving it before its last betting is over is a loss.
 - **A win or a loss is never taken away** once its last bet has been made, even if you leave before the result.
-- A move changes nothing unless the saved duel is the one that it was chosen for. Starting a duel never replaces one that's under way, and leaving ends only the one that you were asked about, and only while it counts as it did when you were asked. The question's words are only tested. Duels are told apart by the rival's first three nests.
+- A move changes nothing unless the saved duel is the one that it was chosen for. Starting a duel never replaces one that's under way, and leaving ends only the one that you were asked about, and only while it counts as it did when you were asked. The question's words are only tested. Duels are told apart by their first deal.
+
+Two friends:
+
+- The rules above for dolls, beads and turns hold for both. Whoever starts the round packs first, each bets with just the nests that they sealed, and no rival moves.
+- **A round is drawn from no hidden doll,** unless it's in its owner's secret look. Whatever one friend has hidden, the shared table and the other's look are given the same to draw. A hand is given out for packing only while its curtain is lifted.
+- A step leaves a curtain lifted just when its owner is still packing, or still has to move. That it isn't lifted again at their next go, or in another tab, is only tested.
+- **A duel in which both have sealed goes on their score exactly once,** when it's finished or left, unless it's a draw. It goes on no other score or record. It's a win for the one with more beads, or for the one who didn't give up. Which spellings count as one name is only tested.
 
 The proofs stop at the functions that the page calls, and say nothing of what it draws or how the browser saves. They're about calls that return: dealing and the rival's packing try again until they succeed, and that they do is only tested.
 
@@ -99,6 +107,8 @@ A saved duel is checked when it's read, and the whole save is set aside if it br
 - That Uncle Grisha packs a lone 7 or 8 in at least 100 of 400 deals, twice as often as Baba Zoya, and that neither the mat nor the outer dolls say where.
 - How else the rivals pack and bet, how far your stakes move their trust, and that Baba Zoya beats the other two over 400 rounds each.
 - That the table gives none of the rival's hidden dolls away. Its words, dolls and charts are compared for two different fillings.
+- That the shared table and a friend's look read the same for different hidden dolls, and that a double click lifts no curtain and makes no move.
+- Which names are refused.
 - That your charts follow the list of fillings, and that "Who could be hiding?" lights up just the dolls that are in one.
 - That no button in a tab that has fallen behind changes a newer duel.
 - That the purses and a mat are in view on your move, in 16 sizes of window, with phones both ways up.
@@ -116,9 +126,12 @@ The heights of the chart's bars are an estimate, which supposes that a packer li
 | rules/proofs/ | The lemmas that show that no filling is missed |
 | rival/ | The three characters: how they pack, weigh a nest, bet, remember and talk |
 | duel.stet | A duel of four rounds, and the one function that changes it |
+| friends.stet | Two friends' names |
+| curtain.stet | Whose curtain can be lifted, and for how long |
+| vantage.stet | What a round is drawn from: the shared table, or one player's sight |
 | saved.stet | What's saved, and the rules for changing it |
 | undo.stet | What "Undo" would put back, and when it's offered |
-| session.stet | Keeps the save in the browser's storage, and the undo in the tab |
+| session.stet | Keeps the save in the browser's storage, and the undo and the curtains in the tab |
 | art/, screens/ | The drawings and the screens, each with its own styles |
 
 The page uses Stet's look, dialog, tooltips, shortcuts, icons and data table, and the drag helper of extra/sortable. It leaves out `Sortable` itself, because a doll's size decides her place in a nest, and a gap that followed the pointer would mislead. It leaves out toasts, because the mat or the bar at the foot of the table already says what has happened.

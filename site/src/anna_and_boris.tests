@@ -36,12 +36,14 @@ pub fn earlier_rounds(count: Size) -> List<Round> {
 }
 
 pub fn duel_of(stage: Stage, rounds_before: Size = 0, friends: Friends? = none) -> Duel {
-  json.decode<Duel>(json.fill(
-    `{"friends": ?, "stage": ?, "past": ?}`,
-    friends else named("Anna", "Boris"),
-    stage,
-    earlier_rounds(rounds_before),
-  ))
+  json.decode<Duel>(
+    json.fill(
+      `{"friends": ?, "stage": ?, "past": ?}`,
+      friends else named("Anna", "Boris"),
+      stage,
+      earlier_rounds(rounds_before),
+    )
+  )
 }
 
 pub fn open_duel(stage: Stage, rounds_before: Size = 0, friends: Friends? = none) -> BrowserTab {

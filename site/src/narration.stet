@@ -58,7 +58,10 @@ pub fn outcome(vantage: Vantage) -> Text {
   beads = gain.abs().with_noun("bead", "beads")
   if vantage.you is none {
     names = vantage.names
-    if gain == 0 { return "{names.you} and {names.rival} broke even this round." }
+    if gain == 0 {
+      return "{names.you} and {names.rival} broke even this round."
+    }
+
     return "{if gain > 0 { names.you } else { names.rival }} is up {beads} this round."
   }
 

@@ -178,7 +178,10 @@ pub fn Saved.start_between(edit self, friends: Friends, seed: u64) {
   claim if old @duel is some(was) and was.stage is not :over {
     identical(self, old self)
   } else {
-    @duel is some(now) and now.friends == friends and now.past.is_empty() and @last_friends == friends
+    @duel is some(now)
+      and now.friends == friends
+      and now.past.is_empty()
+      and @last_friends == friends
   }
 
   if @duel is some(current) and current.stage is not :over { return }
@@ -226,8 +229,13 @@ pub fn Saved.leave(edit self, shown: Duel, quitter: Seat, seed: u64) {
       @wins.get_or_insert(friends.win_for(quitter.other()), 0) += 1
     }
     :true_result => {
+      spec was = current
       @apply(:reveal_all, seed)
       @apply(:go_on, seed)
+      prove @duel is some(now) and now.stage is :over and now.friends == was.friends
+      prove if was.stage is :playing(round) and @duel is some(now) {
+        every seat: Seat { now.purses().at(seat) == beads_due(round, seat) }
+      }
     }
   }
 

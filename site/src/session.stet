@@ -26,10 +26,19 @@ pub live packing = if @duel is some(now) { packing_in_view(now, @lifted) } else 
 live curtain = if @duel is some(now) { curtain_in(now) } else { none }
 
 // The friend whose curtain is lifted.
-pub live viewer = if @duel is some(now) and is_lifted_in(now, @lifted) { @lifted?.owner } else { none }
+pub live viewer = if @duel is some(now) and is_lifted_in(now, @lifted) {
+  @lifted?.owner
+} else {
+  none
+}
 
 // The curtain that's waiting to be lifted.
-pub live closed_curtain = if @viewer is none and (@curtain?.secret == Secret.packing or @curtain == @look_asked_for) { @curtain } else { none }
+pub live closed_curtain = if @viewer is none
+    and (@curtain?.secret == Secret.packing or @curtain == @look_asked_for) {
+  @curtain
+} else {
+  none
+}
 
 // Otherwise the offer would come back if another tab moved a doll away and back again.
 fn forget_stale_undo() {

@@ -73,7 +73,10 @@ pub fn Round.shared(self) -> Shared {
 
   Shared {
     betting: @betting,
-    nests: Both { you: per_mat(mat => @glimpse(:you, mat)), rival: per_mat(mat => @glimpse(:rival, mat)) },
+    nests: Both {
+      you: per_mat(mat => @glimpse(:you, mat)),
+      rival: per_mat(mat => @glimpse(:rival, mat)),
+    },
   }
 }
 

@@ -9,7 +9,11 @@ pub view CurtainScreen(curtain: Curtain, name: Str, other_name: Str) {
     <div class="notice">
       <h2 tabindex="-1" autofocus>"Pass the device to {name}"</h2>
       <p>
-        if curtain.secret is :packing { "It's time to pack. " } else { "It's time for a secret look. " }
+        if curtain.secret is :packing {
+          "It's time to pack. "
+        } else {
+          "It's time for a secret look. "
+        }
         "No peeking, {other_name}!"
       </p>
       <div class="row">

@@ -26,7 +26,11 @@ pub view DuelScreen(duel: Duel) {
     if duel.friends is not none and press.click_count == 2 { session.ignore_double_click() }
   }
 
-  <main class="duel" class.in-round={duel.stage is :playing(_) and session.closed_curtain is none} on.mousedown={notice_double_click(event)}>
+  <main
+    class="duel"
+    class.in-round={duel.stage is :playing(_) and session.closed_curtain is none}
+    on.mousedown={notice_double_click(event)}
+  >
     <header>
       if duel.rival is some(rival) {
         <Portrait rival={rival} mood={@occasion.mood}/>
@@ -44,12 +48,23 @@ pub view DuelScreen(duel: Duel) {
       <Scoreboard duel={duel}/>
     </header>
     if session.closed_curtain is some(curtain) {
-      <CurtainScreen key={curtain} curtain={curtain} name={duel.name(curtain.owner)} other_name={duel.name(curtain.owner.other())}/>
+      <CurtainScreen
+        key={curtain}
+        curtain={curtain}
+        name={duel.name(curtain.owner)}
+        other_name={duel.name(curtain.owner.other())}
+      />
     } else if session.packing is some(packing) {
       opponent = if session.viewer is some(seat) { duel.name(seat.other()) } else { "your rival" }
       <PackingScreen packing={packing} opponent={opponent}/>
-    } else if duel.stage is :playing(round) and vantage_on(duel, session.viewer is not none) is some(vantage) {
-      <RoundScreen key={session.viewer is none} round={round} vantage={vantage} is_last={duel.is_decided()}/>
+    } else if duel.stage is :playing(round)
+        and vantage_on(duel, session.viewer is not none) is some(vantage) {
+      <RoundScreen
+        key={session.viewer is none}
+        round={round}
+        vantage={vantage}
+        is_last={duel.is_decided()}
+      />
     } else if duel.stage is :over {
       <ResultScreen duel={duel}/>
     }

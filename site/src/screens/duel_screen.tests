@@ -1,4 +1,6 @@
 import test_tabs { BoundingBox, BrowserTab, css, wait }
+import ../anna_and_boris { anna_packing, open_duel, played, press }
+import ../friends { named }
 import ../duel { Stage }
 import ../rules/betting { Move }
 import ../rules/helpers { packed }
@@ -7,7 +9,7 @@ import ../rules/places { Both, Mat }
 import ../rules/round { Round }
 import ../scenes {
   Screen, duel_at, finished_round, open_after, open_at, open_packing, purses, round_after, save,
-  save_duel,
+  save_duel, storage_key,
 }
 
 with test_tabs
@@ -261,4 +263,65 @@ test "the rival is sour after losing a round, and pleased after winning one" {
   expect tab.texts(css(".speech")) == ["Enjoy them while you hold them."]
   save(tab, :playing(finished_round(40, [:stake(:moon, 3), :call, :pass, :pass])))
   expect tab.texts(css(".speech")) == ["As I counted."]
+}
+
+// No words touch others in the same part of the page, or are cut off.
+fn are_words_apart(tab: BrowserTab) -> Bool {
+  ["header", ".pair", ".prompt"].all(part => {
+    words = css("{part} :is(h1, h2, p, button, .caption)")
+    boxes = tab.bounding_boxes(words)
+      .map(box => BoundingBox { ..box, y: box.y + 2.0, height: box.height - 4.0 })
+    boxes.all(box => boxes.count(other => box.overlaps(other)) == 1)
+      and not tab.overflows_horizontally(words)
+  })
+}
+
+test "on a phone, friends with long names begin each move with all that they need in view" {
+  set_time_limit(5m)
+  (width, height) = each((360, 640), (667, 375))
+  tab = open_duel(:playing(played([])), friends: named("Wilhelmina W", "Maximilian M"))
+  tab.resize(width, height)
+  wait(1s)
+  var cramped = List<Text>()
+  for move in [
+    "Open Sun",
+    "Stake 5 on Star",
+    "Open Star",
+    "Call 5",
+    "Open Star",
+    "Stake 3 on Moon",
+    "Fold",
+    "Pass",
+    "Pass, and show down",
+  ] {
+    look = tab.bounding_box("Look in secret")
+    is_in_view = look.y + look.height <= F64(height) and Mat.all.any(mat => can_play_on(tab, mat))
+    if not is_in_view { cramped.push("out of view before {move}") }
+    if not are_words_apart(tab) { cramped.push("words touch before {move}") }
+    press(tab, [move])
+  }
+
+  press(tab, ["Skip ahead"])
+  expect cramped == [] and are_words_apart(tab)
+}
+
+test "even the widest names leave both purses in a phone's window" {
+  set_time_limit(120s)
+  tab = open_duel(
+    each(anna_packing(), Stage.playing(played([]))),
+    friends: named("W".repeat(12), "M".repeat(12)),
+  )
+  tab.resize(320, 568)
+  expect not tab.overflows_horizontally(css("html, .scoreboard"))
+}
+
+test "a save from before friends could play keeps its waiting stake and its record" {
+  tab = open_after([:pass, :stake(:moon, 3)])
+  saved = tab.stored(:local, storage_key) else panic("nothing is saved")
+  records = `"records":[["zoya",{"won":2,"lost":1}]],"is_muted"`
+  tab.store(:local, storage_key, saved.replace(`"is_muted"`, records))
+  tab.reload()
+  expect tab.is_enabled("Call 3")
+  press(tab, ["Leave the duel", "Leave"])
+  expect tab.has_text("Play Baba Zoya", "You've won 2 and lost 2")
 }

@@ -21,6 +21,7 @@
 .pair.folded:not(.spotlit) { filter: brightness(0.8) }
 
 p { margin: 0 }
+.friendly p { overflow-wrap: anywhere }
 .pair > :global(h2) { grid-area: name }
 .owner { grid-area: owner; color: var(--linen-faint); font-size: 0.8rem; text-align: end }
 .theirs { grid-area: theirs; padding-top: 0.7rem }
@@ -147,6 +148,7 @@ p { margin: 0 }
       "theirs stakes yours moves" 1fr / minmax(0, 3fr) minmax(6.6rem, 2fr) minmax(0, 3fr) 10rem;
   }
 
+  .friendly { --prompt-room: 4.8rem }
   .shared > :global(h2) { justify-self: center }
   .shared .lineup { padding: 0.3rem 0 0; border: 0 }
   .owner { margin: 0; text-align: start }

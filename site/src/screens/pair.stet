@@ -1,4 +1,5 @@
-// One mat during the betting: the far nest, the pot, the near nest, and what can be done about them.
+// One mat during the betting: the far nest, the pot, the near nest, and what can be done about
+// them.
 import icons { Icon }
 import ../art/beads { Pile }
 import ../art/cloth { Cloth }
@@ -57,7 +58,11 @@ pub view Pair(vantage: Vantage, mat: Mat, is_spotlit: Bool) {
         <p class="bluff">
           if vantage.you is none {
             "{vantage.names.at(seat)}'s bluff worked!"
-          } else if seat == :you { "Your bluff worked!" } else { "You were bluffed!" }
+          } else if seat == :you {
+            "Your bluff worked!"
+          } else {
+            "You were bluffed!"
+          }
         </p>
       }
     </div>
@@ -108,7 +113,8 @@ view Stakes(pot: Pot, vantage: Vantage) {
   <div class="stakes">
     if pot.ending is some(ending) {
       // A stamp gives your gain, or that of the friend whom it names.
-      gain = pot.gain(vantage.you else if ending is :folded(seat) | :won(seat) { seat } else { :you })
+      gain =
+        pot.gain(vantage.you else if ending is :folded(seat) | :won(seat) { seat } else { :you })
       beads = if gain < 0 { "−{-gain}" } else { "+{gain}" }
       <p class="verdict" class.won={gain > 0} class.lost={gain < 0}>
         match ending {
@@ -144,7 +150,9 @@ view Offers(vantage: Vantage, mat: Mat) {
 view Answers(vantage: Vantage, mat: Mat) {
   <OpenButton vantage={vantage} mat={mat}/>
   <MoveButton vantage={vantage} move={:fold} class="fold">"Fold"</MoveButton>
-  <MoveButton vantage={vantage} move={:call} class="call">"Call {vantage.shared.betting.to_call()}"</MoveButton>
+  <MoveButton vantage={vantage} move={:call} class="call">
+    "Call {vantage.shared.betting.to_call()}"
+  </MoveButton>
 }
 
 view OpenButton(vantage: Vantage, mat: Mat) {

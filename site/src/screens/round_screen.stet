@@ -92,9 +92,13 @@ pub view RoundScreen(round: Round, vantage: Vantage, is_last: Bool) {
         <button on.click={session.commit_to(:reveal_all)}>"Skip ahead"</button>
       } else {
         if vantage.sight is none {
-          <button on.click={session.ask_to_look()}><Icon name={icons.eye}/> "Look in secret"</button>
+          <button on.click={session.ask_to_look()}>
+            <Icon name={icons.eye}/> "Look in secret"
+          </button>
         } else if vantage.you is none {
-          <button class="primary" on.click={session.hide()}><Icon name={icons.eye_off}/> "Hide"</button>
+          <button class="primary" on.click={session.hide()}>
+            <Icon name={icons.eye_off}/> "Hide"
+          </button>
         }
         <button
           key={vantage.player()}

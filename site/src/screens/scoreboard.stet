@@ -7,8 +7,8 @@ pub view Scoreboard(duel: Duel) {
   live purses = duel.purses()
 
   <div class="scoreboard">
-    <p class="purse">{duel.name(:rival)} <b>{@purses.rival}</b></p>
+    <p class="purse"><bdi>{duel.name(:rival)}</bdi> <b>{@purses.rival}</b></p>
     <Abacus left={@purses.rival} right={@purses.you} total={2 * starting_beads}/>
-    <p class="purse">{duel.name(:you)} <b>{@purses.you}</b></p>
+    <p class="purse"><bdi>{duel.name(:you)}</bdi> <b>{@purses.you}</b></p>
   </div>
 }
