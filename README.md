@@ -37,11 +37,13 @@ The finer points, which the brief leaves open:
 
 1. **Names.** The last pair is offered, in the order of their last duel. Spaces at the ends are dropped, and a blank becomes "Player 1" or "Player 2". A name over 12 characters is refused, and so are two that are the same ignoring capitals. An accented letter or an emoji is one character. The first player starts rounds one and three.
 2. **Packing.** Whoever starts the round packs first. Each packing begins behind a curtain, "Pass the device to Anna", until she presses "I'm Anna". Sealing is final, and neither packer sees any of the other's dolls.
-3. **The shared table** shows only what both know, and a nest's strength once it's open all the way. The first player keeps the near side, which is the right on a phone. Every move can be made here.
+3. **The shared table** shows only what both know. While they bet, each nest has "Could be 9–47" by its owner's name: the lowest and highest strength that it could still have. Once it's open all the way, it has its strength instead. The first player keeps the near side, which is the right on a phone. Every move can be made here.
 4. **"Look in secret"** is free, for whoever must move or answer. After their curtain they see the table as they would against a rival, and can move from there. The shared table returns when they press "Hide", when the move passes to the other player, or when the betting ends.
 
 The finer points:
 
+- **A range at the shared table can be wider than the one in a secret look.** The look also rules out the looker's own hidden dolls, so its range would give them away: "Could be 4–7" on a red 2 would become "Strength 4" just when the looker held the red 1. The shared table goes only by the dolls on show, and gives the narrowest range that covers whatever that look might say.
+- A range whose ends are the same reads "Strength 4", though the nest can still be opened. Ranges are free, and only opening a doll changes them. A folded mat keeps its ranges, and they all go when the betting ends.
 - A curtain is lifted in one tab only, and only for that packing or look, even if another tab plays on. A reload or a new tab resumes at the curtain during packing, and at the shared table during betting.
 - The second half of a double click never lifts a curtain or makes a move.
 - Each pair of names has a score of duels won, whatever their order or capitals. It shows with the result, and when those names are entered. A draw adds nothing, and your record against the rivals isn't touched. "Play again" swaps who starts.
