@@ -18,14 +18,31 @@ pub fn anna_packing() -> Stage { :packing_first(Packing(annas().hand), boriss().
 pub fn boris_packing() -> Stage { :packing(Packing(boriss().hand), annas()) }
 
 // The round after these moves, which Anna starts with this many beads.
-pub fn played(moves: [Move], beads: Beads = 40, hers: Packed? = none) -> Round {
-  packs = Both { you: hers else annas(), rival: boriss() }
+pub fn played(
+  moves: [Move],
+  beads: Beads = 40,
+  hers: Packed? = none,
+  his: Packed? = none,
+) -> Round {
+  packs = Both { you: hers else annas(), rival: his else boriss() }
   var round = Round(packs, Both { you: beads, rival: 80 - beads }, :you)
   for move in moves {
     expect round.play(round.betting.to_move() else panic("it's over"), move)
   }
 
   round
+}
+
+// A new round in which neither holds any of the other's colors. Her strengths are 29, 26 and 4, and
+// his are 37, 18 and 14.
+pub fn colors_apart(hers: Packed? = none, his: Packed? = none) -> Stage {
+  :playing(
+    played(
+      [],
+      hers: hers else packed("r8 r6 b5 r3 b2", "b7 b6 r4 b3", "r2"),
+      his: his else packed("y8 y7 y5 g4 y3 g2", "g6 g5 y2", "g7"),
+    )
+  )
 }
 
 // Finished rounds, the last of which leaves Anna ahead by 45 to 35.

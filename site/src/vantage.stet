@@ -2,6 +2,7 @@
 import ./duel { Duel }
 import ./rules/betting { Move }
 import ./rules/places { Both, Mat, Seat }
+import ./rules/ranges { StrengthRange, strength_range }
 import ./rules/sight { Shared, Sight }
 
 // `sight` is what one player alone may see, and the shared table has none. `you` is the player
@@ -56,3 +57,10 @@ pub fn Vantage.near(self) -> Seat { @sight?.seat else :you }
 pub fn Vantage.player(self) -> Seat { @you else @shared.betting.to_move() else :you }
 
 pub fn Vantage.allows(self, move: Move) -> Bool { @shared.allows(@player(), move) }
+
+// The range that stands by this nest's owner at the shared table.
+pub fn Vantage.range(self, owner: Seat, mat: Mat) -> StrengthRange? {
+  if @sight is not none or @shared.betting.phase is :showdown { return none }
+  if @shared.nests.at(owner).at(mat).is_complete { return none }
+  strength_range(@shared.nests, owner, mat)
+}

@@ -1,5 +1,5 @@
 import test_tabs { BoundingBox, BrowserTab, css, wait }
-import ../anna_and_boris { anna_packing, open_duel, played, press }
+import ../anna_and_boris { anna_packing, colors_apart, open_duel, played, press }
 import ../friends { named }
 import ../duel { Stage }
 import ../rules/betting { Move }
@@ -303,6 +303,64 @@ test "on a phone, friends with long names begin each move with all that they nee
 
   press(tab, ["Skip ahead"])
   expect cramped == [] and are_words_apart(tab)
+}
+
+// Each line that has a range is whole, on its mat, and touches no doll, button or other words.
+fn are_ranges_clear(tab: BrowserTab) -> Bool {
+  lines = css(".pair p:has(.could-be)")
+  ranges = tab.bounding_boxes(lines)
+  cloths = tab.bounding_boxes(css(".pair"))
+  parts = tab.bounding_boxes(css(".pair :is(h2, p, .doll, .lid, .tag, .heap, .caption, button)"))
+  ranges.size >= 5
+    and not tab.overflows_horizontally(lines)
+    and ranges.all(
+      range => parts.count(part => touches(range, part)) == 1
+        and cloths.any(
+          cloth => cloth.x <= range.x and range.x + range.width <= cloth.x + cloth.width
+        )
+    )
+}
+
+// What's wrong with the shared table as a move begins, in a window of this size.
+fn faults_in(tab: BrowserTab, width: Int, height: Int) -> List<Text> {
+  var faults = List<Text>()
+  look = tab.bounding_box("Look in secret")
+  is_in_view = look.y + look.height <= F64(height) and Mat.all.any(mat => can_play_on(tab, mat))
+  if not is_in_view { faults.push("out of view at {width} by {height}") }
+  if not are_ranges_clear(tab) { faults.push("a range is cramped at {width} by {height}") }
+  faults
+}
+
+test "the ranges can be read beside long names, and each move begins with what it needs in view" {
+  set_time_limit(5m)
+  (width, height) = each((360, 640), (667, 375), (1366, 768))
+  tab = open_duel(colors_apart(), friends: named("Wilhelmina W", "Maximilian M"))
+  tab.resize(width, height)
+  wait(1s)
+  expect faults_in(tab, width, height) == []
+  for move in ["Open Sun", "Open Moon", "Open Star", "Stake 3 on Moon", "Open Moon", "Fold"] {
+    press(tab, [move])
+    wait(1s)
+    expect faults_in(tab, width, height) == []
+  }
+}
+
+test "so it is with the shortest names and the widest, in a window of any size" {
+  set_time_limit(5m)
+  length = each(1, 12)
+  tab = open_duel(colors_apart(), friends: named("W".repeat(length), "M".repeat(length)))
+  var faults = List<Text>()
+  for moves in [["Open Sun", "Open Sun"], ["Open Star", "Stake 5 on Star"]] {
+    press(tab, moves)
+    wait(1s)
+    for (width, height) in windows {
+      tab.resize(width, height)
+      wait(100ms)
+      faults += faults_in(tab, width, height)
+    }
+  }
+
+  expect faults == []
 }
 
 test "even the widest names leave both purses in a phone's window" {

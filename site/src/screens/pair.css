@@ -30,9 +30,16 @@ p { margin: 0 }
 .owner b, .own-strength b, .pot b { color: var(--linen-ink); font-size: 1.25rem }
 
 /* The shared table has no chart, and treats both nests alike. */
-.shared { grid-template: "name" auto "owner" 2rem "theirs" 1fr "stakes" auto "yours" 1fr "strength" 2rem "moves" 2.6rem / minmax(0, 1fr) }
+.shared { grid-template: "name" auto "owner" var(--line-room) "theirs" 1fr "stakes" auto "yours" 1fr "strength" var(--line-room) "moves" 2.6rem / minmax(0, 1fr) }
 .shared .owner { margin: 0; font-size: 0.85rem; text-align: center }
 .shared .lineup { padding-top: 0.5rem }
+
+/* A range may go below its owner's name, and stays clear of an opened doll's lifted head. */
+.shared { --line-room: 2rem }
+.shared:has(.could-be) { --line-room: minmax(2rem, auto) }
+.shared p:has(.could-be) { margin-bottom: 0.2rem; line-height: 1.15 }
+.could-be { white-space: nowrap }
+.could-be strong { color: var(--linen-ink); font-size: 1.05rem; line-height: 1 }
 
 .own-strength small { margin-left: 0.5rem; color: inherit; font-size: 0.72rem }
 .place { transition: opacity 400ms }
@@ -117,6 +124,8 @@ p { margin: 0 }
   }
 
   .shared :is(.owner, .own-strength) { font-size: 0.8rem; line-height: 1.1 }
+  /* If a range wrapped only as it changed, it could push the mat's buttons out of view. */
+  .could-be { display: block }
   .owner { margin-left: 0.3rem; font-size: 0.7rem; line-height: 1 }
   .theirs { padding-top: 0.4rem }
   .yours { align-self: stretch; padding-left: 0.4rem; border-left: 1px dashed #b79f7c }
@@ -127,6 +136,13 @@ p { margin: 0 }
   .moves { gap: 0.4rem; margin-top: 0.1rem }
   .moves .open :global(svg) { display: block }
   .moves .stake { width: 2.5rem; min-height: 2.3rem }
+}
+
+/* The smallest phones keep that layout sideways, with just room for a mat above friends' buttons. */
+@media (max-width: 559px) and (max-height: 360px) {
+  .shared { --prompt-room: 6.4rem }
+  .shared:has(.could-be) { --doll-unit: 2.4px; padding-block: 0.4rem 0.5rem }
+  .shared:has(.could-be) .stakes { height: 1.6rem }
 }
 
 /* If it's held sideways, each mat is one low strip, with its buttons at the end. */

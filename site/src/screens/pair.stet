@@ -9,6 +9,7 @@ import ../rules/betting { Move, Pot, opening_price, stake_sizes }
 import ../rules/dolls { Doll }
 import ../rules/nest { strength }
 import ../rules/places { Mat }
+import ../rules/ranges { StrengthRange }
 import ../rules/sight { Glimpse }
 import ../session
 import ../vantage { Vantage }
@@ -31,7 +32,9 @@ pub view Pair(vantage: Vantage, mat: Mat, is_spotlit: Bool) {
   >
     <p class="owner">
       "{vantage.names.at(vantage.near().other())}'s nest"
-      if vantage.sight is none { <OpenStrength glimpse={@far}/> }
+      if vantage.sight is none {
+        <SharedStrength glimpse={@far} range={vantage.range(:rival, mat)}/>
+      }
     </p>
     <div class="lineup theirs"><NestOnShow glimpse={@far}/></div>
     if vantage.sight is some(sight) { <Gauge sight={sight} mat={mat}/> }
@@ -46,7 +49,10 @@ pub view Pair(vantage: Vantage, mat: Mat, is_spotlit: Bool) {
       </p>
     } else {
       <div class="lineup yours"><NestOnShow glimpse={@near}/></div>
-      <p class="own-strength">"{vantage.names.you}'s nest" <OpenStrength glimpse={@near}/></p>
+      <p class="own-strength">
+        "{vantage.names.you}'s nest"
+        <SharedStrength glimpse={@near} range={vantage.range(:you, mat)}/>
+      </p>
     }
     // Each friend gets new buttons, so a second press of one can't move for the other.
     <div class="moves" key={vantage.player()}>
@@ -69,8 +75,19 @@ pub view Pair(vantage: Vantage, mat: Mat, is_spotlit: Bool) {
   </Cloth>
 }
 
-view OpenStrength(glimpse: Glimpse) {
-  if glimpse.is_complete { ": " <b>{strength(glimpse.dolls)}</b> }
+view SharedStrength(glimpse: Glimpse, range: StrengthRange?) {
+  if glimpse.is_complete {
+    ": " <b>{strength(glimpse.dolls)}</b>
+  } else if range is some(possible) {
+    ": "
+    <span class="could-be">
+      if possible.lowest == possible.highest {
+        "Strength " <strong>{possible.lowest}</strong>
+      } else {
+        "Could be " <strong>"{possible.lowest}–{possible.highest}"</strong>
+      }
+    </span>
+  }
 }
 
 fn has_been_opened(glimpse: Glimpse, depth: Int) -> Bool {
