@@ -102,6 +102,11 @@ view PlayingAFriend() {
       "which shows only what you both know."
     </p>
     <p>
+      "While you bet, " <b>"Could be"</b> " gives the lowest and highest strength that each nest "
+      "could still have, for free. It goes only by the dolls on show. A secret look also rules out "
+      "your own hidden dolls, so its range can be narrower."
+    </p>
+    <p>
       "On your move, " <b>"Look in secret"</b> " shows your own nests and the charts, for free. "
       "You can move from there. It ends when you press " <b>"Hide"</b> ", when the move passes, "
       "or when the betting ends."

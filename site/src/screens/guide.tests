@@ -33,3 +33,9 @@ test "the rules say how to play a friend" {
   tab.click("How to play")
   expect tab.is_visible("Playing a friend") and tab.has_text(css("dialog"), "Look in secret")
 }
+
+test "the rules say what the shared table's ranges are" {
+  tab = open_tab("/")
+  tab.click("How to play")
+  expect tab.has_text(css("dialog .friends"), "Could be gives the lowest and highest strength")
+}
