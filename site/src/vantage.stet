@@ -2,7 +2,7 @@
 import ./duel { Duel }
 import ./rules/betting { Move }
 import ./rules/places { Both, Mat, Seat }
-import ./rules/ranges { StrengthRange, strength_range }
+import ./rules/ranges { StrengthRange, strength_range, the_truth_is_in_range }
 import ./rules/sight { Shared, Sight }
 
 // `sight` is what one player alone may see, and the shared table has none. `you` is the player
@@ -60,7 +60,29 @@ pub fn Vantage.allows(self, move: Move) -> Bool { @shared.allows(@player(), move
 
 // The range that stands by this nest's owner at the shared table.
 pub fn Vantage.range(self, owner: Seat, mat: Mat) -> StrengthRange? {
+  claim result is none or result == strength_range(@shared.nests, owner, mat)
+
   if @sight is not none or @shared.betting.phase is :showdown { return none }
   if @shared.nests.at(owner).at(mat).is_complete { return none }
   strength_range(@shared.nests, owner, mat)
+}
+
+// A nest has a range just while friends bet at the shared table and it isn't open all the way, and
+// its true strength is within it.
+pub proof fn shows_true_ranges(duel: Duel, is_looking: Bool, owner: Seat, mat: Mat) {
+  claim if duel.stage is :playing(round)
+      and vantage_on(duel, is_looking) is some(vantage)
+      and vantage.range(owner, mat) returns shown {
+    is_due = duel.friends is not none
+      and not is_looking
+      and round.betting.phase is not :showdown
+      and not round.glimpse(owner, mat).is_complete
+    if shown is some(range) {
+      is_due and range.lowest <= round.strengths(mat).at(owner) <= range.highest
+    } else {
+      not is_due
+    }
+  }
+
+  if duel.stage is :playing(round) { the_truth_is_in_range(round, owner, mat) }
 }
