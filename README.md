@@ -93,6 +93,9 @@ Two friends:
 
 - The rules above for dolls, beads and turns hold for both. Whoever starts the round packs first, each bets with just the nests that they sealed, and no rival moves.
 - **A round is drawn from no hidden doll,** unless it's in its owner's secret look. Whatever one friend has hidden, the shared table and the other's look are given the same to draw. A hand is given out for packing only while its curtain is lifted.
+- **A nest's true strength is always within its range at the shared table.** A nest has a range just while friends bet there and it isn't open all the way. It's worked out from the dolls on show, and nothing else.
+- **Opening a doll never widens any of those ranges,** and no other move changes one.
+- Each end of a range is the strength of a filling that fits, uses no doll on show, and passes a count of the room that's left for the other hidden dolls. That a whole deal can always be found for such a filling is only tested.
 - A step leaves a curtain lifted just when its owner is still packing, or still has to move. That it isn't lifted again at their next go, or in another tab, is only tested.
 - **A duel in which both have sealed goes on their score exactly once,** when it's finished or left, unless it's a draw. It goes on no other score or record. It's a win for the one with more beads, or for the one who didn't give up. Which spellings count as one name is only tested.
 
@@ -110,6 +113,8 @@ A saved duel is checked when it's read, and the whole save is set aside if it br
 - How else the rivals pack and bet, how far your stakes move their trust, and that Baba Zoya beats the other two over 400 rounds each.
 - That the table gives none of the rival's hidden dolls away. Its words, dolls and charts are compared for two different fillings.
 - That the shared table and a friend's look read the same for different hidden dolls, and that a double click lifts no curtain and makes no move.
+- That the shared table's ranges are as narrow as they can be. They're compared with a search of every layout, on 90 tables. That each covers the range in the secret look is checked through five rounds.
+- That each range stands by its owner's name, touches nothing else, and leaves the purses, a mat and "Look in secret" in view, in 19 sizes of window.
 - Which names are refused.
 - That your charts follow the list of fillings, and that "Who could be hiding?" lights up just the dolls that are in one.
 - That no button in a tab that has fallen behind changes a newer duel.
@@ -125,7 +130,7 @@ The heights of the chart's bars are an estimate, which supposes that a packer li
 | In site/src | What it has |
 |-|-|
 | rules/ | Dolls, nests, packing, betting, a round, and what each player can see and guess |
-| rules/proofs/ | The lemmas that show that no filling is missed |
+| rules/proofs/ | The lemmas that show that no filling is missed, and that a range holds the truth and never widens |
 | rival/ | The three characters: how they pack, weigh a nest, bet, remember and talk |
 | duel.stet | A duel of four rounds, and the one function that changes it |
 | friends.stet | Two friends' names |

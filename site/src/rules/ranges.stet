@@ -154,7 +154,6 @@ fn ends_of_fillings(shown: Glimpse, dolls: [Doll]) -> List<Ends> {
   }
 
   var found: List<Ends> = [Ends { weakest: shown.dolls, strongest: shown.dolls }]
-  prove stands_for(found[0], shown.dolls)
   if shown.is_complete { return found }
   for done, doll in dolls {
     invariant every ends in found { are_filled_from(ends, shown, dolls) }
@@ -163,9 +162,6 @@ fn ends_of_fillings(shown: Glimpse, dolls: [Doll]) -> List<Ends> {
     }
 
     longer = with_innermost(found, doll)
-    prove every ends in longer { are_filled_from(ends, shown, dolls) } by {
-      longer_is_filled(ends, found, doll, shown, dolls)
-    }
 
     prove every nest: List<Doll> {
       if is_filled_from(nest, shown, dolls[..done + 1]) { is_stood_for(nest, found + longer) }

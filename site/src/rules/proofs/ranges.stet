@@ -1,6 +1,8 @@
 // Why a range holds the truth, and never widens.
 part of ranges
 
+// First, that the ends which are kept stand for every filling.
+
 spec fn is_filled_from(nest: [Doll], shown: Glimpse, dolls: [Doll]) -> Bool {
   goes_on_from(shown, nest)
     and every depth in shown.dolls.size..nest.size { dolls.has(nest[depth]) }
@@ -47,12 +49,6 @@ spec fn takes_in(ends: Ends, shorter: Ends, doll: Doll) -> Bool {
     and strength(ends.strongest) >= strength_with(shorter.strongest, doll)
 }
 
-proof fn longer_is_filled(ends: Ends, found: [Ends], doll: Doll, shown: Glimpse, dolls: [Doll]) {
-  require comes_from(ends, found, doll) and dolls.has(doll) and not shown.is_complete
-  require every shorter in found { are_filled_from(shorter, shown, dolls) }
-  claim are_filled_from(ends, shown, dolls)
-}
-
 // A nest that needs the doll at `done` ends with her, since no earlier doll is smaller.
 proof fn newest_doll_is_innermost(nest: [Doll], shown: Glimpse, dolls: [Doll], done: Int) {
   require is_largest_first(dolls) and 0 <= done < dolls.size
@@ -96,6 +92,8 @@ proof fn adds_to_strength(longer: [Doll], nest: [Doll], doll: Doll) {
   require nest.size > 0 and longer == nest + [doll]
   claim strength(longer) == strength_with(nest, doll)
 }
+
+// Next, that showing more never makes more room.
 
 spec fn has_size(dolls: [Doll], size: Int) -> Bool { dolls.any(doll => doll.size == size) }
 
@@ -151,6 +149,8 @@ proof fn only_sizes_take_room(
   less_leaves_room(supposing(on_show, owner, mat, one), supposing(on_show, owner, mat, other))
 }
 
+// A real deal has room when it's all on show, so it has when less is, and the truth could be.
+
 fn all_open(packed: Packed) -> PerMat<Glimpse> {
   per_mat(mat => Glimpse { dolls: packed.nests.at(mat).dolls, is_complete: true })
 }
@@ -201,11 +201,6 @@ proof fn four_at_most(round: Round, size: DollSize) {
 proof fn counted_by_color(packed: Packed, size: DollSize) {
   claim at_least(all_open(packed), size)
     <= Color.all.count(color => packed.hand.dolls.has(Doll { size, color }))
-
-  prove every mat: Mat {
-    has_size(packed.dolls_on(mat), size)
-      == Color.all.any(color => packed.dolls_on(mat).has(Doll { size, color }))
-  }
 }
 
 proof fn the_deal_has_room(round: Round) {
@@ -299,6 +294,8 @@ proof fn the_truth_could_be(round: Round, owner: Seat, mat: Mat) {
   less_leaves_room(open, supposing(round.shared().nests, owner, mat, nest))
 }
 
+// Last, that whatever a nest could be after a move, it could have been before.
+
 spec fn shows_more(more: OnShow, less: OnShow) -> Bool {
   every seat: Seat {
     every mat: Mat {
@@ -346,8 +343,6 @@ proof fn could_be_before(more: OnShow, less: OnShow, owner: Seat, mat: Mat, nest
 
   claim could_be(less, owner, mat, nest)
 
-  prove is_further_open(more.at(owner).at(mat), less.at(owner).at(mat))
-  prove goes_on_from(less.at(owner).at(mat), nest)
   prove every doll: Doll {
     if is_in_another_nest(less, owner, mat, doll) { is_in_another_nest(more, owner, mat, doll) }
   } by {
