@@ -22,8 +22,9 @@ The finer points, which the brief leaves open:
 - Every mat needs a doll. A deal that would give someone four dolls of one size is shuffled again.
 - After "Unpack" or "Pack for me", "Undo" puts every doll back where she was before that press, or before the first of several in a row. It's offered in that tab until you use it, move a doll yourself, seal or reload.
 - Uncle Grisha packs a lone 7 or 8 in more than one round in four, on any mat.
-- Before answering a stake, you may pay to open one layer of that nest. An answer doesn't use a turn.
-- You can't stake more than either purse holds. Two passes in a row end the betting, and a tie returns the stakes.
+- Before answering a stake, you may pay to open one layer of that nest, if you could still afford to call. An answer doesn't use a turn, and whoever answers has the next one.
+- You can't stake more than either purse holds, and nobody can stake on a folded mat or pay to open it.
+- The betting ends early after two passes in a row, or once all three mats are folded. A tie returns the stakes.
 - A doll of size 1 is solid, so nobody pays to open her.
 - You start the first and third rounds. The duel ends early if a round leaves someone unable to pay the next 6 beads.
 - Leaving counts as nothing until you've sealed your first nests, and then as a loss, however the beads stand. Once the duel's last betting is over, its true result counts, and a draw counts as neither. "Leave this duel?" says which applies, and keeps up if that changes. Closing or reloading the page isn't leaving.
@@ -59,18 +60,20 @@ The finer points:
 
 ### Proved
 
+These are proved of the game's rules. The page around them is only tested: that each press reaches those rules, that the save passes each move on to the duel, what's drawn, and how the browser stores it.
+
 The dolls:
 
 - **Every doll is strictly smaller than those around her,** in every nest, even while it's being packed.
 - **Each dealt doll is used exactly once** in the nests that are bet on, no other doll is used, and no doll is dealt to both players. Nests can be sealed just when no doll is loose and no mat is empty. Moving a doll leaves the others in their nests, and "Pack for me" gives nests that can be sealed.
-- **Nests can't be repacked after the betting starts.** No step of a duel changes either player's nests, or leaves the round before its showdown is over. You can still abandon the whole duel.
-- **Undo never changes a sealed nest, and never brings back dolls from another deal.** It puts back only a packing of the hand that you hold, and is offered only while the duel is just as the last "Unpack" or "Pack for me" left it. What it offers is your packing from before the first of those presses. That the page tells it of each step is only tested.
+- **Nests can't be repacked after the betting starts.** No move changes either player's nests, and a round can't end before its showdown does. You can still abandon the whole duel.
+- **Undo never changes a sealed nest, and never brings back dolls from another deal.** It puts back your packing from before "Unpack" or "Pack for me", or before the first of several presses in a row. It's offered only while the duel is just as the last press left it.
 - Only the outer dolls show at first. Until the showdown, more shows only when a player pays to open the other's nest, which shows the next doll or that there's none.
 
 The rival:
 
-- **It considers only contents that fit.** Each filling that it lists for a nest gets smaller going inward, is smaller than every doll on show there, and uses no doll that the rival holds or can see. Each strength that it weighs is that of such a filling.
-- **It misses no filling.** Whatever the other player's nests could hold is on that list, including what they really hold, and its strength is among those that are weighed. How much weight each gets is only tested.
+- **It considers only contents that fit.** It lists the *fillings* of each of your nests: the runs of dolls that could be hiding there. Each filling gets smaller going inward, is smaller than every doll on show there, and uses no doll that the rival holds or can see. Each strength that it weighs is that of such a filling.
+- **It misses no filling.** Whatever your nest could hold is on that list, including what it really holds, and its strength is weighed. How much weight each gets, and how that leads to a move, is only tested.
 - **It can't peek.** In two duels that differ only in your hidden dolls, the same luck gives the same move or answer.
 - Its moves are always legal. It chooses each one from what it can see and from its memory of all the earlier rounds, which are finished, and it plays the move that it chose.
 - **A stake that the table calls a bluff is never judged honest** by its memory. One of yours is judged honest just when its nest was at least as strong as the one it faced. Adding those up into its trust is only tested.
@@ -87,19 +90,21 @@ The save:
 
 - **A duel against a rival in which you've sealed your nests goes on your record exactly once,** when it's finished or left, unless it ends in a draw. Nothing else adds to the record. Leaving it before its last betting is over is a loss.
 - **A win or a loss is never taken away** once its last bet has been made, even if you leave before the result.
-- A move changes nothing unless the saved duel is the one that it was chosen for. Starting a duel never replaces one that's under way, and leaving ends only the one that you were asked about, and only while it counts as it did when you were asked. The question's words are only tested. Duels are told apart by their first deal.
+- A move in a tab that has fallen behind changes nothing, and starting a duel never replaces one that's under way.
+- Leaving ends only the duel that you were asked about, which is known by its first deal. It does nothing if what leaving counts as has changed since you were asked.
 
 Two friends:
 
 - The rules above for dolls, beads and turns hold for both. Whoever starts the round packs first, each bets with just the nests that they sealed, and no rival moves.
-- **A round is drawn from no hidden doll,** unless it's in its owner's secret look. Whatever one friend has hidden, the shared table and the other's look are given the same to draw. A hand is given out for packing only while its curtain is lifted.
+- **The mats get no hidden doll to show,** except in its owner's secret look. Whatever one friend has hidden, the mats get the same at the shared table, and the same in the other's look. That a look waits for its curtain, and that the rest of the screen gives nothing away, is only tested.
+- The packing screen gets a hand only while its curtain is lifted.
 - **A nest's true strength is always within its range at the shared table.** A nest has a range just while friends bet there and it isn't open all the way. It's worked out from the dolls on show, and nothing else.
 - **Opening a doll never widens any of those ranges,** and no other move changes one.
-- Each end of a range is the strength of a filling that fits, uses no doll on show, and passes a count of the room that's left for the other hidden dolls. That a whole deal can always be found for such a filling is only tested.
-- A step leaves a curtain lifted just when its owner is still packing, or still has to move. That it isn't lifted again at their next go, or in another tab, is only tested.
+- Each end of a range is the strength of a filling that fits the nest and uses no doll on show. That this filling leaves room for all the other hidden dolls is only tested.
+- A lifted curtain comes down when its owner seals or no longer has to move, and no other move brings it down. That it's still down at their next go, and in other tabs, is only tested.
 - **A duel in which both have sealed goes on their score exactly once,** when it's finished or left, unless it's a draw. It goes on no other score or record. It's a win for the one with more beads, or for the one who didn't give up. Which spellings count as one name is only tested.
 
-The proofs stop at the functions that the page calls, and say nothing of what it draws or how the browser saves. They're about calls that return: dealing and the rival's packing try again until they succeed, and that they do is only tested.
+Dealing, "Pack for me" and the rival's packing try again until they succeed. That they always finish is only tested.
 
 ### Checked as it runs
 
