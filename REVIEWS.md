@@ -44,3 +44,46 @@ Not counted: twice at 412 by 915, a look after a fold left the page wider than t
 - **A damaged save loses every record and score without a word,** as README.md says. One with its last 30 bytes cut off opened on a fresh first screen.
 - **Either friend can read the other's nests** in the browser's storage, as README.md says.
 - **Turkish capitals make a different name.** "Işık" and "IŞIK" are accepted as two players, and so are "ipek" and "İPEK", so such a pair's score can be split in two.
+
+## 2027-01-09, a second look, at d833629
+
+Three more bugs, all in what can be seen. I found none in the dolls, beads, secrets, saves or scores. The code hasn't changed since the review above, so its two bugs are still open.
+
+### What I tried
+
+I drove the built page in Chromium, where the review above didn't go. I had no real phone or screen reader either.
+
+- 90 random duels against the rivals, with 302 rounds and 39 early ends. Every count of fillings, lit doll, opening in the story, bluff stamp, ledger and record matched a separate model. No rival folded a nest that couldn't lose, or called with one that was sure to lose.
+- Packing with two fingers, with the keyboard alone, and with a key pressed or the phone turned during a drag.
+- Storage that's full or blocked. Play goes on, and a notice says that it isn't saved.
+- Two windows in view at once, and leaving the page and pressing Back during a look or a rival's move.
+- 15 pairs of odd names, such as `__proto__`, invisible characters and half an emoji. Each pair that was accepted kept its score after a reload.
+- Packing and showdowns on phones, betting in 16 sizes of window up to 1920 pixels wide, larger fonts, and high contrast.
+
+### Bugs
+
+Bugs 2 and 3 use the nests in the table above, with the second player's as Baba Zoya's, on your first turn.
+
+**1. On a small phone held sideways, packing begins with no doll in view.**
+
+- Input: an emulated phone at 533 by 320, 480 by 320 or 559 by 320. Press "Play Masha".
+- Right answer: "While you pack on a phone that's held sideways, the three mats and every loose doll are in view together", as README.md says. It gives no smallest size, and the betting's tests include 480 by 320.
+- What it did: the bar says "Drag or tap each doll onto a mat", but all ten dolls are below the window, and only Moon shows whole. Scrolling down to the dolls leaves only Star whole, so each doll for Sun takes a scroll there and back. It's right at 560 by 320.
+
+**2. With a larger font in the browser, a range reads as a wrong number, and your turn begins with the purses out of view.**
+
+- Input: a window of 1366 by 650, with the browser's font size at 20 pixels, which is Chromium's "Large".
+- Right answer: Sun reads "Could be 10–58", apart from "4,320 possible fillings". README.md says, "On your move, both purses and a mat that you can play on are brought into view."
+- What it did: the two run together, as "Could be 10–584,320 possible fillings". The page scrolls itself down until neither purse can be read.
+- At 24 pixels, "Very large", each chart also runs off its mat, and every "Open" and stake is behind the bar. At that size the numbers run together and the purses are lost at 1536 by 730 too. It's right at the usual 16 pixels.
+
+**3. In high contrast, "Who could be hiding?" doesn't say who.**
+
+- Input: forced colors, as Windows' contrast themes give, in Chromium's emulation.
+- Right answer: the 17 dolls that could be hiding stand out from the other 15. README.md says that it "lights up just the dolls that are in" a filling.
+- What it did: it shows four identical rows of "8 7 6 5 4 3 2 1", with nothing lit and no colors, above "Of these 17 dolls, 7 are in your rival's nests." The dolls and the charts keep their colors.
+
+### For the owner to decide
+
+- **With two windows in view, each makes the rival's move.** In 14 of 30 tries against Uncle Grisha they chose differently, so one showed "stakes 5 on Star" and then "stakes 5 on Moon". When I timed it, the first of those showed for 21 ms at most. The windows always ended up agreeing, and no bead was lost.
+- **Names that look the same can be two players.** "Ann Lee" is accepted against "Ann Lee" with two spaces, and both are drawn alike. "D'Arcy" with a straight apostrophe and with a curly one are two names too, so a pair's score can be split.
