@@ -60,3 +60,37 @@ export function hiddenFrom(tab) {
     return faults
   }, tab.device.width)
 }
+
+// The buttons that make a move. There are none while the rival thinks.
+const moves = ".pair button:enabled, .prompt button:enabled:last-child"
+
+// Plays a round at random, up to its showdown, and calls `check` as each move begins. A friend
+// often takes a secret look first, and sometimes hides it again.
+export async function playRound(tab, seed, check) {
+  const below = count => (seed = (seed * 48271 + 11) % 2147483647) % count
+  const labels = selector => tab.run(async (selector, moves) => {
+    while (!document.querySelector(moves)) await new Promise(requestAnimationFrame)
+    return [...document.querySelectorAll(selector)].map(each => each.ariaLabel ?? each.textContent.trim())
+  }, selector, moves)
+
+  // The rival's luck comes from the seed too.
+  await tab.run(luck => {
+    crypto.getRandomValues = bytes => bytes.fill(luck = (luck * 48271 + 11) % 2147483647)
+  }, seed)
+
+  for (;;) {
+    const bar = await labels(".prompt button")
+    if (!bar.some(label => label.startsWith("Pass"))) return
+    await tab.settle()
+    await check()
+    if (bar.includes("Look in secret") && below(2) === 0) {
+      await tab.press("Look in secret")
+      await tab.press(...await tab.texts(".curtain .primary"))
+    } else if (bar.includes("Hide") && below(4) === 0) {
+      await tab.press("Hide")
+    } else {
+      const choices = await labels(moves)
+      await tab.press(choices[below(choices.length)])
+    }
+  }
+}
