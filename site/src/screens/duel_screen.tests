@@ -68,7 +68,7 @@ test "every screen fits a phone" {
   }
 
   tab.resize(360, 700)
-  expect not tab.overflows_horizontally(css("html"))
+  expect not tab.overflows_horizontally(css("html, .pair"))
 }
 
 // Both players have a nest of all eight sizes on the Sun mat.
@@ -134,7 +134,7 @@ fn can_play_on(tab: BrowserTab, mat: Mat) -> Bool {
     and parts.all(
       part => part.y >= scoreboard.y + scoreboard.height and part.y + part.height <= floor
     )
-    and not tab.overflows_horizontally(css("html"))
+    and not tab.overflows_horizontally(css("html, .pair"))
 }
 
 test "on a phone that's held sideways, you see your moves and both purses" {
@@ -370,7 +370,7 @@ test "even the widest names leave both purses in a phone's window" {
     friends: named("W".repeat(12), "M".repeat(12)),
   )
   tab.resize(320, 568)
-  expect not tab.overflows_horizontally(css("html, .scoreboard"))
+  expect not tab.overflows_horizontally(css("html, .pair, .scoreboard"))
 }
 
 test "a save from before friends could play keeps its waiting stake and its record" {

@@ -14,6 +14,9 @@
   transition: box-shadow 300ms, filter 300ms;
 }
 
+/* A stamp comes down at twice its size, and a phone would widen the page to fit it. */
+.pair { overflow-x: clip }
+
 /* Scrolling to a mat leaves it clear of the purses and the prompt, if all three fit in the window. */
 .pair, .moves button { scroll-margin: var(--header-room, 0.5rem) 0 var(--prompt-room) 0 }
 
