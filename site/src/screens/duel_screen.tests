@@ -363,6 +363,24 @@ test "so it is with the shortest names and the widest, in a window of any size" 
   expect faults == []
 }
 
+test "however many words the bar has, a secret look begins with the mat's buttons above it" {
+  set_time_limit(5m)
+  tab = open_duel(colors_apart(), friends: named("W".repeat(12), "M".repeat(12)))
+  press(tab, ["Stake 5 on Star", "Look in secret", "I'm {"M".repeat(12)}", "Open Star"])
+  var covered = List<Text>()
+  for (width, height) in windows {
+    tab.resize(width, height)
+    wait(100ms)
+    (scoreboard, call) = (tab.bounding_box(css(".scoreboard")), tab.bounding_box("Call 5"))
+    is_clear = scoreboard.y >= 0.0
+      and scoreboard.y + scoreboard.height <= call.y
+      and call.y + call.height <= tab.bounding_box(css(".prompt")).y
+    if not is_clear { covered.push("{width} by {height}") }
+  }
+
+  expect covered == []
+}
+
 test "even the widest names leave both purses in a phone's window" {
   set_time_limit(120s)
   tab = open_duel(
