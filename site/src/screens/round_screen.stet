@@ -1,6 +1,7 @@
 // The table while a round is being played. The mats are given only a `Vantage` on it.
 import browser
 import icons { Icon }
+import page
 import ../narration { is_last_word, outcome, situation, story }
 import ../rules/betting { Phase, ante }
 import ../rules/places { Mat, Seat }
@@ -38,12 +39,12 @@ pub view RoundScreen(round: Round, vantage: Vantage, is_last: Bool) {
 
   // On a phone, the mat that matters may be off the screen, or go off it when the phone is turned.
   task follow_play {
-    restart on mat_to_show(round, vantage.player()), vantage.player()
+    restart on mat_to_show(round, vantage.player()), round.betting.history.size
 
     mat = mat_to_show(round, vantage.player()) else return
     await next_draw()
     loop {
-      Window.scroll_into_view("mat-{mat.name}")
+      await bring_into_view(mat)
 
       // The height is no guide, since it changes whenever scrolling hides a phone's address bar.
       width = Window.size().0
@@ -110,6 +111,17 @@ pub view RoundScreen(round: Round, vantage: Vantage, is_last: Bool) {
       }
     </footer>
   </div>
+}
+
+// The styles leave room for a bar of the usual height. If its words make it taller, or the whole
+// mat doesn't fit above it, the mat's buttons come first.
+fn bring_into_view(mat: Mat) {
+  Window.scroll_into_view("mat-{mat.name}")
+  await next_draw()
+  buttons = page.rect("#mat-{mat.name} .moves") else return
+  bar = page.rect(".prompt") else return
+  covered = buttons.y + buttons.height - bar.y
+  if covered > 0.0 { window.scroll_by(0.0, covered.ceil()) }
 }
 
 fn spotlight(round: Round) -> Mat? {
