@@ -94,3 +94,41 @@ export async function playRound(tab, seed, check) {
     }
   }
 }
+
+// What's wrong with how the mats are drawn: something leaves its mat, or words touch other words
+// or a button, or a range is less than a letter's height from its count.
+export function crampedOn(tab) {
+  return tab.run(() => [...document.querySelectorAll(".cloth")].flatMap(mat => {
+    const all = selector => [...mat.querySelectorAll(selector)].filter(each => each.checkVisibility())
+    const name = element => `"${element.ariaLabel ?? element.textContent.trim()}" on ${mat.id}`
+
+    // Words can spill out of their own box, so they're measured themselves, a line at a time.
+    function boxesOf(element) {
+      if (!element.matches("h2, p:not(.verdict), .caption")) return [element.getBoundingClientRect()]
+      const words = new Range()
+      words.selectNodeContents(element)
+      return [...words.getClientRects()]
+    }
+
+    // Rows of text have some room above and below their letters.
+    const isWithin = (gap, one, other) => boxesOf(one).some(a => boxesOf(other).some(b =>
+      a.left < b.right + gap && b.left < a.right + gap
+        && Math.min(a.bottom, b.bottom) - Math.max(a.top, b.top) > Math.min(a.height, b.height) / 4))
+
+    const cloth = mat.getBoundingClientRect()
+    const isOff = box => box.left < cloth.left || box.right > cloth.right || box.top < cloth.top || box.bottom > cloth.bottom
+    const faults = all("h2, p, button, .caption, .doll, .tag, .gauge svg, .marker")
+      .filter(each => boxesOf(each).some(isOff))
+      .map(each => `${name(each)} leaves its mat`)
+
+    const words = all("h2, p, .moves button, .caption, .marker text")
+    for (const [at, one] of words.entries()) {
+      for (const other of words.slice(at + 1)) {
+        const gap = other.matches(".fillings") ? parseFloat(getComputedStyle(other).fontSize) - 0.5 : 1
+        if (isWithin(gap, one, other)) faults.push(`${name(one)} touches ${name(other)}`)
+      }
+    }
+
+    return faults
+  }))
+}
