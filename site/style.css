@@ -12,7 +12,7 @@
   --win: #1f7347;
   --font-heading: "Iowan Old Style", "Palatino Linotype", Palatino, Georgia, "Liberation Serif", serif;
   --radius: 0.7rem;
-  --font-size: 15px;
+  --font-size: 0.9375rem;
 }
 
 .page {
@@ -24,9 +24,10 @@
   --muted-foreground: #c6ae98;
   --secondary: #47272a;
   --accent: #47272a;
+  --lacquer: radial-gradient(ellipse 80% 70% at 50% 40%, #43181c, var(--background));
   display: grid;
   min-height: 100dvh;
-  background: radial-gradient(ellipse 80% 70% at 50% 40%, #43181c, var(--background));
+  background: var(--lacquer);
 }
 
 .mats { display: grid; grid-template-columns: repeat(3, minmax(0, 1fr)); gap: 1rem }
@@ -58,7 +59,9 @@
 .paint-green { --paint: #2f9660; --paint-dark: #1a6641; --paint-trim: #e9f5b0; --paint-ink: #1a6641 }
 .paint-gold { --paint: #f7c139; --paint-dark: #e39a14; --paint-trim: #8a3410; --paint-ink: #8a4a08 }
 
-@media (max-width: 700px) {
+/* The table's layouts change at sizes in em, since a larger font leaves less room in the same window.
+   Words get smaller only at a height in pixels, or they'd shrink as the browser's font grew. */
+@media (max-width: 43.75em) {
   .mats { grid-template-columns: minmax(0, 1fr); gap: 0.5rem }
   .prompt { margin-inline: -0.5rem; padding-left: 0.7rem }
   .prompt > p { font-size: 0.9rem; line-height: 1.3 }

@@ -38,7 +38,7 @@ const scenes = {
 // least room. None is as wide as the one before, so the page brings a mat into view afresh.
 const windowsFor = font => [
   [1366, 650], [1367, 1200], [2560, 650], [1536, 730], [1920, 950],
-  [Math.max(1368, 69 * font), Math.max(650, 39 * font)], [Math.max(1369, 69 * font), 650],
+  [Math.max(1368, 69 * font), Math.max(650, 39 * font)], [Math.max(1368, 69 * font) + 1, 650],
 ]
 
 // The size of all the words that show, apart from the numbers that are painted on the dolls.

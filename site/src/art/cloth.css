@@ -23,7 +23,10 @@ h2 {
   font: italic 700 1.15rem var(--font-heading);
 }
 
-@media (max-width: 700px), (max-height: 620px) {
+@media (max-width: 43.75em), (max-height: 38.75em) {
   .cloth { padding: 0.7rem 0.6rem; background-position: 0 2px, 0 calc(100% - 2px), 0 0, 0 0; background-size: 5px 5px, 5px 5px, auto, auto }
+}
+
+@media (max-width: 43.75em), (max-height: 620px) {
   h2 { font-size: 1rem }
 }

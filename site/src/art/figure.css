@@ -13,6 +13,6 @@
 
 .matching { background: var(--paint-ink) }
 
-@media (max-width: 700px), (max-height: 620px) {
+@media (max-width: 43.75em), (max-height: 620px) {
   .tag { padding: 0 0.15rem; font-size: 0.62rem; line-height: 0.95rem }
 }

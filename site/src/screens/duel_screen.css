@@ -37,7 +37,7 @@ h1 { grid-area: round; margin: 0; color: var(--gold); font: italic 700 1.15rem v
 
 @keyframes speak { from { opacity: 0; scale: 0.7 } }
 
-@media (max-width: 700px) {
+@media (max-width: 43.75em) {
   .duel { gap: 0.5rem; padding: 0.4rem 0.5rem 0 }
 
   header {
@@ -50,15 +50,18 @@ h1 { grid-area: round; margin: 0; color: var(--gold); font: italic 700 1.15rem v
   .billing { font-size: 1.1rem }
 }
 
-/* Where a round has to be scrolled, the purses stay in view. --header-room is what they cover. */
-@media (min-width: 701px) and (max-width: 1100px), (min-width: 560px) and (max-height: 620px) {
+/* However far a round is scrolled, the purses stay in view. */
+.in-round > header { position: sticky; top: -2rem; z-index: 2; background: var(--lacquer) fixed }
+
+/* Where it usually has to be scrolled, so does the whole header. --header-room is what it covers. */
+@media (43.75em < width <= 68.75em), (min-width: 35em) and (max-height: 38.75em) {
   .in-round { --header-room: 5rem }
-  .in-round > header { position: sticky; top: 0; z-index: 2; background: var(--background) }
+  .in-round > header { top: 0; background: var(--background) }
 }
 
 /* On an upright phone, the rest of the header scrolls away. Something sticky stays within its area
    of the grid, so the scoreboard's area runs down the whole table. */
-@media (max-width: 559px), (max-width: 700px) and (min-height: 621px) {
+@media (width < 35em), (max-width: 43.75em) and (height > 38.75em) {
   .in-round {
     --header-room: 2rem;
     grid-template: "face round tools" auto "face talk talk" minmax(2.5rem, auto) "score score score" 1.75rem "table table table" 1fr / auto minmax(0, 1fr) auto;
@@ -81,8 +84,8 @@ h1 { grid-area: round; margin: 0; color: var(--gold); font: italic 700 1.15rem v
 }
 
 /* On a phone that's held sideways, the header is two thin rows. */
-@media (min-width: 560px) and (max-height: 620px) {
-  .duel { --header-room: 3.5rem; gap: 0.2rem; padding: 0 0.5rem }
+@media (min-width: 35em) and (max-height: 38.75em) {
+  .duel { --header-room: 4rem; gap: 0.2rem; padding: 0 0.5rem }
 
   header {
     --portrait-size: 2.8rem;
@@ -90,7 +93,10 @@ h1 { grid-area: round; margin: 0; color: var(--gold); font: italic 700 1.15rem v
     gap: 0 0.5rem;
     padding-block: 0.2rem;
   }
+}
 
+@media (min-width: 35em) and (max-height: 620px) {
+  .duel { --header-room: 3.5rem }
   h1 { font-size: 0.95rem }
   .speech { padding: 0.15rem 0.6rem; font-size: 0.85rem }
   .billing { font-size: 0.95rem }

@@ -8,6 +8,6 @@ p, ul, li { margin: 0 }
 ul { display: grid; gap: 0.3rem; padding-left: 1.1rem }
 .example { --doll-unit: 4.5px; padding: 0.7rem; border-radius: 0.5rem; background: var(--linen) }
 
-@media (max-width: 700px) {
+@media (max-width: 43.75em) {
   :global(.tools) .words { display: none }
 }

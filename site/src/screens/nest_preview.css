@@ -13,7 +13,7 @@ figcaption, .strength span, .arithmetic, .vacant { color: var(--linen-faint); fo
 .strength b { font-size: 2.4rem; line-height: 1 }
 .arithmetic { min-height: 1.2rem; margin: 0; text-align: center }
 
-@media (max-width: 700px) {
+@media (max-width: 43.75em) {
   .preview { min-height: 0 }
   figure { display: none }
   .strength b { font-size: 1.8rem }

@@ -46,7 +46,7 @@
 
 @keyframes drop-in { from { opacity: 0; transform: translateY(-2rem) } }
 
-@media (max-width: 700px) {
+@media (max-width: 43.75em) {
   .packing { gap: 0.5rem }
   .workbench { grid-template: auto 1fr auto / 4.2rem minmax(0, 1fr); gap: 0 }
   .lineup { --doll-unit: clamp(2.7px, 0.39vh, 4px); grid-area: 1 / 2 / span 2; align-self: center }

@@ -61,6 +61,7 @@ p { margin: 0 }
   background: var(--linen-faint);
   color: #fff;
   font-weight: 700;
+  line-height: 1;
   rotate: -2deg;
   animation: stamp 350ms ease-in;
 }
@@ -98,7 +99,7 @@ p { margin: 0 }
 
 @keyframes stamp { from { opacity: 0; scale: 2.2 } }
 
-@media (max-width: 850px) {
+@media (max-width: 53.125em) {
   .pair { padding-inline: 0.45rem }
   .own-strength small { display: none }
   .moves .open :global(svg) { display: none }
@@ -107,7 +108,7 @@ p { margin: 0 }
 }
 
 /* On a phone the mats are stacked, and the two nests face each other from the left and right. */
-@media (max-width: 700px), (max-height: 620px) {
+@media (max-width: 43.75em), (max-height: 38.75em) {
   .pair {
     --doll-unit: 2.9px;
     --prompt-room: clamp(3rem, 100vh - 17rem, 7.5rem);
@@ -126,32 +127,39 @@ p { margin: 0 }
       "moves moves moves moves" auto / auto minmax(0, 1fr) 0.7rem calc(50% - 0.35rem);
   }
 
-  .shared :is(.owner, .own-strength) { font-size: 0.8rem; line-height: 1.1 }
+  .shared :is(.owner, .own-strength) { line-height: 1.1 }
   /* If a range wrapped only as it changed, it could push the mat's buttons out of view. */
   .could-be { display: block }
-  .owner { margin-left: 0.3rem; font-size: 0.7rem; line-height: 1 }
+  .owner { margin-left: 0.3rem; line-height: 1 }
   .theirs { padding-top: 0.4rem }
   .yours { align-self: stretch; padding-left: 0.4rem; border-left: 1px dashed #b79f7c }
-  .owner b, .own-strength b, .pot b { font-size: 1.05rem }
-  .hollow { font-size: 0.9rem }
   .stakes { height: 2.4rem }
-  .verdict { padding-inline: 0.5rem; font-size: 0.8rem; line-height: 1.2 }
+  .verdict { padding-inline: 0.5rem; line-height: 1.2 }
   .moves { gap: 0.4rem; margin-top: 0.1rem }
   .moves .open :global(svg) { display: block }
   .moves .stake { width: 2.5rem; min-height: 2.3rem }
 }
 
+@media (max-width: 43.75em), (max-height: 620px) {
+  .shared :is(.owner, .own-strength), .verdict { font-size: 0.8rem }
+  .owner { font-size: 0.7rem }
+  .owner b, .own-strength b, .pot b { font-size: 1.05rem }
+  .own-strength small { display: none }
+  .hollow { font-size: 0.9rem }
+  .moves { font-size: 0.85rem }
+}
+
 /* The smallest phones keep that layout sideways, with just room for a mat above friends' buttons. */
-@media (max-width: 559px) and (max-height: 360px) {
+@media (width < 35em) and (max-height: 22.5em) {
   .shared { --prompt-room: 6.4rem }
   .shared:has(.could-be) { --doll-unit: 2.4px; padding-block: 0.4rem 0.5rem }
   .shared:has(.could-be) .stakes { height: 1.6rem }
 }
 
 /* If it's held sideways, each mat is one low strip, with its buttons at the end. */
-@media (min-width: 560px) and (max-height: 620px) {
+@media (min-width: 35em) and (max-height: 38.75em) {
   .pair {
-    --doll-unit: clamp(2.5px, min(0.7vh, 0.36vw), 4px);
+    --doll-unit: clamp(2.5px, min(0.7vh, 0.36vw), 0.25rem);
     --prompt-room: 3.6rem;
     grid-template:
       "name owner gauge strength moves" auto
@@ -172,12 +180,11 @@ p { margin: 0 }
   .shared .lineup { padding: 0.3rem 0 0; border: 0 }
   .owner { margin: 0; text-align: start }
   .own-strength { line-height: 1.2 }
-  .own-strength small { display: none }
   .theirs { padding-top: 0.2rem }
   .stakes { height: 1.8rem }
   .stakes:has(.verdict) { height: auto }
   .verdict { padding-block: 0.1rem }
-  .moves { flex-wrap: wrap; justify-content: end; gap: 0.3rem; margin: 0; font-size: 0.85rem }
+  .moves { flex-wrap: wrap; justify-content: end; gap: 0.3rem; margin: 0 }
   .moves .open { flex-basis: 100% }
   .moves .stake { width: 2.3rem }
 }

@@ -10,21 +10,24 @@ aside :global(h2) { margin: 0 0 0.3rem; color: var(--gold); font: italic 700 1.1
 .story li { margin: 0; padding: 0.2rem 0; border-top: 1px solid #ffffff12; color: var(--muted-foreground) }
 .story li:last-child { color: var(--foreground) }
 
-@media (max-width: 1100px) {
+@media (max-width: 68.75em) {
   .round { grid-template: 1fr auto auto / minmax(0, 1fr) }
   aside { display: grid; grid-template-columns: repeat(auto-fit, minmax(16rem, 1fr)) }
   .story ol { min-height: 8rem }
 }
 
-@media (max-height: 620px) {
+@media (max-height: 38.75em) {
   .round { row-gap: 0.5rem }
   .mats { grid-template-columns: minmax(0, 1fr); gap: 0.3rem }
   .prompt { padding-block: 0.25rem }
+}
+
+@media (max-height: 620px) {
   .prompt > p { font-size: 0.9rem; line-height: 1.3 }
 }
 
 /* Friends have two buttons, which leave no room for words beside them on an upright phone. */
-@media (max-width: 559px) {
+@media (width < 35em) {
   .friendly { gap: 0.3rem 0.5rem }
   .friendly > p { flex-basis: 100% }
   .friendly button { flex: 1; padding-inline: 0.4rem }

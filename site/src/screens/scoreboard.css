@@ -4,7 +4,7 @@
 .purse bdi { overflow: hidden; text-overflow: ellipsis }
 .purse b { flex: none; min-width: 2ch; color: var(--gold); font: 700 1.5rem/1 var(--font-sans); text-align: center }
 
-@media (max-width: 700px), (max-height: 620px) {
+@media (max-width: 43.75em), (max-height: 620px) {
   .scoreboard { gap: 0.3rem }
   .purse { gap: 0.25rem; font-size: 0.9rem }
   .purse b { font-size: 1.2rem }
