@@ -45,6 +45,12 @@ pub fn colors_apart(hers: Packed? = none, his: Packed? = none) -> Stage {
   )
 }
 
+// The start of round two, with those nests, when Anna has this many beads. Boris moves first.
+pub fn second_round(beads: Beads) -> Round {
+  :playing(first) = colors_apart() else panic("it isn't being played")
+  Round(first.packs, Both { you: beads, rival: 80 - beads }, :rival)
+}
+
 // Finished rounds, the last of which leaves Anna ahead by 45 to 35.
 pub fn earlier_rounds(count: Size) -> List<Round> {
   var round = played([:pass, :pass], beads: 47)

@@ -1,9 +1,9 @@
 import test_tabs { BoundingBox, BrowserTab, css, wait }
-import ../anna_and_boris { anna_packing, colors_apart, open_duel, played, press }
+import ../anna_and_boris { anna_packing, colors_apart, open_duel, played, press, second_round }
 import ../friends { named }
 import ../duel { Stage }
 import ../rules/betting { Move }
-import ../rules/helpers { packed }
+import ../rules/helpers { packed, sample_round }
 import ../rules/packing { Packing }
 import ../rules/places { Both, Mat }
 import ../rules/round { Round }
@@ -169,6 +169,34 @@ test "a reload brings back the mat with a stake waiting, wherever you had scroll
   tab.reload()
   wait(1s)
   expect can_play_on(tab, mat)
+}
+
+test "when a friend's purse is empty, the other's turn begins with a nest that he can open" {
+  set_time_limit(120s)
+  (width, height) = each((360, 640), (667, 375))
+  tab = open_duel(:playing(second_round(7)), rounds_before: 1)
+  tab.resize(width, height)
+  press(tab, ["Stake 1 on Moon", "Fold", "Stake 1 on Sun", "Call 1", "Open Star", "Open Star"])
+  expect purses(tab) == ["70", "0"] and tab.texts(css(".pair button:enabled")) == ["Open −1"]
+  expect can_play_on(tab, :sun)
+}
+
+test "when the rival's purse is empty, your turn begins with a nest that you can open" {
+  set_time_limit(120s)
+  (width, height) = each((360, 640), (667, 375))
+  var round = Round(sample_round().packs, Both { you: 73, rival: 7 }, :you)
+  expect round.play(:you, :stake(:moon, 1)) and round.play(:rival, :fold)
+  expect round.play(:rival, :stake(:sun, 1)) and round.play(:you, :call)
+  expect round.play(:you, :open(:sun))
+  tab = open_at(:playing(copy round))
+  tab.resize(width, height)
+  tab.scroll_by(css(".prompt"), 0.0, -2000.0)
+
+  // Her nest on Sun is open all the way, and she spends her last bead there.
+  expect round.play(:rival, :open(:sun))
+  save(tab, :playing(round))
+  wait(1s)
+  expect purses(tab) == ["0", "70"] and can_play_on(tab, :star)
 }
 
 fn touches(one: BoundingBox, other: BoundingBox) -> Bool {
