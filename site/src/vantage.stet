@@ -1,6 +1,6 @@
 // All that the page is given to draw a round from.
 import ./duel { Duel }
-import ./rules/betting { Move }
+import ./rules/betting { Beads, Move, Phase }
 import ./rules/places { Both, Mat, Seat }
 import ./rules/ranges { StrengthRange, strength_range, the_truth_is_in_range }
 import ./rules/sight { Shared, Sight }
@@ -57,6 +57,35 @@ pub fn Vantage.near(self) -> Seat { @sight?.seat else :you }
 pub fn Vantage.player(self) -> Seat { @you else @shared.betting.to_move() else :you }
 
 pub fn Vantage.allows(self, move: Move) -> Bool { @shared.allows(@player(), move) }
+
+// The mat to bring into view for this player during the betting. It's chosen from what both players
+// know, so it gives no hidden doll away.
+pub fn mat_to_play_on(shared: Shared, player: Seat) -> Mat? {
+  claim if shared.betting.phase is :answer(challenge) { result == challenge.mat }
+
+  // Passing never looks like the only move when it isn't.
+  claim every mat: Mat {
+    if has_a_move_on(shared, player, mat) {
+      result is some(shown) and has_a_move_on(shared, player, shown)
+    }
+  }
+
+  betting = shared.betting
+  if betting.phase is :answer(challenge) { return challenge.mat }
+  if betting.phase != Phase.turn(player) { return none }
+
+  // The last mat that was played on is likely to be in view already.
+  for played in reverse betting.history {
+    if played.move is :stake(mat, _) | :open(mat) and betting.is_live(mat) { return mat }
+  }
+
+  Mat.all.first_where(mat => betting.is_live(mat))
+}
+
+spec fn has_a_move_on(shared: Shared, player: Seat, mat: Mat) -> Bool {
+  shared.allows(player, :open(mat))
+    or any beads: Beads { shared.allows(player, :stake(mat, beads)) }
+}
 
 // The range that stands by this nest's owner at the shared table.
 pub fn Vantage.range(self, owner: Seat, mat: Mat) -> StrengthRange? {

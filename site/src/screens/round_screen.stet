@@ -3,11 +3,11 @@ import browser
 import icons { Icon }
 import page
 import ../narration { is_last_word, outcome, situation, story }
-import ../rules/betting { Phase, ante }
+import ../rules/betting { ante }
 import ../rules/places { Mat, Seat }
 import ../rules/round { Round }
 import ../session
-import ../vantage { Vantage }
+import ../vantage { Vantage, mat_to_play_on }
 import ./pair { Pair }
 import ./tally { Tally }
 
@@ -17,6 +17,7 @@ const time_between_mats = 700ms
 
 pub view RoundScreen(round: Round, vantage: Vantage, is_last: Bool) {
   live sentences = story(vantage)
+  live mat_to_show = round.showdown_mat() else mat_to_play_on(vantage.shared, vantage.player())
 
   task let_rival_move {
     run while vantage.you is not none and round.betting.to_move() == Seat.rival
@@ -39,9 +40,9 @@ pub view RoundScreen(round: Round, vantage: Vantage, is_last: Bool) {
 
   // On a phone, the mat that matters may be off the screen, or go off it when the phone is turned.
   task follow_play {
-    restart on mat_to_show(round, vantage.player()), round.betting.history.size
+    restart on @mat_to_show, round.betting.history.size
 
-    mat = mat_to_show(round, vantage.player()) else return
+    mat = @mat_to_show else return
     await next_draw()
     loop {
       await bring_into_view(mat)
@@ -126,14 +127,4 @@ fn bring_into_view(mat: Mat) {
 
 fn spotlight(round: Round) -> Mat? {
   if round.betting.phase is :answer(challenge) { challenge.mat } else { round.showdown_mat() }
-}
-
-// On your turn any mat that's still in play will do, and the last one played on is likely in view.
-fn mat_to_show(round: Round, player: Seat) -> Mat? {
-  if round.betting.phase != Phase.turn(player) { return spotlight(round) }
-  for played in reverse round.betting.history {
-    if played.move is :stake(mat, _) | :open(mat) and round.betting.is_live(mat) { return mat }
-  }
-
-  Mat.all.first_where(mat => round.betting.is_live(mat))
 }
