@@ -1,6 +1,6 @@
 // All that the page is given to draw a round from.
 import ./duel { Duel }
-import ./rules/betting { Beads, Move, Phase }
+import ./rules/betting { Beads, Move, Phase, stake_sizes }
 import ./rules/places { Both, Mat, Seat }
 import ./rules/ranges { StrengthRange, strength_range, the_truth_is_in_range }
 import ./rules/sight { Shared, Sight }
@@ -74,12 +74,19 @@ pub fn mat_to_play_on(shared: Shared, player: Seat) -> Mat? {
   if betting.phase is :answer(challenge) { return challenge.mat }
   if betting.phase != Phase.turn(player) { return none }
 
-  // The last mat that was played on is likely to be in view already.
+  // If passing is the only move, any mat that's still in play will do.
+  var choices = Mat.all.filter(
+    mat => shared.allows(player, :open(mat))
+      or stake_sizes.any(beads => shared.allows(player, :stake(mat, beads)))
+  )
+  if choices.is_empty() { choices = Mat.all.filter(mat => betting.is_live(mat)) }
+
+  // The last one that was played on is likely to be in view already.
   for played in reverse betting.history {
-    if played.move is :stake(mat, _) | :open(mat) and betting.is_live(mat) { return mat }
+    if played.move is :stake(mat, _) | :open(mat) and choices.has(mat) { return mat }
   }
 
-  Mat.all.first_where(mat => betting.is_live(mat))
+  choices.first()
 }
 
 spec fn has_a_move_on(shared: Shared, player: Seat, mat: Mat) -> Bool {
