@@ -140,6 +140,34 @@ class Tab {
     }
   }
 
+  // How the words of each match are drawn on the screen: the color that's behind them, and their
+  // contrast with it, from 1 to 21.
+  async looksOf(selector) {
+    const { width, height } = this.device, scale = 2
+    const { data } = await this.send("Page.captureScreenshot", { clip: { x: 0, y: 0, width, height, scale } })
+    return this.run(async (selector, data, scale) => {
+      const picture = await createImageBitmap(new Blob([Uint8Array.from(atob(data), each => each.charCodeAt(0))]))
+      const canvas = new OffscreenCanvas(picture.width, picture.height).getContext("2d", { willReadFrequently: true })
+      canvas.drawImage(picture, 0, 0)
+      const linear = value => value <= 10 ? value / 3295 : ((value / 255 + 0.055) / 1.055) ** 2.4
+      const light = ([r, g, b]) => 0.2126 * linear(r) + 0.7152 * linear(g) + 0.0722 * linear(b) + 0.05
+
+      return [...document.querySelectorAll(selector)].flatMap(element => {
+        const words = [...element.childNodes].find(node => node instanceof Text && node.data.trim())
+        if (!words || !element.checkVisibility()) return []
+        const range = new Range()
+        range.selectNode(words)
+        const box = range.getClientRects()[0]
+        const bytes = canvas.getImageData(box.x * scale, box.y * scale, box.width * scale, box.height * scale).data
+        const pixels = Array.from({ length: bytes.length / 4 }, (_, at) => [...bytes.slice(4 * at, 4 * at + 3)])
+          .sort((one, other) => light(one) - light(other))
+        const behind = pixels[pixels.length >> 1]
+        const contrast = Math.max(light(pixels.at(-1)) / light(behind), light(behind) / light(pixels[0]))
+        return [{ words: words.data.trim(), behind, contrast }]
+      })
+    }, selector, data, scale)
+  }
+
   texts(selector) {
     return this.run(selector => [...document.querySelectorAll(selector)].filter(each => each.checkVisibility()).map(each => each.textContent.trim()), selector)
   }
