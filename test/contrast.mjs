@@ -33,3 +33,43 @@ for (const theme of themes) {
       })
     }))
 }
+
+// What can be read at each moment of a round between friends, from its first look to its showdown,
+// and of the next round's packing.
+function readThroughARound(theme) {
+  return withTab({ ...laptop, theme }, async tab => {
+    const moments = []
+    await open(tab, newDuel({ names: ["Anna", "Boris"] }))
+    await tab.run(() => { crypto.getRandomValues = bytes => bytes.fill(1) })
+    for (const presses of [
+      ["Look in secret", "I'm Anna"],
+      ["Open Sun", "Open Star", "Stake 5 on Star", "Look in secret", "I'm Boris"],
+      ["Fold", "Stake 3 on Sun"],
+      ["Call 3", "Open Sun", "Look in secret", "I'm Boris"],
+      ["Pass", "Pass, and show down", "Skip ahead"],
+      ["Next round"],
+      ["I'm Boris", "Pack for me"],
+    ]) {
+      await tab.press(...presses)
+      moments.push({ dolls: await standingOut(tab), looks: await tab.looksOf("main :not(:disabled, :disabled *)") })
+    }
+
+    return moments
+  })
+}
+
+test("whatever can be read in the usual colors can be read in forced ones, all through a round", async () => {
+  const [usual, ...forced] = await Promise.all([undefined, ...themes].map(readThroughARound))
+  const faults = new Set()
+  for (const [which, moments] of forced.entries()) {
+    for (const [at, { dolls, looks }] of moments.entries()) {
+      if (dolls !== usual[at].dolls) faults.add(`${themes[which]}: other dolls stand out at moment ${at}`)
+      deepEqual(looks.map(look => look.words), usual[at].looks.map(look => look.words))
+      for (const [place, { words, contrast }] of looks.entries()) {
+        if (contrast < 3 && usual[at].looks[place].contrast >= 3) faults.add(`${themes[which]}: "${words}" is too faint`)
+      }
+    }
+  }
+
+  deepEqual([...faults], [])
+})
