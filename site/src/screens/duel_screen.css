@@ -51,7 +51,7 @@ h1 { grid-area: round; margin: 0; color: var(--gold); font: italic 700 1.15rem v
 }
 
 /* However far a round is scrolled, the purses stay in view. */
-.in-round > header { position: sticky; top: -2rem; z-index: 2; background: var(--lacquer) fixed }
+.in-round > header { position: sticky; top: -2rem; z-index: 2; background: var(--lacquer) fixed var(--background) }
 
 /* Where it usually has to be scrolled, so does the whole header. --header-room is what it covers. */
 @media (43.75em < width <= 68.75em), (min-width: 35em) and (max-height: 38.75em) {

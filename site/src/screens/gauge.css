@@ -9,7 +9,7 @@ svg { width: 100%; overflow: visible }
 .bar { fill: var(--linen-faint); transform-origin: 0 30px; transition: scale 600ms }
 .beaten { fill: var(--win) }
 .stronger { fill: var(--thread) }
-.marker { fill: var(--linen-ink); font-size: 0.6875rem }
+.marker { fill: currentColor; font-size: 0.6875rem }
 .flipped { text-anchor: end }
 
 /* With a larger font, the marker's words hang below the chart. */

@@ -15,3 +15,9 @@
 .lit { background: var(--paint); color: #fff }
 .lit.paint-gold { color: var(--linen-ink) }
 p { margin: 0.5rem 0 0; color: var(--muted-foreground); font-size: 0.85rem }
+
+/* Forced colors would draw them all alike, and here the color is what's being said. */
+@media (forced-colors: active) {
+  .lit { forced-color-adjust: none; box-shadow: inset 0 0 0 1px CanvasText }
+  .token:not(.lit) { opacity: 0.25 }
+}
