@@ -1,5 +1,6 @@
 import random
-import test_tabs { BrowserTab, css, open_tab, wait }
+import test_tabs { BrowserTab, css, open_blank_tab, open_tab, wait }
+import ../anna_and_boris { press }
 import ../rules/helpers { doll, hand, packed, sample_round }
 import ../scenes { dolls_in, open_at, open_packing, prompt, save }
 
@@ -303,6 +304,35 @@ test "on a phone that's held sideways, all ten dolls can be dragged or tapped wi
   }
 
   expect is_all_in_view(tab, height) and tab.is_enabled("Seal the nests")
+}
+
+// A touch screen has larger buttons.
+fn open_phone(width: Int, height: Int) -> BrowserTab {
+  tab = open_blank_tab()
+  tab.add_touch_screen()
+  tab.resize(width, height)
+  tab.visit("/")
+  tab
+}
+
+test "on a small phone that's held sideways, packing begins with every doll and mat in view" {
+  set_time_limit(5m)
+  tab = open_phone(each(480, 533, 559), 320)
+  press(
+    tab,
+    each(["Play Masha"].list(), ["Play a friend", "Start the duel", "I'm Player 1"].list()),
+  )
+  expect tab.count(css("#hand .pick")) == 10
+
+  // Dolls of one size are next to each other in the hand, so each of these has room.
+  for at in 0..10 {
+    expect is_all_in_view(tab, 320)
+    tab.tap(css("#hand .pick:first-child"))
+    expect is_all_in_view(tab, 320)
+    tab.tap("Put her on the {Mat.all[at % 3].label} mat")
+  }
+
+  expect is_all_in_view(tab, 320) and tab.is_enabled("Seal the nests")
 }
 
 test "the mats and the loose dolls are in view together in any low window" {
