@@ -1,8 +1,10 @@
 import random
 import test_tabs { BrowserTab, css, open_blank_tab, open_tab, wait }
-import ../anna_and_boris { press }
+import ../anna_and_boris { duel_of, press }
+import ../duel { Stage }
+import ../friends { named }
 import ../rules/helpers { doll, hand, packed, sample_round }
-import ../scenes { dolls_in, open_at, open_packing, prompt, save }
+import ../scenes { dolls_in, open_at, open_packing, prompt, save, save_duel }
 
 with test_tabs
 
@@ -267,9 +269,9 @@ test "on a tablet, the innermost doll of a large nest can still be picked up" {
 }
 
 // No hand takes more room than this one.
-fn open_widest_hand() -> BrowserTab {
+fn widest_hand() -> Stage {
   theirs = packed("y8 y4 y3 y2", "y7 r4 r3", "y6 b4 b3")
-  open_at(:packing(Packing(hand("r8 b8 g8 r7 b7 g7 r6 b6 g6 r5")), theirs))
+  :packing(Packing(hand("r8 b8 g8 r7 b7 g7 r6 b6 g6 r5")), theirs)
 }
 
 // The header, the mats, the loose dolls' numbers and the bar are in the window, one under another.
@@ -288,7 +290,7 @@ test "on a phone that's held sideways, all ten dolls can be dragged or tapped wi
   set_time_limit(5m)
   (width, height) = each((667, 375), (844, 390))
   is_dragged = each(true, false)
-  tab = open_widest_hand()
+  tab = open_at(widest_hand())
   tab.resize(width, height)
   for at in 0..10 {
     expect is_all_in_view(tab, height)
@@ -337,7 +339,7 @@ test "on a small phone that's held sideways, packing begins with every doll and 
 
 test "the mats and the loose dolls are in view together in any low window" {
   set_time_limit(120s)
-  tab = open_widest_hand()
+  tab = open_at(widest_hand())
 
   // "Undo" and "Back to your hand" take room too.
   put(tab, ["red 5"], "Sun")
@@ -358,6 +360,30 @@ test "the mats and the loose dolls are in view together in any low window" {
       and tab.bounding_boxes(css(".take-back"))
         .any(button => numbers.any(number => number.overlaps(button)))
     if is_covered or not is_all_in_view(tab, height) { cramped.push("{width} by {height}") }
+  }
+
+  expect cramped == []
+}
+
+test "on any phone that's held sideways, from 480 by 320 up, all of the packing is in view" {
+  set_time_limit(5m)
+  tab = open_phone(480, 320)
+  if each(true, false) {
+    save(tab, widest_hand())
+  } else {
+    save_duel(tab, duel_of(widest_hand(), friends: named("W".repeat(12), "M".repeat(12))))
+    press(tab, ["I'm {"M".repeat(12)}"])
+  }
+
+  // Each of these leaves other words and buttons in the bar.
+  press(tab, each(["Unpack"].list(), ["Pack for me"].list(), ["Pick up the green 8"].list()))
+  var cramped = List<Text>()
+  for width in [480, 520, 559, 560, 640, 700, 701, 932] {
+    for height in [320, 375, 479] {
+      tab.resize(width, height)
+      is_cut_off = tab.overflows_horizontally(css("header, .workbench, .prompt, .prompt p"))
+      if is_cut_off or not is_all_in_view(tab, height) { cramped.push("{width} by {height}") }
+    }
   }
 
   expect cramped == []
