@@ -101,3 +101,17 @@ h1 { grid-area: round; margin: 0; color: var(--gold); font: italic 700 1.15rem v
   .speech { padding: 0.15rem 0.6rem; font-size: 0.85rem }
   .billing { font-size: 0.95rem }
 }
+
+/* On the narrowest of those, it's thinner still between rounds, to leave room for the packing. */
+@media (orientation: landscape) and (width < 40em) {
+  .duel:not(.in-round) { gap: 0.2rem; padding-top: 0 }
+
+  .duel:not(.in-round) > header {
+    --portrait-size: 2.8rem;
+    grid-template: "face talk round tools" auto "face score score tools" auto / auto minmax(0, 1fr) auto auto;
+    gap: 0 0.3rem;
+    padding-block: 0.2rem 0;
+  }
+
+  .duel:not(.in-round) :is(h1, .speech, .billing) { font-size: 0.8rem; line-height: 1.1 }
+}

@@ -22,7 +22,7 @@ figcaption, .strength span, .arithmetic, .vacant { color: var(--linen-faint); fo
 }
 
 /* On a phone that's held sideways, the strength is beside the mat's name. */
-@media (min-width: 560px) and (max-height: 560px), (560px <= width <= 700px) and (max-height: 620px) {
+@media (orientation: landscape) and (max-height: 560px), (560px <= width <= 700px) and (max-height: 620px) {
   .preview { justify-content: end; min-height: 0 }
   figure { display: none }
   .strength { display: flex; flex-direction: row-reverse; align-items: baseline; gap: 0.3rem }
@@ -31,6 +31,12 @@ figcaption, .strength span, .arithmetic, .vacant { color: var(--linen-faint); fo
   .vacant { position: absolute; inset: 1.5rem 0.6rem; align-content: center; max-width: none; font-size: 0.95rem }
 }
 
-@media (min-width: 560px) and (max-height: 300px) {
+/* The sum is left out where there's no room for it. A touch screen's buttons take more. */
+@media (orientation: landscape) and ((max-height: 300px) or (width < 35em) or ((pointer: coarse) and (max-height: 350px))) {
   :global(.workbench) > .arithmetic { display: none }
+}
+
+@media (orientation: landscape) and (width < 35em) {
+  .strength b { font-size: 1.2rem }
+  .strength span { font-size: 0.65rem }
 }

@@ -62,7 +62,7 @@
 }
 
 /* On a phone that's held sideways, the mats are side by side, over one row of loose dolls. */
-@media (min-width: 560px) and (max-height: 560px), (560px <= width <= 700px) and (max-height: 620px) {
+@media (orientation: landscape) and (max-height: 560px), (560px <= width <= 700px) and (max-height: 620px) {
   .packing { gap: 0.3rem }
   .mats { grid-template-columns: repeat(3, minmax(0, 1fr)); gap: 0.4rem }
   .workbench { grid-template: 1.5rem 1fr auto / auto minmax(0, 1fr); gap: 0; padding: 0.5rem 0.4rem }
@@ -82,4 +82,9 @@
   .prompt { flex-wrap: nowrap; gap: 0.2rem; margin-top: 0; padding-block: 0.25rem }
   .prompt > p, .prompt:has(.undo) > p { flex-basis: 0; font-size: 0.8rem; line-height: 1.15 }
   .prompt button { padding-inline: 0.5rem; font-size: 0.85rem }
+}
+
+/* On the narrowest of those, the bar's words need the icons' room. */
+@media (orientation: landscape) and (width < 40em) {
+  .prompt button :global(svg) { display: none }
 }

@@ -352,7 +352,7 @@ test "the mats and the loose dolls are in view together in any low window" {
 
   var cramped = List<Text>()
   for (width, height) in [
-    (568, 320), (640, 345), (780, 280), (932, 430), (700, 620), (701, 561), (1280, 561),
+    (480, 320), (568, 320), (640, 345), (780, 280), (932, 430), (700, 620), (701, 561), (1280, 561),
   ] {
     tab.resize(width, height)
     numbers = tab.bounding_boxes(css("#hand text"))
