@@ -74,7 +74,8 @@ view Betting() {
         <b>"Stake"</b> " 1, 3 or 5 beads on a mat. The other player must " <b>"call"</b>
         " with as many, or "
         <b>"fold"</b>
-        " and give up that pot. They may pay to open one layer first."
+        " and give up that pot. They may pay to open one layer first, "
+        "but only if they could still afford to call."
       </li>
       <li>
         <b>"Open"</b> " one layer of an opposing nest, by paying its owner {opening_price} bead."

@@ -1,5 +1,6 @@
 import test_tabs { css, open_tab }
-import ../scenes { Screen, duel_at, save_duel }
+import ../anna_and_boris { open_duel, press, second_round }
+import ../scenes { Screen, duel_at, purses, save_duel }
 
 with test_tabs
 
@@ -38,4 +39,22 @@ test "the rules say what the shared table's ranges are" {
   tab = open_tab("/")
   tab.click("How to play")
   expect tab.has_text(css("dialog .friends"), "Could be gives the lowest and highest strength")
+}
+
+test "as the rules say, someone who can only just call can't open first" {
+  tab = open_duel(:playing(second_round(11)), rounds_before: 1)
+  press(tab, ["Stake 5 on Sun"])
+  expect purses(tab) == ["58", "5"] and tab.is_disabled("Open Sun")
+  expect tab.is_enabled("Call 5") and tab.is_enabled("Fold")
+  tab.click("How to play")
+  expect tab.has_text(
+    css("dialog"),
+    "They may pay to open one layer first, but only if they could still afford to call.",
+  )
+}
+
+test "with one bead more, she can open and then call" {
+  tab = open_duel(:playing(second_round(12)), rounds_before: 1)
+  press(tab, ["Stake 5 on Sun", "Open Sun", "Call 5"])
+  expect purses(tab) == ["58", "0"] and tab.texts(css("#mat-sun .pot b")) == ["14"]
 }
