@@ -4,7 +4,7 @@ import ../friends { named }
 import ../duel { Stage }
 import ../rules/betting { Move }
 import ../rules/helpers { packed, sample_round }
-import ../rules/packing { Packing }
+import ../rules/packing { Packed, Packing }
 import ../rules/places { Both, Mat }
 import ../rules/round { Round }
 import ../scenes {
@@ -407,6 +407,27 @@ test "however many words the bar has, a secret look begins with the mat's button
   }
 
   expect covered == []
+}
+
+// Where everything is after Anna has looked in secret and hidden it again, and then in Boris's
+// look.
+fn places_after_a_look(hers: Packed, width: Int, height: Int) -> List<BoundingBox> {
+  tab = open_duel(colors_apart(hers: hers))
+  tab.resize(width, height)
+  parts = css(".scoreboard, .pair, .doll, .moves button, .prompt")
+  press(tab, ["Stake 1 on Sun", "Fold", "Stake 3 on Star", "Look in secret", "I'm Anna", "Hide"])
+  at_the_table = tab.bounding_boxes(parts)
+  press(tab, ["Call 3", "Pass", "Look in secret", "I'm Boris"])
+  in_his_look = tab.bounding_boxes(parts)
+  tab.close()
+  at_the_table + in_his_look
+}
+
+test "how far the table is scrolled gives no hidden doll away, even just after a look" {
+  set_time_limit(5m)
+  (width, height) = each((360, 640), (480, 320), (667, 375), (1101, 621))
+  expect places_after_a_look(packed("r8", "b7 b6 b5 r4 b3 r2 b1", "b2 r1"), width, height)
+    == places_after_a_look(packed("r8 r7 r6 b5 r4 r3 r2 r1", "b7", "b2"), width, height)
 }
 
 test "even the widest names leave both purses in a phone's window" {
