@@ -2,10 +2,11 @@
 
 A bluffing duel with nesting dolls, played in a web page against one of three computer rivals, or against a friend on the same device. It's written in Stet, whose pages are experimental. It has only been tried in Chromium.
 
-    stet run --watch    # serves it at http://127.0.0.1:8080 (needs Node 22.15 or later)
-    stet test           # runs the tests, some of them in Chromium
-    stet prove          # proves the claims
-    stet release        # writes the site to site/dist
+    stet run --watch       # serves it at http://127.0.0.1:8080 (needs Node 22.15 or later)
+    stet test              # runs the tests, some of them in Chromium
+    stet test --scripts    # also tries the built site on phones, with larger fonts and in high contrast
+    stet prove             # proves the claims
+    stet release           # writes the site to site/dist
 
 ## How to play
 
@@ -28,8 +29,6 @@ The finer points, which the brief leaves open:
 - A doll of size 1 is solid, so nobody pays to open her.
 - You start the first and third rounds. The duel ends early if a round leaves someone unable to pay the next 6 beads.
 - Leaving counts as nothing until you've sealed your first nests, and then as a loss, however the beads stand. Once the duel's last betting is over, its true result counts, and a draw counts as neither. "Leave this duel?" says which applies, and keeps up if that changes. Closing or reloading the page isn't leaving.
-- On your move, both purses and a mat that you can play on are brought into view. If a stake is waiting, it's that mat.
-- While you pack on a phone that's held sideways, the three mats and every loose doll are in view together.
 - The duel is saved in the browser after every move, and tabs share it. In a tab that has fallen behind, a move only brings it up to date.
 
 ## Playing a friend
@@ -51,8 +50,26 @@ The finer points:
 - Leaving counts as nothing until both have sealed their first nests. After the duel's last betting, its true result counts. In between, one of them has to give up, which is a win for the other.
 - If they ask to leave during a showdown that might end the duel early, it skips ahead first, so that the question gives no hidden doll away.
 
+## What's in view
+
+- Every move begins with both purses and the bar's buttons in view, and with the buttons of a mat that you can play on, if there is one. If a stake is waiting, it's that mat. The page is never wider than the window.
+- What's brought into view, and how it's drawn, never gives a hidden doll away.
+- While you pack on a phone that's held sideways, the three mats and every loose doll are in view together. The smallest leave out the sum under each nest.
+- The words grow with the browser's font. Everything stays on its mat, and each range stands apart from its count of fillings. If the font leaves too little room, the mats become strips, and "Who could be hiding?" may go below them.
+- In high contrast, dark or light, the dolls that could be hiding stand out in their own colors, and the charts can be read.
+
+These hold in the following windows, and any that are larger:
+
+| Smallest window | Largest font |
+|-|-|
+| 320 by 568, a phone held upright | 16 pixels, the usual size |
+| 480 by 320, a phone held sideways | 16 pixels |
+| 1366 by 650 | 24 pixels |
+
 ## Limits
 
+- Names that differ by a doubled space, a kind of apostrophe or a Turkish capital ("ipek" and "İPEK") are different names, so a pair's score can be split between them.
+- If two windows are in view at once, each makes the rival's move, and one may show a different move for an instant before they agree.
 - A save that can't be read takes your record with it. The page starts afresh, and says nothing. Only a damaged or edited save does that.
 - The developer tools can show a rival's or a friend's nests, since they're in the save. Hiding them would take a server.
 
@@ -85,6 +102,10 @@ The beads and the turns:
 - **The stronger nest is paid.** Strength is as described above. The showdown comes to an end with everything open, and each pot that wasn't folded has then reached the stronger nest's purse, or gone back after a tie. No pot is paid twice.
 - There are always 80 beads, no purse goes below zero, and nobody faces a stake that they can't afford to call. The gain that's worked out for a round is what the purse gained.
 - You start the first and third rounds, and the purses carry over. The duel ends after the fourth round, or as soon as one leaves someone under 6 beads. Whoever has more wins.
+
+What's in view:
+
+- **The mat that's chosen for your move has a move on it, whenever any mat has.** If a stake is waiting, it's that mat. It's chosen from what both players know, and nothing else. That the page then scrolls to it is only tested.
 
 The save:
 
@@ -123,7 +144,11 @@ A saved duel is checked when it's read, and the whole save is set aside if it br
 - Which names are refused.
 - That your charts follow the list of fillings, and that "Who could be hiding?" lights up just the dolls that are in one.
 - That no button in a tab that has fallen behind changes a newer duel.
-- That the purses and a mat are in view on your move, in 16 sizes of window, with phones both ways up.
+- That the purses and a mat are in view on your move, in 16 sizes of window, with phones both ways up. So they are through ten random rounds on Chromium's emulated phones, where no frame is wider than the phone. No real phone has been tried.
+- That the table is scrolled to the same place for different hidden dolls, even just after a look.
+- That all of the packing is in view, in 24 sizes of sideways phone.
+- That a move can be read and played with six fonts from 16 to 24 pixels, in seven windows each, and that every word grows with the font.
+- That whatever can be read in the usual colors can be read in Chromium's forced colors, through one round and the next packing.
 - Everything else on the page: what it draws, dragging, the keys, saving, and the layout in windows from 320 to 1920 pixels wide. The tests check which sound is chosen, but nobody has listened to the sounds.
 
 Whole duels are also played beside a plain model of the rules, in site/src/model.tests, which would notice a mistake that a claim shares with the code.
@@ -140,10 +165,12 @@ The heights of the chart's bars are an estimate, which supposes that a packer li
 | duel.stet | A duel of four rounds, and the one function that changes it |
 | friends.stet | Two friends' names |
 | curtain.stet | Whose curtain can be lifted, and for how long |
-| vantage.stet | What a round is drawn from: the shared table, or one player's sight |
+| vantage.stet | What a round is drawn from, which is the shared table or one player's sight, and which mat to bring into view |
 | saved.stet | What's saved, and the rules for changing it |
 | undo.stet | What "Undo" would put back, and when it's offered |
 | session.stet | Keeps the save in the browser's storage, and the undo and the curtains in the tab |
 | art/, screens/ | The drawings and the screens, each with its own styles |
+
+The scripts in test/ drive Chromium themselves, in Node, since Stet's page tests can't emulate a phone's viewport, change the font or force the colors. To run one alone: `stet build && SITE=site/tmp/site test/fonts.mjs`.
 
 The page uses Stet's look, dialog, tooltips, shortcuts, icons and data table, and the drag helper of extra/sortable. It leaves out `Sortable` itself, because a doll's size decides her place in a nest, and a gap that followed the pointer would mislead. It leaves out toasts, because the mat or the bar at the foot of the table already says what has happened.
