@@ -1,5 +1,6 @@
 import test_tabs { BrowserTab, css, open_tab, role, wait }
-import ./scenes { finished_round, open_after, open_at, open_packing, purses, storage_key }
+import ./helpers/on_screen { purses }
+import ./helpers/scenes { finished_round, open_after, open_at, open_packing, storage_key }
 
 with test_tabs
 

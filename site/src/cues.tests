@@ -1,8 +1,8 @@
 import json
 import random
-import ./anna_and_boris { duel_of, played }
 import ./duel { Step }
-import ./rules/helpers { sample_round }
+import ./helpers/anna_and_boris { duel_of, played }
+import ./helpers/rounds { sample_round }
 
 fn cue_for(step: Step) -> Cue? {
   text = json.fill(`{"rival": "zoya", "stage": {"playing": ?}, "past": []}`, sample_round())

@@ -1,16 +1,12 @@
 import test_tabs { BrowserTab, css, open_tab, wait }
-import ./anna_and_boris { anna_packing, boris_packing, duel_of, open_duel, played, press }
+import ./helpers/anna_and_boris { anna_packing, boris_packing, duel_of, open_duel, played }
+import ./helpers/on_screen { dolls_in, is_at_curtain, is_shared, press, prompt, strengths }
+import ./helpers/rounds { disguised, packed, random_move, random_round }
+import ./helpers/scenes { save_duel, storage_key }
 import ./rules/betting { Move }
-import ./rules/helpers { disguised, packed, random_move, random_round }
 import ./rules/round { Round }
-import ./scenes { dolls_in, prompt, save_duel, storage_key }
-import ./vantage { is_shared, strengths }
 
 with test_tabs
-
-pub fn is_at_curtain(tab: BrowserTab, name: Str) -> Bool {
-  tab.is_visible("Pass the device to {name}") and tab.count(css(".doll, .cloth, .tally")) == 0
-}
 
 test "a packing begins behind a curtain, which a reload brings back and the keys can't reach past" {
   tab = open_duel(anna_packing())

@@ -1,5 +1,5 @@
-import ./friends { named }
-import ./rules/helpers { disguised, doll, packed, random_move, random_round, sample_round }
+import ./helpers/anna_and_boris { named }
+import ./helpers/rounds { disguised, doll, packed, random_move, random_round, sample_round }
 
 fn take_steps(edit duel: Duel, steps: [Step]) {
   var rng = random.new(duel.past.size)

@@ -1,4 +1,4 @@
-pub fn named(first: Str, second: Str) -> Friends { Friends(Both { you: first, rival: second }) }
+import ./helpers/anna_and_boris { named }
 
 test "spaces at the ends are dropped, and a blank is given a name" {
   expect named(" Anna Li\u{a0}", "boris ").names == Both { you: "Anna Li", rival: "boris" }

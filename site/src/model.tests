@@ -2,11 +2,11 @@
 import json
 import random { Rng }
 import ./duel { Duel }
-import ./friends { named }
+import ./helpers/anna_and_boris { named }
+import ./helpers/rounds { every_move }
 import ./rival/characters { Rival }
 import ./rules/betting { Move }
 import ./rules/dolls { Doll }
-import ./rules/helpers { every_move }
 import ./rules/places { Mat, Seat }
 import ./rules/round { Round }
 

@@ -1,14 +1,14 @@
 // What leaving a duel puts on your record, and what you're told of that first.
 import test_tabs { BrowserTab, css, open_tab, wait }
 import ./duel { Stage }
+import ./helpers/rounds { sample_round }
+import ./helpers/scenes {
+  finished_round, open_after, open_at, open_packing, round_after, save, storage_key,
+}
 import ./rules/betting { Beads, Move }
-import ./rules/helpers { sample_round }
 import ./rules/packing { Packing }
 import ./rules/places { Both, Seat }
 import ./rules/round { Round }
-import ./scenes {
-  finished_round, open_after, open_at, open_packing, round_after, save, storage_key,
-}
 
 with test_tabs
 

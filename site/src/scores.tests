@@ -1,8 +1,7 @@
 // What a duel between friends puts on their score.
 import json
-import ./anna_and_boris { anna_packing, boris_packing, duel_of, played }
 import ./duel { Duel, Stage, Step }
-import ./friends { named }
+import ./helpers/anna_and_boris { anna_packing, boris_packing, duel_of, named, played }
 import ./rules/places { Both, Seat }
 import ./saved { Saved, score }
 

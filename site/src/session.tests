@@ -1,9 +1,11 @@
 // Tabs share one saved duel, so it can change between being shown and being acted on.
 import json
 import test_tabs { BrowserTab, css, open_tab, wait }
+import ./helpers/on_screen { prompt }
+import ./helpers/scenes {
+  Screen, duel_at, open_after, open_last_showdown, round_after, save, save_duel, storage_key,
+}
 import ./saved { Saved }
-import ./scenes { Screen, duel_at, open_after, prompt, round_after, save, save_duel, storage_key }
-import ./screens/result_screen { open_last_showdown }
 
 with test_tabs
 

@@ -1,15 +1,8 @@
 import test_tabs { BrowserTab, css, wait }
-import ./anna_and_boris { open_duel, played, press }
-import ./friends { named }
-import ./scenes { dolls_in, prompt, purses }
+import ./helpers/anna_and_boris { named, open_duel, played }
+import ./helpers/on_screen { dolls_in, is_shared, press, prompt, purses, strengths }
 
 with test_tabs
-
-pub fn strengths(tab: BrowserTab) -> List<Text> { tab.texts(css(":is(.owner, .own-strength) b")) }
-
-pub fn is_shared(tab: BrowserTab) -> Bool {
-  tab.count(css(".pair")) == 3 and tab.count(css(".gauge, .tally, .secret")) == 0
-}
 
 fn side(tab: BrowserTab, which: Str) -> List<Text> {
   Mat.all.map(mat => dolls_in(tab, "#mat-{mat.name} {which}"))

@@ -1,6 +1,6 @@
 import random
+import ../helpers/rounds { packed, random_move, random_round, sample_round }
 import ../rules/betting { Move }
-import ../rules/helpers { packed, random_move, random_round, sample_round }
 import ../rules/packing { Packed }
 import ../rules/places { Both }
 

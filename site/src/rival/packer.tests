@@ -1,5 +1,5 @@
+import ../helpers/rounds { hand }
 import ../rules/dolls { deal }
-import ../rules/helpers { hand }
 
 test "every hand that's dealt gets packed" (seed: u32) {
   var rng = random.new(seed)

@@ -1,5 +1,5 @@
+import ../helpers/rounds { packed, sample_round }
 import ../rules/dolls { Hand, deal }
-import ../rules/helpers { packed, sample_round }
 import ../rules/packing { Packed }
 import ../rules/places { Both, Seat }
 import ../rules/round { Round }

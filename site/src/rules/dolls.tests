@@ -1,4 +1,4 @@
-import ./helpers { dolls_of, hand }
+import ../helpers/rounds { dolls_of, hand }
 
 test "the set has each size in each color once" {
   expect full_set.size == 32

@@ -1,5 +1,5 @@
 import random
-import ./helpers { dolls_of, random_round, sample_round }
+import ../helpers/rounds { dolls_of, random_round, sample_round }
 import ./places { PerMat }
 
 fn insides(found: [Guess]) -> List<List<Doll>> { found.map(guess => guess.inside) }

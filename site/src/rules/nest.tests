@@ -1,4 +1,4 @@
-import ./helpers { doll, dolls_of }
+import ../helpers/rounds { doll, dolls_of }
 
 test "dolls find their own depth, in whatever order they're added" {
   var nest = Nest()

@@ -1,4 +1,4 @@
-import ./helpers { doll, dolls_of, hand, packed }
+import ../helpers/rounds { doll, dolls_of, hand, packed }
 
 fn new_packing() -> Packing { Packing(hand("r8 b8 y7 g6 y5 r4 b3 g3 r2 r1")) }
 

@@ -1,7 +1,7 @@
 import random { Rng }
+import ../helpers/rounds { dolls_of, pack_at_random, packed, random_move, random_round }
 import ./dolls { Hand, deal }
 import ./guesses { guesses }
-import ./helpers { dolls_of, pack_at_random, packed, random_move, random_round }
 import ./packing { Packed }
 import ./round { Round }
 

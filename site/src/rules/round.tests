@@ -1,5 +1,5 @@
 import random
-import ./helpers { dolls_of, sample_round }
+import ../helpers/rounds { dolls_of, sample_round }
 
 fn shows(words: Str, is_complete: Bool = false) -> Glimpse {
   Glimpse { dolls: dolls_of(words), is_complete }

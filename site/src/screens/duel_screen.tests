@@ -1,16 +1,18 @@
 import test_tabs { BoundingBox, BrowserTab, css, wait }
-import ../anna_and_boris { anna_packing, colors_apart, open_duel, played, press, second_round }
-import ../friends { named }
 import ../duel { Stage }
+import ../helpers/anna_and_boris {
+  anna_packing, colors_apart, named, open_duel, played, second_round,
+}
+import ../helpers/on_screen { press, purses }
+import ../helpers/rounds { packed, sample_round }
+import ../helpers/scenes {
+  Screen, duel_at, finished_round, open_after, open_at, open_packing, round_after, save, save_duel,
+  storage_key,
+}
 import ../rules/betting { Move }
-import ../rules/helpers { packed, sample_round }
 import ../rules/packing { Packed, Packing }
 import ../rules/places { Both, Mat }
 import ../rules/round { Round }
-import ../scenes {
-  Screen, duel_at, finished_round, open_after, open_at, open_packing, purses, round_after, save,
-  save_duel, storage_key,
-}
 
 with test_tabs
 

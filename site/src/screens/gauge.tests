@@ -1,11 +1,11 @@
 import random
 import test_tabs { BrowserTab, css }
+import ../helpers/rounds { packed, random_move, random_round }
+import ../helpers/scenes { finished_round, open_after, open_at, save }
 import ../rules/dolls { Color, Doll, full_set }
 import ../rules/guesses { guesses }
-import ../rules/helpers { packed, random_move, random_round }
 import ../rules/places { Both }
 import ../rules/round { Round }
-import ../scenes { finished_round, open_after, open_at, save }
 
 with test_tabs
 

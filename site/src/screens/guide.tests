@@ -1,6 +1,7 @@
 import test_tabs { css, open_tab }
-import ../anna_and_boris { open_duel, press, second_round }
-import ../scenes { Screen, duel_at, purses, save_duel }
+import ../helpers/anna_and_boris { open_duel, second_round }
+import ../helpers/on_screen { press, purses }
+import ../helpers/scenes { Screen, duel_at, save_duel }
 
 with test_tabs
 

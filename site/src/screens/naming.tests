@@ -1,7 +1,6 @@
 import test_tabs { BrowserTab, css, open_tab }
-import ../anna_and_boris { press }
-import ../curtain { is_at_curtain }
-import ../scenes { storage_key }
+import ../helpers/on_screen { is_at_curtain, press }
+import ../helpers/scenes { storage_key }
 
 with test_tabs
 

@@ -1,10 +1,10 @@
 import random
 import test_tabs { BrowserTab, css, open_blank_tab, open_tab, wait }
-import ../anna_and_boris { duel_of, press }
 import ../duel { Stage }
-import ../friends { named }
-import ../rules/helpers { doll, hand, packed, sample_round }
-import ../scenes { dolls_in, open_at, open_packing, prompt, save, save_duel }
+import ../helpers/anna_and_boris { duel_of, named }
+import ../helpers/on_screen { dolls_in, press, prompt }
+import ../helpers/rounds { doll, hand, packed, sample_round }
+import ../helpers/scenes { open_at, open_packing, save, save_duel }
 
 with test_tabs
 

@@ -1,8 +1,7 @@
 import test_tabs { BrowserTab, css, wait }
-import ../anna_and_boris { colors_apart, open_duel, press }
-import ../rules/helpers { packed }
-import ../scenes { purses }
-import ../vantage { is_shared }
+import ../helpers/anna_and_boris { colors_apart, open_duel }
+import ../helpers/on_screen { is_shared, press, purses }
+import ../helpers/rounds { packed }
 
 with test_tabs
 

@@ -1,10 +1,9 @@
 import json
 import test_tabs { BrowserTab, css, open_tab }
-import ../anna_and_boris { anna_packing, boris_packing, duel_of, open_duel, played, press }
-import ../curtain { is_at_curtain }
-import ../friends { named }
+import ../helpers/anna_and_boris { anna_packing, boris_packing, duel_of, named, open_duel, played }
+import ../helpers/on_screen { is_at_curtain, press, prompt, purses }
+import ../helpers/scenes { save_duel, storage_key }
 import ../saved { Saved, score }
-import ../scenes { prompt, purses, save_duel, storage_key }
 
 with test_tabs
 

@@ -1,20 +1,8 @@
 import test_tabs { BrowserTab, css, wait }
-import ../scenes { finished_round, open_at, purses }
+import ../helpers/on_screen { purses }
+import ../helpers/scenes { finished_round, open_at, open_last_showdown }
 
 with test_tabs
-
-// You go from 40 beads to 45, 44, 40 and then 47.
-pub fn open_last_showdown() -> BrowserTab {
-  past = [
-    finished_round(40, [:stake(:sun, 5), :call, :pass, :pass]),
-    finished_round(45, [:open(:star), :pass, :pass]),
-    finished_round(44, [:pass, :stake(:sun, 3), :fold, :pass, :pass]),
-  ]
-  last = finished_round(40, [
-    :stake(:moon, 5), :fold, :open(:sun), :stake(:star, 1), :fold, :pass, :pass,
-  ])
-  open_at(:playing(last), past: past)
-}
 
 test "the result lists what you won and lost on each mat" {
   tab = open_last_showdown()

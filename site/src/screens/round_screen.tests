@@ -1,8 +1,9 @@
 import random
 import test_tabs { BrowserTab, becomes_true, css, wait }
-import ../rules/helpers { disguised, random_move, random_round, sample_round }
+import ../helpers/on_screen { dolls_in, prompt, purses }
+import ../helpers/rounds { disguised, random_move, random_round, sample_round }
+import ../helpers/scenes { open_after, open_at }
 import ../rules/places { Both }
-import ../scenes { dolls_in, open_after, open_at, prompt, purses }
 
 with test_tabs
 

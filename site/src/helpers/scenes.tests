@@ -2,12 +2,12 @@
 import json
 import random
 import test_tabs { BrowserTab, css, open_blank_tab }
-import ./duel { Duel, Stage, Step }
-import ./rules/betting { Beads, Move }
-import ./rules/helpers { sample_round }
-import ./rules/packing { Packing }
-import ./rules/places { Both }
-import ./rules/round { Round }
+import ../duel { Duel, Stage, Step }
+import ../rules/betting { Beads, Move }
+import ../rules/packing { Packing }
+import ../rules/places { Both }
+import ../rules/round { Round }
+import ./rounds { sample_round }
 
 pub const storage_key = "dolls-within-dolls"
 
@@ -39,19 +39,6 @@ pub fn open_packing() -> BrowserTab {
   open_at(:packing(Packing(packs.you.hand), packs.rival))
 }
 
-// The names of the dolls that are drawn inside whatever the selector matches.
-pub fn dolls_in(tab: BrowserTab, selector: Str) -> Text {
-  count = tab.count(css("{selector} svg[role=img]"))
-  var names = List<Text>()
-  for at in 1..=count {
-    names.push(tab.name_of(css("{selector} > :nth-child({at}) svg[role=img]")))
-  }
-
-  names.join(", ")
-}
-
-pub fn prompt(tab: BrowserTab) -> Text { tab.texts(css(".prompt [role=status]")).join("") }
-
 // `sample_round` after these moves, each made by whoever's turn it is.
 pub fn round_after(moves: [Move]) -> Round {
   var round = sample_round()
@@ -63,9 +50,6 @@ pub fn round_after(moves: [Move]) -> Round {
 }
 
 pub fn open_after(moves: [Move]) -> BrowserTab { open_at(:playing(round_after(moves))) }
-
-// The rival's beads, and then yours.
-pub fn purses(tab: BrowserTab) -> List<Text> { tab.texts(css(".purse b")) }
 
 // The dolls of `sample_round`, played to the end from a purse of this size. You move first.
 pub fn finished_round(you: Beads, moves: [Move]) -> Round {
@@ -120,4 +104,17 @@ pub fn save_duel(tab: BrowserTab, duel: Duel?, is_heard: Bool = true) {
     json.fill(`{"duel": ?, "is_muted": true}`, duel),
     is_heard: is_heard,
   )
+}
+
+// You go from 40 beads to 45, 44, 40 and then 47.
+pub fn open_last_showdown() -> BrowserTab {
+  past = [
+    finished_round(40, [:stake(:sun, 5), :call, :pass, :pass]),
+    finished_round(45, [:open(:star), :pass, :pass]),
+    finished_round(44, [:pass, :stake(:sun, 3), :fold, :pass, :pass]),
+  ]
+  last = finished_round(40, [
+    :stake(:moon, 5), :fold, :open(:sun), :stake(:star, 1), :fold, :pass, :pass,
+  ])
+  open_at(:playing(last), past: past)
 }

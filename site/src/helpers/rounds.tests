@@ -1,10 +1,10 @@
-// Short ways to write dolls in tests. "r8 b5 y1" is the red 8, the blue 5 and the gold 1.
+// Short ways to write dolls and rounds. "r8 b5 y1" is the red 8, the blue 5 and the gold 1.
 import random { Rng }
-import ./betting { Move }
-import ./dolls { Color, Doll, DollSize, Hand, deal, full_set }
-import ./packing { Packed, Packing }
-import ./places { Both, Mat, Seat, per_mat }
-import ./round { Round }
+import ../rules/betting { Move }
+import ../rules/dolls { Color, Doll, DollSize, Hand, deal, full_set }
+import ../rules/packing { Packed, Packing }
+import ../rules/places { Both, Mat, Seat, per_mat }
+import ../rules/round { Round }
 
 pub fn doll(word: Str) -> Doll {
   color: Color = match word[0] {

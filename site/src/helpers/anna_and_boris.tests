@@ -1,14 +1,16 @@
 // Moments of a duel between two friends, in which Anna is the first player.
 import json
 import test_tabs { BrowserTab, open_blank_tab, wait }
-import ./duel { Duel, Stage }
-import ./friends { Friends, named }
-import ./rules/betting { Beads, Move }
-import ./rules/helpers { packed }
-import ./rules/packing { Packed, Packing }
-import ./rules/places { Both }
-import ./rules/round { Round }
+import ../duel { Duel, Stage }
+import ../friends { Friends }
+import ../rules/betting { Beads, Move }
+import ../rules/packing { Packed, Packing }
+import ../rules/places { Both }
+import ../rules/round { Round }
+import ./rounds { packed }
 import ./scenes { save_duel }
+
+pub fn named(first: Str, second: Str) -> Friends { Friends(Both { you: first, rival: second }) }
 
 // Her strengths are 25, 25 and 11, and his are 27, 16 and 26.
 pub fn annas() -> Packed { packed("r8 b7 g5", "b8 g7 y4 b3", "b4 g3 y2") }
@@ -74,12 +76,4 @@ pub fn open_duel(stage: Stage, rounds_before: Size = 0, friends: Friends? = none
   save_duel(tab, duel_of(stage, rounds_before: rounds_before, friends: friends))
   tab.visit("/")
   tab
-}
-
-// Clicks each of these, too slowly for a double click.
-pub fn press(tab: BrowserTab, labels: [Str]) {
-  for label in labels {
-    tab.click(label)
-    wait(600ms)
-  }
 }
