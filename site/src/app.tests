@@ -1,6 +1,7 @@
 import test_tabs { BrowserTab, css, open_tab, role, wait }
 import ./helpers/on_screen { purses }
-import ./helpers/scenes { finished_round, open_after, open_at, open_packing, storage_key }
+import ./helpers/rounds { finished_round }
+import ./helpers/scenes { open_after, open_at, open_packing, storage_key }
 
 with test_tabs
 
@@ -57,7 +58,7 @@ test "each duel is shuffled afresh" {
 }
 
 fn next_hand() -> List<Text> {
-  tab = open_at(:playing(finished_round(40, [:pass, :pass])))
+  tab = open_at(:playing(finished_round([:pass, :pass])))
   tab.click("Next round")
   hand = hand_in(tab)
   tab.close()

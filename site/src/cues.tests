@@ -1,7 +1,7 @@
 import json
 import random
 import ./duel { Step }
-import ./helpers/anna_and_boris { duel_of, played }
+import ./helpers/anna_and_boris { duel_of, friends_round }
 import ./helpers/rounds { sample_round }
 
 fn cue_for(step: Step) -> Cue? {
@@ -20,7 +20,7 @@ test "a doll pops, beads clatter, and a step that does nothing is silent" {
 }
 
 test "a duel between friends ends with a cheer, whoever wins" {
-  var duel = duel_of(:playing(played([:pass, :pass], beads: each(30, 50))), rounds_before: 3)
+  var duel = duel_of(:playing(friends_round([:pass, :pass], beads: each(30, 50))), rounds_before: 3)
   var rng = random.new(0)
   duel.apply(:reveal_all, edit rng)
   before = copy duel

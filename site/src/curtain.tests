@@ -1,7 +1,9 @@
 import test_tabs { BrowserTab, css, open_tab, wait }
-import ./helpers/anna_and_boris { anna_packing, boris_packing, duel_of, open_duel, played }
+import ./helpers/anna_and_boris {
+  anna_packing, boris_packing, boriss, duel_of, friends_round, open_duel,
+}
 import ./helpers/on_screen { dolls_in, is_at_curtain, is_shared, press, prompt, strengths }
-import ./helpers/rounds { disguised, packed, random_move, random_round }
+import ./helpers/rounds { disguised, packed, random_move, random_round, round_after }
 import ./helpers/scenes { save_duel, storage_key }
 import ./rules/betting { Move }
 import ./rules/round { Round }
@@ -41,7 +43,7 @@ test "the second friend packs with nothing of the first's, and each can undo" {
 }
 
 test "Boris packs first in the second round, and bets first" {
-  tab = open_duel(:playing(played([:pass, :pass])))
+  tab = open_duel(:playing(friends_round([:pass, :pass])))
   press(tab, ["Skip ahead", "Next round"])
   for name in ["Boris", "Anna"] {
     expect is_at_curtain(tab, name)
@@ -53,7 +55,7 @@ test "Boris packs first in the second round, and bets first" {
 
 test "a secret look shows what that friend knows, in one tab, until the move passes" {
   set_time_limit(120s)
-  tab = open_duel(:playing(played([])))
+  tab = open_duel(:playing(friends_round([])))
   press(tab, ["Look in secret"])
   expect is_at_curtain(tab, "Anna")
   tab.click("I'm Anna")
@@ -73,7 +75,7 @@ test "a secret look shows what that friend knows, in one tab, until the move pas
 }
 
 test "a look lasts through an opening and a call, into the turn that follows" {
-  tab = open_duel(:playing(played([:open(:sun), :stake(:moon, 5)])))
+  tab = open_duel(:playing(friends_round([:open(:sun), :stake(:moon, 5)])))
   press(tab, ["Look in secret", "I'm Anna", "Open Moon", "Call 5"])
   expect strengths(tab) == ["25", "25", "11"] and tab.is_visible("nothing at all!")
   tab.click("Stake 3 on Star")
@@ -85,7 +87,7 @@ test "a look is free, and ends with Hide, a reload or the end of the betting" {
   moves: List<Move> = [
     :pass, :open(:sun), :pass, :open(:moon), :pass, :open(:star), :pass, :stake(:sun, 1),
   ]
-  tab = open_duel(:playing(played(moves)))
+  tab = open_duel(:playing(friends_round(moves)))
   saved = tab.stored(:local, storage_key)
   press(tab, ["Look in secret", "Back to the table", "Look in secret", "I'm Anna", "Hide"])
   expect is_shared(tab)
@@ -102,12 +104,13 @@ test "a curtain isn't still lifted when another tab has played on to the same fr
   save_duel(tab, duel_of(anna_packing(), rounds_before: 2))
   expect is_at_curtain(tab, "Anna")
 
+  other_deal = packed("r8 b7 b5", "b8 g7 y4 b3", "b4 g3 y2")
   for later in [
-    duel_of(:playing(played([:pass, :open(:sun)]))),
-    duel_of(:playing(played([])), rounds_before: 2),
-    duel_of(:playing(played([], hers: packed("r8 b7 b5", "b8 g7 y4 b3", "b4 g3 y2")))),
+    duel_of(:playing(friends_round([:pass, :open(:sun)]))),
+    duel_of(:playing(friends_round([])), rounds_before: 2),
+    duel_of(:playing(round_after([], packs: Both { you: other_deal, rival: boriss() }))),
   ] {
-    save_duel(tab, duel_of(:playing(played([]))))
+    save_duel(tab, duel_of(:playing(friends_round([]))))
     tab.reload()
     press(tab, ["Look in secret", "I'm Anna"])
     save_duel(tab, later)
@@ -123,10 +126,10 @@ test "in a tab that has fallen behind, lifting a curtain only brings it up to da
 }
 
 test "a look that ended while its tab was asleep is gone when the tab comes back" {
-  tab = open_duel(:playing(played([])))
+  tab = open_duel(:playing(friends_round([])))
   press(tab, ["Look in secret", "I'm Anna"])
   tab.hide()
-  save_duel(tab, duel_of(:playing(played([:pass]))), is_heard: false)
+  save_duel(tab, duel_of(:playing(friends_round([:pass]))), is_heard: false)
   tab.show()
   expect is_shared(tab)
 }
@@ -139,7 +142,7 @@ test "a second click or a second Enter lifts no curtain, and doesn't move for th
   tab.press("enter")
   expect is_at_curtain(tab, "Boris")
 
-  save_duel(tab, duel_of(:playing(played([]))))
+  save_duel(tab, duel_of(:playing(friends_round([]))))
   tab.double_click("Pass")
   wait(600ms)
   tab.press_in("Open Sun", "enter")
@@ -166,9 +169,10 @@ fn appearance(round: Round, owner: Seat) -> List<Text> {
 
 test "two packings with the same outer dolls look the same, at the shared table and to Boris" {
   set_time_limit(120s)
-  other = packed("r8 g7 g5 y4 b3", "b8 b7", "b4 g3 y2")
+  other = Both { you: packed("r8 g7 g5 y4 b3", "b8 b7", "b4 g3 y2"), rival: boriss() }
   moves = List.filled(each(0, 1), Move.pass)
-  expect appearance(played(moves), :you) == appearance(played(moves, hers: other), :you)
+  expect appearance(friends_round(moves), :you)
+    == appearance(round_after(moves, packs: other), :you)
 }
 
 test "so do any two, at any moment of the betting" {

@@ -1,13 +1,9 @@
 // What leaving a duel puts on your record, and what you're told of that first.
 import test_tabs { BrowserTab, css, open_tab, wait }
-import ./duel { Stage }
-import ./helpers/rounds { sample_round }
-import ./helpers/scenes {
-  finished_round, open_after, open_at, open_packing, round_after, save, storage_key,
-}
+import ./helpers/rounds { finished_round, round_after, sample_round }
+import ./helpers/scenes { open_after, open_at, open_packing, save, storage_key }
 import ./rules/betting { Beads, Move }
 import ./rules/packing { Packing }
-import ./rules/places { Both, Seat }
 import ./rules/round { Round }
 
 with test_tabs
@@ -35,19 +31,7 @@ fn leave(tab: BrowserTab) -> (Text, Text) {
   (told, record(tab))
 }
 
-// The dolls of `sample_round` after these moves, from a purse of this size.
-fn playing(you: Beads, moves: [Move], first: Seat = :you) -> Stage {
-  var round = Round(sample_round().packs, Both { you, rival: 80 - you }, first)
-  for move in moves {
-    expect round.play(round.betting.to_move() else panic("it's over"), move)
-  }
-
-  :playing(round)
-}
-
-fn even_rounds(count: Size) -> List<Round> {
-  List.filled(count, finished_round(40, [:pass, :pass]))
-}
+fn even_rounds(count: Size) -> List<Round> { List.filled(count, finished_round([:pass, :pass])) }
 
 test "leaving counts as nothing until you've sealed your first nests, and then as a loss" {
   set_time_limit(120s)
@@ -71,8 +55,8 @@ test "leaving counts as nothing until you've sealed your first nests, and then a
 test "leaving with a lead, while packing for the third round, adds a loss to an old record" {
   set_time_limit(120s)
   past = [
-    finished_round(40, [:stake(:sun, 5), :call, :pass, :stake(:sun, 5), :call, :pass, :pass]),
-    finished_round(50, [:stake(:sun, 5), :call, :pass, :pass]),
+    finished_round([:stake(:sun, 5), :call, :pass, :stake(:sun, 5), :call, :pass, :pass]),
+    finished_round([:stake(:sun, 5), :call, :pass, :pass], beads: 50),
   ]
   packs = sample_round().packs
   tab = open_at(:packing(Packing(packs.you.hand), packs.rival), past: past)
@@ -86,26 +70,27 @@ test "leaving with a lead, while packing for the third round, adds a loss to an 
 
 test "leaving during the last showdown counts its true result, and a draw counts as neither" {
   set_time_limit(120s)
-  (stage, rounds_before, recorded) = each(
+  (round, rounds_before, recorded) = each(
     // These leave you 46, 40 and 35 beads.
-    (playing(41, [:stake(:sun, 5), :call, :pass, :pass]), 3, "You've won 1 and lost 0"),
-    (playing(40, [:pass, :pass]), 3, ""),
-    (playing(40, [:stake(:moon, 5), :call, :pass, :pass]), 3, "You've won 0 and lost 1"),
+    (round_after([:stake(:sun, 5), :call, :pass, :pass], beads: 41), 3, "You've won 1 and lost 0"),
+    (round_after([:pass, :pass], beads: 40), 3, ""),
+    (round_after([:stake(:moon, 5), :call, :pass, :pass], beads: 40), 3, "You've won 0 and lost 1"),
     // This leaves the rival 4, which ends the duel early.
-    (playing(72, [:stake(:moon, 1), :fold, :pass, :pass]), 1, "You've won 1 and lost 0"),
+    (round_after([:stake(:moon, 1), :fold, :pass, :pass], beads: 72), 1, "You've won 1 and lost 0"),
   )
-  expect leave(open_at(stage, past: even_rounds(rounds_before))) == (result_counts, recorded)
+  expect leave(open_at(:playing(round), past: even_rounds(rounds_before)))
+    == (result_counts, recorded)
 }
 
 test "leaving during an earlier showdown, or before the last bet, is a loss even if you lead" {
   set_time_limit(120s)
-  (stage, rounds_before) = each(
-    (playing(60, [:stake(:sun, 5), :call, :pass, :pass]), 2),
-    (playing(60, [:stake(:sun, 5), :call, :pass]), 3),
+  (round, rounds_before) = each(
+    (round_after([:stake(:sun, 5), :call, :pass, :pass], beads: 60), 2),
+    (round_after([:stake(:sun, 5), :call, :pass], beads: 60), 3),
     // This leaves the rival 6, which is just enough for another round.
-    (playing(73, [:stake(:sun, 1), :call, :pass, :pass]), 1),
+    (round_after([:stake(:sun, 1), :call, :pass, :pass], beads: 73), 1),
   )
-  tab = open_at(stage, past: even_rounds(rounds_before))
+  tab = open_at(:playing(round), past: even_rounds(rounds_before))
   expect leave(tab) == (is_a_loss, "You've won 0 and lost 1")
 }
 
@@ -125,7 +110,7 @@ test "the question changes if the rival ends the last betting while you're being
   moves: List<Move> = [
     :pass, :open(:sun), :pass, :open(:star), :pass, :open(:moon), :pass, :stake(:moon, 1),
   ]
-  tab = open_at(playing(60, moves, first: :rival), past: even_rounds(3))
+  tab = open_at(:playing(round_after(moves, beads: 60, first: :rival)), past: even_rounds(3))
   tab.click("Leave the duel")
   expect question(tab) == is_a_loss
   wait(1500ms)

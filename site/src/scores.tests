@@ -1,7 +1,7 @@
 // What a duel between friends puts on their score.
 import json
 import ./duel { Duel, Stage, Step }
-import ./helpers/anna_and_boris { anna_packing, boris_packing, duel_of, named, played }
+import ./helpers/anna_and_boris { anna_packing, boris_packing, duel_of, friends_round, named }
 import ./rules/places { Both, Seat }
 import ./saved { Saved, score }
 
@@ -11,14 +11,14 @@ test "when Anna gives up, it counts as nothing, as her loss or as the true resul
   (stage, rounds_before, hers, his) = each(
     (anna_packing(), 0, 0, 0),
     (boris_packing(), 0, 0, 0),
-    (Stage.playing(played([])), 0, 0, 1),
+    (Stage.playing(friends_round([])), 0, 0, 1),
     (anna_packing(), 1, 0, 1),
-    (Stage.playing(played([:pass], beads: 60)), 3, 0, 1),
+    (Stage.playing(friends_round([:pass], beads: 60)), 3, 0, 1),
     // These showdowns will leave her 41, 40, 39 and 75 beads.
-    (Stage.playing(played([:pass, :pass], beads: 43)), 3, 1, 0),
-    (Stage.playing(played([:pass, :pass], beads: 42)), 3, 0, 0),
-    (Stage.playing(played([:pass, :pass], beads: 41)), 3, 0, 1),
-    (Stage.playing(played([:stake(:sun, 1), :fold, :pass, :pass], beads: 73)), 1, 1, 0),
+    (Stage.playing(friends_round([:pass, :pass], beads: 43)), 3, 1, 0),
+    (Stage.playing(friends_round([:pass, :pass], beads: 42)), 3, 0, 0),
+    (Stage.playing(friends_round([:pass, :pass], beads: 41)), 3, 0, 1),
+    (Stage.playing(friends_round([:stake(:sun, 1), :fold, :pass, :pass], beads: 73)), 1, 1, 0),
   )
   duel = duel_of(stage, rounds_before: rounds_before)
   var saved = saved_with(duel)

@@ -2,8 +2,9 @@
 import json
 import test_tabs { BrowserTab, css, open_tab, wait }
 import ./helpers/on_screen { prompt }
+import ./helpers/rounds { round_after }
 import ./helpers/scenes {
-  Screen, duel_at, open_after, open_last_showdown, round_after, save, save_duel, storage_key,
+  Screen, duel_at, open_after, open_last_showdown, save, save_duel, storage_key,
 }
 import ./saved { Saved }
 

@@ -7,7 +7,7 @@ import ../rules/betting { Beads, Move }
 import ../rules/packing { Packed, Packing }
 import ../rules/places { Both }
 import ../rules/round { Round }
-import ./rounds { packed }
+import ./rounds { finished, packed, round_after }
 import ./scenes { save_duel }
 
 pub fn named(first: Str, second: Str) -> Friends { Friends(Both { you: first, rival: second }) }
@@ -19,45 +19,34 @@ pub fn boriss() -> Packed { packed("y8 y7 y3", "g8", "r7 g6 r5 g4 b2 y1") }
 pub fn anna_packing() -> Stage { :packing_first(Packing(annas().hand), boriss().hand) }
 pub fn boris_packing() -> Stage { :packing(Packing(boriss().hand), annas()) }
 
-// The round after these moves, which Anna starts with this many beads.
-pub fn played(
-  moves: [Move],
-  beads: Beads = 40,
-  hers: Packed? = none,
-  his: Packed? = none,
-) -> Round {
-  packs = Both { you: hers else annas(), rival: his else boriss() }
-  var round = Round(packs, Both { you: beads, rival: 80 - beads }, :you)
-  for move in moves {
-    expect round.play(round.betting.to_move() else panic("it's over"), move)
+// A round with those nests, which Anna starts with this many beads.
+pub fn friends_round(moves: [Move], beads: Beads = 40) -> Round {
+  round_after(moves, beads: beads, packs: Both { you: annas(), rival: boriss() })
+}
+
+// Nests in which neither holds any of the other's colors. Her strengths are 29, 26 and 4, and his
+// are 37, 18 and 14.
+pub fn nests_apart() -> Both<Packed> {
+  Both {
+    you: packed("r8 r6 b5 r3 b2", "b7 b6 r4 b3", "r2"),
+    rival: packed("y8 y7 y5 g4 y3 g2", "g6 g5 y2", "g7"),
   }
-
-  round
 }
 
-// A new round in which neither holds any of the other's colors. Her strengths are 29, 26 and 4, and
-// his are 37, 18 and 14.
+// A new round with `nests_apart`, or with other nests for one of them.
 pub fn colors_apart(hers: Packed? = none, his: Packed? = none) -> Stage {
-  :playing(
-    played(
-      [],
-      hers: hers else packed("r8 r6 b5 r3 b2", "b7 b6 r4 b3", "r2"),
-      his: his else packed("y8 y7 y5 g4 y3 g2", "g6 g5 y2", "g7"),
-    )
-  )
+  packs = Both { you: hers else nests_apart().you, rival: his else nests_apart().rival }
+  :playing(round_after([], packs: packs))
 }
 
-// The start of round two, with those nests, when Anna has this many beads. Boris moves first.
-pub fn second_round(beads: Beads) -> Round {
-  :playing(first) = colors_apart() else panic("it isn't being played")
-  Round(first.packs, Both { you: beads, rival: 80 - beads }, :rival)
+// A new round with `nests_apart`, which Boris starts, when Anna has this many beads.
+pub fn boris_starts(beads: Beads) -> Round {
+  round_after([], beads: beads, first: :rival, packs: nests_apart())
 }
 
 // Finished rounds, the last of which leaves Anna ahead by 45 to 35.
-pub fn earlier_rounds(count: Size) -> List<Round> {
-  var round = played([:pass, :pass], beads: 47)
-  round.reveal_all()
-  List.filled(count, round)
+fn earlier_rounds(count: Size) -> List<Round> {
+  List.filled(count, finished(friends_round([:pass, :pass], beads: 47)))
 }
 
 pub fn duel_of(stage: Stage, rounds_before: Size = 0, friends: Friends? = none) -> Duel {

@@ -1,6 +1,6 @@
 // Short ways to write dolls and rounds. "r8 b5 y1" is the red 8, the blue 5 and the gold 1.
 import random { Rng }
-import ../rules/betting { Move }
+import ../rules/betting { Beads, Move }
 import ../rules/dolls { Color, Doll, DollSize, Hand, deal, full_set }
 import ../rules/packing { Packed, Packing }
 import ../rules/places { Both, Mat, Seat, per_mat }
@@ -32,11 +32,40 @@ pub fn packed(sun: Str, moon: Str, star: Str) -> Packed {
   packing.seal() else panic("a nest is empty")
 }
 
-// You move first. Your nests' strengths are 23, 25 and 11, and the rival's are 16, 39 and 11.
-pub fn sample_round() -> Round {
-  you = packed("r8 r5 r2", "b8 g7 y4 b3", "b4 g3 y2")
-  rival = packed("y8", "g8 g6 g5 g4 g2 b1", "r7 b2 y1")
-  Round(Both { you, rival }, Both { you: 40, rival: 40 }, :you)
+// Your nests' strengths are 23, 25 and 11, and the rival's are 16, 39 and 11.
+fn sample_packs() -> Both<Packed> {
+  Both {
+    you: packed("r8 r5 r2", "b8 g7 y4 b3", "b4 g3 y2"),
+    rival: packed("y8", "g8 g6 g5 g4 g2 b1", "r7 b2 y1"),
+  }
+}
+
+// The round after these moves, each made by whoever has to move. `beads` is your purse before the
+// antes, and the nests are `sample_packs` unless others are given.
+pub fn round_after(
+  moves: [Move],
+  beads: Beads = 40,
+  first: Seat = :you,
+  packs: Both<Packed>? = none,
+) -> Round {
+  var round = Round(packs else sample_packs(), Both { you: beads, rival: 80 - beads }, first)
+  for move in moves {
+    expect round.play(round.betting.to_move() else panic("it's over"), move)
+  }
+
+  round
+}
+
+pub fn sample_round() -> Round { round_after([]) }
+
+// The round once its showdown has opened everything and paid every pot.
+pub fn finished(take round: Round) -> Round {
+  round.reveal_all()
+  round
+}
+
+pub fn finished_round(moves: [Move], beads: Beads = 40) -> Round {
+  finished(round_after(moves, beads: beads))
 }
 
 // Packs a hand with no thought at all, so its nests may be very weak or very strong.

@@ -5,9 +5,8 @@ import test_tabs { BrowserTab, css, open_blank_tab }
 import ../duel { Duel, Stage, Step }
 import ../rules/betting { Beads, Move }
 import ../rules/packing { Packing }
-import ../rules/places { Both }
 import ../rules/round { Round }
-import ./rounds { sample_round }
+import ./rounds { finished_round, round_after, sample_round }
 
 pub const storage_key = "dolls-within-dolls"
 
@@ -39,28 +38,7 @@ pub fn open_packing() -> BrowserTab {
   open_at(:packing(Packing(packs.you.hand), packs.rival))
 }
 
-// `sample_round` after these moves, each made by whoever's turn it is.
-pub fn round_after(moves: [Move]) -> Round {
-  var round = sample_round()
-  for move in moves {
-    expect round.play(round.betting.to_move() else panic("it's over"), move)
-  }
-
-  round
-}
-
 pub fn open_after(moves: [Move]) -> BrowserTab { open_at(:playing(round_after(moves))) }
-
-// The dolls of `sample_round`, played to the end from a purse of this size. You move first.
-pub fn finished_round(you: Beads, moves: [Move]) -> Round {
-  var round = Round(sample_round().packs, Both { you, rival: 80 - you }, :you)
-  for move in moves {
-    expect round.play(round.betting.to_move() else panic("it's over"), move)
-  }
-
-  while round.showdown_mat() is not none { round.reveal() }
-  round
-}
 
 pub type Screen = welcome | packing | your_turn | answering | showdown | round_over | result
 
@@ -109,12 +87,11 @@ pub fn save_duel(tab: BrowserTab, duel: Duel?, is_heard: Bool = true) {
 // You go from 40 beads to 45, 44, 40 and then 47.
 pub fn open_last_showdown() -> BrowserTab {
   past = [
-    finished_round(40, [:stake(:sun, 5), :call, :pass, :pass]),
-    finished_round(45, [:open(:star), :pass, :pass]),
-    finished_round(44, [:pass, :stake(:sun, 3), :fold, :pass, :pass]),
+    finished_round([:stake(:sun, 5), :call, :pass, :pass]),
+    finished_round([:open(:star), :pass, :pass], beads: 45),
+    finished_round([:pass, :stake(:sun, 3), :fold, :pass, :pass], beads: 44),
   ]
-  last = finished_round(40, [
-    :stake(:moon, 5), :fold, :open(:sun), :stake(:star, 1), :fold, :pass, :pass,
-  ])
+  last =
+    finished_round([:stake(:moon, 5), :fold, :open(:sun), :stake(:star, 1), :fold, :pass, :pass])
   open_at(:playing(last), past: past)
 }

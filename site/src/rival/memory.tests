@@ -1,35 +1,26 @@
 import random
-import ../helpers/rounds { packed, random_move, random_round, sample_round }
+import ../helpers/rounds { finished, packed, random_move, random_round, round_after }
 import ../rules/betting { Move }
 import ../rules/packing { Packed }
 import ../rules/places { Both }
 
-fn round_with(moves: [Move]) -> Round {
-  var round = sample_round()
-  for move in moves {
-    expect round.play(round.betting.to_move() else panic("it's over"), move)
-  }
-
-  round
-}
-
 test "Baba Zoya remembers a bluff and an honest stake, and Masha remembers neither" {
-  bluff = round_with([:stake(:moon, 5), :fold])
-  honest = round_with([:stake(:sun, 5), :fold])
+  bluff = round_after([:stake(:moon, 5), :fold])
+  honest = round_after([:stake(:sun, 5), :fold])
   expect trust_after([bluff], :zoya) < Rival.zoya.trust < trust_after([honest], :zoya)
   expect trust_after([bluff, bluff], :masha) == Rival.masha.trust
 }
 
 test "the rival's own stakes teach it nothing about you" {
-  expect trust_after([round_with([:pass, :stake(:star, 5), :fold])], :zoya) == Rival.zoya.trust
+  expect trust_after([round_after([:pass, :stake(:star, 5), :fold])], :zoya) == Rival.zoya.trust
 }
 
 fn percent(trust: F64) -> Int { (trust * 100.0).round().to_int_clamped(0, 1000) }
 
 test "each of your stakes counts, and a first impression counts as two" {
   // Your nest on the Star mat has just the strength that makes a stake honest.
-  honest = round_with([:stake(:sun, 1), :call, :pass, :stake(:star, 1), :fold])
-  bluff = round_with([:stake(:moon, 1), :call, :stake(:star, 5), :call, :open(:sun)])
+  honest = round_after([:stake(:sun, 1), :call, :pass, :stake(:star, 1), :fold])
+  bluff = round_after([:stake(:moon, 1), :call, :stake(:star, 5), :call, :open(:sun)])
 
   // For Baba Zoya, that's 3.6 in 4, 1.6 in 3 and 3.6 in 5. For Uncle Grisha, it's 2.3 in 3.2.
   expect [[honest], [bluff]].map(past => percent(trust_after(past, :zoya))) == [90, 53]
@@ -39,11 +30,7 @@ test "each of your stakes counts, and a first impression counts as two" {
 
 // A finished round in which your only stake is 5 on Sun.
 fn staking_on_sun(you: Packed, rival: Packed, answer: Move) -> Round {
-  var round = Round(Both { you, rival }, Both { you: 40, rival: 40 }, :you)
-  expect round.play(:you, :stake(:sun, 5)) and round.play(:rival, answer)
-  expect round.play(:rival, :pass) and round.play(:you, :pass)
-  round.reveal_all()
-  round
+  finished(round_after([:stake(:sun, 5), answer, :pass, :pass], packs: Both { you, rival }))
 }
 
 test "a stake on 25 against 27 is a bluff, whether it's folded or called" {

@@ -1,13 +1,12 @@
 import test_tabs { BoundingBox, BrowserTab, css, wait }
 import ../duel { Stage }
 import ../helpers/anna_and_boris {
-  anna_packing, colors_apart, named, open_duel, played, second_round,
+  anna_packing, boris_starts, colors_apart, friends_round, named, open_duel,
 }
 import ../helpers/on_screen { press, purses }
-import ../helpers/rounds { packed, sample_round }
+import ../helpers/rounds { finished_round, packed, round_after, sample_round }
 import ../helpers/scenes {
-  Screen, duel_at, finished_round, open_after, open_at, open_packing, round_after, save, save_duel,
-  storage_key,
+  Screen, duel_at, open_after, open_at, open_packing, save, save_duel, storage_key,
 }
 import ../rules/betting { Move }
 import ../rules/packing { Packed, Packing }
@@ -60,8 +59,7 @@ test "the choice of sound outlasts a reload" {
 
 test "every screen fits a phone" {
   set_time_limit(120s)
-  round =
-    finished_round(40, [:stake(:sun, 5), :fold, :stake(:moon, 5), :fold, :stake(:star, 1), :fold])
+  round = finished_round([:stake(:sun, 5), :fold, :stake(:moon, 5), :fold, :stake(:star, 1), :fold])
   tab = match each("packing", "betting", "showdown", "result") {
     "packing" => open_packing()
     "betting" => open_after([])
@@ -176,7 +174,7 @@ test "a reload brings back the mat with a stake waiting, wherever you had scroll
 test "when a friend's purse is empty, the other's turn begins with a nest that he can open" {
   set_time_limit(120s)
   (width, height) = each((360, 640), (667, 375))
-  tab = open_duel(:playing(second_round(7)), rounds_before: 1)
+  tab = open_duel(:playing(boris_starts(7)), rounds_before: 1)
   tab.resize(width, height)
   press(tab, ["Stake 1 on Moon", "Fold", "Stake 1 on Sun", "Call 1", "Open Star", "Open Star"])
   expect purses(tab) == ["70", "0"] and tab.texts(css(".pair button:enabled")) == ["Open −1"]
@@ -289,9 +287,9 @@ test "a finger can drag a doll, and an interrupted touch leaves her where she wa
 }
 
 test "the rival is sour after losing a round, and pleased after winning one" {
-  tab = open_at(:playing(finished_round(40, [:stake(:sun, 3), :call, :pass, :pass])))
+  tab = open_at(:playing(finished_round([:stake(:sun, 3), :call, :pass, :pass])))
   expect tab.texts(css(".speech")) == ["Enjoy them while you hold them."]
-  save(tab, :playing(finished_round(40, [:stake(:moon, 3), :call, :pass, :pass])))
+  save(tab, :playing(finished_round([:stake(:moon, 3), :call, :pass, :pass])))
   expect tab.texts(css(".speech")) == ["As I counted."]
 }
 
@@ -309,7 +307,7 @@ fn are_words_apart(tab: BrowserTab) -> Bool {
 test "on a phone, friends with long names begin each move with all that they need in view" {
   set_time_limit(5m)
   (width, height) = each((360, 640), (667, 375))
-  tab = open_duel(:playing(played([])), friends: named("Wilhelmina W", "Maximilian M"))
+  tab = open_duel(:playing(friends_round([])), friends: named("Wilhelmina W", "Maximilian M"))
   tab.resize(width, height)
   wait(1s)
   var cramped = List<Text>()
@@ -435,7 +433,7 @@ test "how far the table is scrolled gives no hidden doll away, even just after a
 test "even the widest names leave both purses in a phone's window" {
   set_time_limit(120s)
   tab = open_duel(
-    each(anna_packing(), Stage.playing(played([]))),
+    each(anna_packing(), Stage.playing(friends_round([]))),
     friends: named("W".repeat(12), "M".repeat(12)),
   )
   tab.resize(320, 568)

@@ -1,7 +1,7 @@
 import random
 import test_tabs { BrowserTab, css }
-import ../helpers/rounds { packed, random_move, random_round }
-import ../helpers/scenes { finished_round, open_after, open_at, save }
+import ../helpers/rounds { finished_round, packed, random_move, random_round }
+import ../helpers/scenes { open_after, open_at, save }
 import ../rules/dolls { Color, Doll, full_set }
 import ../rules/guesses { guesses }
 import ../rules/places { Both }
@@ -75,7 +75,7 @@ test "the tally crosses off a doll that no nest has room for any more" {
 }
 
 test "the tally says when nobody is hiding, and when nobody is left in doubt" {
-  tab = open_at(:playing(finished_round(40, [:pass, :pass])))
+  tab = open_at(:playing(finished_round([:pass, :pass])))
   expect tab.texts(css(".tally p")) == ["Nobody. All of your rival's dolls are on show."]
   expect tab.name_of(css(".chips")) == "Nobody"
 

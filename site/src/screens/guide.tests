@@ -1,5 +1,5 @@
 import test_tabs { css, open_tab }
-import ../helpers/anna_and_boris { open_duel, second_round }
+import ../helpers/anna_and_boris { boris_starts, open_duel }
 import ../helpers/on_screen { press, purses }
 import ../helpers/scenes { Screen, duel_at, save_duel }
 
@@ -43,7 +43,7 @@ test "the rules say what the shared table's ranges are" {
 }
 
 test "as the rules say, someone who can only just call can't open first" {
-  tab = open_duel(:playing(second_round(11)), rounds_before: 1)
+  tab = open_duel(:playing(boris_starts(11)), rounds_before: 1)
   press(tab, ["Stake 5 on Sun"])
   expect purses(tab) == ["58", "5"] and tab.is_disabled("Open Sun")
   expect tab.is_enabled("Call 5") and tab.is_enabled("Fold")
@@ -55,7 +55,7 @@ test "as the rules say, someone who can only just call can't open first" {
 }
 
 test "with one bead more, she can open and then call" {
-  tab = open_duel(:playing(second_round(12)), rounds_before: 1)
+  tab = open_duel(:playing(boris_starts(12)), rounds_before: 1)
   press(tab, ["Stake 5 on Sun", "Open Sun", "Call 5"])
   expect purses(tab) == ["58", "0"] and tab.texts(css("#mat-sun .pot b")) == ["14"]
 }

@@ -1,6 +1,8 @@
 import json
 import test_tabs { BrowserTab, css, open_tab }
-import ../helpers/anna_and_boris { anna_packing, boris_packing, duel_of, named, open_duel, played }
+import ../helpers/anna_and_boris {
+  anna_packing, boris_packing, duel_of, friends_round, named, open_duel,
+}
 import ../helpers/on_screen { is_at_curtain, press, prompt, purses }
 import ../helpers/scenes { save_duel, storage_key }
 import ../saved { Saved, score }
@@ -37,7 +39,7 @@ test "after that, giving up is a win for the other, and staying changes nothing"
 }
 
 test "the question keeps up with another tab, and nobody gives up in the last showdown" {
-  tab = open_duel(:playing(played([:pass], beads: 42)), rounds_before: 3)
+  tab = open_duel(:playing(friends_round([:pass], beads: 42)), rounds_before: 3)
   tab.click("Leave the duel")
   expect choices(tab).size == 3
   open_tab("/").click("Pass, and show down")
@@ -51,7 +53,7 @@ test "the question keeps up with another tab, and nobody gives up in the last sh
 test "if hidden dolls decide whether the duel ends early, they're opened before the question" {
   // Anna will be left with 5 beads or 6. With 12 she could go on whatever is hidden.
   (beads, stamps, buttons) = each((7, 3, 2), (8, 3, 3), (12, 0, 3))
-  tab = open_duel(:playing(played([:pass, :pass], beads: beads)))
+  tab = open_duel(:playing(friends_round([:pass, :pass], beads: beads)))
   tab.click("Leave the duel")
   expect choices(tab).size == buttons
   tab.click("Stay")
@@ -59,15 +61,15 @@ test "if hidden dolls decide whether the duel ends early, they're opened before 
 }
 
 test "in a tab that has fallen behind, nobody gives up a duel that they've since won" {
-  tab = open_duel(:playing(played([:pass], beads: 60)), rounds_before: 3)
-  won = duel_of(:playing(played([:pass, :pass], beads: 60)), rounds_before: 3)
+  tab = open_duel(:playing(friends_round([:pass], beads: 60)), rounds_before: 3)
+  won = duel_of(:playing(friends_round([:pass, :pass], beads: 60)), rounds_before: 3)
   save_duel(tab, won, is_heard: false)
   press(tab, ["Leave the duel", "Anna gives up", "Leave"])
   expect saved_score(tab) == (1, 0)
 }
 
 test "the result goes by name and has the score, and playing again swaps who starts" {
-  tab = open_duel(:playing(played([:pass, :pass])), rounds_before: 3)
+  tab = open_duel(:playing(friends_round([:pass, :pass])), rounds_before: 3)
   press(tab, ["Skip ahead", "See the result"])
   tab.reload()
   expect tab.texts(css(".result > :is(h2, p)")) == [

@@ -1,6 +1,7 @@
 import test_tabs { BrowserTab, css, wait }
 import ../helpers/on_screen { purses }
-import ../helpers/scenes { finished_round, open_at, open_last_showdown }
+import ../helpers/rounds { finished_round }
+import ../helpers/scenes { open_at, open_last_showdown }
 
 with test_tabs
 
@@ -25,9 +26,14 @@ test "a win is recorded once, and playing again starts from 40 beads each" {
 }
 
 test "running out of beads loses the duel early" {
-  tab = open_at(:playing(finished_round(9, [
-    :stake(:moon, 3), :call, :open(:sun), :pass, :stake(:star, 1), :fold, :pass, :pass,
-  ])))
+  tab = open_at(
+    :playing(
+      finished_round(
+        [:stake(:moon, 3), :call, :open(:sun), :pass, :stake(:star, 1), :fold, :pass, :pass],
+        beads: 9,
+      )
+    )
+  )
   tab.click("See the result")
   expect tab.is_visible("Baba Zoya wins")
   expect tab.texts(css(".summary"))
@@ -38,7 +44,7 @@ test "running out of beads loses the duel early" {
 }
 
 test "level purses are a draw, which isn't recorded" {
-  even = finished_round(40, [:pass, :pass])
+  even = finished_round([:pass, :pass])
   tab = open_at(:playing(even), past: [even, even, even])
   tab.click("See the result")
   expect tab.is_visible("A draw")
