@@ -1,7 +1,8 @@
 import test_tabs { BrowserTab, css, open_tab, role, wait }
 import ./helpers/on_screen { purses }
 import ./helpers/rounds { finished_round }
-import ./helpers/scenes { open_after, open_at, open_packing, storage_key }
+import ./helpers/saves { saved_text, storage_key }
+import ./helpers/scenes { open_after, open_at, open_packing }
 
 with test_tabs
 
@@ -111,7 +112,7 @@ test "two tabs share one duel, so neither can repack what the other has sealed" 
 
 test "a saved duel that breaks a rule is set aside" {
   tab = open_after([])
-  saved = tab.stored(:local, storage_key) else panic("nothing is saved")
+  saved = saved_text(tab)
   nest = `{"size":8,"color":"red"},{"size":5,"color":"red"},{"size":2,"color":"red"}`
   inside_out = `{"size":2,"color":"red"},{"size":5,"color":"red"},{"size":8,"color":"red"}`
   expect saved.contains(nest) and not tab.is_visible("Choose your rival")

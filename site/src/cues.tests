@@ -1,12 +1,11 @@
-import json
 import random
 import ./duel { Step }
-import ./helpers/anna_and_boris { duel_of, friends_round }
+import ./helpers/anna_and_boris { friends_duel, friends_round }
 import ./helpers/rounds { sample_round }
+import ./helpers/saves { duel_of }
 
 fn cue_for(step: Step) -> Cue? {
-  text = json.fill(`{"rival": "zoya", "stage": {"playing": ?}, "past": []}`, sample_round())
-  before = json.decode<Duel>(text)
+  before = duel_of(:playing(sample_round()))
   var after = copy before, rng = random.new(0)
   after.apply(step, edit rng)
   cue_between(before, after)
@@ -20,7 +19,8 @@ test "a doll pops, beads clatter, and a step that does nothing is silent" {
 }
 
 test "a duel between friends ends with a cheer, whoever wins" {
-  var duel = duel_of(:playing(friends_round([:pass, :pass], beads: each(30, 50))), rounds_before: 3)
+  var duel =
+    friends_duel(:playing(friends_round([:pass, :pass], beads: each(30, 50))), rounds_before: 3)
   var rng = random.new(0)
   duel.apply(:reveal_all, edit rng)
   before = copy duel

@@ -1,17 +1,15 @@
 import test_tabs { BrowserTab, css, open_tab, wait }
-import ./helpers/anna_and_boris {
-  anna_packing, boris_packing, boriss, duel_of, friends_round, open_duel,
-}
+import ./helpers/anna_and_boris { anna_packing, boris_packing, boriss, friends_duel, friends_round, open_friends }
 import ./helpers/on_screen { dolls_in, is_at_curtain, is_shared, press, prompt, strengths }
 import ./helpers/rounds { disguised, packed, random_move, random_round, round_after }
-import ./helpers/scenes { save_duel, storage_key }
+import ./helpers/saves { save_duel, saved_text }
 import ./rules/betting { Move }
 import ./rules/round { Round }
 
 with test_tabs
 
 test "a packing begins behind a curtain, which a reload brings back and the keys can't reach past" {
-  tab = open_duel(anna_packing())
+  tab = open_friends(anna_packing())
   expect is_at_curtain(tab, "Anna")
   tab.press("3")
   tab.click("I'm Anna")
@@ -25,7 +23,7 @@ test "a packing begins behind a curtain, which a reload brings back and the keys
 }
 
 test "the second friend packs with nothing of the first's, and each can undo" {
-  tab = open_duel(anna_packing())
+  tab = open_friends(anna_packing())
   press(tab, ["I'm Anna", "Pack for me", "Unpack", "Undo", "Pack for me"])
   tab.press_in("Pick up the red 8", "enter")
   tab.double_click("Seal the nests")
@@ -43,7 +41,7 @@ test "the second friend packs with nothing of the first's, and each can undo" {
 }
 
 test "Boris packs first in the second round, and bets first" {
-  tab = open_duel(:playing(friends_round([:pass, :pass])))
+  tab = open_friends(:playing(friends_round([:pass, :pass])))
   press(tab, ["Skip ahead", "Next round"])
   for name in ["Boris", "Anna"] {
     expect is_at_curtain(tab, name)
@@ -55,7 +53,7 @@ test "Boris packs first in the second round, and bets first" {
 
 test "a secret look shows what that friend knows, in one tab, until the move passes" {
   set_time_limit(120s)
-  tab = open_duel(:playing(friends_round([])))
+  tab = open_friends(:playing(friends_round([])))
   press(tab, ["Look in secret"])
   expect is_at_curtain(tab, "Anna")
   tab.click("I'm Anna")
@@ -75,7 +73,7 @@ test "a secret look shows what that friend knows, in one tab, until the move pas
 }
 
 test "a look lasts through an opening and a call, into the turn that follows" {
-  tab = open_duel(:playing(friends_round([:open(:sun), :stake(:moon, 5)])))
+  tab = open_friends(:playing(friends_round([:open(:sun), :stake(:moon, 5)])))
   press(tab, ["Look in secret", "I'm Anna", "Open Moon", "Call 5"])
   expect strengths(tab) == ["25", "25", "11"] and tab.is_visible("nothing at all!")
   tab.click("Stake 3 on Star")
@@ -87,30 +85,30 @@ test "a look is free, and ends with Hide, a reload or the end of the betting" {
   moves: List<Move> = [
     :pass, :open(:sun), :pass, :open(:moon), :pass, :open(:star), :pass, :stake(:sun, 1),
   ]
-  tab = open_duel(:playing(friends_round(moves)))
-  saved = tab.stored(:local, storage_key)
+  tab = open_friends(:playing(friends_round(moves)))
+  saved = saved_text(tab)
   press(tab, ["Look in secret", "Back to the table", "Look in secret", "I'm Anna", "Hide"])
   expect is_shared(tab)
   press(tab, ["Look in secret", "I'm Anna"])
   tab.reload()
-  expect is_shared(tab) and tab.stored(:local, storage_key) == saved
+  expect is_shared(tab) and saved_text(tab) == saved
   press(tab, ["Look in secret", "I'm Anna", "Call 1"])
   expect is_shared(tab) and not tab.is_visible("Look in secret")
 }
 
 test "a curtain isn't still lifted when another tab has played on to the same friend's next go" {
-  tab = open_duel(anna_packing())
+  tab = open_friends(anna_packing())
   tab.click("I'm Anna")
-  save_duel(tab, duel_of(anna_packing(), rounds_before: 2))
+  save_duel(tab, friends_duel(anna_packing(), rounds_before: 2))
   expect is_at_curtain(tab, "Anna")
 
   other_deal = packed("r8 b7 b5", "b8 g7 y4 b3", "b4 g3 y2")
   for later in [
-    duel_of(:playing(friends_round([:pass, :open(:sun)]))),
-    duel_of(:playing(friends_round([])), rounds_before: 2),
-    duel_of(:playing(round_after([], packs: Both { you: other_deal, rival: boriss() }))),
+    friends_duel(:playing(friends_round([:pass, :open(:sun)]))),
+    friends_duel(:playing(friends_round([])), rounds_before: 2),
+    friends_duel(:playing(round_after([], packs: Both { you: other_deal, rival: boriss() }))),
   ] {
-    save_duel(tab, duel_of(:playing(friends_round([]))))
+    save_duel(tab, friends_duel(:playing(friends_round([]))))
     tab.reload()
     press(tab, ["Look in secret", "I'm Anna"])
     save_duel(tab, later)
@@ -119,30 +117,30 @@ test "a curtain isn't still lifted when another tab has played on to the same fr
 }
 
 test "in a tab that has fallen behind, lifting a curtain only brings it up to date" {
-  tab = open_duel(anna_packing())
-  save_duel(tab, duel_of(boris_packing()), is_heard: false)
+  tab = open_friends(anna_packing())
+  save_duel(tab, friends_duel(boris_packing()), is_heard: false)
   tab.click("I'm Anna")
   expect is_at_curtain(tab, "Boris")
 }
 
 test "a look that ended while its tab was asleep is gone when the tab comes back" {
-  tab = open_duel(:playing(friends_round([])))
+  tab = open_friends(:playing(friends_round([])))
   press(tab, ["Look in secret", "I'm Anna"])
   tab.hide()
-  save_duel(tab, duel_of(:playing(friends_round([:pass]))), is_heard: false)
+  save_duel(tab, friends_duel(:playing(friends_round([:pass]))), is_heard: false)
   tab.show()
   expect is_shared(tab)
 }
 
 test "a second click or a second Enter lifts no curtain, and doesn't move for the other friend" {
-  tab = open_duel(anna_packing())
+  tab = open_friends(anna_packing())
   press(tab, ["I'm Anna", "Pack for me"])
   tab.press_in("Seal the nests", "enter")
   wait(450ms)
   tab.press("enter")
   expect is_at_curtain(tab, "Boris")
 
-  save_duel(tab, duel_of(:playing(friends_round([]))))
+  save_duel(tab, friends_duel(:playing(friends_round([]))))
   tab.double_click("Pass")
   wait(600ms)
   tab.press_in("Open Sun", "enter")
@@ -156,7 +154,7 @@ test "a second click or a second Enter lifts no curtain, and doesn't move for th
 
 // All the words and labels at the shared table, and then in the look of whoever isn't the owner.
 fn appearance(round: Round, owner: Seat) -> List<Text> {
-  tab = open_duel(:playing(copy round))
+  tab = open_friends(:playing(copy round))
   var seen: List<Text> = [tab.screen(), "{tab.count(css(".duel *"))}"]
   if round.betting.to_move() == owner.other() {
     press(tab, ["Look in secret", css(".curtain .primary")])

@@ -1,5 +1,6 @@
 import ./helpers/anna_and_boris { named }
 import ./helpers/rounds { disguised, doll, packed, random_move, random_round, sample_round }
+import ./helpers/saves { duel_of }
 
 fn take_steps(edit duel: Duel, steps: [Step]) {
   var rng = random.new(duel.past.size)
@@ -110,8 +111,8 @@ test "a duel reads back from JSON at every stage" {
 }
 
 fn can_be_read(stage: Stage, past: [Round]) -> Bool {
-  text = json.fill(`{"rival": "zoya", "stage": ?, "past": ?}`, stage, past.list())
-  json.try_decode<Duel>(text) is not none
+  _ = duel_of(stage, past: past) catch json.Error(_) { return false }
+  true
 }
 
 test "a saved duel that couldn't have been played isn't read" {

@@ -12,6 +12,7 @@ import ./rules/round { beads_due }
 
 // How many duels you've won and lost against one rival.
 pub data Record { won: Int = 0, lost: Int = 0 }
+pub Record is Json
 
 pub type Saved {
   pub readonly duel: Duel? = none,

@@ -1,7 +1,8 @@
 // What leaving a duel puts on your record, and what you're told of that first.
 import test_tabs { BrowserTab, css, open_tab, wait }
 import ./helpers/rounds { finished_round, round_after, sample_round }
-import ./helpers/scenes { open_after, open_at, open_packing, save, storage_key }
+import ./helpers/saves { duel_of, open_saved, save, saved_text, saved_with }
+import ./helpers/scenes { open_after, open_at, open_packing }
 import ./rules/betting { Beads, Move }
 import ./rules/packing { Packing }
 import ./rules/round { Round }
@@ -43,11 +44,11 @@ test "leaving counts as nothing until you've sealed your first nests, and then a
   tab.click("Play Masha")
   tab.click("Pack for me")
   tab.click("Seal the nests")
-  saved = tab.stored(:local, storage_key)
+  saved = saved_text(tab)
   tab.click("Leave the duel")
   expect question(tab) == is_a_loss
   tab.click("Stay")
-  expect tab.stored(:local, storage_key) == saved and tab.is_visible("Round 1 of 4")
+  expect saved_text(tab) == saved and tab.is_visible("Round 1 of 4")
   expect leave(tab) == (is_a_loss, "You've won 0 and lost 1")
   expect tab.has_text("Play Masha", "You've won 0 and lost 1")
 }
@@ -59,11 +60,9 @@ test "leaving with a lead, while packing for the third round, adds a loss to an 
     finished_round([:stake(:sun, 5), :call, :pass, :pass], beads: 50),
   ]
   packs = sample_round().packs
-  tab = open_at(:packing(Packing(packs.you.hand), packs.rival), past: past)
-  saved = tab.stored(:local, storage_key) else panic("nothing is saved")
-  records = `"records":[["masha",{"won":5,"lost":1}],["zoya",{"won":2,"lost":3}]],"is_muted"`
-  tab.store(:local, storage_key, saved.replace(`"is_muted"`, records))
-  tab.reload()
+  duel = duel_of(:packing(Packing(packs.you.hand), packs.rival), past: past)
+  records = [(Rival.masha, Record { won: 5, lost: 1 }), (Rival.zoya, Record { won: 2, lost: 3 })]
+  tab = open_saved(saved_with(duel, records: records))
   expect tab.texts(css(".purse b")) == ["25", "55"]
   expect leave(tab) == (is_a_loss, "You've won 5 and lost 1, You've won 2 and lost 4")
 }
@@ -97,12 +96,12 @@ test "leaving during an earlier showdown, or before the last bet, is a loss even
 test "closing or reloading the page isn't leaving, even while you're being asked" {
   set_time_limit(120s)
   tab = open_after([])
-  saved = tab.stored(:local, storage_key)
+  saved = saved_text(tab)
   tab.click("Leave the duel")
   tab.reload()
   tab.close()
   later = open_tab("/")
-  expect later.is_visible("Round 1 of 4") and later.stored(:local, storage_key) == saved
+  expect later.is_visible("Round 1 of 4") and saved_text(later) == saved
 }
 
 test "the question changes if the rival ends the last betting while you're being asked" {

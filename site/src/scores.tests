@@ -1,11 +1,10 @@
 // What a duel between friends puts on their score.
 import json
 import ./duel { Duel, Stage, Step }
-import ./helpers/anna_and_boris { anna_packing, boris_packing, duel_of, friends_round, named }
+import ./helpers/anna_and_boris { anna_packing, boris_packing, friends_duel, friends_round, named }
+import ./helpers/saves { saved_with }
 import ./rules/places { Both, Seat }
 import ./saved { Saved, score }
-
-fn saved_with(duel: Duel) -> Saved { json.decode<Saved>(json.fill(`{"duel": ?}`, duel)) }
 
 test "when Anna gives up, it counts as nothing, as her loss or as the true result" {
   (stage, rounds_before, hers, his) = each(
@@ -20,7 +19,7 @@ test "when Anna gives up, it counts as nothing, as her loss or as the true resul
     (Stage.playing(friends_round([:pass, :pass], beads: 41)), 3, 0, 1),
     (Stage.playing(friends_round([:stake(:sun, 1), :fold, :pass, :pass], beads: 73)), 1, 1, 0),
   )
-  duel = duel_of(stage, rounds_before: rounds_before)
+  duel = friends_duel(stage, rounds_before: rounds_before)
   var saved = saved_with(duel)
   for _ in 0..2 { saved.leave(duel, :you, 0) }
   expect score(saved, named("Anna", "Boris")) == Both { you: hers, rival: his }

@@ -1,12 +1,9 @@
 // Tabs share one saved duel, so it can change between being shown and being acted on.
-import json
 import test_tabs { BrowserTab, css, open_tab, wait }
 import ./helpers/on_screen { prompt }
 import ./helpers/rounds { round_after }
-import ./helpers/scenes {
-  Screen, duel_at, open_after, open_last_showdown, save, save_duel, storage_key,
-}
-import ./saved { Saved }
+import ./helpers/saves { save, save_duel, saved_in }
+import ./helpers/scenes { Screen, duel_at, open_after, open_last_showdown }
 
 with test_tabs
 
@@ -29,10 +26,6 @@ test "a tab that has fallen behind doesn't call a larger stake than it shows" {
   save(tab, :playing(later), is_heard: false)
   tab.click("Call 1")
   expect prompt(tab).ends_with("Call 5 on Moon, or fold and lose the 2 you have there.")
-}
-
-fn stored_duel(tab: BrowserTab) -> Duel? {
-  json.decode<Saved>(tab.stored(:local, storage_key) else panic("nothing is saved")).duel
 }
 
 // `screen` writes each control as [Label] or [Label: its words], and may add ", disabled".
@@ -66,7 +59,7 @@ test "in a tab that has fallen behind, no button on any screen changes the newer
     // This puts down a doll that was picked up, or closes the rules.
     tab.press("1")
     tab.press("escape")
-    expect stored_duel(tab) == newer
+    expect saved_in(tab).duel == newer
     wait(500ms)
   }
 }

@@ -1,5 +1,5 @@
 import test_tabs { BrowserTab, css, wait }
-import ./helpers/anna_and_boris { friends_round, named, open_duel }
+import ./helpers/anna_and_boris { friends_round, named, open_friends }
 import ./helpers/on_screen { dolls_in, is_shared, press, prompt, purses, strengths }
 
 with test_tabs
@@ -9,7 +9,7 @@ fn side(tab: BrowserTab, which: Str) -> List<Text> {
 }
 
 test "the shared table begins with six outer dolls and no strengths" {
-  tab = open_duel(:playing(friends_round([])))
+  tab = open_friends(:playing(friends_round([])))
   expect is_shared(tab) and strengths(tab) == [] and tab.count(css(".tag, .speech")) == 0
   expect side(tab, ".yours") == ["red 8", "blue 8", "blue 4"]
   expect side(tab, ".theirs") == ["gold 8", "green 8", "red 7"]
@@ -17,7 +17,7 @@ test "the shared table begins with six outer dolls and no strengths" {
 }
 
 test "nobody moves for either friend, however long they wait, and each keeps one side" {
-  tab = open_duel(:playing(friends_round([])))
+  tab = open_friends(:playing(friends_round([])))
   wait(1m)
   expect prompt(tab).starts_with("Anna's turn (4 left)") and tab.is_visible("Anna's move")
   tab.click("Open Sun")
@@ -28,7 +28,7 @@ test "nobody moves for either friend, however long they wait, and each keeps one
 }
 
 test "every move can be made at the shared table, and the story and the stamps go by name" {
-  tab = open_duel(:playing(friends_round([])))
+  tab = open_friends(:playing(friends_round([])))
   press(tab, ["Open Sun", "Stake 5 on Moon", "Open Moon"])
   expect prompt(tab).ends_with("Anna, call 5 on Moon, or fold and lose the 2 you have there.")
   expect strengths(tab) == ["16"] and tab.is_visible("Boris's nest: 16")
@@ -50,7 +50,7 @@ test "every move can be made at the shared table, and the story and the stamps g
 }
 
 test "a friend who's called You still goes by name" {
-  tab = open_duel(:playing(friends_round([:pass, :pass])), friends: named("You", "Masha"))
+  tab = open_friends(:playing(friends_round([:pass, :pass])), friends: named("You", "Masha"))
   tab.click("Skip ahead")
   expect tab.texts(css(".story li"))[1..] == ["You passes.", "Masha passes."]
   expect prompt(tab) == "Masha is up 2 beads this round."

@@ -1,6 +1,5 @@
 // Moments of a duel between two friends, in which Anna is the first player.
-import json
-import test_tabs { BrowserTab, open_blank_tab, wait }
+import test_tabs { BrowserTab }
 import ../duel { Duel, Stage }
 import ../friends { Friends }
 import ../rules/betting { Beads, Move }
@@ -8,7 +7,7 @@ import ../rules/packing { Packed, Packing }
 import ../rules/places { Both }
 import ../rules/round { Round }
 import ./rounds { finished, packed, round_after }
-import ./scenes { save_duel }
+import ./saves { duel_of, open_saved, saved_with }
 
 pub fn named(first: Str, second: Str) -> Friends { Friends(Both { you: first, rival: second }) }
 
@@ -49,20 +48,10 @@ fn earlier_rounds(count: Size) -> List<Round> {
   List.filled(count, finished(friends_round([:pass, :pass], beads: 47)))
 }
 
-pub fn duel_of(stage: Stage, rounds_before: Size = 0, friends: Friends? = none) -> Duel {
-  json.decode<Duel>(
-    json.fill(
-      `{"friends": ?, "stage": ?, "past": ?}`,
-      friends else named("Anna", "Boris"),
-      stage,
-      earlier_rounds(rounds_before),
-    )
-  )
+pub fn friends_duel(stage: Stage, rounds_before: Size = 0, friends: Friends? = none) -> Duel {
+  duel_of(stage, past: earlier_rounds(rounds_before), friends: friends else named("Anna", "Boris"))
 }
 
-pub fn open_duel(stage: Stage, rounds_before: Size = 0, friends: Friends? = none) -> BrowserTab {
-  tab = open_blank_tab()
-  save_duel(tab, duel_of(stage, rounds_before: rounds_before, friends: friends))
-  tab.visit("/")
-  tab
+pub fn open_friends(stage: Stage, rounds_before: Size = 0, friends: Friends? = none) -> BrowserTab {
+  open_saved(saved_with(friends_duel(stage, rounds_before: rounds_before, friends: friends)))
 }

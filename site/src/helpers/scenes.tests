@@ -1,35 +1,15 @@
-// Opens the page at a chosen moment of a duel, by saving that moment first.
-import json
+// Opens the page at a chosen moment of a duel against a rival, by saving that moment first.
 import random
-import test_tabs { BrowserTab, css, open_blank_tab }
+import test_tabs { BrowserTab }
 import ../duel { Duel, Stage, Step }
-import ../rules/betting { Beads, Move }
+import ../rules/betting { Move }
 import ../rules/packing { Packing }
 import ../rules/round { Round }
 import ./rounds { finished_round, round_after, sample_round }
-
-pub const storage_key = "dolls-within-dolls"
-
-// The sound is off, since the simulated browser has none, and a real one is much slower.
-// A tab that's frozen, or in the back/forward cache, doesn't hear of a save.
-pub fn save(tab: BrowserTab, stage: Stage, past: [Round] = [], is_heard: Bool = true) {
-  tab.store(
-    :local,
-    storage_key,
-    json.fill(
-      `{"duel": {"rival": "zoya", "stage": ?, "past": ?}, "is_muted": true}`,
-      stage,
-      past.list(),
-    ),
-    is_heard: is_heard,
-  )
-}
+import ./saves { duel_of, open_saved, saved_with }
 
 pub fn open_at(stage: Stage, past: [Round] = []) -> BrowserTab {
-  tab = open_blank_tab()
-  save(tab, stage, past: past)
-  tab.visit("/")
-  tab
+  open_saved(saved_with(duel_of(stage, past: past)))
 }
 
 // You hold the dolls of `sample_round`, and haven't packed any.
@@ -73,15 +53,6 @@ pub fn duel_at(screen: Screen, seed: Int) -> Duel? {
   }
 
   panic("the duel never came to that screen")
-}
-
-pub fn save_duel(tab: BrowserTab, duel: Duel?, is_heard: Bool = true) {
-  tab.store(
-    :local,
-    storage_key,
-    json.fill(`{"duel": ?, "is_muted": true}`, duel),
-    is_heard: is_heard,
-  )
 }
 
 // You go from 40 beads to 45, 44, 40 and then 47.

@@ -1,13 +1,10 @@
 import test_tabs { BoundingBox, BrowserTab, css, wait }
 import ../duel { Stage }
-import ../helpers/anna_and_boris {
-  anna_packing, boris_starts, colors_apart, friends_round, named, open_duel,
-}
+import ../helpers/anna_and_boris { anna_packing, boris_starts, colors_apart, friends_round, named, open_friends }
 import ../helpers/on_screen { press, purses }
 import ../helpers/rounds { finished_round, packed, round_after, sample_round }
-import ../helpers/scenes {
-  Screen, duel_at, open_after, open_at, open_packing, save, save_duel, storage_key,
-}
+import ../helpers/saves { save, save_duel }
+import ../helpers/scenes { Screen, duel_at, open_after, open_at, open_packing }
 import ../rules/betting { Move }
 import ../rules/packing { Packed, Packing }
 import ../rules/places { Both, Mat }
@@ -174,7 +171,7 @@ test "a reload brings back the mat with a stake waiting, wherever you had scroll
 test "when a friend's purse is empty, the other's turn begins with a nest that he can open" {
   set_time_limit(120s)
   (width, height) = each((360, 640), (667, 375))
-  tab = open_duel(:playing(boris_starts(7)), rounds_before: 1)
+  tab = open_friends(:playing(boris_starts(7)), rounds_before: 1)
   tab.resize(width, height)
   press(tab, ["Stake 1 on Moon", "Fold", "Stake 1 on Sun", "Call 1", "Open Star", "Open Star"])
   expect purses(tab) == ["70", "0"] and tab.texts(css(".pair button:enabled")) == ["Open −1"]
@@ -307,7 +304,7 @@ fn are_words_apart(tab: BrowserTab) -> Bool {
 test "on a phone, friends with long names begin each move with all that they need in view" {
   set_time_limit(5m)
   (width, height) = each((360, 640), (667, 375))
-  tab = open_duel(:playing(friends_round([])), friends: named("Wilhelmina W", "Maximilian M"))
+  tab = open_friends(:playing(friends_round([])), friends: named("Wilhelmina W", "Maximilian M"))
   tab.resize(width, height)
   wait(1s)
   var cramped = List<Text>()
@@ -362,7 +359,7 @@ fn faults_in(tab: BrowserTab, width: Int, height: Int) -> List<Text> {
 test "the ranges can be read beside long names, and each move begins with what it needs in view" {
   set_time_limit(5m)
   (width, height) = each((360, 640), (667, 375), (1366, 768))
-  tab = open_duel(colors_apart(), friends: named("Wilhelmina W", "Maximilian M"))
+  tab = open_friends(colors_apart(), friends: named("Wilhelmina W", "Maximilian M"))
   tab.resize(width, height)
   wait(1s)
   expect faults_in(tab, width, height) == []
@@ -376,7 +373,7 @@ test "the ranges can be read beside long names, and each move begins with what i
 test "so it is with the shortest names and the widest, in a window of any size" {
   set_time_limit(5m)
   length = each(1, 12)
-  tab = open_duel(colors_apart(), friends: named("W".repeat(length), "M".repeat(length)))
+  tab = open_friends(colors_apart(), friends: named("W".repeat(length), "M".repeat(length)))
   var faults = List<Text>()
   for moves in [["Open Sun", "Open Sun"], ["Open Star", "Stake 5 on Star"]] {
     press(tab, moves)
@@ -393,7 +390,7 @@ test "so it is with the shortest names and the widest, in a window of any size" 
 
 test "however many words the bar has, a secret look begins with the mat's buttons above it" {
   set_time_limit(5m)
-  tab = open_duel(colors_apart(), friends: named("W".repeat(12), "M".repeat(12)))
+  tab = open_friends(colors_apart(), friends: named("W".repeat(12), "M".repeat(12)))
   press(tab, ["Stake 5 on Star", "Look in secret", "I'm {"M".repeat(12)}", "Open Star"])
   var covered = List<Text>()
   for (width, height) in windows {
@@ -412,7 +409,7 @@ test "however many words the bar has, a secret look begins with the mat's button
 // Where everything is after Anna has looked in secret and hidden it again, and then in Boris's
 // look.
 fn places_after_a_look(hers: Packed, width: Int, height: Int) -> List<BoundingBox> {
-  tab = open_duel(colors_apart(hers: hers))
+  tab = open_friends(colors_apart(hers: hers))
   tab.resize(width, height)
   parts = css(".scoreboard, .pair, .doll, .moves button, .prompt")
   press(tab, ["Stake 1 on Sun", "Fold", "Stake 3 on Star", "Look in secret", "I'm Anna", "Hide"])
@@ -432,21 +429,10 @@ test "how far the table is scrolled gives no hidden doll away, even just after a
 
 test "even the widest names leave both purses in a phone's window" {
   set_time_limit(120s)
-  tab = open_duel(
+  tab = open_friends(
     each(anna_packing(), Stage.playing(friends_round([]))),
     friends: named("W".repeat(12), "M".repeat(12)),
   )
   tab.resize(320, 568)
   expect not tab.overflows_horizontally(css("html, .pair, .scoreboard"))
-}
-
-test "a save from before friends could play keeps its waiting stake and its record" {
-  tab = open_after([:pass, :stake(:moon, 3)])
-  saved = tab.stored(:local, storage_key) else panic("nothing is saved")
-  records = `"records":[["zoya",{"won":2,"lost":1}]],"is_muted"`
-  tab.store(:local, storage_key, saved.replace(`"is_muted"`, records))
-  tab.reload()
-  expect tab.is_enabled("Call 3")
-  press(tab, ["Leave the duel", "Leave"])
-  expect tab.has_text("Play Baba Zoya", "You've won 2 and lost 2")
 }

@@ -1,7 +1,8 @@
 import random
 import test_tabs { BrowserTab, css }
 import ../helpers/rounds { finished_round, packed, random_move, random_round }
-import ../helpers/scenes { open_after, open_at, save }
+import ../helpers/saves { save }
+import ../helpers/scenes { open_after, open_at }
 import ../rules/dolls { Color, Doll, full_set }
 import ../rules/guesses { guesses }
 import ../rules/places { Both }

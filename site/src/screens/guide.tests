@@ -1,7 +1,8 @@
 import test_tabs { css, open_tab }
-import ../helpers/anna_and_boris { boris_starts, open_duel }
+import ../helpers/anna_and_boris { boris_starts, open_friends }
 import ../helpers/on_screen { press, purses }
-import ../helpers/scenes { Screen, duel_at, save_duel }
+import ../helpers/saves { save_duel }
+import ../helpers/scenes { Screen, duel_at }
 
 with test_tabs
 
@@ -43,7 +44,7 @@ test "the rules say what the shared table's ranges are" {
 }
 
 test "as the rules say, someone who can only just call can't open first" {
-  tab = open_duel(:playing(boris_starts(11)), rounds_before: 1)
+  tab = open_friends(:playing(boris_starts(11)), rounds_before: 1)
   press(tab, ["Stake 5 on Sun"])
   expect purses(tab) == ["58", "5"] and tab.is_disabled("Open Sun")
   expect tab.is_enabled("Call 5") and tab.is_enabled("Fold")
@@ -55,7 +56,7 @@ test "as the rules say, someone who can only just call can't open first" {
 }
 
 test "with one bead more, she can open and then call" {
-  tab = open_duel(:playing(boris_starts(12)), rounds_before: 1)
+  tab = open_friends(:playing(boris_starts(12)), rounds_before: 1)
   press(tab, ["Stake 5 on Sun", "Open Sun", "Call 5"])
   expect purses(tab) == ["58", "0"] and tab.texts(css("#mat-sun .pot b")) == ["14"]
 }

@@ -1,6 +1,8 @@
-import test_tabs { BrowserTab, css, open_tab }
+import test_tabs { BrowserTab, css }
 import ../helpers/on_screen { is_at_curtain, press }
-import ../helpers/scenes { storage_key }
+import ../helpers/saves { open_saved, saved_with }
+import ../rival/characters { Rival }
+import ../saved { Record }
 
 with test_tabs
 
@@ -13,13 +15,7 @@ fn enter(tab: BrowserTab, first: Str, second: Str) -> Text {
 }
 
 fn open_welcome() -> BrowserTab {
-  tab = open_tab("/")
-  tab.store(
-    :local,
-    storage_key,
-    `{"records": [["masha", {"won": 2, "lost": 1}]], "is_muted": true}`,
-  )
-  tab
+  open_saved(saved_with(none, records: [(Rival.masha, Record { won: 2, lost: 1 })]))
 }
 
 test "names that are too long or the same are refused, with the reason" {

@@ -1,10 +1,11 @@
 import random
 import test_tabs { BrowserTab, css, open_blank_tab, open_tab, wait }
 import ../duel { Stage }
-import ../helpers/anna_and_boris { duel_of, named }
+import ../helpers/anna_and_boris { friends_duel, named }
 import ../helpers/on_screen { dolls_in, press, prompt }
 import ../helpers/rounds { doll, hand, packed, sample_round }
-import ../helpers/scenes { open_at, open_packing, save, save_duel }
+import ../helpers/saves { save, save_duel }
+import ../helpers/scenes { open_at, open_packing }
 
 with test_tabs
 
@@ -371,7 +372,7 @@ test "on any phone that's held sideways, from 480 by 320 up, all of the packing 
   if each(true, false) {
     save(tab, widest_hand())
   } else {
-    save_duel(tab, duel_of(widest_hand(), friends: named("W".repeat(12), "M".repeat(12))))
+    save_duel(tab, friends_duel(widest_hand(), friends: named("W".repeat(12), "M".repeat(12))))
     press(tab, ["I'm {"M".repeat(12)}"])
   }
 

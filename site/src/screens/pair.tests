@@ -1,5 +1,5 @@
 import test_tabs { BrowserTab, css, wait }
-import ../helpers/anna_and_boris { colors_apart, open_duel }
+import ../helpers/anna_and_boris { colors_apart, open_friends }
 import ../helpers/on_screen { is_shared, press, purses }
 import ../helpers/rounds { packed }
 
@@ -12,7 +12,7 @@ fn said_of(tab: BrowserTab, name: Str) -> List<Text> {
 
 test "the six ranges keep up with each doll that's opened, and go when the betting ends" {
   set_time_limit(120s)
-  tab = open_duel(colors_apart())
+  tab = open_friends(colors_apart())
   expect said_of(tab, "Anna") == ["Could be 10–55", "Could be 9–47", "Could be 4–7"]
   expect said_of(tab, "Boris") == ["Could be 10–58", "Could be 8–37", "Could be 9–44"]
   expect is_shared(tab) and tab.count(css(".fillings")) == 0 and purses(tab) == ["34", "34"]
@@ -51,7 +51,7 @@ test "the six ranges keep up with each doll that's opened, and go when the betti
 }
 
 test "a nest that can only have one strength says so, and can still be opened" {
-  tab = open_duel(colors_apart(hers: packed("r8 r7 r6 b5 b4 r3 b2", "b7 r1", "r2")))
+  tab = open_friends(colors_apart(hers: packed("r8 r7 r6 b5 b4 r3 b2", "b7 r1", "r2")))
   press(tab, ["Pass", "Open Moon"])
   expect said_of(tab, "Anna") == ["Could be 24–52", "9", "Strength 4"]
   press(tab, ["Open Sun", "Open Star"])
@@ -62,7 +62,7 @@ test "a secret look has its own ranges, which are narrower if the looker's hidde
   set_time_limit(120s)
   (star, in_look) = each(("g7", "Could be 4–7"), ("g7 r1", "Strength 4"))
   sun = if star == "g7" { "y8 y7 y5 g4 y3 g2" } else { "y8 y7 y5 g4 y3" }
-  tab = open_duel(colors_apart(his: packed(sun, "g6 g5 y2", star)))
+  tab = open_friends(colors_apart(his: packed(sun, "g6 g5 y2", star)))
   press(tab, ["Pass"])
   expect said_of(tab, "Anna") == ["Could be 10–55", "Could be 9–47", "Could be 4–7"]
   press(tab, ["Look in secret", "I'm Boris"])

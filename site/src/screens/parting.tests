@@ -1,25 +1,23 @@
-import json
 import test_tabs { BrowserTab, css, open_tab }
 import ../helpers/anna_and_boris {
-  anna_packing, boris_packing, duel_of, friends_round, named, open_duel,
+  anna_packing, boris_packing, friends_duel, friends_round, named, open_friends,
 }
 import ../helpers/on_screen { is_at_curtain, press, prompt, purses }
-import ../helpers/scenes { save_duel, storage_key }
-import ../saved { Saved, score }
+import ../helpers/saves { save_duel, saved_in, saved_text }
+import ../saved { score }
 
 with test_tabs
 
 // Anna's wins, and then Boris's.
 fn saved_score(tab: BrowserTab) -> (Int, Int) {
-  saved = json.decode<Saved>(tab.stored(:local, storage_key) else panic("nothing is saved"))
-  wins = score(saved, named("Anna", "Boris"))
+  wins = score(saved_in(tab), named("Anna", "Boris"))
   (wins.you, wins.rival)
 }
 
 fn choices(tab: BrowserTab) -> List<Text> { tab.texts(css("dialog button")) }
 
 test "leaving doesn't count when only one friend has sealed" {
-  tab = open_duel(boris_packing())
+  tab = open_friends(boris_packing())
   tab.click("Leave the duel")
   expect tab.has_text(css("dialog"), "it won't count") and choices(tab) == ["Leave", "Stay"]
   tab.click("Leave")
@@ -28,10 +26,10 @@ test "leaving doesn't count when only one friend has sealed" {
 
 test "after that, giving up is a win for the other, and staying changes nothing" {
   (quitter, wins) = each(("Anna", (0, 1)), ("Boris", (1, 0)))
-  tab = open_duel(anna_packing(), rounds_before: 1)
-  saved = tab.stored(:local, storage_key)
+  tab = open_friends(anna_packing(), rounds_before: 1)
+  saved = saved_text(tab)
   press(tab, ["Leave the duel", "Stay"])
-  expect tab.stored(:local, storage_key) == saved and purses(tab) == ["35", "45"]
+  expect saved_text(tab) == saved and purses(tab) == ["35", "45"]
   tab.click("Leave the duel")
   expect choices(tab) == ["Anna gives up", "Boris gives up", "Stay"]
   tab.click("{quitter} gives up")
@@ -39,7 +37,7 @@ test "after that, giving up is a win for the other, and staying changes nothing"
 }
 
 test "the question keeps up with another tab, and nobody gives up in the last showdown" {
-  tab = open_duel(:playing(friends_round([:pass], beads: 42)), rounds_before: 3)
+  tab = open_friends(:playing(friends_round([:pass], beads: 42)), rounds_before: 3)
   tab.click("Leave the duel")
   expect choices(tab).size == 3
   open_tab("/").click("Pass, and show down")
@@ -53,7 +51,7 @@ test "the question keeps up with another tab, and nobody gives up in the last sh
 test "if hidden dolls decide whether the duel ends early, they're opened before the question" {
   // Anna will be left with 5 beads or 6. With 12 she could go on whatever is hidden.
   (beads, stamps, buttons) = each((7, 3, 2), (8, 3, 3), (12, 0, 3))
-  tab = open_duel(:playing(friends_round([:pass, :pass], beads: beads)))
+  tab = open_friends(:playing(friends_round([:pass, :pass], beads: beads)))
   tab.click("Leave the duel")
   expect choices(tab).size == buttons
   tab.click("Stay")
@@ -61,15 +59,15 @@ test "if hidden dolls decide whether the duel ends early, they're opened before 
 }
 
 test "in a tab that has fallen behind, nobody gives up a duel that they've since won" {
-  tab = open_duel(:playing(friends_round([:pass], beads: 60)), rounds_before: 3)
-  won = duel_of(:playing(friends_round([:pass, :pass], beads: 60)), rounds_before: 3)
+  tab = open_friends(:playing(friends_round([:pass], beads: 60)), rounds_before: 3)
+  won = friends_duel(:playing(friends_round([:pass, :pass], beads: 60)), rounds_before: 3)
   save_duel(tab, won, is_heard: false)
   press(tab, ["Leave the duel", "Anna gives up", "Leave"])
   expect saved_score(tab) == (1, 0)
 }
 
 test "the result goes by name and has the score, and playing again swaps who starts" {
-  tab = open_duel(:playing(friends_round([:pass, :pass])), rounds_before: 3)
+  tab = open_friends(:playing(friends_round([:pass, :pass])), rounds_before: 3)
   press(tab, ["Skip ahead", "See the result"])
   tab.reload()
   expect tab.texts(css(".result > :is(h2, p)")) == [
