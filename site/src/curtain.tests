@@ -1,5 +1,7 @@
 import test_tabs { BrowserTab, css, open_tab, wait }
-import ./helpers/anna_and_boris { anna_packing, boris_packing, boriss, friends_duel, friends_round, open_friends }
+import ./helpers/anna_and_boris {
+  anna_packing, boris_packing, boriss, friends_duel, friends_round, open_friends,
+}
 import ./helpers/on_screen { dolls_in, is_at_curtain, is_shared, press, prompt, strengths }
 import ./helpers/rounds { disguised, packed, random_move, random_round, round_after }
 import ./helpers/saves { save_duel, saved_text }

@@ -34,6 +34,17 @@ fn leave(tab: BrowserTab) -> (Text, Text) {
 
 fn even_rounds(count: Size) -> List<Round> { List.filled(count, finished_round([:pass, :pass])) }
 
+test "leaving a duel asks first" {
+  tab = open_after([])
+  tab.click("Leave the duel")
+  tab.click("Stay")
+  expect tab.is_visible("Round 1 of 4")
+  tab.click("Leave the duel")
+  tab.click("Leave")
+  tab.reload()
+  expect tab.is_visible("Choose your rival")
+}
+
 test "leaving counts as nothing until you've sealed your first nests, and then as a loss" {
   set_time_limit(120s)
   tab = open_tab("/")

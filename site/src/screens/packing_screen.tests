@@ -245,6 +245,19 @@ test "a drag that's refused, dropped elsewhere or interrupted changes nothing" {
   expect tab.screen() == before
 }
 
+test "a finger can drag a doll, and an interrupted touch leaves her where she was" {
+  set_time_limit(120s)
+  tab = open_packing()
+  tab.resize(390, 900)
+  for is_interrupted in [true, false] {
+    tab.finger_down("Pick up the red 8", 20.0, 30.0)
+    tab.finger_move(css("#mat-star"), 100.0, 50.0)
+    if is_interrupted { tab.cancel_touch() } else { tab.finger_up() }
+    expect tab.count(css("#mat-star .pick")) == if is_interrupted { 0 } else { 1 }
+    expect tab.count(css(".carried, .landing")) == 0
+  }
+}
+
 test "the number keys place the held doll, or else the largest that's left" {
   tab = open_packing()
   for key in ["1", "1", "2", "1"] { tab.press(key) }

@@ -1,0 +1,25 @@
+import test_tabs { css }
+import ./helpers/rounds { finished_round }
+import ./helpers/saves { save }
+import ./helpers/scenes { open_after, open_at }
+
+with test_tabs
+
+test "the rival talks about what has just happened" {
+  tab = open_after([:pass, :stake(:moon, 5)])
+  expect tab.texts(css(".speech")) == ["Five. Do not hurry."]
+  tab.click("Fold")
+  expect tab.texts(css(".speech")) == ["A sensible child."]
+}
+
+test "the rival says the same over a bluff as over a great nest" {
+  bluff = open_after([:pass, :stake(:sun, 3)]).texts(css(".speech"))
+  expect open_after([:pass, :stake(:moon, 3)]).texts(css(".speech")) == bluff
+}
+
+test "the rival is sour after losing a round, and pleased after winning one" {
+  tab = open_at(:playing(finished_round([:stake(:sun, 3), :call, :pass, :pass])))
+  expect tab.texts(css(".speech")) == ["Enjoy them while you hold them."]
+  save(tab, :playing(finished_round([:stake(:moon, 3), :call, :pass, :pass])))
+  expect tab.texts(css(".speech")) == ["As I counted."]
+}
