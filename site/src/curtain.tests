@@ -2,9 +2,11 @@ import test_tabs { BrowserTab, css, open_tab, wait }
 import ./helpers/anna_and_boris {
   anna_packing, boris_packing, boriss, friends_duel, friends_round, open_friends,
 }
-import ./helpers/on_screen { dolls_in, is_at_curtain, is_shared, press, prompt, strengths }
+import ./helpers/on_screen {
+  dolls_in, enter_names, is_at_curtain, is_shared, press, prompt, strengths,
+}
 import ./helpers/rounds { disguised, packed, random_move, random_round, round_after }
-import ./helpers/saves { save_duel, saved_text }
+import ./helpers/saves { open_saved, save_duel, saved_text, saved_with }
 import ./rules/betting { Move }
 import ./rules/round { Round }
 
@@ -22,6 +24,16 @@ test "a packing begins behind a curtain, which a reload brings back and the keys
   tab.click("I'm Anna")
   expect dolls_in(tab, "#mat-sun .lineup") == "red 8, blue 7"
   expect dolls_in(tab, "#mat-moon .lineup") == "blue 8" and tab.count(css("#hand .pick")) == 7
+}
+
+test "the first curtain and the empty hand name the other friend" {
+  tab = open_saved(saved_with(none))
+  _ = enter_names(tab, "Anna", "Boris")
+  press(tab, ["Start the duel"])
+  expect tab.texts(css(".curtain p")) == ["It's time to pack. No peeking, Boris!"]
+  press(tab, ["I'm Anna", "Pack for me"])
+  expect tab.texts(css("#hand p"))
+    == ["Each nest will face one of Boris's, and the stronger takes the beads."]
 }
 
 test "the second friend packs with nothing of the first's, and each can undo" {

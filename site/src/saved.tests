@@ -123,8 +123,9 @@ test "the question changes if the rival ends the last betting while you're being
   tab = open_at(:playing(round_after(moves, beads: 60, first: :rival)), past: even_rounds(3))
   tab.click("Leave the duel")
   expect question(tab) == is_a_loss
+  tab.focus("Leave")
   wait(1500ms)
-  expect question(tab) == result_counts
+  expect question(tab) == result_counts and tab.is_focused("Stay")
   tab.click("Leave")
   expect record(tab) == "You've won 1 and lost 0"
 }

@@ -1,5 +1,6 @@
 import test_tabs { css }
-import ./helpers/rounds { finished_round }
+import ./helpers/anna_and_boris { nests_apart }
+import ./helpers/rounds { finished_round, round_after }
 import ./helpers/saves { save }
 import ./helpers/scenes { open_after, open_at }
 
@@ -22,4 +23,11 @@ test "the rival is sour after losing a round, and pleased after winning one" {
   expect tab.texts(css(".speech")) == ["Enjoy them while you hold them."]
   save(tab, :playing(finished_round([:stake(:moon, 3), :call, :pass, :pass])))
   expect tab.texts(css(".speech")) == ["As I counted."]
+}
+
+test "the rival remarks on opening a doll that's empty" {
+  tab = open_at(:playing(round_after([:pass, :open(:star)], packs: nests_apart())))
+  expect tab.texts(css(".story li:last-child"))
+    == ["Baba Zoya opens Star and finds nothing at all."]
+  expect tab.texts(css(".speech")) == ["And there the family ends."]
 }

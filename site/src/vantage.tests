@@ -1,5 +1,5 @@
 import test_tabs { BrowserTab, css, wait }
-import ./helpers/anna_and_boris { friends_round, named, open_friends }
+import ./helpers/anna_and_boris { colors_apart, friends_round, named, open_friends }
 import ./helpers/on_screen { dolls_in, is_shared, press, prompt, purses, strengths }
 
 with test_tabs
@@ -54,4 +54,12 @@ test "a friend who's called You still goes by name" {
   tab.click("Skip ahead")
   expect tab.texts(css(".story li"))[1..] == ["You passes.", "Masha passes."]
   expect prompt(tab) == "Masha is up 2 beads this round."
+}
+
+test "friends who end a round as they began it broke even" {
+  tab = open_friends(colors_apart())
+  press(tab, ["Stake 3 on Moon", "Call 3", "Pass", "Open Sun", "Pass", "Pass, and show down"])
+  wait(30s)
+  expect tab.texts(css(".verdict")) == ["Boris wins: +2", "Anna wins: +5", "Boris wins: +2"]
+  expect purses(tab) == ["40", "40"] and prompt(tab) == "Anna and Boris broke even this round."
 }

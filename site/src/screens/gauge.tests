@@ -1,5 +1,7 @@
 import random
 import test_tabs { BrowserTab, css }
+import ../helpers/anna_and_boris { colors_apart, open_friends }
+import ../helpers/on_screen { press }
 import ../helpers/rounds { finished_round, packed, random_move, random_round }
 import ../helpers/saves { save }
 import ../helpers/scenes { open_after, open_at }
@@ -120,4 +122,20 @@ test "the rules say how to read the chart, for anyone who can't hover over it" {
   tab = open_after([])
   tab.press_in("How to play", "enter")
   expect tab.has_text(css("dialog"), "Tall bars are likelier, and you beat the green ones.")
+}
+
+test "a secret look counts the last doll that's hidden, and the fillings that are left" {
+  set_time_limit(120s)
+  tab = open_friends(colors_apart())
+  press(tab, ["Open Sun"])
+  for _ in 0..2 {
+    press(tab, ["Stake 1 on Sun", "Open Sun", "Call 1", "Open Sun"])
+  }
+
+  press(tab, ["Stake 1 on Moon", "Open Moon", "Look in secret", "I'm Anna"])
+  expect tab.texts(css(".tally p"))
+    == ["Of these 10 dolls, 1 is in Boris's nests. The rest stayed in the box."]
+  expect tab.texts(css(".gauge .range")) == ["Could be 37–40", "Could be 16–23", "Could be 9–19"]
+  expect tab.texts(css(".fillings"))
+    == ["5 possible fillings", "9 possible fillings", "11 possible fillings"]
 }

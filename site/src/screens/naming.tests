@@ -1,18 +1,10 @@
 import test_tabs { BrowserTab, css }
-import ../helpers/on_screen { is_at_curtain, press }
+import ../helpers/on_screen { enter_names, is_at_curtain, press }
 import ../helpers/saves { open_saved, saved_with }
 import ../rival/characters { Rival }
 import ../saved { Record }
 
 with test_tabs
-
-// Returns the score, or the reason for refusing the names.
-fn enter(tab: BrowserTab, first: Str, second: Str) -> Text {
-  tab.click("Play a friend")
-  tab.type("First player", first)
-  tab.type("Second player", second)
-  tab.texts(css("dialog [role=status]")).join("")
-}
 
 fn open_welcome() -> BrowserTab {
   open_saved(saved_with(none, records: [(Rival.masha, Record { won: 2, lost: 1 })]))
@@ -26,7 +18,7 @@ test "names that are too long or the same are refused, with the reason" {
     ("Anna", "Konstantinova", "The second name is over 12 characters."),
   )
   tab = open_welcome()
-  expect enter(tab, first, second) == told
+  expect enter_names(tab, first, second) == told
   tab.click("Start the duel")
   expect tab.is_visible(told) and tab.count(css(".curtain")) == 0
 }
@@ -49,17 +41,17 @@ fn seal_and_give_up(tab: BrowserTab, first: Str, second: Str) {
 test "the last pair is offered, and each pair of names has its own score" {
   set_time_limit(120s)
   tab = open_welcome()
-  expect enter(tab, " Anna ", "Boris") == "No score yet between Anna and Boris"
+  expect enter_names(tab, " Anna ", "Boris") == "No score yet between Anna and Boris"
   seal_and_give_up(tab, "Anna", "Boris")
   tab.reload()
   tab.click("Play a friend")
   expect tab.value("First player") == "Anna" and tab.value("Second player") == "Boris"
   expect tab.is_visible("Duels won: Anna 0, Boris 1")
   press(tab, ["Cancel"])
-  expect enter(tab, "BORIS", "anna") == "Duels won: BORIS 1, anna 0"
+  expect enter_names(tab, "BORIS", "anna") == "Duels won: BORIS 1, anna 0"
   press(tab, ["Cancel"])
 
-  expect enter(tab, "Anna", "Masha") == "No score yet between Anna and Masha"
+  expect enter_names(tab, "Anna", "Masha") == "No score yet between Anna and Masha"
   seal_and_give_up(tab, "Anna", "Masha")
   expect tab.texts(css(".record")) == ["You've won 2 and lost 1"]
 }

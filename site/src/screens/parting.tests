@@ -1,9 +1,10 @@
 import test_tabs { BrowserTab, css, open_tab }
 import ../helpers/anna_and_boris {
-  anna_packing, boris_packing, friends_duel, friends_round, named, open_friends,
+  anna_packing, boris_packing, colors_apart, friends_duel, friends_round, named, open_friends,
 }
 import ../helpers/on_screen { is_at_curtain, press, prompt, purses }
 import ../helpers/saves { save_duel, saved_in, saved_text }
+import ../helpers/scenes { open_at }
 import ../saved { score }
 
 with test_tabs
@@ -85,4 +86,32 @@ test "the result goes by name and has the score, and playing again swaps who sta
   expect prompt(tab).starts_with("Boris's turn")
   press(tab, ["Leave the duel", "Boris gives up"])
   expect saved_score(tab) == (1, 1)
+}
+
+test "the question starts on Stay, and Escape closes it and changes nothing" {
+  is_friends = each(true, false)
+  tab = if is_friends { open_friends(colors_apart()) } else { open_at(colors_apart()) }
+  saved = saved_text(tab)
+  tab.press_in("Leave the duel", "enter")
+  if is_friends {
+    expect tab.texts(css("dialog p")) == [
+      "You've both sealed your first nests, so giving up is a win for the other. You can't come back to it.",
+    ]
+    expect choices(tab) == ["Anna gives up", "Boris gives up", "Stay"]
+  } else {
+    expect choices(tab) == ["Stay", "Leave"]
+  }
+
+  expect tab.is_focused("Stay")
+  tab.press("escape")
+  expect tab.count(css("dialog")) == 0 and saved_text(tab) == saved
+  expect tab.is_focused("Leave the duel")
+}
+
+test "friends' question goes when another tab leaves their duel, or starts another" {
+  tab = open_friends(colors_apart())
+  tab.click("Leave the duel")
+  expect choices(tab).size == 3
+  save_duel(tab, each(none, some(friends_duel(anna_packing()))))
+  expect tab.count(css("dialog")) == 0
 }

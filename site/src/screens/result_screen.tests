@@ -1,5 +1,6 @@
 import test_tabs { BrowserTab, css, wait }
-import ../helpers/on_screen { purses }
+import ../helpers/anna_and_boris { boris_starts, open_friends }
+import ../helpers/on_screen { enter_names, press, purses }
 import ../helpers/rounds { finished_round }
 import ../helpers/scenes { open_at, open_last_showdown }
 
@@ -57,4 +58,49 @@ test "a duel that has been won is recorded, even if you leave without seeing the
   tab.click("Leave the duel")
   tab.click("Leave")
   expect tab.texts(css(".record")) == ["You've won 1 and lost 0"]
+}
+
+fn result_of(tab: BrowserTab) -> List<Text> {
+  tab.texts(css(".result > :is(h2, .summary, .score)"))
+}
+
+test "a draw between friends leaves them with no score" {
+  set_time_limit(120s)
+  tab = open_friends(:playing(boris_starts(40)), rounds_before: 3)
+  press(tab, [
+    "Pass",
+    "Stake 3 on Moon",
+    "Call 3",
+    "Pass",
+    "Open Sun",
+    "Pass",
+    "Pass, and show down",
+  ])
+  press(tab, ["Skip ahead", "See the result"])
+  expect result_of(tab) == [
+    "A draw",
+    "Anna finishes with 40 beads, and Boris with 40.",
+    "No score yet between Anna and Boris",
+  ]
+}
+
+test "a friend who runs out of beads loses early, and leaving the result asks nothing" {
+  set_time_limit(120s)
+  tab = open_friends(:playing(boris_starts(7)), rounds_before: 1)
+  press(tab, [
+    "Stake 1 on Moon",
+    "Fold",
+    "Pass",
+    "Pass, and show down",
+    "Skip ahead",
+    "See the result",
+  ])
+  expect result_of(tab) == [
+    "Boris wins!",
+    "Anna finishes with 1 bead, and Boris with 79. There weren't enough left on one side for another round.",
+    "Duels won: Anna 0, Boris 1",
+  ]
+  press(tab, ["Leave the duel"])
+  expect tab.is_visible("Choose your rival") and tab.count(css("dialog")) == 0
+  expect enter_names(tab, "Anna", "Boris") == "Duels won: Anna 0, Boris 1"
 }
