@@ -1,6 +1,5 @@
 // Which sound goes with a change in the duel.
 import ./duel { Duel }
-import ./rules/places { Seat }
 import ./rules/sight { Shared }
 
 pub type Cue = knock | pop | clatter | cheer | sigh
@@ -10,11 +9,7 @@ pub fn cue_between(before: Duel, after: Duel) -> Cue? {
   match (before.stage, after.stage) {
     (:playing(earlier), :playing(later)) => cue_in_round(earlier.shared(), later.shared())
     (:packing(_, _), :playing(_)) => :clatter
-    (_, :over) => if after.friends is none and after.leader() == Seat.rival {
-      :sigh
-    } else {
-      :cheer
-    }
+    (_, :over) => if after.is_defeat() { :sigh } else { :cheer }
     else => :knock
   }
 }

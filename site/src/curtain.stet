@@ -15,7 +15,7 @@ pub data Curtain { owner: Seat, secret: Secret, rounds_before: Int, deal: Both<H
 pub fn curtain_in(duel: Duel) -> Curtain? {
   // Whoever starts the round packs first, and only whoever has to move can look.
   spec starter = if duel.past.size is 0 | 2 { Seat.you } else { Seat.rival }
-  claim if duel.friends is none {
+  claim if duel.players() is :against(_) {
     result is none
   } else {
     match duel.stage {
@@ -26,7 +26,7 @@ pub fn curtain_in(duel: Duel) -> Curtain? {
     }
   }
 
-  if duel.friends is none { return none }
+  if duel.players() is :against(_) { return none }
   (owner, secret) = match duel.stage {
     :packing_first(_, _) => (duel.last_to_pack().other(), Secret.packing)
     :packing(_, _) => (duel.last_to_pack(), Secret.packing)
@@ -46,13 +46,13 @@ pub fn is_lifted_in(duel: Duel, lifted: Curtain?) -> Bool {
 
 // The hand that the page may show and move, when this is the last curtain that was lifted.
 pub fn packing_in_view(duel: Duel, lifted: Curtain?) -> Packing? {
-  claim if duel.friends is none or lifted == curtain_in(duel) {
+  claim if duel.players() is :against(_) or lifted == curtain_in(duel) {
     result == duel.packing()
   } else {
     result is none
   }
 
-  if duel.friends is none or is_lifted_in(duel, lifted) { duel.packing() } else { none }
+  if duel.players() is :against(_) or is_lifted_in(duel, lifted) { duel.packing() } else { none }
 }
 
 // A step leaves a curtain up just when its owner is still packing, or still has to move. Nothing

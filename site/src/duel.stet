@@ -18,6 +18,9 @@ pub const rounds_in_a_duel = 4
 // "Pack for me" is decent, but someone who thinks about it can do better.
 const helpers_care = 30
 
+// A duel is yours against a rival, or is between two friends.
+pub type Players = against(Rival) | between(Friends)
+
 // Whoever packs last faces nests that are already sealed. A rival's are sealed at the deal, so only
 // a friend is ever `packing_first`.
 pub type Stage =
@@ -40,8 +43,9 @@ pub type Step =
   | go_on
 
 pub type Duel {
-  pub readonly rival: Rival?,
-  pub readonly friends: Friends? = none,
+  // This is how saves spell `Players`. Read it with `players()`.
+  rival: Rival?,
+  friends: Friends? = none,
   pub readonly stage: Stage,
   pub readonly past: List<Round>,
 }
@@ -65,42 +69,52 @@ pub type Duel {
 pub Duel is Json
 pub Stage is Json
 
-pub fn Duel.new(rival: Rival, edit rng: Rng) -> Duel {
-  claim result.rival == rival and result.stage is :packing(_, _) and result.past.is_empty()
+pub fn Duel.new(players: Players, edit rng: Rng) -> Duel {
+  claim result.players() == players and result.past.is_empty()
+  claim match players {
+    :against(_) => result.stage is :packing(_, _)
+    :between(_) => result.stage is :packing_first(_, _)
+  }
 
-  Duel { rival, stage: deal_round(rival, edit rng), past: [] }
+  stage = deal_round(players, edit rng)
+  match players {
+    :against(rival) => Duel { rival, stage, past: [] }
+    :between(friends) => Duel { rival: none, friends, stage, past: [] }
+  }
 }
 
-pub fn Duel.between(friends: Friends, edit rng: Rng) -> Duel {
-  claim result.friends == friends
-    and result.stage is :packing_first(_, _)
-    and result.past.is_empty()
-
-  Duel { rival: none, friends, stage: deal_to_friends(edit rng), past: [] }
+pub fn Duel.players(self) -> Players {
+  if @rival is some(rival) { return :against(rival) }
+  :between(@friends else panic("a duel has a rival or two friends"))
 }
 
-fn deal_to_friends(edit rng: Rng) -> Stage {
+fn deal_round(players: Players, edit rng: Rng) -> Stage {
+  claim if players is :against(_) {
+    result is :packing(packing, sealed)
+      and every doll in packing.hand.dolls { not sealed.hand.dolls.has(doll) }
+  }
+
+  claim before pack_as(packer, _, _) { players == Players.against(packer) }
+
   (first, second) = deal(edit rng)
-  :packing_first(Packing(first), second)
-}
-
-fn deal_round(rival: Rival, edit rng: Rng) -> Stage {
-  claim result is :packing(packing, sealed)
-    and every doll in packing.hand.dolls { not sealed.hand.dolls.has(doll) }
-  claim before pack_as(packer, _, _) { packer == rival }
-
-  (yours, theirs) = deal(edit rng)
-  packed = pack_as(rival, theirs, edit rng).seal() else panic("the packer left a doll out")
-  :packing(Packing(yours), packed)
+  match players {
+    :against(rival) => {
+      sealed = pack_as(rival, second, edit rng).seal() else panic("the packer left a doll out")
+      :packing(Packing(first), sealed)
+    }
+    :between(_) => :packing_first(Packing(first), second)
+  }
 }
 
 pub fn Duel.round_number(self) -> Int {
   if @stage is :over { @past.size } else { @past.size + 1 }
 }
 
-pub fn Duel.name(self, seat: Seat) -> Str {
-  if @friends is some(friends) { return friends.names.at(seat) }
-  if seat == :rival and @rival is some(rival) { rival.label } else { "You" }
+pub fn Duel.name(self, seat: Seat) -> Text {
+  match @players() {
+    :against(rival) => if seat == :you { "You" } else { rival.label }
+    :between(friends) => friends.names.at(seat)
+  }
 }
 
 fn Duel.starter(self) -> Seat {
@@ -110,10 +124,13 @@ fn Duel.starter(self) -> Seat {
 pub fn Duel.last_to_pack(self) -> Seat {
   // Of two friends, whoever starts the round packs first.
   claim if @stage is not :over {
-    (result == :rival) == (@friends is not none and @past.size is 0 | 2)
+    (result == :rival) == (@players() is :between(_) and @past.size is 0 | 2)
   }
 
-  if @friends is none { :you } else { @starter().other() }
+  match @players() {
+    :against(_) => :you
+    :between(_) => @starter().other()
+  }
 }
 
 // The hand that's being packed, whoever's it is.
@@ -163,6 +180,9 @@ pub fn Duel.leader(self) -> Seat? {
   if purses.you == purses.rival { none } else if purses.you > purses.rival { :you } else { :rival }
 }
 
+// Whether a rival has the lead. Between friends, either one's win is something to cheer.
+pub fn Duel.is_defeat(self) -> Bool { @players() is :against(_) and @leader() == Seat.rival }
+
 // A step that doesn't belong to this moment of the duel does nothing.
 pub fn Duel.apply(edit self, step: Step, edit rng: Rng) {
   // Once the betting has started, no step repacks a nest, or gets out of the round before its end.
@@ -191,19 +211,19 @@ pub fn Duel.apply(edit self, step: Step, edit rng: Rng) {
     }
   }
 
-  claim @rival == old @rival and @friends == old @friends and @first_deal() == old @first_deal()
+  claim @players() == old @players() and @first_deal() == old @first_deal()
 
   // The rival chooses from what it can see, in its own character, and remembers every past round.
   claim before choose_move(sight, rival, trust, _) {
     old @stage is :playing(round)
       and identical(sight, round.sight(:rival))
-      and rival == old @rival
+      and old @players() == Players.against(rival)
       and identical(trust, trust_after(old @past, rival))
   }
 
   // And it makes the move that it chose.
   claim if step is :rival_moves
-      and @rival is not none
+      and @players() is :against(_)
       and old @stage is :playing(before)
       and before.betting.to_move() == Seat.rival {
     last choose_move returned chosen
@@ -218,12 +238,13 @@ pub fn Duel.apply(edit self, step: Step, edit rng: Rng) {
     :over => identical(self, old self)
   }
 
+  players = @players()
   match step {
     :seal => @seal()
     :go_on => @go_on(edit rng)
     else => match edit @stage {
       :packing(yours, _) | :packing_first(yours, _) => rearrange(edit yours, step, edit rng)
-      :playing(round) => advance(edit round, step, @rival, @past, edit rng)
+      :playing(round) => advance(edit round, step, players, @past, edit rng)
       :over => {}
     }
   }
@@ -263,7 +284,7 @@ spec fn follows_in_round(before: Duel, after: Duel, round: Round, step: Step) ->
     is_last = before.past.size == 3 or any seat: Seat { round.betting.purses.at(seat) < 6 }
     return after.past == before.past + [round] and match after.stage {
       :over => is_last
-      :packing(_, _) => not is_last and before.friends is none
+      :packing(_, _) => not is_last and before.players() is :against(_)
       :packing_first(_, _) => not is_last
       :playing(_) => false
     }
@@ -271,7 +292,7 @@ spec fn follows_in_round(before: Duel, after: Duel, round: Round, step: Step) ->
 
   :playing(next) = after.stage else return false
   is_showing_down = round.betting.phase is :showdown and not round.is_finished()
-  player: Seat = if before.friends is not none and round.betting.to_move() == Seat.rival {
+  player: Seat = if before.players() is :between(_) and round.betting.to_move() == Seat.rival {
     :rival
   } else {
     :you
@@ -279,7 +300,7 @@ spec fn follows_in_round(before: Duel, after: Duel, round: Round, step: Step) ->
 
   identical(after.past, before.past) and match step {
     :play(move) if round.sight(player).allows(move) => has_made_move(round, next, player, move)
-    :rival_moves if before.friends is none and round.betting.to_move() == Seat.rival => {
+    :rival_moves if before.players() is :against(_) and round.betting.to_move() == Seat.rival => {
       latest = next.betting.history.last()?.move
       latest is some(move)
         and round.sight(:rival).allows(move)
@@ -313,17 +334,17 @@ fn Duel.seal(edit self) {
   }
 }
 
-// With no rival, a move is made for whichever friend's move it is.
-fn advance(edit round: Round, step: Step, opponent: Rival?, past: [Round], edit rng: Rng) {
-  match step {
-    :play(move) if opponent is not none => _ = round.play(:you, move)
-    :play(move) if round.betting.to_move() is some(seat) => _ = round.play(seat, move)
-    :rival_moves if opponent is some(rival) and round.betting.to_move() == Seat.rival => {
+fn advance(edit round: Round, step: Step, players: Players, past: [Round], edit rng: Rng) {
+  to_move = round.betting.to_move()
+  match (step, players) {
+    (:play(move), :against(_)) => _ = round.play(:you, move)
+    (:play(move), :between(_)) if to_move is some(seat) => _ = round.play(seat, move)
+    (:rival_moves, :against(rival)) if to_move == Seat.rival => {
       trust = trust_after(past, rival)
       _ = round.play(:rival, choose_move(round.sight(:rival), rival, trust, edit rng))
     }
-    :reveal => round.reveal()
-    :reveal_all => round.reveal_all()
+    (:reveal, _) => round.reveal()
+    (:reveal_all, _) => round.reveal_all()
     else => {}
   }
 }
@@ -331,14 +352,7 @@ fn advance(edit round: Round, step: Step, opponent: Rival?, past: [Round], edit 
 fn Duel.go_on(edit self, edit rng: Rng) {
   :playing(round) = @stage else return
   if not round.is_finished() { return }
-  next: Stage = if @is_decided() {
-    :over
-  } else if @rival is some(rival) {
-    deal_round(rival, edit rng)
-  } else {
-    deal_to_friends(edit rng)
-  }
-
+  next: Stage = if @is_decided() { :over } else { deal_round(@players(), edit rng) }
   @past.push(round)
   @stage = next
 }
@@ -352,7 +366,9 @@ pub fn cannot_peek(duel: Duel, twin: Duel, rng: Rng) -> ProofOnly<Bool> {
   after.apply(:rival_moves, edit luck)
   twin_after.apply(:rival_moves, edit twin_luck)
   proof_only(
-    if duel.rival == twin.rival and identical(duel.past, twin.past) and look_alike(round, other) {
+    if duel.players() == twin.players()
+        and identical(duel.past, twin.past)
+        and look_alike(round, other) {
       after.stage is :playing(moved)
         and twin_after.stage is :playing(twin_moved)
         and moved.betting == twin_moved.betting

@@ -9,7 +9,7 @@ fn take_steps(edit duel: Duel, steps: [Step]) {
 
 fn new_duel() -> Duel {
   var rng = random.new(5)
-  Duel(:masha, edit rng)
+  Duel(:against(:masha), edit rng)
 }
 
 // You pass and fold until the round is over.
@@ -35,7 +35,7 @@ test "betting can't start until every doll is packed" {
 test "packing for you takes more care than Masha does" {
   var yours = 0, hers = 0
   for seed in 0..40 {
-    var rng = random.new(seed), duel = Duel(:masha, edit rng)
+    var rng = random.new(seed), duel = Duel(:against(:masha), edit rng)
     duel.apply(:pack_for_me, edit rng)
     duel.apply(:seal, edit rng)
     :playing(round) = duel.stage else panic("the nests weren't sealed")
@@ -222,7 +222,7 @@ test "the rival remembers every earlier round, and not just the first or the las
 }
 
 test "a friend's seal is final, and the other can't take over their packing" {
-  var rng = random.new(5), duel = Duel.between(named("Anna", "Boris"), edit rng)
+  var rng = random.new(5), duel = Duel(:between(named("Anna", "Boris")), edit rng)
   take_steps(edit duel, [:seal, :pack_for_me])
   :packing_first(annas, hand) = copy duel.stage else panic("Anna isn't packing")
   take_steps(edit duel, [:seal])

@@ -1,7 +1,7 @@
 // Plays whole duels beside a plain model of README.md's rules, which shares no code with them.
 import json
 import random { Rng }
-import ./duel { Duel }
+import ./duel { Duel, Players }
 import ./helpers/anna_and_boris { named }
 import ./helpers/rounds { every_move }
 import ./rival/characters { Rival }
@@ -138,7 +138,7 @@ fn bet(edit duel: Duel, edit model: Table, edit rng: Rng) {
 
     tried = rng.choice(every_move()) else panic("there are no moves")
     duel.apply(:play(tried), edit rng)
-    is_rivals_move = model.mover == 1 and duel.friends is none
+    is_rivals_move = model.mover == 1 and duel.players() is :against(_)
     if not is_rivals_move and model.allows(tried) {
       model.play(tried)
     } else {
@@ -165,17 +165,13 @@ fn pack_and_seal(edit duel: Duel, edit rng: Rng) -> List<List<Doll>> {
 }
 
 // Returns your lead on each mat that came to a showdown, and how many rounds there were.
-fn play_duel(opponent: Rival?, seed: Int) -> (List<Int>, Int) {
+fn play_duel(players: Players, seed: Int) -> (List<Int>, Int) {
   var rng = random.new(seed)
-  var duel = match opponent {
-    some(rival) => Duel(rival, edit rng)
-    none => Duel.between(named("Anna", "Boris"), edit rng)
-  }
-
+  var duel = Duel(players, edit rng)
   var purses: List<Int> = [40, 40], leads = List<Int>(), rounds = 0
   while rounds < 4 and purses.all(purse => purse >= 6) {
     expect duel.round_number() == rounds + 1 and purses_of(duel) == purses
-    packers: List<Int> = if opponent is none { [rounds % 2, 1 - rounds % 2] } else { [0] }
+    packers: List<Int> = if players is :between(_) { [rounds % 2, 1 - rounds % 2] } else { [0] }
     sealed = packers.map(_ => pack_and_seal(edit duel, edit rng))
     packs = round_of(duel).packs
     nests = Seat.all.map(seat => Mat.all.map(mat => packs.at(seat).dolls_on(mat).list()))
@@ -204,13 +200,17 @@ fn play_duel(opponent: Rival?, seed: Int) -> (List<Int>, Int) {
   (leads, rounds)
 }
 
-test "a duel goes as the plain rules say" (rival: Rival, seed: u32) { _ = play_duel(rival, seed) }
+test "a duel goes as the plain rules say" (rival: Rival, seed: u32) {
+  _ = play_duel(:against(rival), seed)
+}
 
-test "so does one between friends" (seed: u32) { _ = play_duel(none, seed) }
+test "so does one between friends" (seed: u32) {
+  _ = play_duel(:between(named("Anna", "Boris")), seed)
+}
 
 test "so do duels that have a tie, a win by one point either way, or an early end" {
   set_time_limit(120s)
-  duels = List.filled_by(60, seed => play_duel(Rival.all[seed % 3], seed))
+  duels = List.filled_by(60, seed => play_duel(:against(Rival.all[seed % 3]), seed))
   leads = duels.flat_map(((duel_leads, _)) => duel_leads)
   expect leads.has(-1) and leads.has(0) and leads.has(1)
   expect duels.any(((_, rounds)) => rounds < 4)

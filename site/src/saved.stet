@@ -3,7 +3,7 @@
 // pressed was drawn.
 import json { Json }
 import random
-import ./duel { Duel, Step, rounds_in_a_duel }
+import ./duel { Duel, Players, Step, rounds_in_a_duel }
 import ./friends { Friends, Win }
 import ./rival/characters { Rival }
 import ./rules/betting { can_pay_antes }
@@ -37,7 +37,7 @@ pub type Saved {
       duels_recorded(self, rival)
         == duels_recorded(old self, rival) + Int(
           old @duel is some(was)
-            and was.rival == rival
+            and was.players() == Players.against(rival)
             and has_sealed(was)
             and has_ended(was, @duel)
             and not is_bound_to_draw(was)
@@ -73,13 +73,14 @@ spec fn duels_scored(saved: Saved, pair: Friends) -> Int {
 
 // The duel is between these two names, in either order.
 spec fn is_between(duel: Duel, pair: Friends) -> Bool {
-  duel.friends is some(friends) and any seat: Seat { friends.win_for(seat) == pair.win_for(:you) }
+  duel.players() is :between(friends)
+    and any seat: Seat { friends.win_for(seat) == pair.win_for(:you) }
 }
 
 // How often one name has beaten another, including in a duel that isn't scored yet.
 spec fn times_won(saved: Saved, win: Win) -> Int {
   is_pending = saved.duel is some(duel)
-    and duel.friends is some(friends)
+    and duel.players() is :between(friends)
     and any seat: Seat { friends.win_for(seat) == win and is_bound_to_win(duel, seat) }
   (saved.wins.get(win) else 0) + Int(is_pending)
 }
@@ -100,7 +101,9 @@ spec fn has_ended(was: Duel, later: Duel?) -> Bool {
 // How many of your duels with this rival a player has won, including one that isn't recorded yet.
 spec fn duels_won(saved: Saved, rival: Rival, seat: Seat) -> Int {
   record = saved.records.get(rival) else Record {}
-  is_pending = saved.duel is some(duel) and duel.rival == rival and is_bound_to_win(duel, seat)
+  is_pending = saved.duel is some(duel)
+    and duel.players() == Players.against(rival)
+    and is_bound_to_win(duel, seat)
   (if seat == :you { record.won } else { record.lost }) + Int(is_pending)
 }
 
@@ -163,32 +166,20 @@ pub fn score(saved: Saved, friends: Friends) -> Both<Int> {
 
 pub fn Saved.toggle_sound(edit self) { @is_muted = not @is_muted }
 
-pub fn Saved.start(edit self, rival: Rival, seed: u64) {
-  claim if old @duel is some(was) and was.stage is not :over {
-    identical(self, old self)
-  } else {
-    @duel is some(now) and now.rival == rival and now.past.is_empty()
-  }
-
-  if @duel is some(current) and current.stage is not :over { return }
-  var rng = random.new(seed)
-  @duel = Duel(rival, edit rng)
-}
-
-pub fn Saved.start_between(edit self, friends: Friends, seed: u64) {
+pub fn Saved.start(edit self, players: Players, seed: u64) {
   claim if old @duel is some(was) and was.stage is not :over {
     identical(self, old self)
   } else {
     @duel is some(now)
-      and now.friends == friends
+      and now.players() == players
       and now.past.is_empty()
-      and @last_friends == friends
+      and if players is :between(friends) { @last_friends == friends }
   }
 
   if @duel is some(current) and current.stage is not :over { return }
   var rng = random.new(seed)
-  @duel = Duel.between(friends, edit rng)
-  @last_friends = friends
+  @duel = Duel(players, edit rng)
+  if players is :between(friends) { @last_friends = friends }
 }
 
 // The duel may have moved on since it was shown, as the rival plays on while you're being asked.
@@ -205,7 +196,7 @@ pub fn Saved.leave(edit self, shown: Duel, quitter: Seat, seed: u64) {
     is_forfeit = is_as_told
       and leaving_counts_as(shown) == :loss
       and old @duel is some(was)
-      and was.rival == rival
+      and was.players() == Players.against(rival)
     duels_won(self, rival, :you) == duels_won(old self, rival, :you)
       and duels_won(self, rival, :rival) == duels_won(old self, rival, :rival) + Int(is_forfeit)
   }
@@ -215,7 +206,7 @@ pub fn Saved.leave(edit self, shown: Duel, quitter: Seat, seed: u64) {
     is_given = is_as_told
       and leaving_counts_as(shown) == :loss
       and old @duel is some(was)
-      and was.friends is some(friends)
+      and was.players() is :between(friends)
       and friends.win_for(quitter.other()) == win
     times_won(self, win) == times_won(old self, win) + Int(is_given)
   }
@@ -224,16 +215,15 @@ pub fn Saved.leave(edit self, shown: Duel, quitter: Seat, seed: u64) {
   if leaving_counts_as(current) != leaving_counts_as(shown) { return }
   match leaving_counts_as(current) {
     :nothing => {}
-    :loss => if current.rival is some(rival) {
-      @records.get_or_insert(rival, Record {}).lost += 1
-    } else if current.friends is some(friends) {
-      @wins.get_or_insert(friends.win_for(quitter.other()), 0) += 1
+    :loss => {
+      loser = if current.players() is :between(_) { quitter } else { Seat.you }
+      count_win(edit @records, edit @wins, current.players(), loser.other())
     }
     :true_result => {
       spec was = current
       @apply(:reveal_all, seed)
       @apply(:go_on, seed)
-      prove @duel is some(now) and now.stage is :over and now.friends == was.friends
+      prove @duel is some(now) and now.stage is :over and now.players() == was.players()
       prove if was.stage is :playing(round) and @duel is some(now) {
         every seat: Seat { now.purses().at(seat) == beads_due(round, seat) }
       }
@@ -261,7 +251,7 @@ fn Saved.apply(edit self, step: Step, seed: u64) {
         and was.stage is not :over
         and @duel is some(now)
         and now.stage is :over
-        and was.rival == rival {
+        and was.players() == Players.against(rival) {
       after.won == before.won + Int(now.purses().you > 40)
         and after.lost == before.lost + Int(now.purses().you < 40)
     } else {
@@ -275,7 +265,7 @@ fn Saved.apply(edit self, step: Step, seed: u64) {
       and was.stage is not :over
       and @duel is some(now)
       and now.stage is :over
-      and was.friends is some(friends)
+      and was.players() is :between(friends)
       and any seat: Seat { friends.win_for(seat) == win and now.purses().at(seat) > 40 }
     (@wins.get(win) else 0) == (old @wins.get(win) else 0) + Int(is_won)
   }
@@ -284,11 +274,24 @@ fn Saved.apply(edit self, step: Step, seed: u64) {
   edit current = @duel else return
   if current.stage is :over { return }
   current.apply(step, edit rng)
-  if current.stage is not :over or current.leader() is not some(winner) { return }
-  if current.rival is some(rival) {
-    edit record = @records.get_or_insert(rival, Record {})
-    if winner == :you { record.won += 1 } else { record.lost += 1 }
-  } else if current.friends is some(friends) {
-    @wins.get_or_insert(friends.win_for(winner), 0) += 1
+  if current.stage is :over and current.leader() is some(winner) {
+    count_win(edit @records, edit @wins, current.players(), winner)
+  }
+}
+
+// Puts a duel on your record, or on the friends' score. It isn't a method, since `Saved` claims
+// that every method counts a duel only as it ends.
+fn count_win(
+  edit records: Map<Rival, Record>,
+  edit wins: Map<Win, Int>,
+  players: Players,
+  winner: Seat,
+) {
+  match players {
+    :against(rival) => {
+      edit record = records.get_or_insert(rival, Record {})
+      if winner == :you { record.won += 1 } else { record.lost += 1 }
+    }
+    :between(friends) => wins.get_or_insert(friends.win_for(winner), 0) += 1
   }
 }

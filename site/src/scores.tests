@@ -34,10 +34,8 @@ test "over many duels, each pair's score is what a plain tally of them gives" (
   for (seed, is_shouted, quitter) in duels.first_items(5) {
     seats = Both { you: Int(seed) % 3, rival: (Int(seed) + 1 + Int(seed) / 3 % 2) % 3 }
     first = people[seats.you]
-    saved.start_between(
-      named(if is_shouted { first.upper_ascii() } else { first }, people[seats.rival]),
-      seed,
-    )
+    friends = named(if is_shouted { first.upper_ascii() } else { first }, people[seats.rival])
+    saved.start(:between(friends), seed)
     while saved.duel?.stage is some(:packing_first(_, _)) {
       for step in [
         Step.pack_for_me,

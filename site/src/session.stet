@@ -2,9 +2,8 @@
 import storage
 import ./cues { cue_between }
 import ./curtain { Curtain, Secret, curtain_in, is_lifted_in, packing_in_view }
-import ./duel { Duel, Step }
+import ./duel { Duel, Players, Step }
 import ./friends { Friends }
-import ./rival/characters { Rival }
 import ./rules/places { Both, Seat }
 import ./saved { Saved, score }
 import ./sound
@@ -55,15 +54,12 @@ task catch_up_on_waking {
   }
 }
 
-pub fn start(rival: Rival) {
+pub fn start(players: Players) {
   seed = new_seed()
-  @slot.change(it => it.start(rival, seed))
-}
+  @slot.change(it => it.start(players, seed))
 
-pub fn start_between(friends: Friends) {
-  seed = new_seed()
-  @slot.change(it => it.start_between(friends, seed))
-  ignore_double_click()
+  // Friends begin at a curtain, which a second click would lift.
+  if players is :between(_) { ignore_double_click() }
 }
 
 pub fn score_between(friends: Friends) -> Both<Int> { score(@slot.value, friends) }

@@ -13,7 +13,7 @@ pub data Vantage { shared: Shared, sight: Sight?, names: Both<Text>, you: Seat? 
 pub fn vantage_on(duel: Duel, is_looking: Bool) -> Vantage? {
   claim if duel.stage is :playing(round) {
     result is some(vantage) and every seat: Seat {
-      may_see = if duel.friends is none {
+      may_see = if duel.players() is :against(_) {
         seat == :you
       } else {
         is_looking and round.betting.to_move() == seat
@@ -24,7 +24,7 @@ pub fn vantage_on(duel: Duel, is_looking: Bool) -> Vantage? {
   }
 
   :playing(round) = duel.stage else return none
-  you: Seat? = if duel.friends is none { :you } else { none }
+  you: Seat? = if duel.players() is :against(_) { :you } else { none }
   viewer = if you is none and is_looking { round.betting.to_move() } else { you }
   Vantage {
     shared: round.shared(),
@@ -36,8 +36,8 @@ pub fn vantage_on(duel: Duel, is_looking: Bool) -> Vantage? {
 
 // Whatever a friend has hidden, the shared table is the same, and so is the other's secret look.
 pub proof fn keeps_the_secret(duel: Duel, twin: Duel, owner: Seat, is_looking: Bool) {
-  claim if duel.friends is not none
-      and twin.friends == duel.friends
+  claim if duel.players() is :between(_)
+      and twin.players() == duel.players()
       and duel.stage is :playing(round)
       and twin.stage is :playing(other)
       and identical(round.betting, other.betting)
@@ -109,7 +109,7 @@ pub proof fn shows_true_ranges(duel: Duel, is_looking: Bool, owner: Seat, mat: M
   claim if duel.stage is :playing(round)
       and vantage_on(duel, is_looking) is some(vantage)
       and vantage.range(owner, mat) returns shown {
-    is_due = duel.friends is not none
+    is_due = duel.players() is :between(_)
       and not is_looking
       and round.betting.phase is not :showdown
       and not round.glimpse(owner, mat).is_complete

@@ -36,7 +36,8 @@ pub fn is_at_curtain(tab: BrowserTab, name: Str) -> Bool {
   tab.is_visible("Pass the device to {name}") and tab.count(css(".doll, .cloth, .tally")) == 0
 }
 
-// Enters two names on the first screen, and returns their score, or the reason for refusing the names.
+// Enters two names on the first screen, and returns their score, or the reason for refusing the
+// names.
 pub fn enter_names(tab: BrowserTab, first: Str, second: Str) -> Text {
   tab.click("Play a friend")
   tab.type("First player", first)

@@ -43,7 +43,7 @@ fn screen_of(duel: Duel) -> Screen? {
 // Plays a duel until it first comes to this screen.
 pub fn duel_at(screen: Screen, seed: Int) -> Duel? {
   if screen == :welcome { return none }
-  var rng = random.new(seed), duel = Duel(:grisha, edit rng)
+  var rng = random.new(seed), duel = Duel(:against(:grisha), edit rng)
   steps = [Step.pack_for_me, :seal, :play(:pass), :rival_moves, :play(:call), :reveal, :go_on]
   for _ in 0..200 {
     for step in steps {

@@ -23,7 +23,7 @@ pub view DuelScreen(duel: Duel) {
 
   // A device can be set to take two slow clicks as a double click.
   fn notice_double_click(press: PointerEvent) {
-    if duel.friends is not none and press.click_count == 2 { session.ignore_double_click() }
+    if duel.players() is :between(_) and press.click_count == 2 { session.ignore_double_click() }
   }
 
   <main
@@ -32,12 +32,15 @@ pub view DuelScreen(duel: Duel) {
     on.mousedown={notice_double_click(event)}
   >
     <header>
-      if duel.rival is some(rival) {
-        <Portrait rival={rival} mood={@occasion.mood}/>
-        <p class="speech" key={@occasion}>{line(rival, @occasion)}</p>
-      } else {
-        <FriendsPortrait/>
-        <p class="billing">{billing(duel, session.viewer)}</p>
+      match duel.players() {
+        :against(rival) => {
+          <Portrait rival={rival} mood={@occasion.mood}/>
+          <p class="speech" key={@occasion}>{line(rival, @occasion)}</p>
+        }
+        :between(_) => {
+          <FriendsPortrait/>
+          <p class="billing">{billing(duel, session.viewer)}</p>
+        }
       }
       <h1>"Round {duel.round_number()} of {rounds_in_a_duel}"</h1>
       <div class="tools">
@@ -115,7 +118,7 @@ view LeaveButton(duel: Duel) {
   fn press() {
     if duel.stage is :over {
       session.leave(duel)
-    } else if duel.friends is none {
+    } else if duel.players() is :against(_) {
       ask(duel)
     } else {
       @asked_about = duel.first_deal()
@@ -137,7 +140,7 @@ view LeaveButton(duel: Duel) {
   >
     <Icon name={icons.log_out}/>
   </button>
-  if duel.friends is not none and @asked_about is some(deal) and duel.first_deal() == deal {
+  if duel.players() is :between(_) and @asked_about is some(deal) and duel.first_deal() == deal {
     <Parting duel={duel} on.stay={@asked_about = none}/>
   }
 }

@@ -18,7 +18,7 @@ pub view Naming(on.close) {
 
   fn start() {
     match @entry {
-      :accepted(friends) => session.start_between(friends)
+      :accepted(friends) => session.start(:between(friends))
       :refused(refusal) => Window.focus("name-{seat_at_fault(refusal).name}")
     }
   }

@@ -2,7 +2,7 @@
 import fields
 import extra/data_table
 import ../art/doll { DollPicture }
-import ../duel { Duel }
+import ../duel { Duel, Players }
 import ../rules/dolls { Color, Doll }
 import ../rules/places { Mat, Seat }
 import ../rules/round { Round }
@@ -28,13 +28,7 @@ fn ledger(rounds: [Round]) -> List<LedgerRow> {
 }
 
 pub view ResultScreen(duel: Duel) {
-  live purses = duel.purses()
-  live is_defeat = duel.friends is none and duel.leader() == Seat.rival
-
-  fn play_again() {
-    if duel.rival is some(rival) { session.start(rival) }
-    if duel.friends is some(friends) { session.start_between(friends.swapped()) }
-  }
+  live is_defeat = duel.is_defeat()
 
   <div class="result" class.victory={duel.leader() is not none and not @is_defeat}>
     <div class="chorus" aria-hidden="true">
@@ -44,36 +38,50 @@ pub view ResultScreen(duel: Duel) {
         </span>
       }
     </div>
-    <h2 tabindex="-1" autofocus>
-      match duel.leader() {
-        some(seat) if duel.friends is not none => "{duel.name(seat)} wins!"
-        some(:you) => "You win!"
-        some(:rival) => "{duel.name(:rival)} wins"
-        none => "A draw"
-      }
-    </h2>
+    <h2 tabindex="-1" autofocus>{headline(duel)}</h2>
     <p class="summary">
-      beads = @purses.you.with_noun("bead", "beads")
-      if duel.friends is none {
-        "You finish with {beads} to {@purses.rival}."
-      } else {
-        "{duel.name(:you)} finishes with {beads}, and {duel.name(:rival)} with {@purses.rival}."
-      }
+      {final_purses(duel)}
       if duel.ended_early() { " There weren't enough left on one side for another round." }
     </p>
-    if duel.friends is some(friends) {
-      caption = "{friends.names.you}'s beads, round by round"
-      <Score friends={friends}/>
-      <p class="caption muted" aria-hidden="true">{caption}</p>
-      <Ledger rounds={duel.past} caption={caption}/>
-    } else {
-      <Ledger rounds={duel.past} caption="Your beads, round by round"/>
+    match duel.players() {
+      :against(_) => <Ledger rounds={duel.past} caption="Your beads, round by round"/>
+      :between(friends) => {
+        caption = "{friends.names.you}'s beads, round by round"
+        <Score friends={friends}/>
+        <p class="caption muted" aria-hidden="true">{caption}</p>
+        <Ledger rounds={duel.past} caption={caption}/>
+      }
     }
     <div class="row">
       <button on.click={session.leave(duel)}>"Choose another rival"</button>
-      <button class="primary" on.click={play_again()}>"Play again"</button>
+      <button class="primary" on.click={session.start(rematch(duel.players()))}>
+        "Play again"
+      </button>
     </div>
   </div>
+}
+
+fn headline(duel: Duel) -> Text {
+  winner = duel.leader() else return "A draw"
+  match duel.players() {
+    :against(rival) => if winner == :you { "You win!" } else { "{rival.label} wins" }
+    :between(friends) => "{friends.names.at(winner)} wins!"
+  }
+}
+
+fn final_purses(duel: Duel) -> Text {
+  purses = duel.purses()
+  beads = purses.you.with_noun("bead", "beads")
+  match duel.players() {
+    :against(_) => "You finish with {beads} to {purses.rival}."
+    :between(friends) =>
+      "{friends.names.you} finishes with {beads}, and {friends.names.rival} with {purses.rival}."
+  }
+}
+
+// Friends take turns to be the first player.
+fn rematch(players: Players) -> Players {
+  if players is :between(friends) { :between(friends.swapped()) } else { players }
 }
 
 view Ledger(rounds: [Round], caption: Str) {

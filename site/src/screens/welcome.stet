@@ -33,7 +33,11 @@ pub view Welcome() {
     <div class="rivals">
       for rival in Rival.all {
         (temper, habits) = reputation(rival)
-        <button class="plain rival" aria-label="Play {rival.label}" on.click={session.start(rival)}>
+        <button
+          class="plain rival"
+          aria-label="Play {rival.label}"
+          on.click={session.start(:against(rival))}
+        >
           <Portrait rival={rival}/>
           <strong>{rival.label}</strong>
           <span class="temper">{temper}</span>
