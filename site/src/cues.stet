@@ -8,7 +8,7 @@ pub fn cue_between(before: Duel, after: Duel) -> Cue? {
   if before == after { return none }
   match (before.stage, after.stage) {
     (:playing(earlier), :playing(later)) => cue_in_round(earlier.shared(), later.shared())
-    (:packing(_, _), :playing(_)) => :clatter
+    (:packing_last(_, _), :playing(_)) => :clatter
     (_, :over) => if after.is_defeat() { :sigh } else { :cheer }
     else => :knock
   }

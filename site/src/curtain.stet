@@ -20,7 +20,7 @@ pub fn curtain_in(duel: Duel) -> Curtain? {
   } else {
     match duel.stage {
       :packing_first(_, _) => result?.owner == starter
-      :packing(_, _) => result?.owner == starter.other()
+      :packing_last(_, _) => result?.owner == starter.other()
       :playing(round) => result?.owner == round.betting.to_move()
       :over => result is none
     }
@@ -29,7 +29,7 @@ pub fn curtain_in(duel: Duel) -> Curtain? {
   if duel.players() is :against(_) { return none }
   (owner, secret) = match duel.stage {
     :packing_first(_, _) => (duel.last_to_pack().other(), Secret.packing)
-    :packing(_, _) => (duel.last_to_pack(), Secret.packing)
+    :packing_last(_, _) => (duel.last_to_pack(), Secret.packing)
     :playing(round) => {
       mover = try round.betting.to_move()
       (mover, Secret.look(round.betting.history.count(played => played.seat != mover)))
@@ -64,7 +64,8 @@ pub fn lasts_while_it_is_needed(duel: Duel, step: Step, rng: Rng) -> ProofOnly<B
   var after = copy duel, luck = copy rng
   after.apply(step, edit luck)
   is_needed = match (duel.stage, after.stage) {
-    (:packing_first(_, _), :packing_first(_, _)) | (:packing(_, _), :packing(_, _)) => true
+    (:packing_first(_, _), :packing_first(_, _)) | (:packing_last(_, _), :packing_last(_, _)) =>
+      true
     (:playing(_), :playing(round)) => round.betting.to_move() == lifted.owner
     else => false
   }

@@ -21,13 +21,14 @@ const helpers_care = 30
 // A duel is yours against a rival, or is between two friends.
 pub type Players = against(Rival) | between(Friends)
 
-// Whoever packs last faces nests that are already sealed. A rival's are sealed at the deal, so only
-// a friend is ever `packing_first`.
+// `packing` is the hand that's being packed, whoever's it is. The first of two friends packs while
+// the other's hand waits, and whoever packs last faces sealed nests. A rival's are sealed at the
+// deal, so you always pack last against one.
 pub type Stage =
-  | packing(yours: Packing, theirs: Packed)
+  | packing_first(packing: Packing, waiting: Hand)
+  | packing_last(packing: Packing, sealed: Packed)
   | playing(Round)
   | over
-  | packing_first(yours: Packing, theirs: Hand)
 
 pub type Step =
   | place(Doll, Mat)
@@ -58,21 +59,21 @@ pub type Duel {
   claim every round in @past { round.is_finished() }
 
   // A hand is dealt only if both players can pay its antes.
-  claim if @stage is :packing(_, _) | :packing_first(_, _) and @past.last() is some(round) {
+  claim if @stage is :packing_first(_, _) | :packing_last(_, _) and @past.last() is some(round) {
     round.betting.purses.you >= 6 and round.betting.purses.rival >= 6
   }
 
   // No doll is dealt to both players.
-  claim if @stage is :packing(yours, theirs) { are_apart(yours.hand, theirs.hand) }
-  claim if @stage is :packing_first(yours, theirs) { are_apart(yours.hand, theirs) }
+  claim if @stage is :packing_last(packing, sealed) { are_apart(packing.hand, sealed.hand) }
+  claim if @stage is :packing_first(packing, waiting) { are_apart(packing.hand, waiting) }
 
 pub Duel is Json
-pub Stage is Json
+pub Stage is Json { packing_last as "packing" }
 
 pub fn Duel.new(players: Players, edit rng: Rng) -> Duel {
   claim result.players() == players and result.past.is_empty()
   claim match players {
-    :against(_) => result.stage is :packing(_, _)
+    :against(_) => result.stage is :packing_last(_, _)
     :between(_) => result.stage is :packing_first(_, _)
   }
 
@@ -90,7 +91,7 @@ pub fn Duel.players(self) -> Players {
 
 fn deal_round(players: Players, edit rng: Rng) -> Stage {
   claim if players is :against(_) {
-    result is :packing(packing, sealed)
+    result is :packing_last(packing, sealed)
       and every doll in packing.hand.dolls { not sealed.hand.dolls.has(doll) }
   }
 
@@ -100,7 +101,7 @@ fn deal_round(players: Players, edit rng: Rng) -> Stage {
   match players {
     :against(rival) => {
       sealed = pack_as(rival, second, edit rng).seal() else panic("the packer left a doll out")
-      :packing(Packing(first), sealed)
+      :packing_last(Packing(first), sealed)
     }
     :between(_) => :packing_first(Packing(first), second)
   }
@@ -135,15 +136,15 @@ pub fn Duel.last_to_pack(self) -> Seat {
 
 // The hand that's being packed, whoever's it is.
 pub fn Duel.packing(self) -> Packing? {
-  if @stage is :packing(yours, _) | :packing_first(yours, _) { yours } else { none }
+  if @stage is :packing_first(packing, _) | :packing_last(packing, _) { packing } else { none }
 }
 
 // Every duel is shuffled afresh, so the hands of the first round tell one from another.
 pub fn Duel.first_deal(self) -> Both<Hand>? {
   if @past.first() is some(round) { return hands_in(round) }
   match @stage {
-    :packing_first(yours, theirs) => seated(@starter(), yours.hand, theirs)
-    :packing(yours, theirs) => seated(@last_to_pack(), yours.hand, theirs.hand)
+    :packing_first(packing, waiting) => seated(@starter(), packing.hand, waiting)
+    :packing_last(packing, sealed) => seated(@last_to_pack(), packing.hand, sealed.hand)
     :playing(round) => hands_in(round)
     :over => none
   }
@@ -193,17 +194,18 @@ pub fn Duel.apply(edit self, step: Step, edit rng: Rng) {
   // The first friend seals just the nests that they packed, and the second gets the other hand.
   claim if old @stage is :packing_first(dealt, waiting) {
     match @stage {
-      :packing_first(yours, theirs) => yours.hand == dealt.hand and theirs == waiting
-      :packing(yours, theirs) =>
-        yours == Packing(waiting) and theirs.hand == dealt.hand and theirs.nests == dealt.nests
+      :packing_first(packing, still_waiting) =>
+        packing.hand == dealt.hand and still_waiting == waiting
+      :packing_last(packing, sealed) =>
+        packing == Packing(waiting) and sealed.hand == dealt.hand and sealed.nests == dealt.nests
       else => false
     }
   }
 
   // The last to pack bets with the hand that they were dealt, against the nests sealed before.
-  claim if old @stage is :packing(dealt, sealed) {
+  claim if old @stage is :packing_last(dealt, sealed) {
     match @stage {
-      :packing(yours, theirs) => yours.hand == dealt.hand and theirs == sealed
+      :packing_last(packing, still_sealed) => packing.hand == dealt.hand and still_sealed == sealed
       :playing(round) => round.packs.at(old @last_to_pack()).hand == dealt.hand
         and round.packs.at(old @last_to_pack()).nests == dealt.nests
         and round.packs.at(old @last_to_pack().other()) == sealed
@@ -233,7 +235,8 @@ pub fn Duel.apply(edit self, step: Step, edit rng: Rng) {
 
   // Each step does what it's for, and nothing else.
   claim match old @stage {
-    :packing(yours, _) | :packing_first(yours, _) => follows_in_packing(old self, self, yours, step)
+    :packing_first(packing, _) | :packing_last(packing, _) =>
+      follows_in_packing(old self, self, packing, step)
     :playing(round) => follows_in_round(old self, self, round, step)
     :over => identical(self, old self)
   }
@@ -243,7 +246,8 @@ pub fn Duel.apply(edit self, step: Step, edit rng: Rng) {
     :seal => @seal()
     :go_on => @go_on(edit rng)
     else => match edit @stage {
-      :packing(yours, _) | :packing_first(yours, _) => rearrange(edit yours, step, edit rng)
+      :packing_first(packing, _) | :packing_last(packing, _) =>
+        rearrange(edit packing, step, edit rng)
       :playing(round) => advance(edit round, step, players, @past, edit rng)
       :over => {}
     }
@@ -255,25 +259,25 @@ spec fn follows_in_packing(before: Duel, after: Duel, packing: Packing, step: St
   if not identical(after.past, before.past) { return false }
   if step is :seal and is_ready(packing) {
     first: Seat = if before.past.size is 0 | 2 { :you } else { :rival }
-    if before.stage is :packing_first(_, _) { return after.stage is :packing(_, _) }
+    if before.stage is :packing_first(_, _) { return after.stage is :packing_last(_, _) }
     return after.stage is :playing(round) and round == Round(round.packs, before.purses(), first)
   }
 
   // Nothing else ends a packing.
-  (:packing(_, _), :packing(yours, _)) | (:packing_first(_, _), :packing_first(yours, _)) =
+  (:packing_last(_, _), :packing_last(next, _)) | (:packing_first(_, _), :packing_first(next, _)) =
     (before.stage, after.stage) else return false
   match step {
     :place(doll, mat) => if packing.hand.dolls.has(doll)
         and packing.nests.at(mat).has_room_for(doll) {
-      yours.nests.at(mat).dolls.has(doll) and moves_only(doll, packing, yours)
+      next.nests.at(mat).dolls.has(doll) and moves_only(doll, packing, next)
     } else {
-      yours == packing
+      next == packing
     }
-    :take_out(doll) => moves_only(doll, packing, yours)
-      and every mat: Mat { not yours.nests.at(mat).dolls.has(doll) }
-    :unpack => every mat: Mat { yours.nests.at(mat).dolls.is_empty() }
-    :pack_for_me => is_ready(yours)
-    :restore(earlier) => yours == if earlier.hand == packing.hand { earlier } else { packing }
+    :take_out(doll) => moves_only(doll, packing, next)
+      and every mat: Mat { not next.nests.at(mat).dolls.has(doll) }
+    :unpack => every mat: Mat { next.nests.at(mat).dolls.is_empty() }
+    :pack_for_me => is_ready(next)
+    :restore(earlier) => next == if earlier.hand == packing.hand { earlier } else { packing }
     else => identical(after, before)
   }
 }
@@ -284,7 +288,7 @@ spec fn follows_in_round(before: Duel, after: Duel, round: Round, step: Step) ->
     is_last = before.past.size == 3 or any seat: Seat { round.betting.purses.at(seat) < 6 }
     return after.past == before.past + [round] and match after.stage {
       :over => is_last
-      :packing(_, _) => not is_last and before.players() is :against(_)
+      :packing_last(_, _) => not is_last and before.players() is :against(_)
       :packing_first(_, _) => not is_last
       :playing(_) => false
     }
@@ -327,10 +331,10 @@ fn rearrange(edit packing: Packing, step: Step, edit rng: Rng) {
 
 fn Duel.seal(edit self) {
   sealed = @packing()?.seal() else return
-  if @stage is :packing_first(_, theirs) {
-    @stage = :packing(Packing(theirs), sealed)
-  } else if @stage is :packing(_, theirs) {
-    @stage = :playing(Round(seated(@last_to_pack(), sealed, copy theirs), @purses(), @starter()))
+  if @stage is :packing_first(_, waiting) {
+    @stage = :packing_last(Packing(waiting), sealed)
+  } else if @stage is :packing_last(_, other) {
+    @stage = :playing(Round(seated(@last_to_pack(), sealed, copy other), @purses(), @starter()))
   }
 }
 

@@ -56,7 +56,7 @@ test "nothing repacks a nest once the betting has started" {
 
 test "an earlier packing is put back only before the seal, and only if it's of this hand" {
   var duel = new_duel()
-  :packing(unpacked, _) = new_duel().stage else panic("nothing was dealt")
+  :packing_last(unpacked, _) = new_duel().stage else panic("nothing was dealt")
   take_steps(edit duel, [:pack_for_me])
   packed_duel = copy duel
   take_steps(edit duel, [:restore(Packing(sample_round().packs.you.hand))])
@@ -73,7 +73,7 @@ test "an earlier packing is put back only before the seal, and only if it's of t
 test "a duel has four rounds, and the players take turns to start" {
   var duel = new_duel()
   for number in 1..=4 {
-    expect duel.round_number() == number and duel.stage is :packing(_, _)
+    expect duel.round_number() == number and duel.stage is :packing_last(_, _)
     sit_out_round(edit duel)
   }
 
@@ -117,11 +117,11 @@ fn can_be_read(stage: Stage, past: [Round]) -> Bool {
 
 test "a saved duel that couldn't have been played isn't read" {
   (packs, done) = (sample_round().packs, staking_on(:sun))
-  dealt = Stage.packing(Packing(packs.you.hand), packs.rival)
+  dealt = Stage.packing_last(Packing(packs.you.hand), packs.rival)
   expect can_be_read(dealt, [done, done, done])
   expect not can_be_read(dealt, [done, done, done, done])
   expect not can_be_read(dealt, [sample_round()])
-  expect not can_be_read(:packing(Packing(packs.you.hand), packs.you), [])
+  expect not can_be_read(:packing_last(Packing(packs.you.hand), packs.you), [])
 
   round = json.encode(sample_round())
   expect json.try_decode<Round>(round) is not none

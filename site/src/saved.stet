@@ -130,7 +130,11 @@ pub fn leaving_counts_as(duel: Duel) -> Leaving {
   claim (result == :true_result) == (duel.stage is :over or is_in_last_showdown(duel))
 
   match duel.stage {
-    :packing(_, _) | :packing_first(_, _) => if duel.past.is_empty() { :nothing } else { :loss }
+    :packing_first(_, _) | :packing_last(_, _) => if duel.past.is_empty() {
+      :nothing
+    } else {
+      :loss
+    }
     :playing(round) => {
       var ended = copy round
       ended.reveal_all()

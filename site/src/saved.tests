@@ -71,7 +71,7 @@ test "leaving with a lead, while packing for the third round, adds a loss to an 
     finished_round([:stake(:sun, 5), :call, :pass, :pass], beads: 50),
   ]
   packs = sample_round().packs
-  duel = duel_of(:packing(Packing(packs.you.hand), packs.rival), past: past)
+  duel = duel_of(:packing_last(Packing(packs.you.hand), packs.rival), past: past)
   records = [(Rival.masha, Record { won: 5, lost: 1 }), (Rival.zoya, Record { won: 2, lost: 3 })]
   tab = open_saved(saved_with(duel, records: records))
   expect tab.texts(css(".purse b")) == ["25", "55"]

@@ -7,7 +7,7 @@ import ./rival/lines { Occasion }
 
 pub fn occasion(duel: Duel) -> Occasion {
   match duel.stage {
-    :packing(_, _) | :packing_first(_, _) => if duel.past.is_empty() {
+    :packing_first(_, _) | :packing_last(_, _) => if duel.past.is_empty() {
       :greets
     } else {
       :deals_again

@@ -18,8 +18,8 @@ pub fn offer(undo: Undo?, duel: Duel) -> Packing? {
 pub fn undo_after(undo: Undo?, before: Duel, step: Step, after: Duel) -> Undo? {
   // A press is undone to just before it, or to before the first of several in a row.
   claim if step is :unpack | :pack_for_me
-      and before.stage is :packing(yours, _) | :packing_first(yours, _) {
-    offer(result, after) == (offer(undo, before) else yours)
+      and before.stage is :packing_first(packing, _) | :packing_last(packing, _) {
+    offer(result, after) == (offer(undo, before) else packing)
   }
 
   // The offer ends for good when you use it, move a doll yourself or seal, and not before.

@@ -16,7 +16,7 @@ pub fn annas() -> Packed { packed("r8 b7 g5", "b8 g7 y4 b3", "b4 g3 y2") }
 pub fn boriss() -> Packed { packed("y8 y7 y3", "g8", "r7 g6 r5 g4 b2 y1") }
 
 pub fn anna_packing() -> Stage { :packing_first(Packing(annas().hand), boriss().hand) }
-pub fn boris_packing() -> Stage { :packing(Packing(boriss().hand), annas()) }
+pub fn boris_packing() -> Stage { :packing_last(Packing(boriss().hand), annas()) }
 
 // A round with those nests, which Anna starts with this many beads.
 pub fn friends_round(moves: [Move], beads: Beads = 40) -> Round {

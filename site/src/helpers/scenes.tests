@@ -15,7 +15,7 @@ pub fn open_at(stage: Stage, past: [Round] = []) -> BrowserTab {
 // You hold the dolls of `sample_round`, and haven't packed any.
 pub fn open_packing() -> BrowserTab {
   packs = sample_round().packs
-  open_at(:packing(Packing(packs.you.hand), packs.rival))
+  open_at(:packing_last(Packing(packs.you.hand), packs.rival))
 }
 
 pub fn open_after(moves: [Move]) -> BrowserTab { open_at(:playing(round_after(moves))) }
@@ -24,7 +24,7 @@ pub type Screen = welcome | packing | your_turn | answering | showdown | round_o
 
 fn screen_of(duel: Duel) -> Screen? {
   match duel.stage {
-    :packing(yours, _) | :packing_first(yours, _) => if yours.seal() is none {
+    :packing_first(packing, _) | :packing_last(packing, _) => if packing.seal() is none {
       none
     } else {
       :packing

@@ -7,7 +7,7 @@ import ../rules/places { Mat }
 fn first_nests(rival: Rival, seed: Int, deals: Int) -> List<Packed> {
   var rng = random.new(seed)
   List.filled_by(deals, _ => {
-    :packing(_, theirs) = Duel(:against(rival), edit rng).stage else panic("nothing was dealt")
+    :packing_last(_, theirs) = Duel(:against(rival), edit rng).stage else panic("nothing was dealt")
     theirs
   })
 }

@@ -10,6 +10,7 @@ pub table Mat | label: Str {
 
 pub Mat is Json
 
+// Between friends, `:you` is the first player's seat and `:rival` is the second's.
 pub type Seat = you | rival
 pub Seat is Json
 

@@ -33,7 +33,7 @@ fn crowded(moment: Str) -> Stage {
   if moment == "packing" {
     var packing = Packing(you.hand)
     for doll in you.dolls_on(:sun) { expect packing.place(doll, :sun) }
-    return :packing(packing, rival)
+    return :packing_last(packing, rival)
   }
 
   var round = Round(Both { you, rival }, Both { you: 40, rival: 40 }, :you)

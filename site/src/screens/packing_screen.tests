@@ -172,7 +172,7 @@ test "in a tab that has fallen behind, no press undoes newer packing, or offers 
   packs = sample_round().packs
   var newer = Packing(packs.you.hand)
   expect newer.place(doll("r2"), :moon)
-  save(tab, :packing(newer, packs.rival), is_heard: false)
+  save(tab, :packing_last(newer, packs.rival), is_heard: false)
   tab.click(each("Undo", "Unpack"))
   expect layout(tab)[..3] == ["", "red 2", ""] and not tab.is_visible("Undo")
 }
@@ -285,7 +285,7 @@ test "on a tablet, the innermost doll of a large nest can still be picked up" {
 // No hand takes more room than this one.
 fn widest_hand() -> Stage {
   theirs = packed("y8 y4 y3 y2", "y7 r4 r3", "y6 b4 b3")
-  :packing(Packing(hand("r8 b8 g8 r7 b7 g7 r6 b6 g6 r5")), theirs)
+  :packing_last(Packing(hand("r8 b8 g8 r7 b7 g7 r6 b6 g6 r5")), theirs)
 }
 
 // The header, the mats, the loose dolls' numbers and the bar are in the window, one under another.
