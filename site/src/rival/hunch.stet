@@ -15,7 +15,7 @@ pub type Hunch { pub readonly weights: Map<Int, F64>, pub readonly guess_count: 
 pub fn Hunch.new(sight: Sight, mat: Mat, trust: F64) -> Hunch {
   claim every considered, _ in result.weights {
     any guess in guesses(sight, mat) {
-      considered == strength(sight.theirs.at(mat).dolls + guess.inside)
+      considered == strength(sight.theirs(mat).dolls + guess.inside)
     }
   }
 
@@ -24,8 +24,8 @@ pub fn Hunch.new(sight: Sight, mat: Mat, trust: F64) -> Hunch {
     if could_face(sight, theirs) { result.weights.has(strength(theirs.dolls_on(mat))) }
   }
 
-  shown = sight.theirs.at(mat).dolls
-  boldness = beads_put_behind(sight.betting, sight.seat.other(), mat)
+  shown = sight.theirs(mat).dolls
+  boldness = beads_put_behind(sight.shared.betting, sight.seat.other(), mat)
   var weights = Map<Int, F64>()
   possible = guesses(sight, mat)
   for guess in possible {

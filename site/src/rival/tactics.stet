@@ -19,9 +19,9 @@ fn prospect_on(mat: Mat, sight: Sight, trust: F64) -> Prospect {
 }
 
 pub fn choose_move(sight: Sight, rival: Rival, trust: F64, edit rng: Rng) -> Move {
-  claim sight.betting.to_move() != sight.seat or sight.allows(result)
+  claim sight.shared.betting.to_move() != sight.seat or sight.allows(result)
 
-  if sight.betting.phase is :answer(challenge) {
+  if sight.shared.betting.phase is :answer(challenge) {
     return answer(sight, challenge.mat, rival, trust, edit rng)
   }
 
@@ -31,8 +31,8 @@ pub fn choose_move(sight: Sight, rival: Rival, trust: F64, edit rng: Rng) -> Mov
 // Calls if the pot pays well enough for the risk, and may look first when that's a close thing.
 fn answer(sight: Sight, mat: Mat, rival: Rival, trust: F64, edit rng: Rng) -> Move {
   chance = winning_chance(sight, mat, trust)
-  cost = sight.betting.to_call()
-  fair_odds = F64(cost) / F64(sight.betting.pots.at(mat).beads() + cost)
+  cost = sight.shared.betting.to_call()
+  fair_odds = F64(cost) / F64(sight.shared.betting.pots.at(mat).beads() + cost)
   is_worth_a_look = cost >= 3 and 0.15 < chance < 0.65
   if is_worth_a_look and sight.allows(:open(mat)) and rng.chance(rival.curiosity) {
     return :open(mat)
@@ -44,7 +44,7 @@ fn answer(sight: Sight, mat: Mat, rival: Rival, trust: F64, edit rng: Rng) -> Mo
 // The moves that the rival would like to make on its turn, best first.
 fn wishes(sight: Sight, rival: Rival, trust: F64, edit rng: Rng) -> List<Move> {
   prospects = Mat.all
-    .filter(mat => sight.betting.is_live(mat))
+    .filter(mat => sight.shared.betting.is_live(mat))
     .map(mat => prospect_on(mat, sight, trust))
     .sorted_by(prospect => -(prospect.chance * 1000.0).to_int_clamped(0, 1000))
   bluffs = prospects.filter(prospect => is_worth_a_bluff(sight, prospect))
@@ -79,7 +79,7 @@ fn stakes_up_to(most: Int, mat: Mat) -> List<Move> {
 
 // A bluff needs a nest that could still be hiding a lot, and isn't repeated once it's been called.
 fn is_worth_a_bluff(sight: Sight, prospect: Prospect) -> Bool {
-  looks_strong = sight.own_on_show.at(prospect.mat).size_limit() >= 5
-  is_untouched = sight.betting.pots.at(prospect.mat).beads() <= 6
+  looks_strong = sight.own_on_show(prospect.mat).size_limit() >= 5
+  is_untouched = sight.shared.betting.pots.at(prospect.mat).beads() <= 6
   prospect.chance < 0.4 and prospect.scare > 0.3 and looks_strong and is_untouched
 }

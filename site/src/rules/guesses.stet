@@ -23,7 +23,7 @@ spec fn fits_inside(glimpse: Glimpse, inside: [Doll]) -> Bool {
 // For all that the player can see, these could be the other player's nests.
 pub spec fn could_face(sight: Sight, theirs: Packed) -> Bool {
   every doll in theirs.hand.dolls { not sight.own.hand.dolls.has(doll) } and every mat: Mat {
-    shown = sight.theirs.at(mat)
+    shown = sight.theirs(mat)
     shown.dolls.size > 0
       and theirs.dolls_on(mat).starts_with(shown.dolls)
       and (not shown.is_complete or theirs.dolls_on(mat) == shown.dolls)
@@ -32,11 +32,11 @@ pub spec fn could_face(sight: Sight, theirs: Packed) -> Bool {
 
 // Every filling of the other player's nest on this mat that agrees with what's been seen.
 pub fn guesses(sight: Sight, mat: Mat) -> List<Guess> {
-  claim every guess in result { fits_inside(sight.theirs.at(mat), guess.inside) }
+  claim every guess in result { fits_inside(sight.theirs(mat), guess.inside) }
   claim every guess in result {
     every doll in guess.inside {
       not sight.own.hand.dolls.has(doll)
-        and every other: Mat { not sight.theirs.at(other).dolls.has(doll) }
+        and every other: Mat { not sight.theirs(other).dolls.has(doll) }
     }
   }
 
@@ -44,7 +44,7 @@ pub fn guesses(sight: Sight, mat: Mat) -> List<Guess> {
   claim every theirs: Packed {
     if could_face(sight, theirs) {
       any guess in result {
-        sight.theirs.at(mat).dolls + guess.inside == theirs.dolls_on(mat)
+        sight.theirs(mat).dolls + guess.inside == theirs.dolls_on(mat)
       }
     }
   }
@@ -53,10 +53,10 @@ pub fn guesses(sight: Sight, mat: Mat) -> List<Guess> {
 
   unseen = sight.unseen()
   hidden_count = sight.hidden_count()
-  others = Mat.all.filter(other => other != mat).map(other => sight.theirs.at(other).size_limit())
+  others = Mat.all.filter(other => other != mat).map(other => sight.theirs(other).size_limit())
   supply = List.filled_by(largest_size, size => unseen.count(doll => doll.size == size))
   var found = List<Guess>()
-  runs = fillings(sight.theirs.at(mat), unseen, hidden_count)
+  runs = fillings(sight.theirs(mat), unseen, hidden_count)
   for done, inside in runs {
     invariant every run in runs[..done] {
       if leaves_room(run, hidden_count, supply, others) {
@@ -72,7 +72,7 @@ pub fn guesses(sight: Sight, mat: Mat) -> List<Guess> {
     if could_face(sight, theirs) {
       runs.has(hidden(sight, theirs, mat))
         and leaves_room(hidden(sight, theirs, mat), hidden_count, supply, others)
-        and sight.theirs.at(mat).dolls + hidden(sight, theirs, mat) == theirs.dolls_on(mat)
+        and sight.theirs(mat).dolls + hidden(sight, theirs, mat) == theirs.dolls_on(mat)
     }
   } by {
     hidden_part_fits(sight, theirs, mat, unseen)

@@ -56,10 +56,10 @@ test "the guesses are just those that a search of every layout finds" {
 
   sight = round.sight(:you)
   var counts = Map<(Mat, List<Doll>), Int>(), guessed = Map<(Mat, List<Doll>), Int>()
-  count_layouts(sight.theirs, sight.unseen(), edit counts)
+  count_layouts(sight.shared.nests.rival, sight.unseen(), edit counts)
   for mat in Mat.all {
     for guess in guesses(sight, mat) {
-      guessed.get_or_insert((mat, sight.theirs.at(mat).dolls + guess.inside), 0) += guess.ways
+      guessed.get_or_insert((mat, sight.theirs(mat).dolls + guess.inside), 0) += guess.ways
     }
 
     expect guessed.has((mat, round.packs.rival.dolls_on(mat).list()))

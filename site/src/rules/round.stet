@@ -50,25 +50,10 @@ pub fn Round.glimpse(self, owner: Seat, mat: Mat) -> Glimpse {
   Glimpse { dolls: shown.list(), is_complete: opened >= nest.size or shown.last()?.size == 1 }
 }
 
-pub fn Round.sight(self, seat: Seat) -> Sight {
-  claim result.seat == seat
-  claim identical(result.own, @packs.at(seat)) and identical(result.betting, @betting)
-  claim every mat: Mat { result.theirs.at(mat) == @glimpse(seat.other(), mat) }
-  claim every mat: Mat { result.own_on_show.at(mat) == @glimpse(seat, mat) }
-
-  Sight {
-    seat,
-    betting: @betting,
-    own: @packs.at(seat),
-    own_on_show: per_mat(mat => @glimpse(seat, mat)),
-    theirs: per_mat(mat => @glimpse(seat.other(), mat)),
-  }
-}
-
 pub fn Round.shared(self) -> Shared {
-  // Every move can be made from what both players know.
-  claim every seat: Seat {
-    every move: Move { result.allows(seat, move) == @sight(seat).allows(move) }
+  claim identical(result.betting, @betting)
+  claim every owner: Seat {
+    every mat: Mat { result.nests.at(owner).at(mat) == @glimpse(owner, mat) }
   }
 
   Shared {
@@ -78,6 +63,18 @@ pub fn Round.shared(self) -> Shared {
       rival: per_mat(mat => @glimpse(:rival, mat)),
     },
   }
+}
+
+pub fn Round.sight(self, seat: Seat) -> Sight {
+  claim result.seat == seat
+  claim identical(result.own, @packs.at(seat)) and identical(result.shared, @shared())
+  claim every mat: Mat { result.theirs(mat) == @glimpse(seat.other(), mat) }
+  claim every mat: Mat { result.own_on_show(mat) == @glimpse(seat, mat) }
+
+  // Every move can be made from what both players know.
+  claim every move: Move { result.allows(move) == @shared().allows(seat, move) }
+
+  Sight { shared: @shared(), seat, own: @packs.at(seat) }
 }
 
 // All that a legal move does to a round.

@@ -7,8 +7,8 @@ fn shows(words: Str, is_complete: Bool = false) -> Glimpse {
 
 test "only the outer dolls show at first" {
   sight = sample_round().sight(:you)
-  expect sight.theirs == PerMat { sun: shows("y8"), moon: shows("g8"), star: shows("r7") }
-  expect sight.own_on_show == PerMat { sun: shows("r8"), moon: shows("b8"), star: shows("b4") }
+  expect Mat.all.map(mat => sight.theirs(mat)) == [shows("y8"), shows("g8"), shows("r7")]
+  expect Mat.all.map(mat => sight.own_on_show(mat)) == [shows("r8"), shows("b8"), shows("b4")]
 }
 
 test "opening shows one more doll of the other player's nest" {

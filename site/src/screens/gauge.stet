@@ -30,7 +30,7 @@ pub view Gauge(sight: Sight, mat: Mat) {
         "Could be " <b>"{weakest}–{strongest}"</b>
       }
     </p>
-    if not sight.theirs.at(mat).is_complete {
+    if not sight.theirs(mat).is_complete {
       <p class="fillings">
         {@hunch.guess_count.with_noun("possible filling", "possible fillings")}
       </p>

@@ -70,21 +70,21 @@ spec fn leaves_room(taken: [Doll], hidden_count: Int, supply: [Int], limits: [In
 // The part of the nest that isn't on show.
 spec fn hidden(sight: Sight, theirs: Packed, mat: Mat) -> [Doll] {
   nest = theirs.dolls_on(mat)
-  nest[min(sight.theirs.at(mat).dolls.size, nest.size)..]
+  nest[min(sight.theirs(mat).dolls.size, nest.size)..]
 }
 
 spec fn has_the_unseen(dolls: [Doll], sight: Sight) -> Bool {
   every doll: Doll {
     dolls.has(doll)
       == (not sight.own.hand.dolls.has(doll)
-        and every mat: Mat { not sight.theirs.at(mat).dolls.has(doll) })
+        and every mat: Mat { not sight.theirs(mat).dolls.has(doll) })
   }
 }
 
 proof fn hidden_part_fits(sight: Sight, theirs: Packed, mat: Mat, unseen: [Doll]) {
   require could_face(sight, theirs) and has_the_unseen(unseen, sight)
-  claim sight.theirs.at(mat).dolls + hidden(sight, theirs, mat) == theirs.dolls_on(mat)
-  claim descends_from(sight.theirs.at(mat).size_limit(), hidden(sight, theirs, mat))
+  claim sight.theirs(mat).dolls + hidden(sight, theirs, mat) == theirs.dolls_on(mat)
+  claim descends_from(sight.theirs(mat).size_limit(), hidden(sight, theirs, mat))
   claim every doll in hidden(sight, theirs, mat) { unseen.has(doll) }
 }
 
@@ -181,7 +181,7 @@ proof fn the_rest_has_room(
   require could_face(sight, theirs) and has_the_unseen(unseen, sight)
   require supply.size == largest_size
     and every size in 1..largest_size { supply[size] == of_size(unseen, size) }
-  require limits == [sight.theirs.at(left).size_limit(), sight.theirs.at(right).size_limit()]
+  require limits == [sight.theirs(left).size_limit(), sight.theirs(right).size_limit()]
 
   claim leaves_room(hidden(sight, theirs, mat), sight.hidden_count(), supply, limits)
 
