@@ -46,9 +46,7 @@ pub fn Sight.own_on_show(self, mat: Mat) -> read Glimpse { @shared.nests.at(@sea
 pub fn Sight.allows(self, move: Move) -> Bool { @shared.allows(@seat, move) }
 
 // Whether this doll is on show in one of the other player's nests.
-pub fn Sight.has_seen(self, doll: Doll) -> Bool {
-  Mat.all.any(mat => @theirs(mat).dolls.has(doll))
-}
+pub fn Sight.has_seen(self, doll: Doll) -> Bool { Mat.all.any(mat => @theirs(mat).dolls.has(doll)) }
 
 // The dolls that are either hiding in the other player's nests or still in the box, largest first.
 pub fn Sight.unseen(self) -> List<Doll> {
@@ -64,9 +62,7 @@ pub fn Sight.unseen(self) -> List<Doll> {
 }
 
 // How many of the other player's dolls aren't on show yet.
-pub fn Sight.hidden_count(self) -> Int {
-  hand_size - Mat.all.sum(mat => @theirs(mat).dolls.size)
-}
+pub fn Sight.hidden_count(self) -> Int { hand_size - Mat.all.sum(mat => @theirs(mat).dolls.size) }
 
 // The unseen dolls that one of the other player's nests could still hold.
 pub fn Sight.could_be_hiding(self) -> List<Doll> {

@@ -60,14 +60,8 @@ pub view DuelScreen(duel: Duel) {
     } else if session.packing is some(packing) {
       opponent = if session.viewer is some(seat) { duel.name(seat.other()) } else { "your rival" }
       <PackingScreen packing={packing} opponent={opponent}/>
-    } else if duel.stage is :playing(round)
-        and vantage_on(duel, session.viewer is not none) is some(vantage) {
-      <RoundScreen
-        key={session.viewer is none}
-        round={round}
-        vantage={vantage}
-        is_last={duel.is_decided()}
-      />
+    } else if vantage_on(duel, session.viewer) is some(vantage) {
+      <RoundScreen key={session.viewer} vantage={vantage} is_last={duel.is_decided()}/>
     } else if duel.stage is :over {
       <ResultScreen duel={duel}/>
     }

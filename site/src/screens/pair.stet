@@ -5,74 +5,82 @@ import ../art/beads { Pile }
 import ../art/cloth { Cloth }
 import ../art/doll { Unknown }
 import ../art/figure { Figure }
-import ../rules/betting { Move, Pot, opening_price, stake_sizes }
+import ../narration { Verdict, bluff_news, verdict }
+import ../rules/betting { Move, opening_price, stake_sizes }
 import ../rules/dolls { Doll }
 import ../rules/nest { strength }
 import ../rules/places { Mat }
 import ../rules/ranges { StrengthRange }
-import ../rules/sight { Glimpse }
+import ../rules/sight { Glimpse, Sight }
 import ../session
-import ../vantage { Vantage }
+import ../vantage { Progress, Vantage }
 import ./gauge { Gauge }
 
-pub view Pair(vantage: Vantage, mat: Mat, is_spotlit: Bool) {
-  live betting = vantage.shared.betting
-  live pot = @betting.pots.at(mat)
-  live is_challenged = @betting.phase is :answer(challenge) and challenge.mat == mat
-  live near = vantage.shared.nests.at(vantage.near()).at(mat)
-  live far = vantage.shared.nests.at(vantage.near().other()).at(mat)
+pub view Pair(vantage: Vantage, mat: Mat) {
+  live pot = vantage.shared().betting.pots.at(mat)
+  live is_challenged = vantage.shared().betting.phase is :answer(challenge) and challenge.mat == mat
 
   <Cloth
     mat={mat}
     class="pair"
-    class.friendly={vantage.you is none}
-    class.shared={vantage.sight is none}
-    class.spotlit={is_spotlit}
+    class.friendly={vantage.is_between_friends()}
+    class.shared={vantage.viewpoint is :shared_table(_)}
+    class.spotlit={@is_challenged or vantage.progress == Progress.showing_down(mat)}
     class.folded={@pot.ending is some(:folded(_))}
   >
-    <p class="owner">
-      "{vantage.names.at(vantage.near().other())}'s nest"
-      if vantage.sight is none {
-        <SharedStrength glimpse={@far} range={vantage.range(:rival, mat)}/>
-      }
-    </p>
-    <div class="lineup theirs"><NestOnShow glimpse={@far}/></div>
-    if vantage.sight is some(sight) { <Gauge sight={sight} mat={mat}/> }
-    <Stakes pot={@pot} vantage={vantage}/>
-    if vantage.sight is some(sight) {
-      <div class="lineup yours"><YourNest dolls={sight.own.dolls_on(mat)} on_show={@near}/></div>
-      <p class="own-strength">
-        "Your nest: " <b>{strength(sight.own.dolls_on(mat))}</b>
-        if @near.dolls.size < sight.own.dolls_on(mat).size {
-          <small>"faded dolls are secret"</small>
-        }
-      </p>
-    } else {
-      <div class="lineup yours"><NestOnShow glimpse={@near}/></div>
-      <p class="own-strength">
-        "{vantage.names.you}'s nest"
-        <SharedStrength glimpse={@near} range={vantage.range(:you, mat)}/>
-      </p>
+    match vantage.viewpoint {
+      :shared_table(_) => <SharedNests vantage={vantage} mat={mat}/>
+      :against_rival(sight) | :secret_look(sight) => <NestsInSight
+        vantage={vantage}
+        sight={sight}
+        mat={mat}
+      />
     }
     // Each friend gets new buttons, so a second press of one can't move for the other.
     <div class="moves" key={vantage.player()}>
       if @is_challenged and vantage.allows(:call) {
         <Answers vantage={vantage} mat={mat}/>
-      } else if @pot.ending is none and @betting.phase is not :showdown {
+      } else if @pot.ending is none and vantage.progress is :betting {
         <Offers vantage={vantage} mat={mat}/>
-      } else if vantage.shared.bluffer(mat) is some(seat) {
-        <p class="bluff">
-          if vantage.you is none {
-            "{vantage.names.at(seat)}'s bluff worked!"
-          } else if seat == :you {
-            "Your bluff worked!"
-          } else {
-            "You were bluffed!"
-          }
-        </p>
+      } else if bluff_news(vantage, mat) is some(news) {
+        <p class="bluff">{news}</p>
       }
     </div>
   </Cloth>
+}
+
+// At the shared table, both nests show only what's been opened. The first player's is the nearer.
+view SharedNests(vantage: Vantage, mat: Mat) {
+  live far = vantage.shared().nests.rival.at(mat)
+  live near = vantage.shared().nests.you.at(mat)
+
+  <p class="owner">
+    "{vantage.names.rival}'s nest"
+    <SharedStrength glimpse={@far} range={vantage.range(:rival, mat)}/>
+  </p>
+  <div class="lineup theirs"><NestOnShow glimpse={@far}/></div>
+  <Stakes vantage={vantage} mat={mat}/>
+  <div class="lineup yours"><NestOnShow glimpse={@near}/></div>
+  <p class="own-strength">
+    "{vantage.names.you}'s nest"
+    <SharedStrength glimpse={@near} range={vantage.range(:you, mat)}/>
+  </p>
+}
+
+// Against a rival or in a secret look, you see all of your own nest, and a chart for the other.
+view NestsInSight(vantage: Vantage, sight: Sight, mat: Mat) {
+  live own = sight.own.dolls_on(mat)
+  live on_show = sight.own_on_show(mat)
+
+  <p class="owner">"{vantage.names.at(sight.seat.other())}'s nest"</p>
+  <div class="lineup theirs"><NestOnShow glimpse={sight.theirs(mat)}/></div>
+  <Gauge sight={sight} mat={mat}/>
+  <Stakes vantage={vantage} mat={mat}/>
+  <div class="lineup yours"><YourNest dolls={@own} on_show={@on_show}/></div>
+  <p class="own-strength">
+    "Your nest: " <b>{strength(@own)}</b>
+    if @on_show.dolls.size < @own.size { <small>"faded dolls are secret"</small> }
+  </p>
 }
 
 view SharedStrength(glimpse: Glimpse, range: StrengthRange?) {
@@ -126,25 +134,15 @@ view YourNest(dolls: [Doll], on_show: Glimpse) {
   }
 }
 
-view Stakes(pot: Pot, vantage: Vantage) {
+view Stakes(vantage: Vantage, mat: Mat) {
+  live pot = vantage.shared().betting.pots.at(mat)
+
   <div class="stakes">
-    if pot.ending is some(ending) {
-      // A stamp gives your gain, or that of the friend whom it names.
-      gain =
-        pot.gain(vantage.you else if ending is :folded(seat) | :won(seat) { seat } else { :you })
-      beads = if gain < 0 { "−{-gain}" } else { "+{gain}" }
-      <p class="verdict" class.won={gain > 0} class.lost={gain < 0}>
-        match ending {
-          :folded(seat) => "{vantage.names.at(seat)} folded: {beads}"
-          :won(seat) if vantage.you is none => "{vantage.names.at(seat)} wins: {beads}"
-          :won(:you) => "You win: {beads}"
-          :won(:rival) => "You lose: {beads}"
-          :tied => "A tie: stakes returned"
-        }
-      </p>
+    if verdict(vantage, @pot) is some(Verdict { words, gain }) {
+      <p class="verdict" class.won={gain > 0} class.lost={gain < 0}>{words}</p>
     } else {
-      <div class="heap"><Pile count={pot.beads()}/></div>
-      <p class="pot">"Pot " <b>{pot.beads()}</b></p>
+      <div class="heap"><Pile count={@pot.beads()}/></div>
+      <p class="pot">"Pot " <b>{@pot.beads()}</b></p>
     }
   </div>
 }
@@ -168,7 +166,7 @@ view Answers(vantage: Vantage, mat: Mat) {
   <OpenButton vantage={vantage} mat={mat}/>
   <MoveButton vantage={vantage} move={:fold} class="fold">"Fold"</MoveButton>
   <MoveButton vantage={vantage} move={:call} class="call">
-    "Call {vantage.shared.betting.to_call()}"
+    "Call {vantage.shared().betting.to_call()}"
   </MoveButton>
 }
 

@@ -1,10 +1,10 @@
-// The table while a round is being played. The mats are given only a `Vantage` on it.
+// The table while a round is being played.
 import browser
 import icons { Icon }
 import page
 import ../narration { is_last_word, outcome, situation, story }
 import ../rules/betting { ante }
-import ../rules/places { Mat, Seat }
+import ../rules/places { Mat }
 import ../rules/round { Round }
 import ../session
 import ../vantage { Vantage, mat_to_play_on }
@@ -15,21 +15,26 @@ const thinking_time = 1300ms
 const layer_time = 850ms
 const time_between_mats = 700ms
 
-pub view RoundScreen(round: Round, vantage: Vantage, is_last: Bool) {
+// `is_last` says whether the duel would end with this round, as the purses stand.
+pub view RoundScreen(vantage: Vantage, is_last: Bool) {
   live sentences = story(vantage)
-  live mat_to_show = round.showdown_mat() else mat_to_play_on(vantage.shared, vantage.player())
+  live mat_to_show: Mat? = match vantage.progress {
+    :betting => mat_to_play_on(vantage.shared(), vantage.player())
+    :showing_down(mat) => mat
+    :finished => none
+  }
 
   task let_rival_move {
-    run while vantage.you is not none and round.betting.to_move() == Seat.rival
-    restart on round
+    run while vantage.is_rival_thinking()
+    restart on vantage
 
     await sleep(thinking_time)
     session.take_step(:rival_moves)
   }
 
   task hold_showdown {
-    run while round.showdown_mat() is not none
-    restart on round.showdown_mat()
+    run while vantage.progress is :showing_down(_)
+    restart on vantage.progress
 
     await sleep(time_between_mats)
     loop {
@@ -40,7 +45,7 @@ pub view RoundScreen(round: Round, vantage: Vantage, is_last: Bool) {
 
   // On a phone, the mat that matters may be off the screen, or go off it when the phone is turned.
   task follow_play {
-    restart on @mat_to_show, round.betting.history.size
+    restart on @mat_to_show, @sentences.size
 
     mat = @mat_to_show else return
     await next_draw()
@@ -59,17 +64,14 @@ pub view RoundScreen(round: Round, vantage: Vantage, is_last: Bool) {
   <div class="round" tabindex="-1" autofocus>
     <div class="mats">
       for mat in Mat.all {
-        <Pair vantage={vantage} mat={mat} is_spotlit={spotlight(round) == mat}/>
+        <Pair vantage={vantage} mat={mat}/>
       }
     </div>
     <aside>
-      if vantage.sight is some(sight) {
-        owner = if vantage.you is none {
-          vantage.names.at(sight.seat.other())
-        } else {
-          "your rival"
-        }
-        <Tally sight={sight} owner={owner}/>
+      match vantage.viewpoint {
+        :against_rival(sight) => <Tally sight={sight} owner="your rival"/>
+        :secret_look(sight) => <Tally sight={sight} owner={vantage.names.at(sight.seat.other())}/>
+        :shared_table(_) => {}
       }
       <section class="story">
         <h2>"This round"</h2>
@@ -79,39 +81,41 @@ pub view RoundScreen(round: Round, vantage: Vantage, is_last: Bool) {
         </ol>
       </section>
     </aside>
-    <footer class="prompt" class.friendly={vantage.you is none}>
+    <footer class="prompt" class.friendly={vantage.is_between_friends()}>
       <p role="status">
-        if round.betting.phase is not :showdown and @sentences.last() is some(latest) {
+        if vantage.progress is :betting and @sentences.last() is some(latest) {
           <span class="muted">"{latest} "</span>
         }
-        if round.is_finished() { {outcome(vantage)} } else { {situation(vantage)} }
+        if vantage.progress is :finished { {outcome(vantage)} } else { {situation(vantage)} }
       </p>
-      if round.is_finished() {
-        <button class="primary" autofocus on.click={session.commit_to(:go_on)}>
+      match vantage.progress {
+        :betting => <BettingButtons vantage={vantage}/>
+        :showing_down(_) => <button on.click={session.commit_to(:reveal_all)}>"Skip ahead"</button>
+        :finished => <button class="primary" autofocus on.click={session.commit_to(:go_on)}>
           if is_last { "See the result" } else { "Next round" }
-        </button>
-      } else if round.betting.phase is :showdown {
-        <button on.click={session.commit_to(:reveal_all)}>"Skip ahead"</button>
-      } else {
-        if vantage.sight is none {
-          <button on.click={session.ask_to_look()}>
-            <Icon name={icons.eye}/> "Look in secret"
-          </button>
-        } else if vantage.you is none {
-          <button class="primary" on.click={session.hide()}>
-            <Icon name={icons.eye_off}/> "Hide"
-          </button>
-        }
-        <button
-          key={vantage.player()}
-          disabled={not vantage.allows(:pass)}
-          on.click={session.commit_to(:play(:pass))}
-        >
-          if is_last_word(vantage) { "Pass, and show down" } else { "Pass" }
         </button>
       }
     </footer>
   </div>
+}
+
+view BettingButtons(vantage: Vantage) {
+  match vantage.viewpoint {
+    :against_rival(_) => {}
+    :shared_table(_) => <button on.click={session.ask_to_look()}>
+      <Icon name={icons.eye}/> "Look in secret"
+    </button>
+    :secret_look(_) => <button class="primary" on.click={session.hide()}>
+      <Icon name={icons.eye_off}/> "Hide"
+    </button>
+  }
+  <button
+    key={vantage.player()}
+    disabled={not vantage.allows(:pass)}
+    on.click={session.commit_to(:play(:pass))}
+  >
+    if is_last_word(vantage) { "Pass, and show down" } else { "Pass" }
+  </button>
 }
 
 // The styles leave room for a bar of the usual height. If its words make it taller, or the whole
@@ -123,8 +127,4 @@ fn bring_into_view(mat: Mat) {
   bar = page.rect(".prompt") else return
   covered = buttons.y + buttons.height - bar.y
   if covered > 0.0 { window.scroll_by(0.0, covered.ceil()) }
-}
-
-fn spotlight(round: Round) -> Mat? {
-  if round.betting.phase is :answer(challenge) { challenge.mat } else { round.showdown_mat() }
 }
