@@ -3,6 +3,7 @@ import ./rules/betting { Pot, opening_price }
 import ./rules/places { Mat, Seat }
 import ./rules/sight { Glimpse }
 import ./vantage { Vantage }
+import ./wording { signed }
 
 // Only the player who faces a rival is spoken to as "you". Friends go by their names.
 fn is_you(vantage: Vantage, seat: Seat) -> Bool {
@@ -89,8 +90,7 @@ pub fn verdict(vantage: Vantage, pot: Pot) -> Verdict? {
   }
 
   gain = pot.gain(if vantage.is_between_friends() { named } else { :you })
-  beads = if gain < 0 { "−{-gain}" } else { "+{gain}" }
-  Verdict { words: "{news}: {beads}", gain }
+  Verdict { words: "{news}: {signed(gain)}", gain }
 }
 
 // What's said on a mat where the stronger nest turns out to have folded.

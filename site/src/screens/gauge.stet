@@ -1,8 +1,11 @@
-// A chart of the strengths that the rival's nest could still have, beside the strength of yours.
+// A chart of the strengths that the other player's nest could still have, beside the strength of
+// your own. It's shown against a rival and in a secret look, and never at the shared table.
 import ../rival/hunch { Hunch }
 import ../rules/nest { strength }
 import ../rules/places { Mat }
+import ../rules/ranges { StrengthRange }
 import ../rules/sight { Sight }
+import ../wording { range_words }
 
 // All eight sizes in one color would make 58.
 const strengths_on_axis = 60
@@ -17,19 +20,13 @@ pub view Gauge(sight: Sight, mat: Mat) {
   live hunch = Hunch(sight, mat, 0.0)
   live own = strength(sight.own.dolls_on(mat))
   live is_near_end = @own > 40
-  live possible = @hunch.weights.keys().sorted()
+  live possible = @hunch.weights.keys()
+  live range = StrengthRange { lowest: @possible.min() else 0, highest: @possible.max() else 0 }
   live heaviest = @hunch.weights.values().max_by(weight => weight) else 1.0
 
   <div class="gauge" data-tip={chart_key}>
-    <p class="range">
-      weakest = @possible.first() else 0
-      strongest = @possible.last() else 0
-      if weakest == strongest {
-        "Strength " <b>{weakest}</b>
-      } else {
-        "Could be " <b>"{weakest}–{strongest}"</b>
-      }
-    </p>
+    (words, figures) = range_words(@range)
+    <p class="range">"{words} " <b>{figures}</b></p>
     if not sight.theirs(mat).is_complete {
       <p class="fillings">
         {@hunch.guess_count.with_noun("possible filling", "possible fillings")}

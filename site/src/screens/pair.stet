@@ -14,6 +14,7 @@ import ../rules/ranges { StrengthRange }
 import ../rules/sight { Glimpse, Sight }
 import ../session
 import ../vantage { Progress, Vantage }
+import ../wording { range_words }
 import ./gauge { Gauge }
 
 pub view Pair(vantage: Vantage, mat: Mat) {
@@ -87,14 +88,8 @@ view SharedStrength(glimpse: Glimpse, range: StrengthRange?) {
   if glimpse.is_complete {
     ": " <b>{strength(glimpse.dolls)}</b>
   } else if range is some(possible) {
-    ": "
-    <span class="could-be">
-      if possible.lowest == possible.highest {
-        "Strength " <strong>{possible.lowest}</strong>
-      } else {
-        "Could be " <strong>"{possible.lowest}–{possible.highest}"</strong>
-      }
-    </span>
+    (words, figures) = range_words(possible)
+    ": " <span class="could-be">"{words} " <strong>{figures}</strong></span>
   }
 }
 

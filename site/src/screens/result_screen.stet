@@ -7,6 +7,7 @@ import ../rules/dolls { Color, Doll }
 import ../rules/places { Mat, Seat }
 import ../rules/round { Round }
 import ../session
+import ../wording { signed }
 import ./score { Score }
 
 // Your gains in one round, or the first friend's.
@@ -113,7 +114,5 @@ fn scoreline(round: Round, mat: Mat) -> Text {
 }
 
 view Gain(beads: Int) {
-  <b class="gain" class.up={beads > 0} class.down={beads < 0}>
-    if beads > 0 { "+{beads}" } else if beads < 0 { "−{-beads}" } else { "0" }
-  </b>
+  <b class="gain" class.up={beads > 0} class.down={beads < 0}>{signed(beads)}</b>
 }

@@ -1,4 +1,5 @@
-// The whole set of dolls, with those that can't be hiding in the rival's nests crossed off.
+// The whole set of dolls, with those that could be hiding in the other player's nests lit up. It's
+// shown against a rival and in a secret look, and never at the shared table.
 import ../rules/dolls { Color, Doll, largest_size }
 import ../rules/sight { Sight }
 
