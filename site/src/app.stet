@@ -1,8 +1,8 @@
-import widgets/dialog
 import widgets/tooltips { Tooltips }
 import ./art/doll { Varnish }
 import ./screens/duel_screen { DuelScreen }
 import ./screens/handling
+import ./screens/leaving { LeaveQuestion }
 import ./screens/welcome { Welcome }
 import ./session
 
@@ -10,7 +10,7 @@ view Page() {
   <div class="page dark" on.keydown={handling.press(event)}>
     <Varnish/>
     <Tooltips/>
-    <dialog.ConfirmDialog/>
+    <LeaveQuestion/>
     if session.duel is some(duel) {
       <DuelScreen duel={duel}/>
     } else {

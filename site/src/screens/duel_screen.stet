@@ -1,6 +1,5 @@
 // The table, at whatever stage the duel has reached.
 import icons { Icon }
-import widgets/dialog
 import ../art/portrait { FriendsPortrait, Portrait }
 import ../duel { Duel, rounds_in_a_duel }
 import ../rival/lines { line }
@@ -12,8 +11,8 @@ import ../talk
 import ../vantage { vantage_on }
 import ./curtain_screen { CurtainScreen }
 import ./guide { GuideButton }
+import ./leaving { LeaveButton }
 import ./packing_screen { PackingScreen }
-import ./parting { Parting }
 import ./result_screen { ResultScreen }
 import ./round_screen { RoundScreen }
 import ./scoreboard { Scoreboard }
@@ -89,58 +88,4 @@ view SoundButton() {
   >
     <Icon name={if session.is_muted { icons.volume_x } else { icons.volume_2 }}/>
   </button>
-}
-
-view LeaveButton(duel: Duel) {
-  var asked_about: Both<Hand>? = none
-
-  action ask(shown: Duel) {
-    restart if running
-
-    @asked_about = shown.first_deal()
-    if await dialog.confirm(
-      "Leave this duel?",
-      detail: "{warning(leaving_counts_as(shown))} You can't come back to it.",
-      accept: "Leave",
-      decline: "Stay",
-      is_destructive: true,
-    ) {
-      session.leave(shown)
-    }
-  }
-
-  fn press() {
-    if duel.stage is :over {
-      session.leave(duel)
-    } else if duel.players() is :against(_) {
-      ask(duel)
-    } else {
-      @asked_about = duel.first_deal()
-    }
-  }
-
-  // While you're being asked, the rival may make the last bet, or another tab may seal the nests.
-  task keep_question_true {
-    restart on leaving_counts_as(duel)
-
-    if ask.running and duel.first_deal() == @asked_about { ask(duel) }
-  }
-
-  <button
-    class="ghost icon"
-    aria-label="Leave the duel"
-    data-tip="Leave the duel"
-    on.click={press()}
-  >
-    <Icon name={icons.log_out}/>
-  </button>
-  if duel.players() is :between(_) and @asked_about is some(deal) and duel.first_deal() == deal {
-    <Parting duel={duel} on.stay={@asked_about = none}/>
-  }
-}
-
-table warning(leaving: Leaving) -> Str {
-  :nothing     => "You haven't sealed any nests yet, so it won't count."
-  :loss        => "You've sealed your first nests, so it counts as a loss."
-  :true_result => "The last betting is over, so its true result counts."
 }
