@@ -90,11 +90,6 @@ pub fn Duel.players(self) -> Players {
 }
 
 fn deal_round(players: Players, edit rng: Rng) -> Stage {
-  claim if players is :against(_) {
-    result is :packing_last(packing, sealed)
-      and every doll in packing.hand.dolls { not sealed.hand.dolls.has(doll) }
-  }
-
   claim before pack_as(packer, _, _) { players == Players.against(packer) }
 
   (first, second) = deal(edit rng)

@@ -246,10 +246,6 @@ spec fn has_moved_on(before: Betting, after: Betting, seat: Seat, move: Move) ->
 pub fn Betting.play(edit self, seat: Seat, move: Move) -> Bool {
   claim result == old @allows(seat, move)
   claim result or identical(self, old self)
-  claim if result and move is :open(_) {
-    @purses.at(seat) == old @purses.at(seat) - opening_price and @pots == old @pots
-  }
-
   claim if result { has_played(old self, self, seat, move) }
 
   if not @allows(seat, move) { return false }

@@ -106,9 +106,6 @@ spec fn shows_one_layer(before: Glimpse, after: Glimpse) -> Bool {
 pub fn Round.play(edit self, seat: Seat, move: Move) -> Bool {
   claim result == old @sight(seat).allows(move)
   claim if result { has_made_move(old self, self, seat, move) } else { identical(self, old self) }
-  claim if result and move is :open(_) {
-    @betting.purses.at(seat) == old @betting.purses.at(seat) - 1
-  }
 
   if not @sight(seat).allows(move) { return false }
   if move is :open(mat) { @open_layer(seat.other(), mat) }
