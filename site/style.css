@@ -1,5 +1,9 @@
 @import "stet/look";
 
+/* Tailwind is here for `@variant`, which names the layouts. Its reset and its theme are left out. */
+@import "tailwindcss/utilities" layer(utilities);
+@import "./layouts.css";
+
 @palette { color: #e9b44c; gray: warm }
 
 /* The page is a black lacquer table with linen mats, so it's dark whatever the device prefers. */
@@ -59,9 +63,7 @@
 .paint-green { --paint: #2f9660; --paint-dark: #1a6641; --paint-trim: #e9f5b0; --paint-ink: #1a6641 }
 .paint-gold { --paint: #f7c139; --paint-dark: #e39a14; --paint-trim: #8a3410; --paint-ink: #8a4a08 }
 
-/* The table's layouts change at sizes in em, since a larger font leaves less room in the same window.
-   Words get smaller only at a height in pixels, or they'd shrink as the browser's font grew. */
-@media (max-width: 43.75em) {
+@variant narrow {
   .mats { grid-template-columns: minmax(0, 1fr); gap: 0.5rem }
   .prompt { margin-inline: -0.5rem; padding-left: 0.7rem }
   .prompt > p { font-size: 0.9rem; line-height: 1.3 }

@@ -1,3 +1,5 @@
+@reference "../../layouts.css";
+
 .cloth {
   --stitches: conic-gradient(var(--thread) 25%, #0000 0 50%, var(--thread) 0 75%, #0000 0);
   position: relative;
@@ -23,10 +25,10 @@ h2 {
   font: italic 700 1.15rem var(--font-heading);
 }
 
-@media (max-width: 43.75em), (max-height: 38.75em) {
+@variant stacked {
   .cloth { padding: 0.7rem 0.6rem; background-position: 0 2px, 0 calc(100% - 2px), 0 0, 0 0; background-size: 5px 5px, 5px 5px, auto, auto }
 }
 
-@media (max-width: 43.75em), (max-height: 620px) {
+@variant small-words {
   h2 { font-size: 1rem }
 }

@@ -1,3 +1,5 @@
+@reference "../../layouts.css";
+
 .figure { display: grid; justify-items: center; width: min-content }
 .tags { display: flex; justify-content: center; gap: 1px; width: 0; height: 1.15rem; margin-top: 2px }
 
@@ -13,6 +15,6 @@
 
 .matching { background: var(--paint-ink) }
 
-@media (max-width: 43.75em), (max-height: 620px) {
+@variant small-words {
   .tag { padding: 0 0.15rem; font-size: 0.62rem; line-height: 0.95rem }
 }

@@ -1,3 +1,5 @@
+@reference "../../layouts.css";
+
 .duel {
   display: grid;
   grid-template: auto 1fr / minmax(0, 1fr);
@@ -37,7 +39,7 @@ h1 { grid-area: round; margin: 0; color: var(--gold); font: italic 700 1.15rem v
 
 @keyframes speak { from { opacity: 0; scale: 0.7 } }
 
-@media (max-width: 43.75em) {
+@variant narrow {
   .duel { gap: 0.5rem; padding: 0.4rem 0.5rem 0 }
 
   header {
@@ -54,14 +56,14 @@ h1 { grid-area: round; margin: 0; color: var(--gold); font: italic 700 1.15rem v
 .in-round > header { position: sticky; top: -2rem; z-index: 2; background: var(--lacquer) fixed var(--background) }
 
 /* Where it usually has to be scrolled, so does the whole header. --header-room is what it covers. */
-@media (43.75em < width <= 68.75em), (min-width: 35em) and (max-height: 38.75em) {
+@variant pinned-header {
   .in-round { --header-room: 5rem }
   .in-round > header { top: 0; background: var(--background) }
 }
 
-/* On an upright phone, the rest of the header scrolls away. Something sticky stays within its area
+/* Over cards, the rest of the header scrolls away. Something sticky stays within its area
    of the grid, so the scoreboard's area runs down the whole table. */
-@media (width < 35em), (max-width: 43.75em) and (height > 38.75em) {
+@variant cards {
   .in-round {
     --header-room: 2rem;
     grid-template: "face round tools" auto "face talk talk" minmax(2.5rem, auto) "score score score" 1.75rem "table table table" 1fr / auto minmax(0, 1fr) auto;
@@ -83,8 +85,8 @@ h1 { grid-area: round; margin: 0; color: var(--gold); font: italic 700 1.15rem v
   }
 }
 
-/* On a phone that's held sideways, the header is two thin rows. */
-@media (min-width: 35em) and (max-height: 38.75em) {
+/* Over strips, the header is two thin rows. */
+@variant strips {
   .duel { --header-room: 4rem; gap: 0.2rem; padding: 0 0.5rem }
 
   header {
@@ -95,15 +97,15 @@ h1 { grid-area: round; margin: 0; color: var(--gold); font: italic 700 1.15rem v
   }
 }
 
-@media (min-width: 35em) and (max-height: 620px) {
+@variant small-header-words {
   .duel { --header-room: 3.5rem }
   h1 { font-size: 0.95rem }
   .speech { padding: 0.15rem 0.6rem; font-size: 0.85rem }
   .billing { font-size: 0.95rem }
 }
 
-/* On the narrowest of those, it's thinner still between rounds, to leave room for the packing. */
-@media (orientation: landscape) and (width < 40em) {
+/* It's thinner still between rounds, to leave room for the packing. */
+@variant tight-packing {
   .duel:not(.in-round) { gap: 0.2rem; padding-top: 0 }
 
   .duel:not(.in-round) > header {

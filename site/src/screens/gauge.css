@@ -1,3 +1,5 @@
+@reference "../../layouts.css";
+
 /* The count goes below the range if there isn't room for a gap between them. */
 .gauge { grid-area: gauge; display: flex; flex-wrap: wrap; align-items: baseline; justify-content: space-between; column-gap: 0.8rem }
 p { margin: 0; color: var(--linen-faint); font-size: 0.85rem; white-space: nowrap }
@@ -16,18 +18,16 @@ svg { width: 100%; overflow: visible }
 .marker text { translate: 0 calc(0.5rem - 8px) }
 svg { margin-bottom: calc(1rem - 16px) }
 
-@media (max-width: 53.125em), (max-height: 620px) {
+@variant small-chart {
   p { font-size: 0.75rem }
   b { font-size: 1.05rem }
-  .fillings { display: none }
   .marker { font-size: 15px }
 }
 
-/* The chart is at its smallest on a phone that's held sideways. */
-@media (min-width: 560px) and (max-width: 950px) and (max-height: 620px) {
+@variant smallest-chart {
   .marker text { font-size: 21px; translate: 0 7px }
 }
 
-@media (min-width: 1280px) {
-  .fillings { display: block }
+@variant no-count {
+  .fillings { display: none }
 }

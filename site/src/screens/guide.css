@@ -1,3 +1,5 @@
+@reference "../../layouts.css";
+
 .guide { width: min(52rem, 100vw - 1rem); max-width: none; text-align: start }
 .steps { display: grid; grid-template-columns: repeat(auto-fit, minmax(16rem, 1fr)); gap: 1rem 2rem; margin-top: 1rem }
 section { display: grid; align-content: start; gap: 0.6rem }
@@ -8,6 +10,6 @@ p, ul, li { margin: 0 }
 ul { display: grid; gap: 0.3rem; padding-left: 1.1rem }
 .example { --doll-unit: 4.5px; padding: 0.7rem; border-radius: 0.5rem; background: var(--linen) }
 
-@media (max-width: 43.75em) {
+@variant narrow {
   :global(.tools) .words { display: none }
 }

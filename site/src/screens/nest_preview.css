@@ -1,3 +1,5 @@
+@reference "../../layouts.css";
+
 .preview {
   --doll-unit: clamp(4px, min(0.95vh, 0.65vw), 9px);
   display: flex;
@@ -13,7 +15,7 @@ figcaption, .strength span, .arithmetic, .vacant { color: var(--linen-faint); fo
 .strength b { font-size: 2.4rem; line-height: 1 }
 .arithmetic { min-height: 1.2rem; margin: 0; text-align: center }
 
-@media (max-width: 43.75em) {
+@variant narrow {
   .preview { min-height: 0 }
   figure { display: none }
   .strength b { font-size: 1.8rem }
@@ -21,8 +23,8 @@ figcaption, .strength span, .arithmetic, .vacant { color: var(--linen-faint); fo
   .vacant { position: absolute; inset: 0 0.8rem 0 5rem; align-content: center; max-width: none }
 }
 
-/* On a phone that's held sideways, the strength is beside the mat's name. */
-@media (orientation: landscape) and (max-height: 560px), (560px <= width <= 700px) and (max-height: 620px) {
+/* The strength is beside the mat's name. */
+@variant flat-packing {
   .preview { justify-content: end; min-height: 0 }
   figure { display: none }
   .strength { display: flex; flex-direction: row-reverse; align-items: baseline; gap: 0.3rem }
@@ -31,12 +33,11 @@ figcaption, .strength span, .arithmetic, .vacant { color: var(--linen-faint); fo
   .vacant { position: absolute; inset: 1.5rem 0.6rem; align-content: center; max-width: none; font-size: 0.95rem }
 }
 
-/* The sum is left out where there's no room for it. A touch screen's buttons take more. */
-@media (orientation: landscape) and ((max-height: 300px) or (width < 35em) or ((pointer: coarse) and (max-height: 350px))) {
+@variant no-sums {
   :global(.workbench) > .arithmetic { display: none }
 }
 
-@media (orientation: landscape) and (width < 35em) {
+@variant tightest-packing {
   .strength b { font-size: 1.2rem }
   .strength span { font-size: 0.65rem }
 }

@@ -1,3 +1,5 @@
+@reference "../../layouts.css";
+
 .packing { display: grid; grid-template-rows: 1fr auto auto; gap: 0.8rem; outline: none }
 .workbench { display: grid; grid-template: auto 1fr auto auto / minmax(0, 1fr); gap: 0.2rem }
 .lineup { --doll-unit: clamp(3px, min(0.66vh, 0.42vw), 5.5px) }
@@ -46,7 +48,7 @@
 
 @keyframes drop-in { from { opacity: 0; transform: translateY(-2rem) } }
 
-@media (max-width: 43.75em) {
+@variant narrow {
   .packing { gap: 0.5rem }
   .workbench { grid-template: auto 1fr auto / 4.2rem minmax(0, 1fr); gap: 0 }
   .lineup { --doll-unit: clamp(2.7px, 0.39vh, 4px); grid-area: 1 / 2 / span 2; align-self: center }
@@ -61,8 +63,7 @@
   .prompt:has(.undo) > p { flex-basis: calc(100% - 6rem) }
 }
 
-/* On a phone that's held sideways, the mats are side by side, over one row of loose dolls. */
-@media (orientation: landscape) and (max-height: 560px), (560px <= width <= 700px) and (max-height: 620px) {
+@variant flat-packing {
   .packing { gap: 0.3rem }
   .mats { grid-template-columns: repeat(3, minmax(0, 1fr)); gap: 0.4rem }
   .workbench { grid-template: 1.5rem 1fr auto / auto minmax(0, 1fr); gap: 0; padding: 0.5rem 0.4rem }
@@ -84,7 +85,7 @@
   .prompt button { padding-inline: 0.5rem; font-size: 0.85rem }
 }
 
-/* On the narrowest of those, the bar's words need the icons' room. */
-@media (orientation: landscape) and (width < 40em) {
+/* The bar's words need the icons' room. */
+@variant tight-packing {
   .prompt button :global(svg) { display: none }
 }

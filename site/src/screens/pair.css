@@ -1,3 +1,5 @@
+@reference "../../layouts.css";
+
 .pair {
   --doll-unit: clamp(3.6px, min(0.68vh, 0.46vw), 7px);
   --prompt-room: clamp(3rem, 100vh - 36rem, 5.5rem);
@@ -99,7 +101,7 @@ p { margin: 0 }
 
 @keyframes stamp { from { opacity: 0; scale: 2.2 } }
 
-@media (max-width: 53.125em) {
+@variant slim-mats {
   .pair { padding-inline: 0.45rem }
   .own-strength small { display: none }
   .moves .open :global(svg) { display: none }
@@ -107,8 +109,8 @@ p { margin: 0 }
   .moves .stake { width: 2rem; min-height: 2rem }
 }
 
-/* On a phone the mats are stacked, and the two nests face each other from the left and right. */
-@media (max-width: 43.75em), (max-height: 38.75em) {
+/* The two nests face each other from the left and right. */
+@variant stacked {
   .pair {
     --doll-unit: 2.9px;
     --prompt-room: clamp(3rem, 100vh - 17rem, 7.5rem);
@@ -140,7 +142,7 @@ p { margin: 0 }
   .moves .stake { width: 2.5rem; min-height: 2.3rem }
 }
 
-@media (max-width: 43.75em), (max-height: 620px) {
+@variant small-words {
   .shared :is(.owner, .own-strength), .verdict { font-size: 0.8rem }
   .owner { font-size: 0.7rem }
   .owner b, .own-strength b, .pot b { font-size: 1.05rem }
@@ -149,15 +151,15 @@ p { margin: 0 }
   .moves { font-size: 0.85rem }
 }
 
-/* The smallest phones keep that layout sideways, with just room for a mat above friends' buttons. */
-@media (width < 35em) and (max-height: 22.5em) {
+/* There's just room for a mat above friends' buttons. */
+@variant short-cards {
   .shared { --prompt-room: 6.4rem }
   .shared:has(.could-be) { --doll-unit: 2.4px; padding-block: 0.4rem 0.5rem }
   .shared:has(.could-be) .stakes { height: 1.6rem }
 }
 
-/* If it's held sideways, each mat is one low strip, with its buttons at the end. */
-@media (min-width: 35em) and (max-height: 38.75em) {
+/* Each mat is one low strip, with its buttons at the end. */
+@variant strips {
   .pair {
     --doll-unit: clamp(2.5px, min(0.7vh, 0.36vw), 0.25rem);
     --prompt-room: 3.6rem;

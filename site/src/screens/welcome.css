@@ -1,3 +1,5 @@
+@reference "../../layouts.css";
+
 .welcome {
   display: grid;
   justify-items: center;
@@ -46,7 +48,7 @@ h2 { margin: 0.75rem 0 0; color: var(--gold); font: italic 1.35rem var(--font-he
 .habits { color: var(--muted-foreground); font-size: 0.9rem }
 .record { color: var(--gold); font-size: 0.85rem }
 
-@media (max-width: 700px) {
+@variant rivals-list {
   .pitch { font-size: 1rem }
   .rivals { grid-template-columns: 1fr; gap: 0.6rem }
 
