@@ -38,9 +38,6 @@
 /* Up to 1100 wide, the tally and the story are below the mats, and not beside them. */
 @custom-variant aside-below (@media (width <= 68.75em));
 
-/* The whole header stays in view, over strips or over columns that have the aside below them. */
-@custom-variant pinned-header (@media (43.75em < width <= 68.75em) or ((width >= 35em) and (height <= 38.75em)));
-
 /* ---- Packing ----
    It has columns by default, and rows in a narrow window. These layouts are in
    screens/packing_screen.css and screens/nest_preview.css. */
@@ -49,7 +46,7 @@
    shrinks words too, so it's in pixels. */
 @custom-variant flat-packing (@media ((orientation: landscape) and (height <= 560px)) or ((560px <= width <= 700px) and (height <= 620px)));
 
-/* Sideways and under 640 wide, the header is thinner and the bar's buttons have no icons. */
+/* Sideways and under 640 wide, the header is tighter and the bar's buttons have no icons. */
 @custom-variant tight-packing (@media (orientation: landscape) and (width < 40em));
 
 /* Sideways and under 560 wide, a nest's strength is smaller too. */
@@ -57,6 +54,19 @@
 
 /* There's no room for the sum under each nest. A touch screen's buttons take more of the height. */
 @custom-variant no-sums (@media (orientation: landscape) and ((height <= 300px) or (width < 35em) or ((pointer: coarse) and (height <= 350px))));
+
+/* ---- The header ----
+   These are in screens/duel_screen.css. Over cards, only its purses stay in view. */
+
+/* The whole header stays in view, over strips or over columns that have the aside below them. */
+@custom-variant pinned-header (@media (43.75em < width <= 68.75em) or ((width >= 35em) and (height <= 38.75em)));
+
+/* It's two thin rows wherever a round would have strips, and between rounds if packing is tight.
+   This one asks about a class too, so it's used inside `.duel { … }`. */
+@custom-variant thin-header {
+  @variant strips { @slot; }
+  @variant tight-packing { &:not(.in-round) { @slot; } }
+}
 
 /* ---- The size of words ----
    These go with the layouts above, but their heights are in pixels. In em, a larger font would

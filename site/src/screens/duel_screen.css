@@ -85,16 +85,23 @@ h1 { grid-area: round; margin: 0; color: var(--gold); font: italic 700 1.15rem v
   }
 }
 
-/* Over strips, the header is two thin rows. */
-@variant strips {
-  .duel { --header-room: 4rem; gap: 0.2rem; padding: 0 0.5rem }
+/* The header is two thin rows. */
+.duel {
+  @variant thin-header {
+    gap: 0.2rem;
+    padding: 0 0.5rem;
 
-  header {
-    --portrait-size: 2.8rem;
-    grid-template: "face talk round tools" auto "face score score tools" auto / auto minmax(0, 1fr) auto auto;
-    gap: 0 0.5rem;
-    padding-block: 0.2rem;
+    & > header {
+      --portrait-size: 2.8rem;
+      grid-template: "face talk round tools" auto "face score score tools" auto / auto minmax(0, 1fr) auto auto;
+      gap: 0 0.5rem;
+      padding-block: 0.2rem;
+    }
   }
+}
+
+@variant strips {
+  .duel { --header-room: 4rem }
 }
 
 @variant small-header-words {
@@ -104,16 +111,8 @@ h1 { grid-area: round; margin: 0; color: var(--gold); font: italic 700 1.15rem v
   .billing { font-size: 0.95rem }
 }
 
-/* It's thinner still between rounds, to leave room for the packing. */
+/* Between rounds it's tighter still, to leave room for the packing. */
 @variant tight-packing {
-  .duel:not(.in-round) { gap: 0.2rem; padding-top: 0 }
-
-  .duel:not(.in-round) > header {
-    --portrait-size: 2.8rem;
-    grid-template: "face talk round tools" auto "face score score tools" auto / auto minmax(0, 1fr) auto auto;
-    gap: 0 0.3rem;
-    padding-block: 0.2rem 0;
-  }
-
+  .duel:not(.in-round) > header { gap: 0 0.3rem; padding-bottom: 0 }
   .duel:not(.in-round) :is(h1, .speech, .billing) { font-size: 0.8rem; line-height: 1.1 }
 }

@@ -1,8 +1,9 @@
 @reference "../../layouts.css";
 
+/* ---- Columns, and all that the other layouts leave alone ---- */
+
 .pair {
   --doll-unit: clamp(3.6px, min(0.68vh, 0.46vw), 7px);
-  --prompt-room: clamp(3rem, 100vh - 36rem, 5.5rem);
   display: grid;
   grid-template:
     "name owner" auto
@@ -14,13 +15,10 @@
     "moves moves" 2.6rem / auto minmax(0, 1fr);
   align-items: center;
   transition: box-shadow 300ms, filter 300ms;
+
+  /* A stamp comes down at twice its size, and a phone would widen the page to fit it. */
+  overflow-x: clip;
 }
-
-/* A stamp comes down at twice its size, and a phone would widen the page to fit it. */
-.pair { overflow-x: clip }
-
-/* Scrolling to a mat leaves it clear of the purses and the prompt, if all three fit in the window. */
-.pair, .moves button { scroll-margin: var(--header-room, 0.5rem) 0 var(--prompt-room) 0 }
 
 .pair.spotlit { box-shadow: 0 0 0 3px var(--gold), 0 0 32px 4px #ffbf4780 }
 .pair.folded:not(.spotlit) { filter: brightness(0.8) }
@@ -35,12 +33,22 @@ p { margin: 0 }
 .owner b, .own-strength b, .pot b { color: var(--linen-ink); font-size: 1.25rem }
 
 /* The shared table has no chart, and treats both nests alike. */
-.shared { grid-template: "name" auto "owner" var(--line-room) "theirs" 1fr "stakes" auto "yours" 1fr "strength" var(--line-room) "moves" 2.6rem / minmax(0, 1fr) }
+.shared {
+  --line-room: 2rem;
+  grid-template:
+    "name" auto
+    "owner" var(--line-room)
+    "theirs" 1fr
+    "stakes" auto
+    "yours" 1fr
+    "strength" var(--line-room)
+    "moves" 2.6rem / minmax(0, 1fr);
+}
+
 .shared .owner { margin: 0; font-size: 0.85rem; text-align: center }
 .shared .lineup { padding-top: 0.5rem }
 
 /* A range may go below its owner's name, and stays clear of an opened doll's lifted head. */
-.shared { --line-room: 2rem }
 .shared:has(.could-be) { --line-room: minmax(2rem, auto) }
 .shared p:has(.could-be) { margin-bottom: 0.2rem; line-height: 1.15 }
 .could-be { white-space: nowrap }
@@ -109,11 +117,23 @@ p { margin: 0 }
   .moves .stake { width: 2rem; min-height: 2rem }
 }
 
-/* The two nests face each other from the left and right. */
+/* ---- Cards and strips, in which the two nests face each other from the left and right ---- */
+
 @variant stacked {
+  .shared :is(.owner, .own-strength) { line-height: 1.1 }
+  .owner { line-height: 1 }
+  .yours { align-self: stretch; padding-left: 0.4rem; border-left: 1px dashed #b79f7c }
+  .verdict { padding-inline: 0.5rem; line-height: 1.2 }
+  .moves .open :global(svg) { display: block }
+  .moves .stake { min-height: 2.3rem }
+
+  /* If a range wrapped only as it changed, it could push the mat's buttons out of view. */
+  .could-be { display: block }
+}
+
+@variant cards {
   .pair {
     --doll-unit: 2.9px;
-    --prompt-room: clamp(3rem, 100vh - 17rem, 7.5rem);
     grid-template:
       "name owner . strength" auto
       "theirs theirs . yours" auto
@@ -129,40 +149,22 @@ p { margin: 0 }
       "moves moves moves moves" auto / auto minmax(0, 1fr) 0.7rem calc(50% - 0.35rem);
   }
 
-  .shared :is(.owner, .own-strength) { line-height: 1.1 }
-  /* If a range wrapped only as it changed, it could push the mat's buttons out of view. */
-  .could-be { display: block }
-  .owner { margin-left: 0.3rem; line-height: 1 }
+  .owner { margin-left: 0.3rem }
   .theirs { padding-top: 0.4rem }
-  .yours { align-self: stretch; padding-left: 0.4rem; border-left: 1px dashed #b79f7c }
   .stakes { height: 2.4rem }
-  .verdict { padding-inline: 0.5rem; line-height: 1.2 }
   .moves { gap: 0.4rem; margin-top: 0.1rem }
-  .moves .open :global(svg) { display: block }
-  .moves .stake { width: 2.5rem; min-height: 2.3rem }
+  .moves .stake { width: 2.5rem }
 }
 
-@variant small-words {
-  .shared :is(.owner, .own-strength), .verdict { font-size: 0.8rem }
-  .owner { font-size: 0.7rem }
-  .owner b, .own-strength b, .pot b { font-size: 1.05rem }
-  .own-strength small { display: none }
-  .hollow { font-size: 0.9rem }
-  .moves { font-size: 0.85rem }
-}
-
-/* There's just room for a mat above friends' buttons. */
+/* This leaves just room for a mat above friends' buttons. */
 @variant short-cards {
-  .shared { --prompt-room: 6.4rem }
   .shared:has(.could-be) { --doll-unit: 2.4px; padding-block: 0.4rem 0.5rem }
   .shared:has(.could-be) .stakes { height: 1.6rem }
 }
 
-/* Each mat is one low strip, with its buttons at the end. */
 @variant strips {
   .pair {
     --doll-unit: clamp(2.5px, min(0.7vh, 0.36vw), 0.25rem);
-    --prompt-room: 3.6rem;
     grid-template:
       "name owner gauge strength moves" auto
       "theirs theirs gauge yours moves" 1fr
@@ -177,7 +179,6 @@ p { margin: 0 }
       "theirs stakes yours moves" 1fr / minmax(0, 3fr) minmax(6.6rem, 2fr) minmax(0, 3fr) 10rem;
   }
 
-  .friendly { --prompt-room: 4.8rem }
   .shared > :global(h2) { justify-self: center }
   .shared .lineup { padding: 0.3rem 0 0; border: 0 }
   .owner { margin: 0; text-align: start }
@@ -190,3 +191,22 @@ p { margin: 0 }
   .moves .open { flex-basis: 100% }
   .moves .stake { width: 2.3rem }
 }
+
+@variant small-words {
+  .shared :is(.owner, .own-strength), .verdict { font-size: 0.8rem }
+  .owner { font-size: 0.7rem }
+  .owner b, .own-strength b, .pot b { font-size: 1.05rem }
+  .own-strength small { display: none }
+  .hollow { font-size: 0.9rem }
+  .moves { font-size: 0.85rem }
+}
+
+/* ---- Where a mat comes to rest ----
+   A mat or a button that's scrolled to, by the page or by Tab, stops this far clear of the purses
+   and of the bar. `bring_into_view` scrolls further only if the bar still covers the mat's buttons. */
+
+.pair, .moves button { scroll-margin: var(--header-room, 0.5rem) 0 var(--prompt-room) 0 }
+.pair { --prompt-room: clamp(3rem, 100vh - 36rem, 5.5rem) }
+@variant cards { .pair { --prompt-room: clamp(3rem, 100vh - 17rem, 7.5rem) } }
+@variant short-cards { .shared { --prompt-room: 6.4rem } }
+@variant strips { .pair { --prompt-room: 3.6rem } .friendly { --prompt-room: 4.8rem } }

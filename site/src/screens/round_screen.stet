@@ -118,8 +118,8 @@ view BettingButtons(vantage: Vantage) {
   </button>
 }
 
-// The styles leave room for a bar of the usual height. If its words make it taller, or the whole
-// mat doesn't fit above it, the mat's buttons come first.
+// The end of pair.css says where a mat comes to rest. If the bar's words make it taller than that
+// allows for, or the whole mat doesn't fit above it, the mat's buttons come first.
 fn bring_into_view(mat: Mat) {
   Window.scroll_into_view("mat-{mat.name}")
   await next_draw()
