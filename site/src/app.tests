@@ -1,5 +1,5 @@
 import test_tabs { BrowserTab, css, open_tab, role, wait }
-import ./helpers/on_screen { purses }
+import ./helpers/on_screen { press, purses }
 import ./helpers/rounds { finished_round }
 import ./helpers/saves { saved_text, storage_key }
 import ./helpers/scenes { open_after, open_at, open_packing }
@@ -73,6 +73,24 @@ fn press_one_of(tab: BrowserTab, labels: [Str]) {
   for label in labels {
     if tab.is_visible(role(:button, label)) and tab.is_enabled(label) { return tab.click(label) }
   }
+}
+
+test "the first round goes as README.md says" {
+  set_time_limit(5m)
+  tab = open_tab("/")
+  tab.click("Play Masha")
+  expect tab.count(css("#hand .pick")) == 10 and purses(tab) == ["40", "40"]
+  press(tab, ["Pack for me", "Seal the nests"])
+  expect purses(tab) == ["34", "34"] and tab.count(css(".theirs .figure")) == 3
+  tab.click("Stake 3 on Moon")
+  expect purses(tab) == ["34", "31"] and tab.texts(css("#mat-moon .pot b")) == ["7"]
+  for _ in 0..60 {
+    wait(1400ms)
+    press_one_of(tab, ["Call 1", "Call 3", "Call 5", "Pass", "Pass, and show down", "Next round"])
+    if tab.is_visible("Round 2 of 4") { break }
+  }
+
+  expect tab.is_visible("Round 2 of 4")
 }
 
 test "a whole duel can be played, and the ledger accounts for every bead" {
