@@ -85,6 +85,11 @@ pub fn Duel.new(players: Players, edit rng: Rng) -> Duel {
 }
 
 pub fn Duel.players(self) -> Players {
+  claim match result {
+    :against(rival) => @rival == rival
+    :between(friends) => @friends == friends
+  }
+
   if @rival is some(rival) { return :against(rival) }
   :between(@friends else panic("a duel has a rival or two friends"))
 }
