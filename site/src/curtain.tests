@@ -1,4 +1,4 @@
-import test_tabs { BrowserTab, css, open_tab, wait }
+import test_tabs { css, open_tab, wait }
 import ./helpers/anna_and_boris {
   anna_packing, boris_packing, boriss, friends_duel, friends_round, open_friends,
 }

@@ -7,7 +7,7 @@ import ./rival/characters { Rival }
 import ./rival/memory { trust_after }
 import ./rival/packer { pack, pack_as }
 import ./rival/tactics { choose_move }
-import ./rules/betting { Beads, Betting, Move, can_pay_antes, starting_beads }
+import ./rules/betting { Beads, Move, can_pay_antes, starting_beads }
 import ./rules/dolls { Doll, Hand, are_apart, deal }
 import ./rules/packing { Packed, Packing, is_ready, moves_only }
 import ./rules/places { Both, Mat, Seat, seated }

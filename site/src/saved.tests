@@ -3,7 +3,7 @@ import test_tabs { BrowserTab, css, open_tab, wait }
 import ./helpers/rounds { finished_round, round_after, sample_round }
 import ./helpers/saves { duel_of, open_saved, save, saved_text, saved_with }
 import ./helpers/scenes { open_after, open_at, open_packing }
-import ./rules/betting { Beads, Move }
+import ./rules/betting { Move }
 import ./rules/packing { Packing }
 import ./rules/round { Round }
 

@@ -1,6 +1,6 @@
 // What a duel between friends puts on their score.
 import json
-import ./duel { Duel, Stage, Step }
+import ./duel { Stage, Step }
 import ./helpers/anna_and_boris { anna_packing, boris_packing, friends_duel, friends_round, named }
 import ./helpers/saves { saved_with }
 import ./rules/places { Both, Seat }

@@ -27,8 +27,7 @@ pub fn saved_with(duel: Duel?, records: [(Rival, Record)] = []) -> Saved {
   json.decode<Saved>(json.fill(`{"duel": ?, "records": ?, "is_muted": true}`, duel, records.list()))
 }
 
-// Saves as another tab would. A tab that's frozen, or in the back/forward cache, doesn't hear of
-// it.
+// Saves as another tab would. A tab that's frozen, or in the back/forward cache, doesn't hear.
 pub fn save_duel(tab: BrowserTab, duel: Duel?, is_heard: Bool = true) {
   tab.store(:local, storage_key, json.encode(saved_with(duel)), is_heard: is_heard)
 }

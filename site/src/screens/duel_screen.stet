@@ -3,9 +3,7 @@ import icons { Icon }
 import ../art/portrait { FriendsPortrait, Portrait }
 import ../duel { Duel, rounds_in_a_duel }
 import ../rival/lines { line }
-import ../rules/dolls { Hand }
-import ../rules/places { Both, Seat }
-import ../saved { Leaving, leaving_counts_as }
+import ../rules/places { Seat }
 import ../session
 import ../talk
 import ../vantage { vantage_on }

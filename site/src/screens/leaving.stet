@@ -41,6 +41,13 @@ fn waits_for_showdown(duel: Duel) -> Bool { duel.players() is :between(_) and ma
 
 fn close() { @asked_about = none }
 
+// In a tab that has fallen behind, leaving may do nothing. Friends are then asked again, but you
+// aren't.
+fn leave_and_close(duel: Duel) {
+  session.leave(duel)
+  close()
+}
+
 pub view LeaveQuestion() {
   duel = @asked_about else return
 
@@ -55,15 +62,7 @@ pub view LeaveQuestion() {
       // A new warning puts the focus back on "Stay".
       :against(_) => <footer key={leaving}>
         <button autofocus on.click={close()}>"Stay"</button>
-        <button
-          class="danger"
-          on.click={
-            session.leave(duel)
-            close()
-          }
-        >
-          "Leave"
-        </button>
+        <button class="danger" on.click={leave_and_close(duel)}>"Leave"</button>
       </footer>
       :between(friends) => <footer class="friendly">
         if leaving == :loss {

@@ -31,11 +31,9 @@ pub view Pair(vantage: Vantage, mat: Mat) {
   >
     match vantage.viewpoint {
       :shared_table(_) => <SharedNests vantage={vantage} mat={mat}/>
-      :against_rival(sight) | :secret_look(sight) => <NestsInSight
-        vantage={vantage}
-        sight={sight}
-        mat={mat}
-      />
+      :against_rival(sight) | :secret_look(sight) => {
+        <NestsInSight vantage={vantage} sight={sight} mat={mat}/>
+      }
     }
     // Each friend gets new buttons, so a second press of one can't move for the other.
     <div class="moves" key={vantage.player()}>

@@ -4,7 +4,7 @@ import extra/data_table
 import ../art/doll { DollPicture }
 import ../duel { Duel, Players }
 import ../rules/dolls { Color, Doll }
-import ../rules/places { Mat, Seat }
+import ../rules/places { Mat }
 import ../rules/round { Round }
 import ../session
 import ../wording { signed }

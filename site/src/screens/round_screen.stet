@@ -102,12 +102,12 @@ pub view RoundScreen(vantage: Vantage, is_last: Bool) {
 view BettingButtons(vantage: Vantage) {
   match vantage.viewpoint {
     :against_rival(_) => {}
-    :shared_table(_) => <button on.click={session.ask_to_look()}>
-      <Icon name={icons.eye}/> "Look in secret"
-    </button>
-    :secret_look(_) => <button class="primary" on.click={session.hide()}>
-      <Icon name={icons.eye_off}/> "Hide"
-    </button>
+    :shared_table(_) => {
+      <button on.click={session.ask_to_look()}><Icon name={icons.eye}/> "Look in secret"</button>
+    }
+    :secret_look(_) => {
+      <button class="primary" on.click={session.hide()}><Icon name={icons.eye_off}/> "Hide"</button>
+    }
   }
   <button
     key={vantage.player()}
