@@ -366,6 +366,7 @@ pub fn cannot_peek(duel: Duel, twin: Duel, rng: Rng) -> ProofOnly<Bool> {
   claim result
 
   (:playing(round), :playing(other)) = (duel.stage, twin.stage) else return proof_only(true)
+  prove if look_alike(round, other) { identical(round.sight(:rival), other.sight(:rival)) }
   var after = copy duel, twin_after = copy twin, luck = copy rng, twin_luck = copy rng
   after.apply(:rival_moves, edit luck)
   twin_after.apply(:rival_moves, edit twin_luck)
